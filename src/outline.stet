@@ -1,0 +1,206 @@
+// Reads an item's outline from SVG path data in millimetres, such as "M 0,0 H 90 V 20 H 0 Z".
+import math { tau }
+import scan
+import vectors { Vec2, vec2 }
+import ./gaps
+import ./geometry { Point, Polygon, millimetre, mm }
+
+// Within this reach, the product of two lengths in micrometres fits in an Int.
+pub const max_millimetres = 10_000
+
+// Curves become straight edges that stray from them by at most this many millimetres.
+const flatness = 0.015
+
+pub type OutlineError { reason: Text }
+
+type Position = Vec2<F64>
+
+// S and T mirror the last control point of the curve before them, if it's of their own kind.
+type Control = no_curve | quadratic(Position) | cubic(Position)
+
+type Pen { at: Position, control: Control = :no_curve, corners: List<Point> = [] }
+
+// The numbers that follow one command. Its positions count from `origin`.
+type Operands { scanner: scan.Scanner, origin: Position }
+
+const separators = ascii_set(" ,\t\r\n")
+const digits = ascii_set("0123456789")
+
+pub fn read(path: Str) -> Polygon {
+  var corners = draw(path)
+  while corners.size > 1 and is_same_spot(corners[0], corners[corners.size - 1]) {
+    _ = corners.pop()
+  }
+
+  if corners.size < 3 { fail OutlineError { reason: "has fewer than three corners" } }
+  shape = Polygon { corners }
+  if gaps.find_crossing(shape) is some(edge) {
+    fail OutlineError { reason: "crosses itself after {mm(edge.from.x)},{mm(edge.from.y)}" }
+  }
+
+  if shape.area() == 0 { fail OutlineError { reason: "has no area" } }
+  shape
+}
+
+// Drawing programs round their numbers, so a path may end just beside its start.
+fn is_same_spot(a: Point, b: Point) -> Bool { a.distance_to(b) <= 5.0 }
+
+fn draw(path: Str) -> List<Point> {
+  var operands = Operands { scanner: scan.new(path), origin: Vec2.zero() }
+  var command = operands.next_command() else ' '
+  if command.lower_ascii() != 'm' { fail OutlineError { reason: "must begin with M" } }
+
+  var pen = Pen { at: Vec2.zero() }
+  pen.line_to(operands.position())
+  command = if command == 'M' { 'L' } else { 'l' }
+  while not operands.is_at_end() {
+    command = operands.next_command() else command
+    if command is 'Z' | 'z' and operands.is_at_end() { break }
+    operands.origin = if command is 'a'..='z' { pen.at } else { Vec2.zero() }
+    pen.follow(command, edit operands)
+  }
+
+  pen.corners
+}
+
+fn Pen.follow(edit self, command: u8, edit operands: Operands) {
+  before = replace(edit @control, :no_curve)
+  match command.lower_ascii() {
+    'l' => @line_to(operands.position())
+    'h' => @line_to(vec2(operands.origin.x + operands.number(), @at.y))
+    'v' => @line_to(vec2(@at.x, operands.origin.y + operands.number()))
+    'c' => @cubic_to(operands.position(), operands.position(), operands.position())
+    's' => {
+      first = if before is :cubic(control) { @mirror(control) } else { @at }
+      @cubic_to(first, operands.position(), operands.position())
+    }
+    'q' => @quadratic_to(operands.position(), operands.position())
+    't' => {
+      middle = if before is :quadratic(control) { @mirror(control) } else { @at }
+      @quadratic_to(middle, operands.position())
+    }
+    'a' => @arc_to(operands.arc(), operands.position())
+    'm' | 'z' => fail OutlineError { reason: "must be one loop, without holes or other parts" }
+    else => fail OutlineError { reason: "has an unknown command, {Char(command)}" }
+  }
+}
+
+fn Pen.mirror(self, control: Position) -> Position { @at + @at - control }
+
+fn Pen.line_to(edit self, end: Position) {
+  if not (is_in_reach(end.x) and is_in_reach(end.y)) { fail out_of_reach() }
+  @at = end
+  corner = Point.rounded(end.x * F64(millimetre), end.y * F64(millimetre))
+  if @corners.last() is some(last) and is_same_spot(last, corner) { return }
+  @corners.push(corner)
+}
+
+fn Pen.cubic_to(edit self, first: Position, second: Position, end: Position) {
+  start = @at
+  bend = max((start - first - first + second).length(), (first - second - second + end).length())
+  steps = step_count(6.0 * bend)
+  for step in 1..steps {
+    t = F64(step) / F64(steps)
+    middle = first.mix(second, t)
+    @line_to(start.mix(first, t).mix(middle, t).mix(middle.mix(second.mix(end, t), t), t))
+  }
+
+  @line_to(end)
+  @control = :cubic(second)
+}
+
+fn Pen.quadratic_to(edit self, control: Position, end: Position) {
+  @cubic_to(@at.mix(control, 2.0 / 3.0), end.mix(control, 2.0 / 3.0), end)
+  @control = :quadratic(control)
+}
+
+data Arc { radii: Position, tilt: F64, is_large: Bool, is_clockwise: Bool }
+
+// Works in a frame where the ellipse is a unit circle, and the chord's middle is the origin.
+fn Pen.arc_to(edit self, arc: Arc, end: Position) {
+  if min(min(arc.radii.x, arc.radii.y), (end - @at).length()) < 0.000001 { return @line_to(end) }
+
+  middle = @at.mix(end, 0.5)
+  half_chord = rotated(@at - middle, -arc.tilt)
+  radii = arc.radii.scale(max(half_chord.over(arc.radii).length(), 1.0))  // Short radii stretch.
+  start = half_chord.over(radii)
+  rise = max(1.0 / start.length_squared() - 1.0, 0.0).sqrt()
+  centre =
+    vec2(start.y, -start.x).scale(if arc.is_large == arc.is_clockwise { -rise } else { rise })
+
+  short_way = 2.0 * min(start.length(), 1.0).asin()
+  angle = if arc.is_large { tau - short_way } else { short_way }
+  sweep = if arc.is_clockwise { angle } else { -angle }
+  steps = step_count(max(radii.x, radii.y) * sweep * sweep)
+  for step in 1..steps {
+    on_circle = centre + rotated(start - centre, sweep * F64(step) / F64(steps))
+    @line_to(middle + rotated(on_circle.times(radii), arc.tilt))
+  }
+
+  @line_to(end)
+}
+
+// A chord strays from a curve by at most an eighth of its second derivative, over steps squared.
+fn step_count(second_derivative: F64) -> Int {
+  (second_derivative / (8.0 * flatness)).sqrt().ceil().to_int() else panic("operands are in reach")
+}
+
+fn rotated(v: Position, radians: F64) -> Position {
+  (sin, cos) = (radians.sin(), radians.cos())
+  vec2(v.x * cos - v.y * sin, v.x * sin + v.y * cos)
+}
+
+fn is_in_reach(number: F64) -> Bool { number.abs() <= F64(max_millimetres) }
+
+fn out_of_reach() -> OutlineError {
+  OutlineError { reason: "reaches beyond {max_millimetres} mm" }
+}
+
+fn Operands.is_at_end(edit self) -> Bool {
+  @scanner.skip_while(separators)
+  @scanner.is_at_end()
+}
+
+fn Operands.next_command(edit self) -> u8? {
+  @scanner.skip_while(separators)
+  letter = try @scanner.peek_byte()
+  if not letter.is_letter() { return none }
+  _ = @scanner.next()
+  letter
+}
+
+// Numbers needn't be separated, so "1.5.5-2" is three of them.
+fn Operands.number(edit self) -> F64 {
+  @scanner.skip_while(separators)
+  start = @scanner.offset()
+  @skip_integer()
+  if @scanner.eat(".") { @scanner.skip_while(digits) }
+  if @scanner.eat("e") or @scanner.eat("E") { @skip_integer() }
+  number = @scanner.text_since(start).to_float()
+    else fail OutlineError { reason: "needs a number at character {start + 1}" }
+  if not is_in_reach(number) { fail out_of_reach() }
+  number
+}
+
+fn Operands.skip_integer(edit self) {
+  _ = @scanner.eat("-") or @scanner.eat("+")
+  @scanner.skip_while(digits)
+}
+
+fn Operands.position(edit self) -> Position { @origin + vec2(@number(), @number()) }
+
+fn Operands.flag(edit self) -> Bool {
+  @scanner.skip_while(separators)
+  if @scanner.eat("1") { return true }
+  if @scanner.eat("0") { return false }
+  fail OutlineError { reason: "needs a 0 or a 1 at character {@scanner.offset() + 1}" }
+}
+
+fn Operands.arc(edit self) -> Arc {
+  Arc {
+    radii: vec2(@number(), @number()).abs(),
+    tilt: @number().to_radians(),
+    is_large: @flag(),
+    is_clockwise: @flag(),
+  }
+}

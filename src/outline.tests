@@ -1,0 +1,64 @@
+import ./shapes { at, rectangle }
+
+fn refusal(path: Str) -> Text {
+  _ = read(path) catch e { return e.reason }
+  "accepted"
+}
+
+test "every spelling of a rectangle reads the same" {
+  path = each(
+    "M 5,5 L 95,5 L 95,25 L 5,25 Z",
+    "M5 5 95 5 95 25 5 25",
+    "m5,5 90,0 0,20-90,0 0-20.001z ",
+    "M5 5H95V25H5z",
+    "M+5.0.5e1h9E1v20h-90",
+  )
+  expect read(path) == rectangle(5, 5, 95, 25)
+}
+
+test "a circle's edges stay on the circle, even if its radius is given too short" {
+  radius = each(30, 1)
+  for edge in read("M 0,30 A {radius},{radius} 0 0 1 60,30 a{radius} {radius} 0 01-60 0").edges() {
+    expect 29_980.0 < edge.distance_to(at(30, 30)) < 30_001.0
+  }
+}
+
+test "an arc's flags choose its side and its size" {
+  (flags, top, bottom) = each(("0 1", -2, 0), ("0 0", 0, 2), ("1 1", -8, 0), ("1 0", 0, 8))
+  bounds = read("M 0,0 A 5,5 0 {flags} 8,0").bounds()
+  expect (bounds.top - top * 1000).abs() <= 16 and (bounds.bottom - bottom * 1000).abs() <= 16
+}
+
+test "an ellipse can be tilted" {
+  expect read("M 0,0 A 25,10 53.130102 0 1 30,40").distance_to(at(23, 14)) < 17.0
+}
+
+test "curves pass through their midpoints" {
+  expect read("M 0,0 Q 20,40 40,0").distance_to(at(20, 20)) < 17.0
+  expect read("M 0,0 c 0,40 40,40 40,0").distance_to(at(20, 30)) < 17.0
+}
+
+test "S and T carry on smoothly" {
+  expect read("M0 0C0 9 9 9 9 0S20-9 20 0V30H0") == read("M0 0C0 9 9 9 9 0C9-9 20-9 20 0V30H0")
+  expect read("M0 0Q5 9 10 0T20 0V30H0") == read("M0 0Q5 9 10 0Q15-9 20 0V30H0")
+}
+
+test "a bad outline is refused with its reason" {
+  expect refusal("") == "must begin with M"
+  expect refusal("M 0,0 9,9") == "has fewer than three corners"
+  expect refusal("M 0,0 5,5 9,9") == "has no area"
+  expect refusal("M 0,0 9,9 9,0 0,9") == "crosses itself after 0,0"
+  expect refusal("M 0,0 H 9 V 9 Z M 1,1") == "must be one loop, without holes or other parts"
+  expect refusal("M 0,0 X 9") == "has an unknown command, X"
+  expect refusal("M 0,0 L 9") == "needs a number at character 10"
+  expect refusal("M 0,0 A 5,5 0 2 0 8,0") == "needs a 0 or a 1 at character 15"
+  expect refusal("M 0,0 h 9000 9000 v 9") == "reaches beyond 10000 mm"
+  expect refusal("M 0,0 Q 1e300,0 9,9") == "reaches beyond 10000 mm"
+}
+
+test "a damaged path is refused, or has an area" (position: u8, new_byte: Ascii) {
+  var path = copy "M1 2h30.5c5 0 9 4 9 9s-4 9-9 9q-5 3-9 0t-9 0A9 6e1 10 0 1 1 12V5z".bytes
+  path[Int(position) % path.size] = new_byte
+  shape = read(path.utf8_lossy()) catch _ { return }
+  expect shape.area() > 0
+}

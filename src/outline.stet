@@ -11,7 +11,7 @@ pub const max_millimetres = 10_000
 // Curves become straight edges that stray from them by at most this many millimetres.
 const flatness = 0.015
 
-pub type OutlineError { reason: Text }
+pub data OutlineError { reason: Text }
 
 type Position = Vec2<F64>
 

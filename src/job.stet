@@ -1,0 +1,52 @@
+// What the supervisor asks for. Lengths are in micrometres.
+import ./geometry { Point, Polygon }
+
+pub type Length = Int where 0 < it <= 10_000_000
+pub type Quantity = Int where 0 <= it <= 1_000_000
+
+pub data Job { margins: Margins, drawers: List<Drawer>, items: List<Item> }
+
+pub data Margins {
+  clearance: Int,  // between an item and its pocket's edge
+  wall: Length,    // the least foam that's left standing
+  finger: Length,  // the width of a notch
+}
+
+// Seen from above, `length` runs from the back to the front. `layers` has the thickness of each
+// sheet of foam, from the top down.
+pub data Drawer { name: Text, width: Length, length: Length, layers: List<Length> }
+
+pub data Item {
+  name: Text,
+  outline: Polygon,
+  balance: Point,
+  thickness: Length,
+  quantity: Quantity,
+}
+
+// Returns the fewest layers that hold an item of this thickness, or none if all of them won't.
+pub fn Drawer.layers_for(self, thickness: Length) -> Size? {
+  claim if result is some(count) { @is_fewest(count, thickness) }
+  claim (result is none) == (@layers.sum() < thickness)
+
+  var depth = 0
+  for index, layer in @layers {
+    depth += layer
+    if depth >= thickness { return index + 1 }
+  }
+
+  none
+}
+
+pub spec fn Drawer.is_fewest(self, count: Int, thickness: Int) -> Bool {
+  1 <= count <= @layers.size and @layers[..count - 1].sum() < thickness <= @layers[..count].sum()
+}
+
+test "a pocket stops at the first layer that's deep enough" {
+  drawer = Drawer { name: "", width: 1, length: 1, layers: [5000, 20_000, 10_000] }
+  expect drawer.layers_for(1) == 1
+  expect drawer.layers_for(5000) == 1
+  expect drawer.layers_for(5001) == 2
+  expect drawer.layers_for(35_000) == 3
+  expect drawer.layers_for(35_001) is none
+}

@@ -1,0 +1,82 @@
+// Reads a job from JSON, where lengths are in millimetres.
+import json { Json }
+import ./geometry { Point, Polygon }
+import ./job { Drawer, Item, Job, Margins, Quantity }
+import ./outline
+
+pub data BadJob { reason: Text }
+
+type Millimetres = Decimal(3)
+type Extent = Millimetres where 0 < it <= 10_000
+type Coordinate = Millimetres where -10_000 <= it <= 10_000
+type Clearance = Millimetres where 0 <= it <= 1000
+type Margin = Millimetres where 0.1 <= it <= 1000
+type Name = Text where is_name(it), "must be one line of text"
+type Layers = List<Extent> where it.size > 0, "needs at least one layer"
+type Drawers = List<DrawerEntry> where it.size > 0, "needs at least one drawer"
+
+data JobFile is Json {
+  clearance: Clearance = 1,
+  wall: Margin = 6,
+  finger: Margin = 18,
+  drawers: Drawers,
+  items: List<ItemEntry>,
+}
+
+data DrawerEntry { name: Name, width: Extent, length: Extent, layers: Layers }
+
+data ItemEntry {
+  name: Name,
+  outline: Text,
+  thickness: Extent,
+  quantity: Quantity = 1,
+  balance: (Coordinate, Coordinate)?,
+}
+
+// Names go into SVG files, and XML has no way to write U+FFFE or U+FFFF.
+fn is_name(text: Str) -> Bool {
+  not text.is_blank()
+    and not text.chars.any(c => c < ' ' or c.is_unsafe_to_print() or Int(c) is 0xFFFE | 0xFFFF)
+}
+
+pub fn read(source: Str) -> Job {
+  file = json.decode_strict<JobFile>(source) catch e { fail BadJob { reason: "{e}" } }
+
+  Job {
+    margins: Margins {
+      clearance: file.clearance.units,
+      wall: file.wall.units,
+      finger: file.finger.units,
+    },
+    drawers: file.drawers.map(entry => entry.drawer()),
+    items: file.items.map(entry => entry.item()),
+  }
+}
+
+fn DrawerEntry.drawer(self) -> Drawer {
+  Drawer {
+    name: @name,
+    width: @width.units,
+    length: @length.units,
+    layers: @layers.map(layer => layer.units),
+  }
+}
+
+fn ItemEntry.item(self) -> Item {
+  shape = outline.read(@outline) catch e {
+    fail BadJob { reason: "{@name}: the outline {e.reason}" }
+  }
+
+  balance = @balance_point(shape)
+  Item { name: @name, outline: shape, balance, thickness: @thickness.units, quantity: @quantity }
+}
+
+fn ItemEntry.balance_point(self, shape: Polygon) -> Point {
+  (x, y) = @balance else return shape.centroid()
+  bounds = shape.bounds()
+  if not (bounds.left <= x.units <= bounds.right and bounds.top <= y.units <= bounds.bottom) {
+    fail BadJob { reason: "{@name}: the balance point is beyond the outline" }
+  }
+
+  Point(x.units, y.units)
+}

@@ -10,3 +10,27 @@ pub fn polygon(corners: [(Int, Int)]) -> Polygon {
 pub fn rectangle(left: Int, top: Int, right: Int, bottom: Int) -> Polygon {
   polygon([(left, top), (right, top), (right, bottom), (left, bottom)])
 }
+
+pub type Spoke = Int where 1 <= it <= 30
+
+// A shape with any mix of spikes and crevices, which never crosses itself.
+pub fn star(spokes: [Spoke]) -> Polygon {
+  Polygon {
+    corners: List.filled_by(spokes.size, i => at(spokes[i], 0).turned(360 * i / spokes.size)),
+  }
+}
+
+// Two prongs that point up, with a slot between them that begins at x = 5 and ends at y = 50.
+pub fn fork(slot: Int) -> Polygon {
+  right = 5 + slot
+  polygon([
+    (0, 0),
+    (5, 0),
+    (5, 50),
+    (right, 50),
+    (right, 0),
+    (right + 5, 0),
+    (right + 5, 55),
+    (0, 55),
+  ])
+}

@@ -1,5 +1,8 @@
 // Shapes for the tests, given in millimetres.
 import ./geometry { Point, Polygon, millimetre }
+import ./job { Item, Margins }
+
+pub const usual = Margins { clearance: 1000, wall: 6000, finger: 18_000 }
 
 pub fn at(x: Int, y: Int) -> Point { Point(x * millimetre, y * millimetre) }
 
@@ -33,4 +36,14 @@ pub fn fork(slot: Int) -> Polygon {
     (right + 5, 55),
     (0, 55),
   ])
+}
+
+pub fn item(outline: Polygon, quantity: Int = 1, thickness: Int = 10) -> Item {
+  Item {
+    name: "Tool",
+    outline,
+    balance: outline.centroid(),
+    thickness: thickness * millimetre,
+    quantity,
+  }
 }

@@ -1,0 +1,79 @@
+// Shapes the pocket for an item: its outline with clearance all round, and a finger notch.
+import ./contour { Stroke }
+import ./geometry { Point, Polygon, Segment }
+import ./job { Item, Margins }
+
+// Added to each distance that has to be kept. It covers two tracings, the straightening of the
+// outline's curves, and rounding as the stencil is turned.
+pub const slack = 2 * contour.max_error + 30
+
+pub data Stencil {
+  outline: Polygon,
+  balance: Point,
+  notch: Point,  // where the middle of the fingertip goes
+  cut: Polygon,  // one line around both the pocket and its notch
+}
+
+// Returns the stencil whose notch is nearest the balance point. If the item's other side is nearly
+// as good, a second has its notch there, since it may nest where the first doesn't.
+pub fn for_item(item: Item, margins: Margins) -> List<Stencil> {
+  degrees = squaring_turn(item.outline)
+  notch_spots(item, margins.finger).map(notch => {
+    cut = cut_line(item.outline, notch, margins)
+    Stencil { outline: item.outline, balance: item.balance, notch, cut }.turned(degrees)
+  })
+}
+
+pub fn Stencil.map(self, move: fn(Point) -> Point) -> Stencil {
+  Stencil {
+    outline: @outline.map(move),
+    balance: move(@balance),
+    notch: move(@notch),
+    cut: @cut.map(move),
+  }
+}
+
+pub fn Stencil.turned(self, degrees: Int) -> Stencil { @map(point => point.turned(degrees)) }
+
+fn notch_spots(item: Item, finger: Int) -> List<Point> {
+  // The middle of a fingertip follows this track as the finger slides around the item.
+  track = contour.grow(item.outline, finger / 2 + slack)
+  spots = track.edges()
+    .map(edge => edge.nearest_to(item.balance))
+    .sorted_by(spot => spot.distance_to(item.balance))
+
+  nearest = spots[0]
+  near_side = nearest.minus(item.balance)
+  if spots.first_where(spot => spot.minus(item.balance).dot(near_side) < 0) is some(opposite)
+      and opposite.distance_to(item.balance)
+        <= nearest.distance_to(item.balance) + F64(finger / 2) {
+    return [nearest, opposite]
+  }
+
+  [nearest]
+}
+
+fn cut_line(outline: Polygon, notch: Point, margins: Margins) -> Polygon {
+  // A circle would meet the pocket at a narrow neck, so the notch runs on toward the item.
+  mouth = notch.toward(outline.nearest_to(notch), 0.6)
+  var ink = contour.strokes(outline, margins.clearance + slack)
+  ink.push(Stroke {
+    segment: Segment { from: notch, to: mouth },
+    radius: margins.finger / 2 + slack,
+  })
+
+  // Foam that's thinner than a wall would tear off, so it's cut out with the pocket.
+  contour.roll_around(ink, margins.wall / 2 + slack)
+}
+
+// An outline that was traced askew is turned to its smallest box. One that's nearly as small as it
+// was drawn is left alone, so that a knife's spine stays level.
+fn squaring_turn(outline: Polygon) -> Int {
+  areas = List.filled_by(90, degrees => {
+    bounds = outline.turned(degrees).bounds()
+    bounds.width() * bounds.height()
+  })
+
+  best = areas.find_min_by(area => area) else panic("there are 90")
+  if areas[best] * 10 < areas[0] * 9 { best } else { 0 }
+}

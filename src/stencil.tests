@@ -1,0 +1,71 @@
+import ./gaps
+import ./shapes { Spoke, at, fork, item, rectangle, star, usual }
+
+fn is_near(a: Point, b: Point) -> Bool { a.distance_to(b) < 200.0 }
+
+test "a bar may be notched on either side of its middle" {
+  notches = for_item(item(rectangle(0, 0, 200, 20)), usual).map(s => s.notch).sorted_by(p => p.y)
+  expect notches.size == 2
+  expect is_near(notches[0], at(100, -9)) and is_near(notches[1], at(100, 29))
+}
+
+test "the notch follows a measured balance point, and a far side isn't offered" {
+  stencils = for_item(Item { ..item(rectangle(0, 0, 200, 40)), balance: at(60, 5) }, usual)
+  expect stencils.size == 1 and is_near(stencils[0].notch, at(60, -9))
+}
+
+test "the notch goes between two prongs only if a finger fits there" {
+  expect 5000 < for_item(item(fork(20)), usual)[0].notch.x < 25_000
+  expect for_item(item(fork(17)), usual).all(s => s.notch.x < 0 or s.notch.x > 27_000)
+}
+
+test "foam is left between two prongs only if it's as thick as a wall" {
+  expect gaps.encloses(for_item(item(fork(7)), usual)[0].cut, at(9, 10))
+  expect not gaps.encloses(for_item(item(fork(9)), usual)[0].cut, at(9, 10))
+}
+
+test "away from its notch, a pocket is snug" {
+  for stencil in for_item(item(rectangle(0, 0, 200, 20)), usual) {
+    for corner in stencil.cut.corners {
+      expect corner.distance_to(stencil.notch) < 16_000.0
+        or stencil.outline.distance_to(corner) < 1200.0
+    }
+  }
+}
+
+test "an outline that was traced askew is squared up" {
+  bounds = for_item(item(rectangle(0, 0, 200, 20).turned(-37)), usual)[0].outline.bounds()
+  expect (bounds.height() - 20_000).abs() <= 2
+}
+
+type Clearance = Int where 0 <= it <= 4000
+type Margin = Int where 100 <= it <= 25_000
+
+test "the item and a finger fit side by side in the cut" (
+  spokes: [Spoke; 9],
+  clearance: Clearance,
+  wall: Margin,
+  finger: Margin,
+) {
+  for stencil in for_item(item(star(spokes)), Margins { clearance, wall, finger }) {
+    expect gaps.find_crossing(stencil.cut) is none
+    expect gaps.surrounds(stencil.cut, stencil.outline, clearance + 20)
+    expect gaps.encloses(stencil.cut, stencil.notch)
+    expect not gaps.encloses(stencil.outline, stencil.notch)
+    expect stencil.cut.distance_to(stencil.notch) >= F64(finger) / 2.0
+    expect 0.0 <= stencil.outline.distance_to(stencil.notch) - F64(finger) / 2.0 < 500.0
+  }
+}
+
+test "no finger that comes straight at the balance point gets nearer" (spokes: [Spoke; 7]) {
+  stencil = for_item(item(star(spokes)), usual)[0]
+  for degrees in 0..360 by 10 {
+    var reach = 90_000
+    while stencil.outline.distance_to(stencil.balance.plus(Point(reach - 500, 0).turned(degrees)))
+        > 9700.0 {
+      reach -= 500
+    }
+
+    expect stencil.notch.distance_to(stencil.balance) <= F64(reach)
+  }
+}

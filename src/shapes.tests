@@ -1,6 +1,6 @@
 // Shapes for the tests, given in millimetres.
 import ./geometry { Point, Polygon, millimetre }
-import ./job { Item, Margins }
+import ./job { Drawer, Item, Margins }
 
 pub const usual = Margins { clearance: 1000, wall: 6000, finger: 18_000 }
 
@@ -45,5 +45,14 @@ pub fn item(outline: Polygon, quantity: Int = 1, thickness: Int = 10) -> Item {
     balance: outline.centroid(),
     thickness: thickness * millimetre,
     quantity,
+  }
+}
+
+pub fn drawer(width: Int, length: Int, layers: [Int] = [10]) -> Drawer {
+  Drawer {
+    name: "Top",
+    width: width * millimetre,
+    length: length * millimetre,
+    layers: layers.map(layer => layer * millimetre),
   }
 }

@@ -1,0 +1,157 @@
+// Tracks the foam that's still free in one drawer, and finds room in it. The foam is sliced into
+// thin bands, and a shape takes up a few spans of each, so one shape can lie in another's hollow.
+import ./contour
+import ./geometry { Bounds, Point, Polygon, Segment }
+import ./job { Drawer }
+
+const band = 500
+
+// Which edge a drawer is filled from.
+pub type Sweep = from_back | from_left
+
+// Bands always run along x, so a sweep from the left swaps x and y. This is its own inverse.
+fn Sweep.view(self, point: Point) -> Point {
+  match self {
+    :from_back => point
+    :from_left => Point(point.y, point.x)
+  }
+}
+
+data Span { from: Int, to: Int }
+
+// `room` and `free` are in the sweep's view, and begin inside the wall at the liner's edge.
+pub type Liner { sweep: Sweep, wall: Int, room: Point, free: List<List<Span>> }
+
+// A cut as one liner sees it. Free foam only shrinks, so once the cut has failed to fit at a band
+// it never will, and each search resumes at `next_band`.
+pub type Footprint { bounds: Bounds, bands: List<List<Span>>, next_band: Int = 0 }
+
+// Moving the cut by `offset` puts it in free foam. It then ends `reach` along the sweep, and begins
+// `across` from the side.
+pub data Spot { offset: Point, reach: Int, across: Int }
+
+pub fn Liner.new(drawer: Drawer, wall: Int, sweep: Sweep) -> Liner {
+  room = sweep.view(Point(drawer.width - 2 * wall, drawer.length - 2 * wall))
+  whole: List<Span> = [Span { from: 0, to: room.x }]
+  Liner { sweep, wall, room, free: List.filled(max(room.y, 0).ceil_div(band), whole) }
+}
+
+// Whether the cut would fit if the liner were empty.
+pub fn Liner.could_hold(self, cut: Polygon) -> Bool {
+  bounds = cut.bounds()
+  size = @sweep.view(Point(bounds.width(), bounds.height()))
+  size.x <= @room.x and size.y <= @room.y
+}
+
+pub fn Liner.footprint(self, cut: Polygon) -> Footprint {
+  viewed = cut.map(corner => @sweep.view(corner))
+  bounds = viewed.bounds()
+  shape = viewed.map(corner => corner.minus(Point(bounds.left, bounds.top)))
+  Footprint { bounds, bands: slice(shape, 0, bounds.height().ceil_div(band)) }
+}
+
+// Returns the spot with the least reach, unless that's beyond `max_reach`.
+pub fn Liner.find_spot(self, edit footprint: Footprint, max_reach: Int) -> Spot? {
+  bounds = footprint.bounds
+  var probe = 0
+  loop {
+    top = footprint.next_band * band
+    reach = top + bounds.height()
+    if reach > min(@room.y, max_reach) { return none }
+    if slide(footprint.bands, @free[footprint.next_band..], edit probe) is some(across) {
+      offset = Point(@wall + across - bounds.left, @wall + top - bounds.top)
+      return Spot { offset: @sweep.view(offset), reach, across }
+    }
+
+    footprint.next_band += 1
+  }
+}
+
+// Returns the least shift that puts every span of the shape in free foam. It begins with the band
+// at `probe`, and leaves that at the one that didn't fit, which is likely to fail again next time.
+fn slide(shape: [List<Span>], free: [List<Span>], edit probe: Int) -> Int? {
+  var shift = 0, settled = 0
+  while settled < shape.size {
+    before = shift
+    for span in shape[probe] {
+      gap = try free[probe].first_where(gap => max(shift, gap.from - span.from) + span.to <= gap.to)
+      shift = max(shift, gap.from - span.from)
+    }
+
+    settled = if shift == before { settled + 1 } else { 0 }
+    probe = if probe == 0 { shape.size - 1 } else { probe - 1 }
+  }
+
+  shift
+}
+
+// Takes a cut, and the wall around it, out of the free foam.
+pub fn Liner.reserve(edit self, cut: Polygon) {
+  walled = contour.grow(cut, @wall + contour.max_error)
+    .map(corner => @sweep.view(corner).minus(Point(@wall, @wall)))
+  bounds = walled.bounds()
+  first = max(bounds.top, 0) / band
+  for index, spans in slice(walled, first, min(bounds.bottom.ceil_div(band), @free.size)) {
+    for span in spans { @free[first + index] = without(@free[first + index], span) }
+  }
+}
+
+fn without(gaps: [Span], taken: Span) -> List<Span> {
+  var rest = List<Span>()
+  for gap in gaps {
+    if gap.from < taken.from {
+      rest.push(Span { from: gap.from, to: min(gap.to, taken.from) })
+    }
+
+    if gap.to > taken.to {
+      rest.push(Span { from: max(gap.from, taken.to), to: gap.to })
+    }
+  }
+
+  rest
+}
+
+// Returns the spans that the shape covers in each of the bands first..end. Wherever it covers part
+// of a band, either it covers the band's top line or its boundary passes through the band.
+fn slice(shape: Polygon, first: Int, end: Int) -> List<List<Span>> {
+  var spans = List.filled(end - first, List<Span>())
+  var crossings = List.filled(end - first, List<Int>())
+  for edge in shape.edges() {
+    Bounds { left, top, right, bottom } = edge.bounds()
+    for index in max(top.floor_div(band), first)..min(bottom.ceil_div(band), end) {
+      y = index * band
+      (enters, leaves) = if top == bottom {
+        (left, right)
+      } else {
+        (x_at(edge, max(y, top)), x_at(edge, min(y + band, bottom)))
+      }
+
+      spans[index - first].push(Span { from: min(enters, leaves), to: max(enters, leaves) })
+      if top <= y { crossings[index - first].push(enters) }
+    }
+  }
+
+  for index, edit xs in crossings {
+    xs.sort()
+    for pair in xs.chunks(2) { spans[index].push(Span { from: pair[0], to: pair[1] }) }
+  }
+
+  spans.map(merged)
+}
+
+fn x_at(edge: Segment, y: Int) -> Int {
+  edge.from.x + (edge.to.x - edge.from.x) * (y - edge.from.y) / (edge.to.y - edge.from.y)
+}
+
+fn merged(spans: [Span]) -> List<Span> {
+  var joined = List<Span>()
+  for span in spans.sorted_by(span => span.from) {
+    if edit joined.last() is some(last) and span.from <= last.to {
+      last.to = max(last.to, span.to)
+    } else {
+      joined.push(span)
+    }
+  }
+
+  joined
+}

@@ -20,7 +20,7 @@ pub fn for_item(item: Item, margins: Margins) -> List<Stencil> {
   degrees = squaring_turn(item.outline)
   notch_spots(item, margins.finger).map(notch => {
     cut = cut_line(item.outline, notch, margins)
-    Stencil { outline: item.outline, balance: item.balance, notch, cut }.turned(degrees)
+    Stencil { outline: copy item.outline, balance: item.balance, notch, cut }.turned(degrees)
   })
 }
 

@@ -48,6 +48,10 @@ pub fn encloses(shape: Polygon, point: Point) -> Bool {
   crossings % 2 == 1
 }
 
+pub fn is_boundary_clear(shape: Polygon, point: Point, gap: Gap) -> Bool {
+  shape.edges().all(edge => is_clear(edge, point, gap))
+}
+
 fn are_boundaries_apart(a: Polygon, b: Polygon, gap: Gap) -> Bool {
   (others, bounds) = (b.edges(), b.bounds())
   a.edges().all(edge => {

@@ -1,5 +1,6 @@
 // Turns and nests the items. Each goes in the first drawer that's deep enough and has room.
 import parallel
+import ./audit
 import ./job { Item, Job, Quantity }
 import ./liner { Footprint, Liner, Spot }
 import ./plan { LeftOver, Plan, Pocket, Reason }
@@ -8,9 +9,12 @@ import ./stencil { Stencil }
 pub fn nest(job: Job) -> Plan {
   claim result.accounts_for_every_item(job)
   claim every pocket in result.pockets { pocket.has_fewest_layers(job) }
+  claim audit.is_safe_to_cut(job, result)
 
   stencils = parallel.map(job.items, item => stencil.for_item(item, job.margins))
-  attempt(job, stencils)
+  best = attempt(job, stencils)
+  if not audit.is_safe_to_cut(job, best) { panic("the nesting broke a wall or a clearance") }
+  best
 }
 
 // `stencils` has the choice of notches for each of the job's items.

@@ -1,5 +1,5 @@
-import ./job { Drawer }
-import ./shapes { drawer, item, rectangle, usual }
+import ./job { Drawer, Margins }
+import ./shapes { Spoke, drawer, item, rectangle, star, usual }
 
 fn plan_for(drawers: [Drawer], items: [Item]) -> Plan {
   nest(Job { margins: usual, drawers, items })
@@ -34,4 +34,35 @@ test "an item that no drawer could hold is left over with the reason" {
 
 test "an item that's longer than the drawer lies from corner to corner" {
   expect plan_for([drawer(300, 130)], [bar(298)]).left_over == []
+}
+
+type Few = Int where 0 <= it <= 4
+type Thickness = Int where 1 <= it <= 12
+type Side = Int where 40 <= it <= 160
+type Clearance = Int where 0 <= it <= 3000
+type Margin = Int where 100 <= it <= 15_000
+
+test "any job passes the audit, and no item is stretched or mirrored" (
+  tools: [([Spoke; 7], Few, Thickness); 3],
+  sizes: [(Side, Side, [Thickness; 2]); 2],
+  clearance: Clearance,
+  wall: Margin,
+  finger: Margin,
+) {
+  job = Job {
+    margins: Margins { clearance, wall, finger },
+    drawers: sizes.map(((width, length, layers)) => drawer(width, length, layers)),
+    items: tools.map(((spokes, quantity, thickness)) => item(star(spokes), quantity, thickness)),
+  }
+
+  for pocket in nest(job).pockets {
+    (given, placed) = (job.items[pocket.item].outline, pocket.shape.outline)
+    expect placed.edges().sum(edge => edge.from.cross(edge.to)) > 0  // A star runs clockwise.
+    for i in 0..7 {
+      for j in 0..i {
+        span = given.corners[i].distance_to(given.corners[j])
+        expect (placed.corners[i].distance_to(placed.corners[j]) - span).abs() < 3.0
+      }
+    }
+  }
 }

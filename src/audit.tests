@@ -1,15 +1,5 @@
 import ./geometry { Point }
-import ./shapes { at, drawer, polygon, rectangle, usual }
-
-// A cut of 50 by 40 mm, with an item in its top and a finger below that.
-fn sound_shape() -> Stencil {
-  Stencil {
-    outline: rectangle(2, 2, 48, 20),
-    balance: at(25, 11),
-    notch: at(25, 30),
-    cut: rectangle(0, 0, 50, 40),
-  }
-}
+import ./shapes { at, drawer, polygon, rectangle, sound_shape, usual }
 
 fn pocket_at(x: Int, y: Int, in_drawer: Size = 0, shape: Stencil = sound_shape()) -> Pocket {
   Pocket { item: 0, drawer: in_drawer, layers: 1, shape: shape.map(p => p.plus(Point(x, y))) }

@@ -1,0 +1,17 @@
+import ./shapes { sample_job, sample_plan }
+
+test "a sheet is full size, with its pockets and then its edge" {
+  expect draw(sample_job(), sample_plan(), 0, 1) == """
+    <svg xmlns="http://www.w3.org/2000/svg" width="200mm" height="100mm" viewBox="0 0 200 100">
+    <title>Knives &amp; forks, layer 2 of 3: 20 mm foam</title>
+    <polygon fill="none" stroke="red" stroke-width="0.1" points="130,10 180,10 180,50 130,50"/>
+    <rect fill="none" stroke="red" stroke-width="0.1" width="200" height="100"/>
+    </svg>
+
+    """
+}
+
+test "each layer has just the pockets that reach it" {
+  (drawer, layer, count) = each((0, 0, 3), (0, 1, 1), (0, 2, 0), (1, 0, 1))
+  expect draw(sample_job(), sample_plan(), drawer, layer).count("<polygon") == count
+}

@@ -1,0 +1,37 @@
+// Saves a run's drawings. A sheet from an earlier run wouldn't line up with the new ones, so those
+// are all removed before any is saved.
+import io
+
+pub data Drawing { name: Text, svg: Text }
+
+pub fn sheet_name(drawer: Size, layer: Size) -> Text { "drawer-{drawer + 1}-layer-{layer + 1}.svg" }
+pub fn picture_name(drawer: Size) -> Text { "drawer-{drawer + 1}-check.svg" }
+
+pub fn replace_drawings(path: Path, drawings: [Drawing]) {
+  io.make_folders(path)
+  _lock = io.lock("{path}/")
+  for name in io.list_names(path) {
+    if is_drawing_name(name) { io.remove("{path}/{name}") }
+  }
+
+  for drawing in drawings { io.save("{path}/{drawing.name}", drawing.svg) }
+}
+
+fn is_drawing_name(name: Str) -> Bool {
+  stem = name.strip_suffix(".svg") else return false
+  match stem.split('-').list() {
+    ["drawer", drawer, "check"] => is_number(drawer)
+    ["drawer", drawer, "layer", layer] => is_number(drawer) and is_number(layer)
+    else => false
+  }
+}
+
+fn is_number(text: Str) -> Bool { text.to_u64() is not none and not text.starts_with("0") }
+
+expect is_drawing_name(sheet_name(0, 11)) and is_drawing_name(picture_name(9))
+
+test "a name that a run wouldn't write isn't a drawing's" {
+  name =
+    each("drawer-1-layer-1-old.svg", "drawer-a-check.svg", "drawer-01-check.svg", "drawer-1-check")
+  expect not is_drawing_name(name)
+}

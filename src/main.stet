@@ -7,10 +7,11 @@ import ./folder { Drawing }
 import ./job { Job }
 import ./job_file
 import ./nest
+import ./picture
 import ./plan { Plan }
 import ./sheet
 
-// Nests utensils into foam drawer liners, and saves a cutting sheet for each layer.
+// Nests utensils into foam drawer liners, and saves cutting sheets and checking pictures.
 data Options {
   job: cli.File,  // a JSON file of drawers and items
   out: cli.File,  // where to save the SVG files, in place of an earlier run's
@@ -45,6 +46,8 @@ fn drawings(job: Job, plan: Plan) -> List<Drawing> {
       svg = sheet.draw(job, plan, index, layer)
       all.push(Drawing { name: folder.sheet_name(index, layer), svg })
     }
+
+    all.push(Drawing { name: folder.picture_name(index), svg: picture.draw(job, plan, index) })
   }
 
   all

@@ -50,6 +50,8 @@ test "what's left over is listed, and the rest is still drawn" with scenarios {
     for (drawer, layer, pockets) in [(1, 1, 2), (1, 2, 0), (2, 1, 1), (2, 2, 1), (2, 3, 0)] {
       expect saved("drawer-{drawer}-layer-{layer}.svg").count("<polygon") == pockets
     }
+
+    expect saved("drawer-2-check.svg").contains(">1 × Scoop<")
   })
 }
 
@@ -60,6 +62,7 @@ test "a run removes the last run's drawings, and nothing else" with scenarios {
     _ = run_command("one out")
     expect read_file("out/drawer-1-layer-2.svg") is none
     expect read_file("out/drawer-2-layer-1.svg") is none
+    expect read_file("out/drawer-2-check.svg") is none
     expect saved("drawer-notes.svg") == "mine"
   })
 }

@@ -1,7 +1,7 @@
 // Draws the cutting sheet for one layer of foam, at full size and seen from above. A cutter follows
 // whatever is drawn, so there's nothing on it but red hairlines.
 import markup
-import ./geometry { mm }
+import ./geometry { Bounds, mm }
 import ./job { Job }
 import ./plan { Plan, Pocket }
 import ./svg
@@ -22,7 +22,7 @@ pub fn draw(job: Job, plan: Plan, drawer_index: Size, layer: Size) -> Text {
     """)
   title =
     "{drawer.name}, layer {layer + 1} of {drawer.layers.size}: {mm(drawer.layers[layer])} mm foam"
-  svg.document(title, drawer.width, drawer.length, cuts)
+  svg.document(title, Bounds { left: 0, top: 0, right: drawer.width, bottom: drawer.length }, cuts)
 }
 
 fn is_cut_in(pocket: Pocket, drawer: Size, layer: Size) -> Bool {

@@ -1,11 +1,12 @@
 // What the cutting sheets and the checking pictures share. One SVG unit is one millimetre.
 import markup
-import ./geometry { Polygon, mm }
+import ./geometry { Bounds, Polygon, mm }
 
-pub fn document(title: Str, width: Int, height: Int, elements: [Html]) -> Text {
+pub fn document(title: Str, view: Bounds, elements: [Html]) -> Text {
+  (width, height) = (mm(view.width()), mm(view.height()))
   lines: List<Html> = elements.map(element => line(element))
   page: Html = """
-    <svg xmlns="http://www.w3.org/2000/svg" width="{mm(width)}mm" height="{mm(height)}mm" viewBox="0 0 {mm(width)} {mm(height)}">
+    <svg xmlns="http://www.w3.org/2000/svg" width="{width}mm" height="{height}mm" viewBox="{mm(view.left)} {mm(view.top)} {width} {height}">
     <title>{title}</title>
     {lines}</svg>
     """

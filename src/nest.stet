@@ -5,35 +5,42 @@ import ./job { Item, Job, Quantity }
 import ./liner { Footprint, Liner, Spot }
 import ./plan { LeftOver, Plan, Pocket, Reason }
 import ./stencil { Stencil }
+import ./strategy { Strategy }
 
+// Returns the plan of the first strategy that leaves the fewest items over.
 pub fn nest(job: Job) -> Plan {
   claim result.accounts_for_every_item(job)
   claim every pocket in result.pockets { pocket.has_fewest_layers(job) }
   claim audit.is_safe_to_cut(job, result)
 
   stencils = parallel.map(job.items, item => stencil.for_item(item, job.margins))
-  best = attempt(job, stencils)
+  strategies = strategy.by_preference()
+  var best = attempt(job, stencils, strategies[0])
+  for next in strategies[1..] {
+    if not best.left_over.any(left => left.reason is :no_room) { break }
+    rival = attempt(job, stencils, next)
+    if rival.pockets.size > best.pockets.size { best = rival }
+  }
+
   if not audit.is_safe_to_cut(job, best) { panic("the nesting broke a wall or a clearance") }
   best
 }
 
 // `stencils` has the choice of notches for each of the job's items.
-fn attempt(job: Job, stencils: [List<Stencil>]) -> Plan {
+fn attempt(job: Job, stencils: [List<Stencil>], how: Strategy) -> Plan {
   claim result.accounts_for_every_item(job)
   claim every pocket in result.pockets { pocket.has_fewest_layers(job) }
 
-  var liners = job.drawers.map(drawer => Liner.new(drawer, job.margins.wall, :from_back))
+  var liners = job.drawers.map(drawer => Liner.new(drawer, job.margins.wall, how.sweep))
   var pockets = List<Pocket>(), waiting = job.items.map(item => item.quantity)
-  order =
-    List.filled_by(job.items.size, item => item).sorted_by(item => -stencils[item][0].cut.area())
-  for item in order {
+  for item in how.order.arrange(job, stencils) {
     invariant adds_up(job, pockets, waiting)
 
     for drawer in 0..job.drawers.size {
       invariant adds_up(job, pockets, waiting)
 
       layers = job.drawers[drawer].layers_for(job.items[item].thickness) else continue
-      for shape in fill(edit liners[drawer], stencils[item], 90, waiting[item]) {
+      for shape in fill(edit liners[drawer], stencils[item], how.step, waiting[item]) {
         invariant adds_up(job, pockets, waiting)
 
         pockets.push(Pocket { item, drawer, layers, shape })

@@ -36,6 +36,17 @@ test "an item that's longer than the drawer lies from corner to corner" {
   expect plan_for([drawer(300, 130)], [bar(298)]).left_over == []
 }
 
+test "a thin item gives way to one that needs the only deep drawer" {
+  found =
+    plan_for([drawer(120, 45, [30]), drawer(120, 45, [10])], [bar(100, 1, 10), bar(90, 1, 30)])
+  expect found.pockets.map(pocket => (pocket.item, pocket.drawer)) == [(1, 0), (0, 1)]
+}
+
+test "items lie square when there's room" {
+  found = plan_for([drawer(300, 300)], [bar(100, 6)])
+  expect found.pockets.map(pocket => pocket.shape.outline.bounds().height()) == [10_000; 6]
+}
+
 type Few = Int where 0 <= it <= 4
 type Thickness = Int where 1 <= it <= 12
 type Side = Int where 40 <= it <= 160

@@ -20,11 +20,10 @@ fn Sweep.view(self, point: Point) -> Point {
 data Span { from: Int, to: Int }
 
 // `room` and `free` are in the sweep's view, and begin inside the wall at the liner's edge.
-pub type Liner { sweep: Sweep, wall: Int, room: Point, free: List<List<Span>> }
+pub type Liner { pub readonly sweep: Sweep, wall: Int, room: Point, free: List<List<Span>> }
 
-// A cut as one liner sees it. Free foam only shrinks, so once the cut has failed to fit at a band
-// it never will, and each search resumes at `next_band`.
-pub type Footprint { bounds: Bounds, bands: List<List<Span>>, next_band: Int = 0 }
+// A cut as any liner with the same sweep sees it.
+pub type Footprint { bounds: Bounds, bands: List<List<Span>> }
 
 // Moving the cut by `offset` puts it in free foam. It then ends `reach` along the sweep, and begins
 // `across` from the side.
@@ -36,34 +35,34 @@ pub fn Liner.new(drawer: Drawer, wall: Int, sweep: Sweep) -> Liner {
   Liner { sweep, wall, room, free: List.filled(max(room.y, 0).ceil_div(band), whole) }
 }
 
-// Whether the cut would fit if the liner were empty.
-pub fn Liner.could_hold(self, cut: Polygon) -> Bool {
-  bounds = cut.bounds()
+// Whether a cut with these bounds would fit if the liner were empty.
+pub fn Liner.could_hold(self, bounds: Bounds) -> Bool {
   size = @sweep.view(Point(bounds.width(), bounds.height()))
   size.x <= @room.x and size.y <= @room.y
 }
 
-pub fn Liner.footprint(self, cut: Polygon) -> Footprint {
-  viewed = cut.map(corner => @sweep.view(corner))
+pub fn Sweep.footprint(self, cut: Polygon) -> Footprint {
+  viewed = cut.map(corner => @view(corner))
   bounds = viewed.bounds()
   shape = viewed.map(corner => corner.minus(Point(bounds.left, bounds.top)))
   Footprint { bounds, bands: slice(shape, 0, bounds.height().ceil_div(band)) }
 }
 
-// Returns the spot with the least reach, unless that's beyond `max_reach`.
-pub fn Liner.find_spot(self, edit footprint: Footprint, max_reach: Int) -> Spot? {
+// Returns the spot with the least reach, unless that's beyond `max_reach`. Free foam only shrinks,
+// so the next search for this footprint can resume where this one leaves `next_band`.
+pub fn Liner.find_spot(self, footprint: Footprint, edit next_band: Int, max_reach: Int) -> Spot? {
   bounds = footprint.bounds
   var probe = 0
   loop {
-    top = footprint.next_band * band
+    top = next_band * band
     reach = top + bounds.height()
     if reach > min(@room.y, max_reach) { return none }
-    if slide(footprint.bands, @free[footprint.next_band..], edit probe) is some(across) {
+    if slide(footprint.bands, @free[next_band..], edit probe) is some(across) {
       offset = Point(@wall + across - bounds.left, @wall + top - bounds.top)
       return Spot { offset: @sweep.view(offset), reach, across }
     }
 
-    footprint.next_band += 1
+    next_band += 1
   }
 }
 
@@ -73,8 +72,10 @@ fn slide(shape: [List<Span>], free: [List<Span>], edit probe: Int) -> Int? {
   var shift = 0, settled = 0
   while settled < shape.size {
     before = shift
+    gaps = free[probe]
     for span in shape[probe] {
-      gap = try free[probe].first_where(gap => max(shift, gap.from - span.from) + span.to <= gap.to)
+      ahead = gaps[gaps.partition_point(gap => gap.to < shift + span.to)..]
+      gap = try ahead.first_where(gap => gap.to - gap.from >= span.to - span.from)
       shift = max(shift, gap.from - span.from)
     }
 

@@ -2,8 +2,8 @@ import ./gaps
 import ./shapes { Spoke, drawer, fork, rectangle, star }
 
 fn Liner.place(edit self, cut: Polygon) -> Polygon? {
-  var footprint = @footprint(cut)
-  spot = try @find_spot(edit footprint, Int.max_value())
+  var next_band = 0
+  spot = try @find_spot(@sweep.footprint(cut), edit next_band, Int.max_value())
   placed = cut.map(corner => corner.plus(spot.offset))
   @reserve(placed)
   placed
@@ -12,10 +12,10 @@ fn Liner.place(edit self, cut: Polygon) -> Polygon? {
 test "a cut may fill the liner right up to its wall" {
   var liner = Liner.new(drawer(100, 50), 5000, each(Sweep.all))
   for cut in [rectangle(0, 0, 91, 40), rectangle(0, 0, 90, 41)] {
-    expect not liner.could_hold(cut) and liner.place(cut) is none
+    expect not liner.could_hold(cut.bounds()) and liner.place(cut) is none
   }
 
-  expect liner.could_hold(rectangle(0, 0, 90, 40))
+  expect liner.could_hold(rectangle(0, 0, 90, 40).bounds())
   expect liner.place(rectangle(-90, 0, 0, 40)) == rectangle(5, 5, 95, 45)
   expect liner.place(rectangle(0, 0, 1, 1)) is none
 }

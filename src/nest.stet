@@ -1,8 +1,9 @@
 // Turns and nests the items. Each goes in the first drawer that's deep enough and has room.
 import parallel
 import ./audit
+import ./geometry { Bounds }
 import ./job { Item, Job, Quantity }
-import ./liner { Footprint, Liner, Spot }
+import ./liner { Footprint, Liner, Sweep }
 import ./plan { LeftOver, Plan, Pocket, Reason }
 import ./stencil { Stencil }
 import ./strategy { Strategy }
@@ -16,10 +17,10 @@ pub fn nest(job: Job) -> Plan {
   stencils = parallel.map(job.items, item => stencil.for_item(item, job.margins))
   strategies = strategy.by_preference()
   var best = attempt(job, stencils, strategies[0])
-  for next in strategies[1..] {
-    if not best.left_over.any(left => left.reason is :no_room) { break }
-    rival = attempt(job, stencils, next)
-    if rival.pockets.size > best.pockets.size { best = rival }
+  if best.left_over.any(left => left.reason is :no_room) {
+    for rival in parallel.map(strategies[1..], how => attempt(job, stencils, how)) {
+      if rival.pockets.size > best.pockets.size { best = rival }
+    }
   }
 
   if not audit.is_safe_to_cut(job, best) { panic("the nesting broke a wall or a clearance") }
@@ -34,14 +35,15 @@ fn attempt(job: Job, stencils: [List<Stencil>], how: Strategy) -> Plan {
   var liners = job.drawers.map(drawer => Liner.new(drawer, job.margins.wall, how.sweep))
   var pockets = List<Pocket>(), waiting = job.items.map(item => item.quantity)
   for item in how.order.arrange(job, stencils) {
-    invariant adds_up(job, pockets, waiting)
+    invariant is_sound_so_far(job, pockets, waiting)
 
+    poses = turn(stencils[item], how.step, how.sweep, _ => true)
     for drawer in 0..job.drawers.size {
-      invariant adds_up(job, pockets, waiting)
+      invariant is_sound_so_far(job, pockets, waiting)
 
       layers = job.drawers[drawer].layers_for(job.items[item].thickness) else continue
-      for shape in fill(edit liners[drawer], stencils[item], how.step, waiting[item]) {
-        invariant adds_up(job, pockets, waiting)
+      for shape in fill(edit liners[drawer], stencils[item], poses, waiting[item]) {
+        invariant is_sound_so_far(job, pockets, waiting)
 
         pockets.push(Pocket { item, drawer, layers, shape })
         waiting[item] -= 1
@@ -53,24 +55,45 @@ fn attempt(job: Job, stencils: [List<Stencil>], how: Strategy) -> Plan {
   Plan { pockets, left_over: list_left_over(job, stencils, waiting) }
 }
 
-spec fn adds_up(job: Job, pockets: [Pocket], waiting: [Quantity]) -> Bool {
-  waiting.size == job.items.size and every index, item in job.items {
-    pockets.count(pocket => pocket.item == index) + waiting[index] == item.quantity
-  }
+spec fn is_sound_so_far(job: Job, pockets: [Pocket], waiting: [Quantity]) -> Bool {
+  waiting.size == job.items.size
+    and (every pocket in pockets { pocket.has_fewest_layers(job) })
+    and every index, item in job.items {
+      pockets.count(pocket => pocket.item == index) + waiting[index] == item.quantity
+    }
 }
 
 // One way to lay an item down.
-data Pose { stencil: Stencil, footprint: Footprint }
+data Pose { stencil: Stencil, bounds: Bounds, footprint: Footprint }
 
-// Places as many copies of one item as fit, up to `wanted`.
-fn fill(edit liner: Liner, stencils: [Stencil], step: Int, wanted: Int) -> List<Stencil> {
-  var placed = List<Stencil>()
-  if wanted == 0 { return placed }
+// Returns the poses that fit, at each multiple of `step` degrees.
+fn turn(stencils: [Stencil], step: Int, sweep: Sweep, fits: fn(Bounds) -> Bool) -> List<Pose> {
+  var poses = List<Pose>()
+  for degrees in 0..360 by step {
+    for upright in stencils {
+      turned = upright.turned(degrees)
+      bounds = turned.cut.bounds()
+      if not fits(bounds) { continue }
+      poses.push(Pose { footprint: sweep.footprint(turned.cut), bounds, stencil: turned })
+    }
+  }
 
-  var poses = turns_that_fit(liner, stencils, step)
-    .map(turned => Pose { stencil: turned, footprint: liner.footprint(turned.cut) })
+  poses
+}
+
+// Places as many copies of one item as fit, up to `wanted`. An item that's too long for the liner
+// in all its usual poses may still fit on a slant.
+fn fill(edit liner: Liner, stencils: [Stencil], usual: [Pose], wanted: Int) -> List<Stencil> {
+  if wanted == 0 { return [] }
+  if usual.any(pose => liner.could_hold(pose.bounds)) { return place(edit liner, usual, wanted) }
+  slanted = turn(stencils, 1, liner.sweep, bounds => liner.could_hold(bounds))
+  place(edit liner, slanted, wanted)
+}
+
+fn place(edit liner: Liner, poses: [Pose], wanted: Int) -> List<Stencil> {
+  var placed = List<Stencil>(), next_bands = List.filled(poses.size, 0)
   while placed.size < wanted {
-    shape = best_fit(liner, edit poses) else break
+    shape = best_fit(liner, poses, edit next_bands) else break
     liner.reserve(shape.cut)
     placed.push(shape)
   }
@@ -79,30 +102,17 @@ fn fill(edit liner: Liner, stencils: [Stencil], step: Int, wanted: Int) -> List<
 }
 
 // Chooses the pose that reaches least far into the liner. A tie goes to the one nearest the side.
-fn best_fit(liner: Liner, edit poses: [Pose]) -> Stencil? {
+fn best_fit(liner: Liner, poses: [Pose], edit next_bands: [Int]) -> Stencil? {
   var best: Stencil? = none, to_beat = (Int.max_value(), 0)
-  for edit pose in poses {
-    Spot { offset, reach, across } = liner.find_spot(edit pose.footprint, to_beat.0) else continue
-    if (reach, across) < to_beat {
-      to_beat = (reach, across)
-      best = pose.stencil.map(point => point.plus(offset))
+  for index, pose in poses {
+    spot = liner.find_spot(pose.footprint, edit next_bands[index], to_beat.0) else continue
+    if (spot.reach, spot.across) < to_beat {
+      to_beat = (spot.reach, spot.across)
+      best = pose.stencil.map(point => point.plus(spot.offset))
     }
   }
 
   best
-}
-
-// Turns by multiples of `step` degrees. If the item only fits on a slant, every degree is tried.
-fn turns_that_fit(liner: Liner, stencils: [Stencil], step: Int) -> List<Stencil> {
-  var fitting = List<Stencil>()
-  for degrees in 0..360 by step {
-    for upright in stencils {
-      turned = upright.turned(degrees)
-      if liner.could_hold(turned.cut) { fitting.push(turned) }
-    }
-  }
-
-  if fitting.is_empty() and step > 1 { turns_that_fit(liner, stencils, 1) } else { fitting }
 }
 
 fn list_left_over(job: Job, stencils: [List<Stencil>], waiting: [Quantity]) -> List<LeftOver> {
@@ -127,7 +137,12 @@ fn why_left_over(job: Job, item: Item, stencils: [Stencil]) -> Reason {
   for drawer in job.drawers {
     if drawer.layers_for(item.thickness) is none { continue }
     empty = Liner.new(drawer, job.margins.wall, :from_back)
-    if not turns_that_fit(empty, stencils, 90).is_empty() { return :no_room }
+    for degrees in 0..180 {
+      if stencils.any(shape => empty.could_hold(shape.cut.turned(degrees).bounds())) {
+        return :no_room
+      }
+    }
+
     reason = :too_large
   }
 

@@ -1,0 +1,20 @@
+#!/bin/sh
+# Runs the largest drawer, outline and quantity, with the smallest margins and with the largest.
+set -eu
+
+for margins in '"clearance": 0, "wall": 0.1, "finger": 0.1' \
+  '"clearance": 1000, "wall": 1000, "finger": 1000'; do
+  cat > job.json <<END
+{$margins,
+ "drawers": [{"name": "Hangar", "width": 10000, "length": 10000, "layers": [10000]}],
+ "items": [
+  {"name": "Wing", "thickness": 1, "outline": "M -10000,-10000 H 10000 V 10000"},
+  {"name": "Door", "thickness": 10000, "quantity": 1000000, "outline": "M 0,0 H 4000 V 4000 H 0"}]}
+END
+  code=0
+  "$PROGRAM" job.json sheets > out || code=$?
+  test "$code" = 1
+  pockets=$(grep -c '<polygon' sheets/drawer-1-layer-1.svg)
+  grep -qF "  $((1000000 - pockets)) × Door: no room left" out
+  grep -qF '  1 × Wing: too large' out
+done

@@ -88,3 +88,45 @@ fn is_clear(segment: Segment, point: Point, gap: Gap) -> Bool {
   across = i128(run.cross(from_start))
   across * across >= i128(gap * gap) * run.dot(run)
 }
+
+// `is_clear` misses no spot on the segment, such as the one that's part / whole of the way along.
+pub proof fn is_clear_all_along(segment: Segment, point: Point, gap: Gap, part: Int, whole: Int) {
+  require 0 <= part <= whole, is_clear(segment, point, gap)
+  claim norm(
+    (point.x - segment.from.x) * whole - (segment.to.x - segment.from.x) * part,
+    (point.y - segment.from.y) * whole - (segment.to.y - segment.from.y) * part,
+  ) >= gap * gap * whole * whole
+
+  (x, y) = (point.x - segment.from.x, point.y - segment.from.y)
+  (dx, dy) = (segment.to.x - segment.from.x, segment.to.y - segment.from.y)
+  if x * dx + y * dy <= 0 {
+    moving_away(x, y, dx, dy, gap, part, whole)
+  } else if (x - dx) * dx + (y - dy) * dy >= 0 {
+    moving_away(x - dx, y - dy, -dx, -dy, gap, whole - part, whole)
+  } else {
+    passing_by(x, y, dx, dy, gap, part, whole)
+  }
+}
+
+spec fn norm(x: Int, y: Int) -> Int { x * x + y * y }
+
+proof fn moving_away(x: Int, y: Int, dx: Int, dy: Int, gap: Int, part: Int, whole: Int) {
+  require part >= 0, whole >= 0, x * dx + y * dy <= 0, norm(x, y) >= gap * gap
+  claim norm(x * whole - dx * part, y * whole - dy * part) >= gap * gap * whole * whole
+
+  prove norm(x, y) * (whole * whole) >= gap * gap * (whole * whole)
+  prove (x * dx + y * dy) * (whole * part) <= 0
+  prove norm(dx * part, dy * part) >= 0
+}
+
+proof fn passing_by(x: Int, y: Int, dx: Int, dy: Int, gap: Int, part: Int, whole: Int) {
+  require norm(dx, dy) > 0, (dx * y - dy * x) * (dx * y - dy * x) >= gap * gap * norm(dx, dy)
+  claim norm(x * whole - dx * part, y * whole - dy * part) >= gap * gap * whole * whole
+
+  (u, v) = (x * whole - dx * part, y * whole - dy * part)
+  (along, across) = (u * dx + v * dy, dx * y - dy * x)
+  prove norm(u, v) * norm(dx, dy) == along * along + across * across * (whole * whole)
+  prove across * across * (whole * whole) >= gap * gap * norm(dx, dy) * (whole * whole)
+  prove along * along >= 0
+  prove norm(u, v) * norm(dx, dy) >= gap * gap * whole * whole * norm(dx, dy)
+}

@@ -3,6 +3,8 @@
 ## Open questions
 - **May a pocket go through the bottom layer?** The spec doesn't say. It may, and the item then rests on the drawer's floor. A base sheet that must stay whole is left out of the job's `layers`.
 - **Does the minimum wall apply at the liner's edge, and inside one pocket,** as between a fork's tines? The spec only says "between them". Thin foam tears wherever it is, so it applies to both.
+- **Should a notch avoid a knife's cutting edge?** An outline doesn't say which edge is sharp, so it doesn't. A supervisor can steer the notch by giving a `balance` on the handle.
+- **Should the sheets allow for the width of the cut?** They don't. Lines are where the foam should end, so set the cutter's own offset, or add its kerf to `wall`.
 
 ## Rules that must always hold
 1. Every item gets exactly one pocket, or is listed as left over.
@@ -11,3 +13,14 @@
 4. Every item drops into its pocket the right way up, with the clearance all round.
 5. Every pocket has a notch near the item's balance point, where a finger fits beside the item.
 6. The sheets in a folder all come from one run, so the layers line up and match the checking picture.
+
+## Other rules
+- An item goes in the first listed drawer that's deep enough and has room. "Fewest layers" is counted in that drawer, from the top.
+- The nesting is greedy, so "no room left" doesn't mean that no arrangement exists. Of twelve strategies, the first that leaves the fewest items over wins. The same job always gives the same drawings.
+- Items lie square to the drawer, unless steps of 15° place more of them. One that fits a drawer only on a slant is tried at every whole degree. An outline that was traced askew is squared up first.
+- A notch is at the nearest place to the balance point that a finger can slide to from outside the outline. It may be on the opposite side instead, if that's at most half a finger further away.
+- A notch is part of its pocket's cut, and is as deep.
+- A pocket is about 0.1 mm larger all round than the clearance asks, so that rounding never makes it tight.
+- Foam within one pocket that would be thinner than the wall, or held only by such a neck, is cut out.
+- Pockets are numbered by drawer and then in the job's order of items, and no number repeats in a job.
+- Every layer gets a sheet and every drawer a picture, even with no pockets. Every picture lists what's left over.

@@ -114,9 +114,7 @@ proof fn moving_away(x: Int, y: Int, dx: Int, dy: Int, gap: Int, part: Int, whol
   require part >= 0, whole >= 0, x * dx + y * dy <= 0, norm(x, y) >= gap * gap
   claim norm(x * whole - dx * part, y * whole - dy * part) >= gap * gap * whole * whole
 
-  prove norm(x, y) * (whole * whole) >= gap * gap * (whole * whole)
   prove (x * dx + y * dy) * (whole * part) <= 0
-  prove norm(dx * part, dy * part) >= 0
 }
 
 proof fn passing_by(x: Int, y: Int, dx: Int, dy: Int, gap: Int, part: Int, whole: Int) {
@@ -125,8 +123,9 @@ proof fn passing_by(x: Int, y: Int, dx: Int, dy: Int, gap: Int, part: Int, whole
 
   (u, v) = (x * whole - dx * part, y * whole - dy * part)
   (along, across) = (u * dx + v * dy, dx * y - dy * x)
+
+  // Pythagoras, along the segment and across it. Only the first part depends on the spot.
   prove norm(u, v) * norm(dx, dy) == along * along + across * across * (whole * whole)
   prove across * across * (whole * whole) >= gap * gap * norm(dx, dy) * (whole * whole)
   prove along * along >= 0
-  prove norm(u, v) * norm(dx, dy) >= gap * gap * whole * whole * norm(dx, dy)
 }

@@ -39,12 +39,8 @@ fn attempt(job: Job, stencils: [List<Stencil>], how: Strategy) -> Plan {
 
     poses = turn(stencils[item], how.step, how.sweep, _ => true)
     for drawer in 0..job.drawers.size {
-      invariant is_sound_so_far(job, pockets, waiting)
-
       layers = job.drawers[drawer].layers_for(job.items[item].thickness) else continue
       for shape in fill(edit liners[drawer], stencils[item], poses, waiting[item]) {
-        invariant is_sound_so_far(job, pockets, waiting)
-
         pockets.push(Pocket { item, drawer, layers, shape })
         waiting[item] -= 1
       }

@@ -1,8 +1,45 @@
 // Exact tests of the gaps between shapes. They use only whole numbers, and none of the rounded
 // distances that pockets are drawn with, so they can judge those pockets.
+part proofs/segments
+
 import ./geometry { Bounds, Point, Polygon, Segment }
 
 pub type Gap = Int where it > 0
+
+// A spot on each of two segments, as fractions of the way along them. These numbers have no limit.
+pub spec data Spots { on_a: Int, on_b: Int, whole: Int }
+
+// Every spot on one segment is at least `gap` from every spot on the other.
+pub spec fn segments_keep_gap(a: Segment, b: Segment, gap: Int) -> Bool {
+  opaque
+  every spots: Spots {
+    if 0 <= spots.on_a <= spots.whole and 0 <= spots.on_b <= spots.whole {
+      spots_keep_gap(a, b, gap, spots.on_a, spots.on_b, spots.whole)
+    }
+  }
+}
+
+// Lengths are multiplied by `whole`, which keeps them whole numbers.
+pub spec fn spots_keep_gap(
+  a: Segment,
+  b: Segment,
+  gap: Int,
+  on_a: Int,
+  on_b: Int,
+  whole: Int,
+) -> Bool {
+  opaque
+  norm(
+    between(a.from.x, a.to.x, on_a, whole) - between(b.from.x, b.to.x, on_b, whole),
+    between(a.from.y, a.to.y, on_a, whole) - between(b.from.y, b.to.y, on_b, whole),
+  ) >= gap * gap * whole * whole
+}
+
+spec fn between(from: Int, to: Int, part: Int, whole: Int) -> Int {
+  from * whole + (to - from) * part
+}
+
+spec fn norm(x: Int, y: Int) -> Int { x * x + y * y }
 
 // Whether neither shape is inside the other, and they're at least `gap` apart everywhere.
 pub fn are_apart(a: Polygon, b: Polygon, gap: Gap) -> Bool {
@@ -62,6 +99,14 @@ fn are_boundaries_apart(a: Polygon, b: Polygon, gap: Gap) -> Bool {
 
 // Two segments that don't cross are nearest at an end of one of them.
 fn are_segments_apart(a: Segment, b: Segment, gap: Gap) -> Bool {
+  claim if result { segments_keep_gap(a, b, gap) } by {
+    if are_bounds_apart(a.bounds(), b.bounds(), gap) {
+      bounds_keep_gap(a, b, a.bounds(), b.bounds(), gap)
+    } else {
+      ends_keep_gap(a, b, gap)
+    }
+  }
+
   if are_bounds_apart(a.bounds(), b.bounds(), gap) { return true }
   if straddles(a, b) and straddles(b, a) { return false }
   is_clear(a, b.from, gap)
@@ -75,6 +120,8 @@ fn straddles(segment: Segment, line: Segment) -> Bool {
 }
 
 fn side(line: Segment, point: Point) -> Int {
+  claim result == turn(line, point).sign()
+
   line.to.minus(line.from).cross(point.minus(line.from)).sign()
 }
 
@@ -87,45 +134,4 @@ fn is_clear(segment: Segment, point: Point, gap: Gap) -> Bool {
 
   across = i128(run.cross(from_start))
   across * across >= i128(gap * gap) * run.dot(run)
-}
-
-// `is_clear` misses no spot on the segment, such as the one that's part / whole of the way along.
-pub proof fn is_clear_all_along(segment: Segment, point: Point, gap: Gap, part: Int, whole: Int) {
-  require 0 <= part <= whole, is_clear(segment, point, gap)
-  claim norm(
-    (point.x - segment.from.x) * whole - (segment.to.x - segment.from.x) * part,
-    (point.y - segment.from.y) * whole - (segment.to.y - segment.from.y) * part,
-  ) >= gap * gap * whole * whole
-
-  (x, y) = (point.x - segment.from.x, point.y - segment.from.y)
-  (dx, dy) = (segment.to.x - segment.from.x, segment.to.y - segment.from.y)
-  if x * dx + y * dy <= 0 {
-    moving_away(x, y, dx, dy, gap, part, whole)
-  } else if (x - dx) * dx + (y - dy) * dy >= 0 {
-    moving_away(x - dx, y - dy, -dx, -dy, gap, whole - part, whole)
-  } else {
-    passing_by(x, y, dx, dy, gap, part, whole)
-  }
-}
-
-spec fn norm(x: Int, y: Int) -> Int { x * x + y * y }
-
-proof fn moving_away(x: Int, y: Int, dx: Int, dy: Int, gap: Int, part: Int, whole: Int) {
-  require part >= 0, whole >= 0, x * dx + y * dy <= 0, norm(x, y) >= gap * gap
-  claim norm(x * whole - dx * part, y * whole - dy * part) >= gap * gap * whole * whole
-
-  prove (x * dx + y * dy) * (whole * part) <= 0
-}
-
-proof fn passing_by(x: Int, y: Int, dx: Int, dy: Int, gap: Int, part: Int, whole: Int) {
-  require norm(dx, dy) > 0, (dx * y - dy * x) * (dx * y - dy * x) >= gap * gap * norm(dx, dy)
-  claim norm(x * whole - dx * part, y * whole - dy * part) >= gap * gap * whole * whole
-
-  (u, v) = (x * whole - dx * part, y * whole - dy * part)
-  (along, across) = (u * dx + v * dy, dx * y - dy * x)
-
-  // Pythagoras, along the segment and across it. Only the first part depends on the spot.
-  prove norm(u, v) * norm(dx, dy) == along * along + across * across * (whole * whole)
-  prove across * across * (whole * whole) >= gap * gap * norm(dx, dy) * (whole * whole)
-  prove along * along >= 0
 }

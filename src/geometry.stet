@@ -62,6 +62,10 @@ pub fn Segment.bounds(self) -> Bounds {
   }
 }
 
+pub spec fn Bounds.holds(self, point: Point) -> Bool {
+  @left <= point.x <= @right and @top <= point.y <= @bottom
+}
+
 pub fn Bounds.width(self) -> Int { @right - @left }
 pub fn Bounds.height(self) -> Int { @bottom - @top }
 

@@ -1,10 +1,15 @@
 // Measures a finished plan. The nesting works with approximate shapes, and this doesn't trust it.
 import ./gaps
 import ./job { Drawer, Job, Margins }
-import ./plan { Plan, Pocket }
+import ./plan { Plan, Pocket, keep_walls }
 import ./stencil { Stencil }
 
 pub fn is_safe_to_cut(job: Job, plan: Plan) -> Bool {
+  claim if result { keep_walls(plan.pockets, job.margins.wall) }
+  claim if result {
+    every pocket in plan.pockets { pocket.keeps_wall_from_edge(job) }
+  }
+
   wall = job.margins.wall
   plan.pockets.all(pocket => holds_item_and_finger(pocket.shape, job.margins))
     and plan.pockets.all(pocket => keeps_edge_wall(pocket.shape, job.drawers[pocket.drawer], wall))
@@ -27,10 +32,26 @@ fn keeps_edge_wall(shape: Stencil, drawer: Drawer, wall: Int) -> Bool {
 }
 
 fn keep_walls_between(pockets: [Pocket], wall: gaps.Gap) -> Bool {
+  claim if result { keep_walls(pockets, wall) }
+
   bounds = pockets.map(pocket => pocket.shape.cut.bounds())
   for i, pocket in pockets {
+    invariant keep_walls(pockets[..i], wall)
+
     for j in 0..i {
-      if gaps.are_bounds_apart(bounds[i], bounds[j], wall) { continue }
+      invariant every other in pockets[..j] { pocket.keeps_wall_from(other, wall) }
+
+      if gaps.are_bounds_apart(bounds[i], bounds[j], wall) {
+        proof gaps.apart_by_bounds(
+          pocket.shape.cut,
+          pockets[j].shape.cut,
+          bounds[i],
+          bounds[j],
+          wall,
+        )
+        continue
+      }
+
       other = pockets[j]
       if pocket.drawer != other.drawer { continue }
       if not gaps.are_apart(pocket.shape.cut, other.shape.cut, wall) { return false }

@@ -1,10 +1,18 @@
 // Exact tests of the gaps between shapes. They use only whole numbers, and none of the rounded
 // distances that pockets are drawn with, so they can judge those pockets.
-part proofs/segments
+part proofs/segments, proofs/shapes
 
 import ./geometry { Bounds, Point, Polygon, Segment }
 
 pub type Gap = Int where it > 0
+
+// Every spot on one shape's boundary is at least `gap` from every spot on the other's.
+pub spec fn boundaries_keep_gap(a: Polygon, b: Polygon, gap: Int) -> Bool {
+  opaque
+  every edge in a.boundary() {
+    every other in b.boundary() { segments_keep_gap(edge, other, gap) }
+  }
+}
 
 // A spot on each of two segments, as fractions of the way along them. These numbers have no limit.
 pub spec data Spots { on_a: Int, on_b: Int, whole: Int }
@@ -43,6 +51,8 @@ spec fn norm(x: Int, y: Int) -> Int { x * x + y * y }
 
 // Whether neither shape is inside the other, and they're at least `gap` apart everywhere.
 pub fn are_apart(a: Polygon, b: Polygon, gap: Gap) -> Bool {
+  claim if result { boundaries_keep_gap(a, b, gap) }
+
   not encloses(a, b.corners[0])
     and not encloses(b, a.corners[0])
     and are_boundaries_apart(a, b, gap)
@@ -90,8 +100,11 @@ pub fn is_boundary_clear(shape: Polygon, point: Point, gap: Gap) -> Bool {
 }
 
 fn are_boundaries_apart(a: Polygon, b: Polygon, gap: Gap) -> Bool {
+  claim if result { boundaries_keep_gap(a, b, gap) }
+
   (others, bounds) = (b.edges(), b.bounds())
   a.edges().all(edge => {
+    proof edge_apart_by_bounds(edge, b, edge.bounds(), bounds, gap)
     are_bounds_apart(edge.bounds(), bounds, gap)
       or others.all(other => are_segments_apart(edge, other, gap))
   })

@@ -74,7 +74,19 @@ pub fn Polygon.edge(self, index: Size) -> Segment {
   Segment { from: @corners[index], to: @corners[next] }
 }
 
-pub fn Polygon.edges(self) -> List<Segment> { List.filled_by(@corners.size, index => @edge(index)) }
+pub fn Polygon.edges(self) -> List<Segment> {
+  claim result == @boundary()
+
+  List.filled_by(@corners.size, index => @edge(index))
+}
+
+// Each corner is joined to the next, and the last to the first.
+pub spec fn Polygon.boundary(self) -> [Segment] {
+  range_list(0, @corners.size).map(i => Segment {
+    from: @corners[i],
+    to: @corners[if i + 1 < @corners.size { i + 1 } else { 0 }],
+  })
+}
 
 pub fn Polygon.map(self, move: fn(Point) -> Point) -> Polygon {
   Polygon { corners: @corners.map(move) }
@@ -83,6 +95,8 @@ pub fn Polygon.map(self, move: fn(Point) -> Point) -> Polygon {
 pub fn Polygon.turned(self, degrees: Int) -> Polygon { @map(corner => corner.turned(degrees)) }
 
 pub fn Polygon.bounds(self) -> Bounds {
+  claim every corner in @corners { result.holds(corner) }
+
   var bounds = @edge(0).bounds()
   for corner in @corners {
     bounds.left = min(bounds.left, corner.x)

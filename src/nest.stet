@@ -12,6 +12,8 @@ import ./strategy { Strategy }
 pub fn nest(job: Job) -> Plan {
   claim result.accounts_for_every_item(job)
   claim every pocket in result.pockets { pocket.has_fewest_layers(job) }
+  claim plan.keep_walls(result.pockets, job.margins.wall)
+  claim every pocket in result.pockets { pocket.keeps_wall_from_edge(job) }
   claim audit.is_safe_to_cut(job, result)
 
   stencils = parallel.map(job.items, item => stencil.for_item(item, job.margins))

@@ -1,4 +1,5 @@
 // Where every item goes. Items and drawers are named by their positions in the job.
+import ./gaps
 import ./job { Job, Quantity }
 import ./stencil { Stencil }
 
@@ -31,4 +32,24 @@ pub spec fn Pocket.has_fewest_layers(self, job: Job) -> Bool {
   @item < job.items.size
     and @drawer < job.drawers.size
     and job.drawers[@drawer].is_fewest(@layers, job.items[@item].thickness)
+}
+
+// Any two pockets in a drawer, with their notches, have a wall between them.
+pub spec fn keep_walls(pockets: [Pocket], wall: Int) -> Bool {
+  every i, pocket in pockets {
+    every j in 0..i { pocket.keeps_wall_from(pockets[j], wall) }
+  }
+}
+
+pub spec fn Pocket.keeps_wall_from(self, other: Pocket, wall: Int) -> Bool {
+  @drawer != other.drawer or gaps.boundaries_keep_gap(@shape.cut, other.shape.cut, wall)
+}
+
+// A cut runs straight from corner to corner, so it's nearest the liner's edge at one of those.
+pub spec fn Pocket.keeps_wall_from_edge(self, job: Job) -> Bool {
+  drawer = job.drawers.get(@drawer) else return false
+  every corner in @shape.cut.corners {
+    min(min(corner.x, drawer.width - corner.x), min(corner.y, drawer.length - corner.y))
+      >= job.margins.wall
+  }
 }

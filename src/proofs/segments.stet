@@ -40,10 +40,14 @@ proof fn passing_by(x: Int, y: Int, dx: Int, dy: Int, gap: Int, part: Int, whole
   prove along * along >= 0
 }
 
+spec fn lie_apart(a: Bounds, b: Bounds, gap: Int) -> Bool {
+  max(max(b.left - a.right, a.left - b.right), max(b.top - a.bottom, a.top - b.bottom)) >= gap
+}
+
 // Segments whose bounds are a gap apart in x or in y are at least that far apart.
 proof fn bounds_keep_gap(a: Segment, b: Segment, around_a: Bounds, around_b: Bounds, gap: Gap) {
   require around_a.holds(a.from), around_a.holds(a.to), around_b.holds(b.from), around_b.holds(b.to)
-  require are_bounds_apart(around_a, around_b, gap)
+  require lie_apart(around_a, around_b, gap)
   claim segments_keep_gap(a, b, gap)
 
   prove every spots: Spots {

@@ -1,10 +1,43 @@
 // Exact tests of the gaps between shapes. They use only whole numbers, and none of the rounded
 // distances that pockets are drawn with, so they can judge those pockets.
-part proofs/segments, proofs/shapes
+part proofs/segments, proofs/shapes, proofs/inside
 
 import ./geometry { Bounds, Point, Polygon, Segment }
 
 pub type Gap = Int where it > 0
+
+// The shapes are a gap apart everywhere, and neither has a corner inside the other.
+pub spec fn keep_apart(a: Polygon, b: Polygon, gap: Int) -> Bool {
+  opaque
+  boundaries_keep_gap(a, b, gap)
+    and (every corner in b.corners { not is_inside(a, corner) })
+    and every corner in a.corners { not is_inside(b, corner) }
+}
+
+// Every corner of `inner` is inside `outer`, and their boundaries are a gap apart everywhere.
+pub spec fn keeps_around(outer: Polygon, inner: Polygon, gap: Int) -> Bool {
+  opaque
+  boundaries_keep_gap(outer, inner, gap)
+    and every corner in inner.corners { is_inside(outer, corner) }
+}
+
+// A ray to the right from a point that's inside crosses the boundary an odd number of times.
+pub spec fn is_inside(shape: Polygon, point: Point) -> Bool {
+  opaque
+  shape.boundary().count(edge => ray_crosses(edge, point)) % 2 == 1
+}
+
+spec fn ray_crosses(edge: Segment, point: Point) -> Bool {
+  (edge.from.y > point.y) != (edge.to.y > point.y)
+    and if edge.to.y > point.y { turn(edge, point) > 0 } else { turn(edge, point) < 0 }
+}
+
+// Positive if the point is to the right as one goes along the line, negative to the left, and 0 on
+// it.
+spec fn turn(line: Segment, point: Point) -> Int {
+  (line.to.x - line.from.x) * (point.y - line.from.y)
+    - (line.to.y - line.from.y) * (point.x - line.from.x)
+}
 
 // Every spot on one shape's boundary is at least `gap` from every spot on the other's.
 pub spec fn boundaries_keep_gap(a: Polygon, b: Polygon, gap: Int) -> Bool {
@@ -51,7 +84,11 @@ spec fn norm(x: Int, y: Int) -> Int { x * x + y * y }
 
 // Whether neither shape is inside the other, and they're at least `gap` apart everywhere.
 pub fn are_apart(a: Polygon, b: Polygon, gap: Gap) -> Bool {
-  claim if result { boundaries_keep_gap(a, b, gap) }
+  claim if result { keep_apart(a, b, gap) } by {
+    gap_is_mutual(a, b, gap)
+    corners_share_a_side(a, b, gap)
+    corners_share_a_side(b, a, gap)
+  }
 
   not encloses(a, b.corners[0])
     and not encloses(b, a.corners[0])
@@ -60,6 +97,8 @@ pub fn are_apart(a: Polygon, b: Polygon, gap: Gap) -> Bool {
 
 // Whether `inner` is inside `outer`, with at least `gap` to spare all round.
 pub fn surrounds(outer: Polygon, inner: Polygon, gap: Gap) -> Bool {
+  claim if result { keeps_around(outer, inner, gap) } by { corners_share_a_side(outer, inner, gap) }
+
   encloses(outer, inner.corners[0]) and are_boundaries_apart(outer, inner, gap)
 }
 
@@ -87,6 +126,8 @@ pub fn are_bounds_apart(a: Bounds, b: Bounds, gap: Gap) -> Bool {
 // A point is inside if a ray from it crosses an odd number of edges. One that's on the boundary may
 // count as either.
 pub fn encloses(shape: Polygon, point: Point) -> Bool {
+  claim result == is_inside(shape, point)
+
   crossings = shape.edges().count(edge => {
     (edge.from.y <= point.y < edge.to.y and side(edge, point) > 0)
       or (edge.to.y <= point.y < edge.from.y and side(edge, point) < 0)

@@ -34,7 +34,8 @@ pub spec fn Pocket.has_fewest_layers(self, job: Job) -> Bool {
     and job.drawers[@drawer].is_fewest(@layers, job.items[@item].thickness)
 }
 
-// Any two pockets in a drawer, with their notches, have a wall between them.
+// Any two pockets in a drawer, with their notches, have a wall between them, and neither is within
+// the other.
 pub spec fn keep_walls(pockets: [Pocket], wall: Int) -> Bool {
   every i, pocket in pockets {
     every j in 0..i { pocket.keeps_wall_from(pockets[j], wall) }
@@ -42,7 +43,7 @@ pub spec fn keep_walls(pockets: [Pocket], wall: Int) -> Bool {
 }
 
 pub spec fn Pocket.keeps_wall_from(self, other: Pocket, wall: Int) -> Bool {
-  @drawer != other.drawer or gaps.boundaries_keep_gap(@shape.cut, other.shape.cut, wall)
+  @drawer != other.drawer or gaps.keep_apart(@shape.cut, other.shape.cut, wall)
 }
 
 // A cut runs straight from corner to corner, so it's nearest the liner's edge at one of those.

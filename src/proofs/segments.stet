@@ -78,12 +78,6 @@ proof fn long_on_one_axis(x: Int, y: Int, length: Int) {
   claim norm(x, y) >= length * length
 }
 
-// Positive if the point is to the right of the line, negative to its left, and 0 on it.
-spec fn turn(line: Segment, point: Point) -> Int {
-  (line.to.x - line.from.x) * (point.y - line.from.y)
-    - (line.to.y - line.from.y) * (point.x - line.from.x)
-}
-
 spec fn has_ends_either_side(segment: Segment, line: Segment) -> Bool {
   turn(line, segment.from) < 0 < turn(line, segment.to)
     or turn(line, segment.to) < 0 < turn(line, segment.from)

@@ -6,7 +6,15 @@ pub proof fn apart_by_bounds(a: Polygon, b: Polygon, around_a: Bounds, around_b:
   require every corner in a.corners { around_a.holds(corner) }
   require every corner in b.corners { around_b.holds(corner) }
   require lie_apart(around_a, around_b, gap)
-  claim boundaries_keep_gap(a, b, gap)
+  claim keep_apart(a, b, gap)
+
+  prove every corner in b.corners { not is_inside(a, corner) } by {
+    outside_bounds(a, around_a, corner)
+  }
+
+  prove every corner in a.corners { not is_inside(b, corner) } by {
+    outside_bounds(b, around_b, corner)
+  }
 
   prove every edge in a.boundary() {
     every other in b.boundary() { segments_keep_gap(edge, other, gap) }
@@ -29,4 +37,35 @@ proof fn edge_apart_by_bounds(
   } by {
     bounds_keep_gap(edge, other, around_edge, around_shape, gap)
   }
+}
+
+proof fn gap_is_mutual(a: Polygon, b: Polygon, gap: Int) {
+  require boundaries_keep_gap(a, b, gap)
+  claim boundaries_keep_gap(b, a, gap)
+
+  prove every edge in b.boundary() {
+    every other in a.boundary() { segments_keep_gap(edge, other, gap) }
+  } by {
+    segment_gap_is_mutual(other, edge, gap)
+  }
+}
+
+proof fn segment_gap_is_mutual(a: Segment, b: Segment, gap: Int) {
+  require segments_keep_gap(a, b, gap)
+  claim segments_keep_gap(b, a, gap)
+
+  prove every spots: Spots {
+    if 0 <= spots.on_a <= spots.whole and 0 <= spots.on_b <= spots.whole {
+      spots_keep_gap(b, a, gap, spots.on_a, spots.on_b, spots.whole)
+    }
+  } by {
+    at_spots(a, b, gap, Spots { on_a: spots.on_b, on_b: spots.on_a, whole: spots.whole })
+  }
+}
+
+proof fn at_spots(a: Segment, b: Segment, gap: Int, spots: Spots) {
+  require segments_keep_gap(a, b, gap),
+    0 <= spots.on_a <= spots.whole,
+    0 <= spots.on_b <= spots.whole
+  claim spots_keep_gap(a, b, gap, spots.on_a, spots.on_b, spots.whole)
 }

@@ -1,8 +1,13 @@
 // Measures a finished plan. The nesting works with approximate shapes, and this doesn't trust it.
 import ./gaps
+import ./geometry { Polygon }
 import ./job { Drawer, Job, Margins }
 import ./plan { Plan, Pocket, keep_walls }
 import ./stencil { Stencil }
+
+// An outline is rounded to whole micrometres each time that it's turned. Two turns shift a corner
+// by less than this, measured from two other corners that have shifted too.
+const max_drift = 8
 
 pub fn is_safe_to_cut(job: Job, plan: Plan) -> Bool {
   claim if result { keep_walls(plan.pockets, job.margins.wall) }
@@ -11,14 +16,36 @@ pub fn is_safe_to_cut(job: Job, plan: Plan) -> Bool {
   }
 
   wall = job.margins.wall
-  plan.pockets.all(pocket => holds_item_and_finger(pocket.shape, job.margins))
+  plan.pockets.all(pocket => is_turned_copy(pocket.shape.outline, job.items[pocket.item].outline))
+    and plan.pockets.all(pocket => holds_item_and_finger(pocket.shape, job.margins))
     and plan.pockets.all(pocket => keeps_edge_wall(pocket.shape, job.drawers[pocket.drawer], wall))
     and keep_walls_between(plan.pockets, wall)
 }
 
+// Whether `placed` is `given`, turned and moved, but not stretched or mirrored. Each corner is
+// measured along and across the line from the first corner to the one that's furthest from it.
+fn is_turned_copy(placed: Polygon, given: Polygon) -> Bool {
+  if placed.corners.size != given.corners.size { return false }
+  spokes = given.corners.map(corner => corner.minus(given.corners[0]))
+  furthest = spokes.find_max_by(spoke => spoke.dot(spoke)) else panic("there's a corner")
+  (axis, placed_axis) = (spokes[furthest], placed.corners[furthest].minus(placed.corners[0]))
+  for index, spoke in spokes {
+    placed_spoke = placed.corners[index].minus(placed.corners[0])
+    along = i128(placed_axis.dot(placed_spoke) - axis.dot(spoke))
+    across = i128(placed_axis.cross(placed_spoke) - axis.cross(spoke))
+    if along * along + across * across > i128(axis.dot(axis)) * max_drift * max_drift {
+      return false
+    }
+  }
+
+  true
+}
+
+// The real item needs the clearance too. It may differ from the outline by the drift at a corner,
+// and by half as much again in its length.
 fn holds_item_and_finger(shape: Stencil, margins: Margins) -> Bool {
   gaps.find_crossing(shape.cut) is none
-    and gaps.surrounds(shape.cut, shape.outline, margins.clearance + 1)
+    and gaps.surrounds(shape.cut, shape.outline, margins.clearance + 2 * max_drift)
     and gaps.encloses(shape.cut, shape.notch)
     and not gaps.encloses(shape.outline, shape.notch)
     and gaps.is_boundary_clear(shape.cut, shape.notch, margins.finger / 2)

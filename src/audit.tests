@@ -1,12 +1,17 @@
 import ./geometry { Point }
-import ./shapes { at, drawer, polygon, rectangle, sound_shape, usual }
+import ./shapes { Spoke, at, drawer, item, polygon, rectangle, sound_shape, star, usual }
 
 fn pocket_at(x: Int, y: Int, in_drawer: Size = 0, shape: Stencil = sound_shape()) -> Pocket {
   Pocket { item: 0, drawer: in_drawer, layers: 1, shape: shape.map(p => p.plus(Point(x, y))) }
 }
 
-fn passes(pockets: [Pocket]) -> Bool {
-  job = Job { margins: usual, drawers: [drawer(200, 100), drawer(200, 100)], items: [] }
+fn passes(pockets: [Pocket], outline: Polygon = sound_shape().outline) -> Bool {
+  job = Job {
+    margins: usual,
+    drawers: [drawer(200, 100), drawer(200, 100)],
+    items: [item(outline)],
+  }
+
   is_safe_to_cut(job, Plan { pockets, left_over: [] })
 }
 
@@ -35,5 +40,38 @@ test "a tight pocket, a cramped notch and a tangled cut are refused" {
     Stencil { ..sound_shape(), notch: at(25, 60) },
     Stencil { ..sound_shape(), cut: polygon([(0, 0), (50, 0), (50, 45), (55, 40), (0, 40)]) },
   )
-  expect not passes([pocket_at(6000, 6000, shape: shape)])
+  expect not passes([pocket_at(6000, 6000, shape: shape)], shape.outline)
+}
+
+test "a sound pocket is refused if it was made for another shape than the job's item" {
+  blade = polygon([(2, 2), (48, 2), (30, 20), (2, 20)])
+  pockets = [pocket_at(6000, 6000, shape: Stencil { ..sound_shape(), outline: blade })]
+  expect passes(pockets, blade.turned(33).map(corner => corner.plus(at(-70, 400))))
+
+  other = each(
+    blade.map(corner => Point(-corner.x, corner.y)),
+    blade.map(corner => Point(corner.x * 1001 / 1000, corner.y)),
+    blade.map(corner => Point(corner.x, corner.y * 1001 / 1000)),
+    polygon([(2, 2), (48, 2), (30, 20), (2, 21)]),
+    polygon([(2, 2), (48, 2), (30, 20)]),
+    polygon([(2, 2), (48, 2), (30, 20), (2, 20), (0, 9)]),
+  )
+  expect not passes(pockets, other)
+}
+
+type Degrees = Int where 0 <= it < 360
+type Shrink = Int where 1 <= it <= 200
+
+test "an outline of any size is recognized after two turns, unless it's turned over" (
+  spokes: [Spoke; 7],
+  shrink: Shrink,
+  turns: [Degrees; 2],
+) {
+  large = star(spokes).map(corner => Point(corner.x * 300, corner.y * 300))
+  small = star(spokes).map(corner => Point(corner.x / shrink, corner.y / shrink))
+  for given in [large, small] {
+    expect is_turned_copy(given.turned(turns[0]).turned(turns[1]), given)
+  }
+
+  expect not is_turned_copy(large.map(corner => Point(corner.y, corner.x)).turned(turns[0]), large)
 }

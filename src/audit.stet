@@ -15,9 +15,15 @@ pub fn is_safe_to_cut(job: Job, plan: Plan) -> Bool {
     every pocket in plan.pockets { pocket.keeps_wall_from_edge(job) }
   }
 
+  claim if result {
+    every pocket in plan.pockets {
+      pocket.has_clearance(job.margins) and pocket.has_room_for_finger(job.margins)
+    }
+  }
+
   wall = job.margins.wall
   plan.pockets.all(pocket => is_turned_copy(pocket.shape.outline, job.items[pocket.item].outline))
-    and plan.pockets.all(pocket => holds_item_and_finger(pocket.shape, job.margins))
+    and plan.pockets.all(pocket => holds_item_and_finger(pocket, job.margins))
     and plan.pockets.all(pocket => keeps_edge_wall(pocket.shape, job.drawers[pocket.drawer], wall))
     and keep_walls_between(plan.pockets, wall)
 }
@@ -43,13 +49,25 @@ fn is_turned_copy(placed: Polygon, given: Polygon) -> Bool {
 
 // The real item needs the clearance too. It may differ from the outline by the drift at a corner,
 // and by half as much again in its length.
-fn holds_item_and_finger(shape: Stencil, margins: Margins) -> Bool {
+fn holds_item_and_finger(pocket: Pocket, margins: Margins) -> Bool {
+  claim if result { pocket.has_clearance(margins) } by {
+    gaps.keeps_smaller_gap(
+      pocket.shape.cut,
+      pocket.shape.outline,
+      margins.clearance + 2 * max_drift,
+      margins.clearance,
+    )
+  }
+
+  claim if result { pocket.has_room_for_finger(margins) }
+
+  (shape, radius) = (pocket.shape, margins.finger.ceil_div(2))
   gaps.find_crossing(shape.cut) is none
     and gaps.surrounds(shape.cut, shape.outline, margins.clearance + 2 * max_drift)
     and gaps.encloses(shape.cut, shape.notch)
     and not gaps.encloses(shape.outline, shape.notch)
-    and gaps.is_boundary_clear(shape.cut, shape.notch, margins.finger / 2)
-    and gaps.is_boundary_clear(shape.outline, shape.notch, margins.finger / 2)
+    and gaps.is_boundary_clear(shape.cut, shape.notch, radius)
+    and gaps.is_boundary_clear(shape.outline, shape.notch, radius)
 }
 
 fn keeps_edge_wall(shape: Stencil, drawer: Drawer, wall: Int) -> Bool {

@@ -47,6 +47,14 @@ pub spec fn boundaries_keep_gap(a: Polygon, b: Polygon, gap: Int) -> Bool {
   }
 }
 
+// Every spot on the boundary is at least `gap` from the point.
+pub spec fn boundary_avoids(shape: Polygon, point: Point, gap: Int) -> Bool {
+  opaque
+  every edge in shape.boundary() {
+    segments_keep_gap(edge, Segment { from: point, to: point }, gap)
+  }
+}
+
 // A spot on each of two segments, as fractions of the way along them. These numbers have no limit.
 pub spec data Spots { on_a: Int, on_b: Int, whole: Int }
 
@@ -137,6 +145,10 @@ pub fn encloses(shape: Polygon, point: Point) -> Bool {
 }
 
 pub fn is_boundary_clear(shape: Polygon, point: Point, gap: Gap) -> Bool {
+  claim if result { boundary_avoids(shape, point, gap) } by {
+    clear_of_each_edge(shape, point, gap)
+  }
+
   shape.edges().all(edge => is_clear(edge, point, gap))
 }
 

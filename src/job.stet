@@ -7,9 +7,9 @@ pub type Quantity = Int where 0 <= it <= 1_000_000
 pub data Job { margins: Margins, drawers: List<Drawer>, items: List<Item> }
 
 pub data Margins {
-  clearance: Int,  // between an item and its pocket's edge
-  wall: Length,    // the least foam that's left standing
-  finger: Length,  // the width of a notch
+  clearance: Size,  // between an item and its pocket's edge
+  wall: Length,     // the least foam that's left standing
+  finger: Length,   // the width of a notch
 }
 
 // Seen from above, `length` runs from the back to the front. `layers` has the thickness of each

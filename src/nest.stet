@@ -14,6 +14,8 @@ pub fn nest(job: Job) -> Plan {
   claim every pocket in result.pockets { pocket.has_fewest_layers(job) }
   claim plan.keep_walls(result.pockets, job.margins.wall)
   claim every pocket in result.pockets { pocket.keeps_wall_from_edge(job) }
+  claim every pocket in result.pockets { pocket.has_clearance(job.margins) }
+  claim every pocket in result.pockets { pocket.has_room_for_finger(job.margins) }
   claim audit.is_safe_to_cut(job, result)
 
   stencils = parallel.map(job.items, item => stencil.for_item(item, job.margins))

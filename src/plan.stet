@@ -1,6 +1,6 @@
 // Where every item goes. Items and drawers are named by their positions in the job.
 import ./gaps
-import ./job { Job, Quantity }
+import ./job { Job, Margins, Quantity }
 import ./stencil { Stencil }
 
 pub data Plan { pockets: List<Pocket>, left_over: List<LeftOver> }
@@ -53,4 +53,17 @@ pub spec fn Pocket.keeps_wall_from_edge(self, job: Job) -> Bool {
     min(min(corner.x, drawer.width - corner.x), min(corner.y, drawer.length - corner.y))
       >= job.margins.wall
   }
+}
+
+pub spec fn Pocket.has_clearance(self, margins: Margins) -> Bool {
+  gaps.keeps_around(@shape.cut, @shape.outline, margins.clearance)
+}
+
+// A fingertip at the notch is wholly inside the cut, and wholly outside the item.
+pub spec fn Pocket.has_room_for_finger(self, margins: Margins) -> Bool {
+  radius = margins.finger.ceil_div(2)
+  gaps.is_inside(@shape.cut, @shape.notch)
+    and not gaps.is_inside(@shape.outline, @shape.notch)
+    and gaps.boundary_avoids(@shape.cut, @shape.notch, radius)
+    and gaps.boundary_avoids(@shape.outline, @shape.notch, radius)
 }

@@ -40,6 +40,26 @@ proof fn passing_by(x: Int, y: Int, dx: Int, dy: Int, gap: Int, part: Int, whole
   prove along * along >= 0
 }
 
+proof fn point_keeps_gap(segment: Segment, point: Point, gap: Gap) {
+  require is_clear(segment, point, gap)
+  claim segments_keep_gap(segment, Segment { from: point, to: point }, gap)
+
+  prove every spots: Spots {
+    if 0 <= spots.on_a <= spots.whole {
+      spots_keep_gap(
+        segment,
+        Segment { from: point, to: point },
+        gap,
+        spots.on_a,
+        spots.on_b,
+        spots.whole,
+      )
+    }
+  } by {
+    is_clear_all_along(segment, point, gap, spots.on_a, spots.whole)
+  }
+}
+
 spec fn lie_apart(a: Bounds, b: Bounds, gap: Int) -> Bool {
   max(max(b.left - a.right, a.left - b.right), max(b.top - a.bottom, a.top - b.bottom)) >= gap
 }

@@ -69,3 +69,40 @@ proof fn at_spots(a: Segment, b: Segment, gap: Int, spots: Spots) {
     0 <= spots.on_b <= spots.whole
   claim spots_keep_gap(a, b, gap, spots.on_a, spots.on_b, spots.whole)
 }
+
+proof fn clear_of_each_edge(shape: Polygon, point: Point, gap: Gap) {
+  require shape.edges().all(edge => is_clear(edge, point, gap))
+  claim boundary_avoids(shape, point, gap)
+
+  prove every edge in shape.boundary() {
+    segments_keep_gap(edge, Segment { from: point, to: point }, gap)
+  } by {
+    point_keeps_gap(edge, point, gap)
+  }
+}
+
+pub proof fn keeps_smaller_gap(outer: Polygon, inner: Polygon, gap: Int, smaller: Int) {
+  require keeps_around(outer, inner, gap), 0 <= smaller <= gap
+  claim keeps_around(outer, inner, smaller)
+
+  prove every edge in outer.boundary() {
+    every other in inner.boundary() { segments_keep_gap(edge, other, smaller) }
+  } by {
+    segments_keep_smaller_gap(edge, other, gap, smaller)
+  }
+}
+
+proof fn segments_keep_smaller_gap(a: Segment, b: Segment, gap: Int, smaller: Int) {
+  require segments_keep_gap(a, b, gap), 0 <= smaller <= gap
+  claim segments_keep_gap(a, b, smaller)
+
+  prove every spots: Spots {
+    if 0 <= spots.on_a <= spots.whole and 0 <= spots.on_b <= spots.whole {
+      spots_keep_gap(a, b, smaller, spots.on_a, spots.on_b, spots.whole)
+    }
+  } by {
+    at_spots(a, b, gap, spots)
+    prove smaller * smaller <= gap * gap
+    prove smaller * smaller * (spots.whole * spots.whole) <= gap * gap * (spots.whole * spots.whole)
+  }
+}

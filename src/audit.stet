@@ -1,9 +1,11 @@
 // Measures a finished plan. The nesting works with approximate shapes, and this doesn't trust it.
+import parallel
 import ./gaps
 import ./geometry { Polygon }
 import ./job { Drawer, Job, Margins }
 import ./plan { Plan, Pocket, keep_walls }
 import ./stencil { Stencil }
+import ./thin_foam
 
 // An outline is rounded to whole micrometres each time that it's turned. Two turns shift a corner
 // by less than this, measured from two other corners that have shifted too.
@@ -21,11 +23,20 @@ pub fn is_safe_to_cut(job: Job, plan: Plan) -> Bool {
     }
   }
 
-  wall = job.margins.wall
-  plan.pockets.all(pocket => is_turned_copy(pocket.shape.outline, job.items[pocket.item].outline))
-    and plan.pockets.all(pocket => holds_item_and_finger(pocket, job.margins))
-    and plan.pockets.all(pocket => keeps_edge_wall(pocket.shape, job.drawers[pocket.drawer], wall))
-    and keep_walls_between(plan.pockets, wall)
+  parallel.map(plan.pockets, pocket => is_sound(pocket, job)).all(passed => passed)
+    and keep_walls_between(plan.pockets, job.margins.wall)
+}
+
+fn is_sound(pocket: Pocket, job: Job) -> Bool {
+  claim if result { pocket.keeps_wall_from_edge(job) }
+  claim if result {
+    pocket.has_clearance(job.margins) and pocket.has_room_for_finger(job.margins)
+  }
+
+  is_turned_copy(pocket.shape.outline, job.items[pocket.item].outline)
+    and holds_item_and_finger(pocket, job.margins)
+    and keeps_edge_wall(pocket.shape, job.drawers[pocket.drawer], job.margins.wall)
+    and thin_foam.is_absent(pocket.shape.cut, job.margins.wall)
 }
 
 // Whether `placed` is `given`, turned and moved, but not stretched or mirrored. Each corner is

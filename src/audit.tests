@@ -75,3 +75,18 @@ test "an outline of any size is recognized after two turns, unless it's turned o
 
   expect not is_turned_copy(large.map(corner => Point(corner.y, corner.x)).turned(turns[0]), large)
 }
+
+test "a cut may not leave a strip of foam that's thinner than the wall" {
+  slot = each(5, 6)
+  cut = polygon([
+    (0, 0),
+    (50, 0),
+    (50, 40),
+    (3 + slot, 40),
+    (3 + slot, 25),
+    (3, 25),
+    (3, 40),
+    (0, 40),
+  ])
+  expect passes([pocket_at(6000, 6000, shape: Stencil { ..sound_shape(), cut })]) == (slot == 6)
+}

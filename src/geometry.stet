@@ -127,6 +127,8 @@ pub fn Polygon.distance_to(self, point: Point) -> F64 { @nearest_to(point).dista
 
 fn Polygon.twice_signed_area(self) -> Int { @edges().sum(edge => edge.from.cross(edge.to)) }
 
+pub fn Polygon.is_clockwise(self) -> Bool { @twice_signed_area() > 0 }
+
 pub fn Polygon.area(self) -> Int { @twice_signed_area().abs() / 2 }
 
 // Returns where the shape would balance if it were cut from an even sheet.

@@ -40,6 +40,25 @@ pub fn fork(slot: Int) -> Polygon {
   ])
 }
 
+// A square with a hollow 30 mm across, which opens at the top by a neck that begins at x = 20.
+pub fn keyhole(neck: Int) -> Polygon {
+  right = 20 + neck
+  polygon([
+    (0, 0),
+    (20, 0),
+    (20, 10),
+    (10, 10),
+    (10, 40),
+    (40, 40),
+    (40, 10),
+    (right, 10),
+    (right, 0),
+    (50, 0),
+    (50, 50),
+    (0, 50),
+  ])
+}
+
 pub fn item(outline: Polygon, quantity: Int = 1, thickness: Int = 10) -> Item {
   Item {
     name: "Tool",

@@ -1,5 +1,6 @@
 import ./gaps
-import ./shapes { Spoke, at, fork, item, rectangle, star, usual }
+import ./shapes { Spoke, at, fork, item, keyhole, rectangle, star, usual }
+import ./thin_foam
 
 fn is_near(a: Point, b: Point) -> Bool { a.distance_to(b) < 200.0 }
 
@@ -22,6 +23,19 @@ test "the notch goes between two prongs only if a finger fits there" {
 test "foam is left between two prongs only if it's as thick as a wall" {
   expect gaps.encloses(for_item(item(fork(7)), usual)[0].cut, at(9, 10))
   expect not gaps.encloses(for_item(item(fork(9)), usual)[0].cut, at(9, 10))
+}
+
+test "an island of foam is left only if its neck is as thick as a wall" {
+  expect gaps.encloses(for_item(item(keyhole(7)), usual)[0].cut, at(25, 25))
+  expect not gaps.encloses(for_item(item(keyhole(9)), usual)[0].cut, at(25, 25))
+}
+
+test "a slot or a neck that's nearly as wide as the wall leaves no thin foam" {
+  outline = each(fork(8), keyhole(8))
+  margins = Margins { ..usual, wall: 5600 + 25 * each(0..20) }
+  for stencil in for_item(item(outline), margins) {
+    expect thin_foam.is_absent(stencil.cut, margins.wall)
+  }
 }
 
 test "away from its notch, a pocket is snug" {
@@ -49,6 +63,7 @@ test "the item and a finger fit side by side in the cut" (
 ) {
   for stencil in for_item(item(star(spokes)), Margins { clearance, wall, finger }) {
     expect gaps.find_crossing(stencil.cut) is none
+    expect thin_foam.is_absent(stencil.cut, wall)
     expect gaps.surrounds(stencil.cut, stencil.outline, clearance + 20)
     expect gaps.encloses(stencil.cut, stencil.notch)
     expect not gaps.encloses(stencil.outline, stencil.notch)

@@ -6,14 +6,43 @@ import ./plan { Plan, Pocket }
 // The pockets for one kind of item in one drawer, which are numbered up from `first_number`.
 pub data Entry { first_number: Int, pockets: List<Pocket> } where pockets.size > 0
 
+// A pocket's number is its position in the plan, from 1, so no two pockets share one.
 pub fn entries(plan: Plan, drawer: Size) -> List<Entry> {
-  var found = List<Entry>(), first_number = 1
-  for pockets in plan.pockets.chunks_by(pocket => (pocket.drawer, pocket.item)) {
-    if pockets[0].drawer == drawer { found.push(Entry { first_number, pockets: copy pockets }) }
-    first_number += pockets.size
+  proved require plan.is_in_order()
+  claim every entry in result { entry.lists_one_item(plan.pockets, drawer) }
+  claim every i in 1..result.size { result[i].follows(result[i - 1]) }
+  claim result.flat_map(entry => entry.pockets)
+    == plan.pockets.filter(pocket => pocket.drawer == drawer)
+
+  var found = List<Entry>()
+  for index, pocket in plan.pockets {
+    invariant every entry in found { entry.lists_one_item(plan.pockets[..index], drawer) }
+    invariant every i in 1..found.size { found[i].follows(found[i - 1]) }
+    invariant found.flat_map(entry => entry.pockets)
+      == plan.pockets[..index].filter(pocket => pocket.drawer == drawer)
+
+    if pocket.drawer != drawer { continue }
+    if edit found.last() is some(entry) and entry.pockets[0].item == pocket.item {
+      entry.pockets.push(pocket)
+    } else {
+      found.push(Entry { first_number: index + 1, pockets: [pocket] })
+    }
   }
 
   found
+}
+
+// Its numbers are those of all the pockets for one item in this drawer, and of no others.
+spec fn Entry.lists_one_item(self, all: [Pocket], drawer: Int) -> Bool {
+  (start, end) = (@first_number - 1, @first_number - 1 + @pockets.size)
+  0 <= start and end <= all.size and @pockets == all[start..end] and every index, pocket in all {
+    (start <= index < end) == (pocket.drawer == drawer and pocket.item == @pockets[0].item)
+  }
+}
+
+spec fn Entry.follows(self, before: Entry) -> Bool {
+  @first_number == before.first_number + before.pockets.size
+    and @pockets[0].item > before.pockets[0].item
 }
 
 pub fn Entry.numbers(self) -> Text {
@@ -46,6 +75,8 @@ pub fn left_over_lines(job: Job, plan: Plan) -> List<Text> {
 }
 
 pub fn report(job: Job, plan: Plan) -> Text {
+  proved require plan.is_in_order()
+
   var text = ""
   for drawer in 0..job.drawers.size {
     text.add("{title(job, drawer)} ({summary(job, plan, drawer)})\n")

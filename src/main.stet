@@ -40,6 +40,8 @@ fn main() -> u8 {
 }
 
 fn drawings(job: Job, plan: Plan) -> List<Drawing> {
+  proved require plan.is_in_order()
+
   var all = List<Drawing>()
   for index, drawer in job.drawers {
     for layer in 0..drawer.layers.size {

@@ -12,6 +12,7 @@ import ./strategy { Strategy }
 pub fn nest(job: Job) -> Plan {
   claim result.accounts_for_every_item(job)
   claim every pocket in result.pockets { pocket.has_fewest_layers(job) }
+  claim result.is_in_order()
   claim plan.keep_walls(result.pockets, job.margins.wall)
   claim every pocket in result.pockets { pocket.keeps_wall_from_edge(job) }
   claim every pocket in result.pockets { pocket.has_clearance(job.margins) }
@@ -35,6 +36,7 @@ pub fn nest(job: Job) -> Plan {
 fn attempt(job: Job, stencils: [List<Stencil>], how: Strategy) -> Plan {
   claim result.accounts_for_every_item(job)
   claim every pocket in result.pockets { pocket.has_fewest_layers(job) }
+  claim result.is_in_order()
 
   var liners = job.drawers.map(drawer => Liner.new(drawer, job.margins.wall, how.sweep))
   var pockets = List<Pocket>(), waiting = job.items.map(item => item.quantity)

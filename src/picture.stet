@@ -22,6 +22,8 @@ table Style | size: Int | weight: Int | colour: Str {
 type Page { em: Int, right: Int, bottom: Int, elements: List<Html> = [] }
 
 pub fn draw(job: Job, plan: Plan, drawer_index: Size) -> Text {
+  proved require plan.is_in_order()
+
   drawer = job.drawers[drawer_index]
   entries = checklist.entries(plan, drawer_index)
   title = checklist.title(job, drawer_index)

@@ -28,6 +28,16 @@ pub spec fn count_left_over(left_over: [LeftOver], item: Int) -> Int {
   left_over.sum(left => if left.item == item { left.count } else { 0 })
 }
 
+// Pockets are listed by drawer, and then in the job's order of items.
+pub spec fn Plan.is_in_order(self) -> Bool {
+  every i, pocket in @pockets {
+    every earlier in @pockets[..i] {
+      earlier.drawer < pocket.drawer
+        or (earlier.drawer == pocket.drawer and earlier.item <= pocket.item)
+    }
+  }
+}
+
 pub spec fn Pocket.has_fewest_layers(self, job: Job) -> Bool {
   @item < job.items.size
     and @drawer < job.drawers.size

@@ -8,7 +8,7 @@ import ./job { Job }
 import ./job_file
 import ./nest
 import ./picture
-import ./plan { Plan }
+import ./plan { Plan, keep_walls }
 import ./sheet
 
 // Nests utensils into foam drawer liners, and saves cutting sheets and checking pictures.
@@ -22,6 +22,22 @@ Options is cli.Cli { job as "JOB", out as "FOLDER" }
 const exit_left_over = 1
 const exit_bad_job = 2
 const exit_not_saved = 3
+
+// What's saved and what's listed are the plan that `nest` made and checked, for the job that was
+// read.
+claim before nest.nest(job) {
+  any job_file.read(_) returned given { given == job }
+}
+
+claim before checklist.report(job, plan) {
+  any nest.nest(nested) returned made { nested == job and made == plan }
+}
+
+claim before folder.replace_drawings(_, saved) {
+  any nest.nest(job) returned plan { saved == drawings(job, plan) }
+}
+
+claim never uses files except [files.read, folder.replace_drawings]
 
 fn main() -> u8 {
   options = cli.read<Options>("foam") catch e { return cli.report(e) }
@@ -40,7 +56,8 @@ fn main() -> u8 {
 }
 
 fn drawings(job: Job, plan: Plan) -> List<Drawing> {
-  proved require plan.is_in_order()
+  proved require plan.is_in_order(), keep_walls(plan.pockets, job.margins.wall)
+  proved require every pocket in plan.pockets { pocket.has_fewest_layers(job) }
 
   var all = List<Drawing>()
   for index, drawer in job.drawers {

@@ -1,16 +1,19 @@
 // Draws the cutting sheet for one layer of foam, at full size and seen from above. A cutter follows
 // whatever is drawn, so there's nothing on it but red hairlines.
 import markup
+import ./gaps
 import ./geometry { Bounds, mm }
 import ./job { Job }
-import ./plan { Plan, Pocket }
+import ./plan { Plan, Pocket, keep_walls }
 import ./svg
 
 pub fn draw(job: Job, plan: Plan, drawer_index: Size, layer: Size) -> Text {
+  proved require every pocket in plan.pockets { pocket.has_fewest_layers(job) }
+  proved require keep_walls(plan.pockets, job.margins.wall)
+
   drawer = job.drawers[drawer_index]
   var cuts = List<Html>()
-  for pocket in plan.pockets {
-    if not is_cut_in(pocket, drawer_index, layer) { continue }
+  for pocket in pockets_to_cut(job, plan, drawer_index, layer) {
     cuts.push("""
       <polygon fill="none" stroke="red" stroke-width="0.1" points="{svg.points(pocket.shape.cut)}"/>
       """)
@@ -25,14 +28,25 @@ pub fn draw(job: Job, plan: Plan, drawer_index: Size, layer: Size) -> Text {
   svg.document(title, Bounds { left: 0, top: 0, right: drawer.width, bottom: drawer.length }, cuts)
 }
 
-fn is_cut_in(pocket: Pocket, drawer: Size, layer: Size) -> Bool {
-  pocket.drawer == drawer and layer < pocket.layers
+// No item stands proud on foam that should have been cut, no layer is cut that it doesn't reach,
+// and nothing is cut for another drawer.
+fn pockets_to_cut(job: Job, plan: Plan, drawer: Size, layer: Size) -> List<Pocket> {
+  proved require every pocket in plan.pockets { pocket.has_fewest_layers(job) }
+  proved require keep_walls(plan.pockets, job.margins.wall)
+  claim result
+    == plan.pockets.filter(pocket => pocket.drawer == drawer and reaches(job, pocket, layer))
+  claim every i, pocket in result {
+    every j in 0..i {
+      gaps.keep_apart(pocket.shape.cut, result[j].shape.cut, job.margins.wall)
+    }
+  }
+
+  plan.pockets.filter(pocket => pocket.drawer == drawer and layer < pocket.layers)
 }
 
-// No item stands proud on foam that should have been cut, and no layer is cut that it doesn't
-// reach.
-pub proof fn cuts_just_the_layers_that_an_item_reaches(job: Job, pocket: Pocket, layer: Size) {
-  require pocket.has_fewest_layers(job), layer < job.drawers[pocket.drawer].layers.size
-  claim is_cut_in(pocket, pocket.drawer, layer)
-    == (job.drawers[pocket.drawer].layers[..layer].sum() < job.items[pocket.item].thickness)
+// Whether the item is thicker than the layers above this one.
+spec fn reaches(job: Job, pocket: Pocket, layer: Int) -> Bool {
+  drawer = job.drawers.get(pocket.drawer) else return false
+  item = job.items.get(pocket.item) else return false
+  0 <= layer < drawer.layers.size and drawer.layers[..layer].sum() < item.thickness
 }

@@ -96,9 +96,12 @@ pub fn Polygon.turned(self, degrees: Int) -> Polygon { @map(corner => corner.tur
 
 pub fn Polygon.bounds(self) -> Bounds {
   claim every corner in @corners { result.holds(corner) }
+  claim @touches_every_side(result)
 
   var bounds = @edge(0).bounds()
   for corner in @corners {
+    invariant @touches_every_side(bounds)
+
     bounds.left = min(bounds.left, corner.x)
     bounds.top = min(bounds.top, corner.y)
     bounds.right = max(bounds.right, corner.x)
@@ -106,6 +109,13 @@ pub fn Polygon.bounds(self) -> Bounds {
   }
 
   bounds
+}
+
+pub spec fn Polygon.touches_every_side(self, bounds: Bounds) -> Bool {
+  (any corner in @corners { corner.x == bounds.left })
+    and (any corner in @corners { corner.y == bounds.top })
+    and (any corner in @corners { corner.x == bounds.right })
+    and (any corner in @corners { corner.y == bounds.bottom })
 }
 
 // Returns the nearest point of the boundary, from inside or outside.

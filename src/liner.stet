@@ -24,12 +24,33 @@ pub type Liner { pub readonly sweep: Sweep, wall: Int, room: Point, free: List<L
 
 // A cut as any liner with the same sweep sees it.
 pub type Footprint { bounds: Bounds, bands: List<List<Span>> }
+  claim every spans in @bands { stay_within(spans, 0, @bounds.right - @bounds.left) }
 
 // Moving the cut by `offset` puts it in free foam. It then ends `reach` along the sweep, and begins
 // `across` from the side.
 pub data Spot { offset: Point, reach: Int, across: Int }
 
+// Nothing has been taken out of the foam.
+pub spec fn Liner.is_uncut(self) -> Bool {
+  @free.size * band >= @room.y and every gaps in @free { is_whole(gaps, @room.x) }
+}
+
+spec fn is_whole(gaps: [Span], width: Int) -> Bool {
+  gaps.size == 1 and gaps[0].from == 0 and gaps[0].to == width
+}
+
+pub spec fn Liner.has_room_for(self, footprint: Footprint) -> Bool {
+  footprint.bounds.right - footprint.bounds.left <= @room.x
+    and footprint.bounds.bottom - footprint.bounds.top <= @room.y
+}
+
+spec fn stay_within(spans: [Span], left: Int, right: Int) -> Bool {
+  every span in spans { left <= span.from and span.to <= right }
+}
+
 pub fn Liner.new(drawer: Drawer, wall: Int, sweep: Sweep) -> Liner {
+  claim result.is_uncut()
+
   room = sweep.view(Point(drawer.width - 2 * wall, drawer.length - 2 * wall))
   whole: List<Span> = [Span { from: 0, to: room.x }]
   Liner { sweep, wall, room, free: List.filled(max(room.y, 0).ceil_div(band), whole) }
@@ -51,9 +72,18 @@ pub fn Sweep.footprint(self, cut: Polygon) -> Footprint {
 // Returns the spot with the least reach, unless that's beyond `max_reach`. Free foam only shrinks,
 // so the next search for this footprint can resume where this one leaves `next_band`.
 pub fn Liner.find_spot(self, footprint: Footprint, edit next_band: Int, max_reach: Int) -> Spot? {
+  claim if @is_uncut()
+      and @has_room_for(footprint)
+      and old next_band == 0
+      and max_reach == Int.max_value() {
+    result is not none
+  }
+
   bounds = footprint.bounds
   var probe = 0
   loop {
+    invariant next_band == old next_band or not (@is_uncut() and @has_room_for(footprint))
+
     top = next_band * band
     reach = top + bounds.height()
     if reach > min(@room.y, max_reach) { return none }
@@ -69,11 +99,17 @@ pub fn Liner.find_spot(self, footprint: Footprint, edit next_band: Int, max_reac
 // Returns the least shift that puts every span of the shape in free foam. It begins with the band
 // at `probe`, and leaves that at the one that didn't fit, which is likely to fail again next time.
 fn slide(shape: [List<Span>], free: [List<Span>], edit probe: Int) -> Int? {
+  claim if is_all_room(shape, free) { result is some(0) }
+
   var shift = 0, settled = 0
   while settled < shape.size {
+    invariant if is_all_room(shape, free) { shift == 0 }
+
     before = shift
     gaps = free[probe]
     for span in shape[probe] {
+      invariant if is_all_room(shape, free) { shift == 0 }
+
       ahead = gaps[gaps.partition_point(gap => gap.to < shift + span.to)..]
       gap = try ahead.first_where(gap => gap.to - gap.from >= span.to - span.from)
       shift = max(shift, gap.from - span.from)
@@ -84,6 +120,12 @@ fn slide(shape: [List<Span>], free: [List<Span>], edit probe: Int) -> Int? {
   }
 
   shift
+}
+
+spec fn is_all_room(shape: [List<Span>], free: [List<Span>]) -> Bool {
+  every i in 0..min(shape.size, free.size) {
+    free[i].size == 1 and free[i][0].from == 0 and stay_within(shape[i], 0, free[i][0].to)
+  }
 }
 
 // Takes a cut, and the wall around it, out of the free foam.
@@ -115,11 +157,26 @@ fn without(gaps: [Span], taken: Span) -> List<Span> {
 // Returns the spans that the shape covers in each of the bands first..end. Wherever it covers part
 // of a band, either it covers the band's top line or its boundary passes through the band.
 fn slice(shape: Polygon, first: Int, end: Int) -> List<List<Span>> {
+  claim every spans in result {
+    stay_within(spans, shape.bounds().left, shape.bounds().right)
+  }
+
+  spec limits = shape.bounds()
   var spans = List.filled(end - first, List<Span>())
   var crossings = List.filled(end - first, List<Int>())
   for edge in shape.edges() {
+    invariant every row in spans { stay_within(row, limits.left, limits.right) }
+    invariant every row in crossings {
+      every x in row { limits.left <= x <= limits.right }
+    }
+
     Bounds { left, top, right, bottom } = edge.bounds()
     for index in max(top.floor_div(band), first)..min(bottom.ceil_div(band), end) {
+      invariant every row in spans { stay_within(row, limits.left, limits.right) }
+      invariant every row in crossings {
+        every x in row { limits.left <= x <= limits.right }
+      }
+
       y = index * band
       (enters, leaves) = if top == bottom {
         (left, right)
@@ -133,6 +190,11 @@ fn slice(shape: Polygon, first: Int, end: Int) -> List<List<Span>> {
   }
 
   for index, edit xs in crossings {
+    invariant every row in spans { stay_within(row, limits.left, limits.right) }
+    invariant every row in crossings {
+      every x in row { limits.left <= x <= limits.right }
+    }
+
     xs.sort()
     for pair in xs.chunks(2) { spans[index].push(Span { from: pair[0], to: pair[1] }) }
   }
@@ -141,10 +203,18 @@ fn slice(shape: Polygon, first: Int, end: Int) -> List<List<Span>> {
 }
 
 fn x_at(edge: Segment, y: Int) -> Int {
+  claim if min(edge.from.y, edge.to.y) <= y <= max(edge.from.y, edge.to.y) {
+    min(edge.from.x, edge.to.x) <= result <= max(edge.from.x, edge.to.x)
+  }
+
   edge.from.x + (edge.to.x - edge.from.x) * (y - edge.from.y) / (edge.to.y - edge.from.y)
 }
 
 fn merged(spans: [Span]) -> List<Span> {
+  claim every span in result {
+    (any given in spans { given.from == span.from }) and any given in spans { given.to == span.to }
+  }
+
   var joined = List<Span>()
   for span in spans.sorted_by(span => span.from) {
     if edit joined.last() is some(last) and span.from <= last.to {

@@ -30,6 +30,15 @@ pub type Footprint { bounds: Bounds, bands: List<List<Span>> }
 // `across` from the side.
 pub data Spot { offset: Point, reach: Int, across: Int }
 
+// The liner's size within its wall, as the drawer lies.
+pub spec fn Liner.width(self) -> Int { @sweep.view(@room).x }
+pub spec fn Liner.length(self) -> Int { @sweep.view(@room).y }
+
+// Whether they differ at most in what has been cut from them.
+pub spec fn Liner.is_same_foam(self, other: Liner) -> Bool {
+  @sweep == other.sweep and @room == other.room
+}
+
 // Nothing has been taken out of the foam.
 pub spec fn Liner.is_uncut(self) -> Bool {
   @free.size * band >= @room.y and every gaps in @free { is_whole(gaps, @room.x) }
@@ -49,7 +58,8 @@ spec fn stay_within(spans: [Span], left: Int, right: Int) -> Bool {
 }
 
 pub fn Liner.new(drawer: Drawer, wall: Int, sweep: Sweep) -> Liner {
-  claim result.is_uncut()
+  claim result.is_uncut() and result.sweep == sweep
+  claim result.width() == drawer.width - 2 * wall and result.length() == drawer.length - 2 * wall
 
   room = sweep.view(Point(drawer.width - 2 * wall, drawer.length - 2 * wall))
   whole: List<Span> = [Span { from: 0, to: room.x }]
@@ -62,7 +72,14 @@ pub fn Liner.could_hold(self, bounds: Bounds) -> Bool {
   size.x <= @room.x and size.y <= @room.y
 }
 
+pub spec fn Footprint.has_size_of(self, cut: Bounds, sweep: Sweep) -> Bool {
+  sweep.view(Point(@bounds.left, @bounds.top)) == Point(cut.left, cut.top)
+    and sweep.view(Point(@bounds.right, @bounds.bottom)) == Point(cut.right, cut.bottom)
+}
+
 pub fn Sweep.footprint(self, cut: Polygon) -> Footprint {
+  claim result.has_size_of(cut.bounds(), self)
+
   viewed = cut.map(corner => @view(corner))
   bounds = viewed.bounds()
   shape = viewed.map(corner => corner.minus(Point(bounds.left, bounds.top)))
@@ -76,7 +93,7 @@ pub fn Liner.find_spot(self, footprint: Footprint, edit next_band: Int, max_reac
       and @has_room_for(footprint)
       and old next_band == 0
       and max_reach == Int.max_value() {
-    result is not none
+    result is some(spot) and spot.reach < max_reach
   }
 
   bounds = footprint.bounds

@@ -13,13 +13,15 @@ pub fn nest(job: Job) -> Plan {
   claim result.accounts_for_every_item(job)
   claim every pocket in result.pockets { pocket.has_fewest_layers(job) }
   claim result.is_in_order()
+  claim plan.gives_true_reasons(result.left_over, job, stencils_for(job))
+  claim result.passes_no_empty_drawer(job, stencils_for(job))
   claim plan.keep_walls(result.pockets, job.margins.wall)
   claim every pocket in result.pockets { pocket.keeps_wall_from_edge(job) }
   claim every pocket in result.pockets { pocket.has_clearance(job.margins) }
   claim every pocket in result.pockets { pocket.has_room_for_finger(job.margins) }
   claim audit.is_safe_to_cut(job, result)
 
-  stencils = parallel.map(job.items, item => stencil.for_item(item, job.margins))
+  stencils = stencils_for(job)
   strategies = strategy.by_preference()
   var best = attempt(job, stencils, strategies[0])
   if best.left_over.any(left => left.reason is :no_room) {
@@ -32,24 +34,44 @@ pub fn nest(job: Job) -> Plan {
   best
 }
 
-// `stencils` has the choice of notches for each of the job's items.
+// Returns the choice of notches for each of the job's items.
+fn stencils_for(job: Job) -> List<List<Stencil>> {
+  parallel.map(job.items, item => stencil.for_item(item, job.margins))
+}
+
 fn attempt(job: Job, stencils: [List<Stencil>], how: Strategy) -> Plan {
   claim result.accounts_for_every_item(job)
   claim every pocket in result.pockets { pocket.has_fewest_layers(job) }
   claim result.is_in_order()
+  claim plan.gives_true_reasons(result.left_over, job, stencils)
+  claim result.passes_no_empty_drawer(job, stencils)
 
   var liners = job.drawers.map(drawer => Liner.new(drawer, job.margins.wall, how.sweep))
   var pockets = List<Pocket>(), waiting = job.items.map(item => item.quantity)
-  for item in how.order.arrange(job, stencils) {
+  order = how.order.arrange(job, stencils)
+  for done, item in order {
     invariant is_sound_so_far(job, pockets, waiting)
+    invariant are_liners_for(job, liners, pockets, how.sweep)
+    invariant none_is_past_a_free_drawer(job, stencils, pockets)
+    invariant every earlier in order[..done] {
+      has_used_free_drawers(earlier, job.drawers.size, job, stencils, pockets, waiting)
+    }
 
     poses = turn(stencils[item], how.step, how.sweep, _ => true)
     for drawer in 0..job.drawers.size {
-      layers = job.drawers[drawer].layers_for(job.items[item].thickness) else continue
-      for shape in fill(edit liners[drawer], stencils[item], poses, waiting[item]) {
-        pockets.push(Pocket { item, drawer, layers, shape })
-        waiting[item] -= 1
+      invariant is_sound_so_far(job, pockets, waiting)
+      invariant are_liners_for(job, liners, pockets, how.sweep)
+      invariant none_is_past_a_free_drawer(job, stencils, pockets)
+      invariant every earlier in order[..done] {
+        has_used_free_drawers(earlier, job.drawers.size, job, stencils, pockets, waiting)
       }
+
+      invariant has_used_free_drawers(item, drawer, job, stencils, pockets, waiting)
+
+      layers = job.drawers[drawer].layers_for(job.items[item].thickness) else continue
+      shapes = fill(edit liners[drawer], stencils[item], poses, waiting[item])
+      pockets.append(shapes.map(shape => Pocket { item, drawer, layers, shape }))
+      waiting[item] -= shapes.size
     }
   }
 
@@ -65,11 +87,60 @@ spec fn is_sound_so_far(job: Job, pockets: [Pocket], waiting: [Quantity]) -> Boo
     }
 }
 
+spec fn are_liners_for(job: Job, liners: [Liner], pockets: [Pocket], sweep: Sweep) -> Bool {
+  liners.size == job.drawers.size and every drawer, liner in liners {
+    liner.sweep == sweep
+      and liner.width() == job.drawers[drawer].width - 2 * job.margins.wall
+      and liner.length() == job.drawers[drawer].length - 2 * job.margins.wall
+      and (liner.is_uncut() or any pocket in pockets { pocket.drawer == drawer })
+  }
+}
+
+spec fn none_is_past_a_free_drawer(job: Job, stencils: [List<Stencil>], pockets: [Pocket]) -> Bool {
+  every pocket in pockets {
+    every drawer in 0..pocket.drawer {
+      not plan.is_free_for(pocket.item, drawer, job, stencils, pockets)
+    }
+  }
+}
+
+// No copy of the item is waiting while one of the first `drawers` is free for it.
+spec fn has_used_free_drawers(
+  item: Int,
+  drawers: Int,
+  job: Job,
+  stencils: [List<Stencil>],
+  pockets: [Pocket],
+  waiting: [Quantity],
+) -> Bool {
+  every drawer in 0..drawers {
+    if plan.is_free_for(item, drawer, job, stencils, pockets) {
+      item < waiting.size and waiting[item] == 0
+    }
+  }
+}
+
 // One way to lay an item down.
 data Pose { stencil: Stencil, bounds: Bounds, footprint: Footprint }
 
+spec fn are_measured(poses: [Pose], sweep: Sweep) -> Bool {
+  every pose in poses { pose.footprint.has_size_of(pose.bounds, sweep) }
+}
+
+spec fn has_room(liner: Liner, bounds: Bounds) -> Bool {
+  bounds.right - bounds.left <= liner.width() and bounds.bottom - bounds.top <= liner.length()
+}
+
 // Returns the poses that fit, at each multiple of `step` degrees.
 fn turn(stencils: [Stencil], step: Int, sweep: Sweep, fits: fn(Bounds) -> Bool) -> List<Pose> {
+  claim are_measured(result, sweep)
+  claim every pose in result { fits(pose.bounds) }
+  claim if step == 1 and result.is_empty() {
+    every degrees in 0..180 {
+      every upright in stencils { not fits(upright.turned(degrees).cut.bounds()) }
+    }
+  }
+
   var poses = List<Pose>()
   for degrees in 0..360 by step {
     for upright in stencils {
@@ -86,6 +157,15 @@ fn turn(stencils: [Stencil], step: Int, sweep: Sweep, fits: fn(Bounds) -> Bool) 
 // Places as many copies of one item as fit, up to `wanted`. An item that's too long for the liner
 // in all its usual poses may still fit on a slant.
 fn fill(edit liner: Liner, stencils: [Stencil], usual: [Pose], wanted: Int) -> List<Stencil> {
+  proved require are_measured(usual, liner.sweep)
+  claim liner.is_same_foam(old liner)
+  claim if result.is_empty() { identical(liner, old liner) }
+  claim if wanted > 0
+      and (old liner).is_uncut()
+      and stencil.can_turn_to_fit(stencils, liner.width(), liner.length()) {
+    result.size > 0
+  }
+
   if wanted == 0 { return [] }
   if usual.any(pose => liner.could_hold(pose.bounds)) { return place(edit liner, usual, wanted) }
   slanted = turn(stencils, 1, liner.sweep, bounds => liner.could_hold(bounds))
@@ -93,8 +173,22 @@ fn fill(edit liner: Liner, stencils: [Stencil], usual: [Pose], wanted: Int) -> L
 }
 
 fn place(edit liner: Liner, poses: [Pose], wanted: Int) -> List<Stencil> {
+  proved require are_measured(poses, liner.sweep)
+  claim liner.is_same_foam(old liner)
+  claim if result.is_empty() { identical(liner, old liner) }
+  claim if wanted > 0
+      and (old liner).is_uncut()
+      and any pose in poses { has_room(old liner, pose.bounds) } {
+    result.size > 0
+  }
+
   var placed = List<Stencil>(), next_bands = List.filled(poses.size, 0)
   while placed.size < wanted {
+    invariant liner.is_same_foam(old liner)
+    invariant if placed.is_empty() {
+      identical(liner, old liner) and every band in next_bands { band == 0 }
+    }
+
     shape = best_fit(liner, poses, edit next_bands) else break
     liner.reserve(shape.cut)
     placed.push(shape)
@@ -105,8 +199,22 @@ fn place(edit liner: Liner, poses: [Pose], wanted: Int) -> List<Stencil> {
 
 // Chooses the pose that reaches least far into the liner. A tie goes to the one nearest the side.
 fn best_fit(liner: Liner, poses: [Pose], edit next_bands: [Int]) -> Stencil? {
+  proved require are_measured(poses, liner.sweep)
+  claim if liner.is_uncut()
+      and (every band in old next_bands { band == 0 })
+      and any pose in poses { has_room(liner, pose.bounds) } {
+    result is not none
+  }
+
   var best: Stencil? = none, to_beat = (Int.max_value(), 0)
   for index, pose in poses {
+    invariant best is not none or to_beat == (Int.max_value(), 0)
+    invariant next_bands.size == (old next_bands).size
+      and every i in index..next_bands.size { next_bands[i] == (old next_bands)[i] }
+    invariant if best is none and liner.is_uncut() and every band in old next_bands { band == 0 } {
+      every earlier in poses[..index] { not has_room(liner, earlier.bounds) }
+    }
+
     spot = liner.find_spot(pose.footprint, edit next_bands[index], to_beat.0) else continue
     if (spot.reach, spot.across) < to_beat {
       to_beat = (spot.reach, spot.across)
@@ -119,6 +227,7 @@ fn best_fit(liner: Liner, poses: [Pose], edit next_bands: [Int]) -> Stencil? {
 
 fn list_left_over(job: Job, stencils: [List<Stencil>], waiting: [Quantity]) -> List<LeftOver> {
   claim every item, count in waiting { plan.count_left_over(result, item) == count }
+  claim plan.gives_true_reasons(result, job, stencils)
 
   var left_over = List<LeftOver>()
   for item, count in waiting {
@@ -135,12 +244,34 @@ fn list_left_over(job: Job, stencils: [List<Stencil>], waiting: [Quantity]) -> L
 }
 
 fn why_left_over(job: Job, item: Item, stencils: [Stencil]) -> Reason {
+  claim result.is_true_of(item, stencils, job)
+
   var reason = Reason.too_thick
-  for drawer in job.drawers {
+  for index, drawer in job.drawers {
+    invariant reason is not :no_room
+    invariant (reason is :too_thick)
+      == every earlier in job.drawers[..index] { earlier.layers.sum() < item.thickness }
+    invariant every earlier in job.drawers[..index] {
+      not plan.suits(earlier, item, stencils, job.margins.wall)
+    }
+
     if drawer.layers_for(item.thickness) is none { continue }
     empty = Liner.new(drawer, job.margins.wall, :from_back)
     for degrees in 0..180 {
-      if stencils.any(shape => empty.could_hold(shape.cut.turned(degrees).bounds())) {
+      invariant every tried in 0..degrees {
+        every shape in stencils {
+          not shape.turned(tried).cut.fits_in(empty.width(), empty.length())
+        }
+      }
+
+      if stencils.any(shape => empty.could_hold(shape.turned(degrees).cut.bounds())) {
+        prove any shape in stencils {
+          shape.turned(degrees) returns _
+            and shape.turned(degrees).cut.fits_in(empty.width(), empty.length())
+        }
+
+        prove stencil.can_turn_to_fit(stencils, empty.width(), empty.length())
+        prove plan.suits(drawer, item, stencils, job.margins.wall)
         return :no_room
       }
     }

@@ -1,6 +1,6 @@
 // Where every item goes. Items and drawers are named by their positions in the job.
 import ./gaps
-import ./job { Job, Margins, Quantity }
+import ./job { Drawer, Item, Job, Margins, Quantity }
 import ./stencil { Stencil }
 
 pub data Plan { pockets: List<Pocket>, left_over: List<LeftOver> }
@@ -26,6 +26,55 @@ pub spec fn Plan.accounts_for_every_item(self, job: Job) -> Bool {
 
 pub spec fn count_left_over(left_over: [LeftOver], item: Int) -> Int {
   left_over.sum(left => if left.item == item { left.count } else { 0 })
+}
+
+// Whether the drawer is deep enough for the item, and one of its stencils would fit if the drawer
+// were empty.
+pub spec fn suits(drawer: Drawer, item: Item, stencils: [Stencil], wall: Int) -> Bool {
+  drawer.layers.sum() >= item.thickness
+    and stencil.can_turn_to_fit(stencils, drawer.width - 2 * wall, drawer.length - 2 * wall)
+}
+
+// An item that's neither too thick nor short of room is too large.
+pub spec fn Reason.is_true_of(self, item: Item, stencils: [Stencil], job: Job) -> Bool {
+  (self is :too_thick) == (every drawer in job.drawers { drawer.layers.sum() < item.thickness })
+    and (self is :no_room)
+      == any drawer in job.drawers { suits(drawer, item, stencils, job.margins.wall) }
+}
+
+// `stencils` has a list for each of the job's items.
+pub spec fn gives_true_reasons(left_over: [LeftOver], job: Job, stencils: [List<Stencil>]) -> Bool {
+  every left in left_over {
+    left.count > 0
+      and left.item < min(job.items.size, stencils.size)
+      and left.reason.is_true_of(job.items[left.item], stencils[left.item], job)
+  }
+}
+
+// A drawer is left empty only if each item that it suits has all its pockets in earlier drawers.
+pub spec fn Plan.passes_no_empty_drawer(self, job: Job, stencils: [List<Stencil>]) -> Bool {
+  every item in 0..job.items.size {
+    every drawer in 0..job.drawers.size {
+      if is_free_for(item, drawer, job, stencils, @pockets) {
+        count_left_over(@left_over, item) == 0
+          and every pocket in @pockets { pocket.item != item or pocket.drawer < drawer }
+      }
+    }
+  }
+}
+
+// Whether the drawer suits the item, and has no pockets.
+pub spec fn is_free_for(
+  item: Int,
+  drawer: Int,
+  job: Job,
+  stencils: [List<Stencil>],
+  pockets: [Pocket],
+) -> Bool {
+  0 <= item < min(job.items.size, stencils.size)
+    and 0 <= drawer < job.drawers.size
+    and suits(job.drawers[drawer], job.items[item], stencils[item], job.margins.wall)
+    and every pocket in pockets { pocket.drawer != drawer }
 }
 
 // Pockets are listed by drawer, and then in the job's order of items.

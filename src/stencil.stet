@@ -35,6 +35,16 @@ pub fn Stencil.map(self, move: fn(Point) -> Point) -> Stencil {
 
 pub fn Stencil.turned(self, degrees: Int) -> Stencil { @map(point => point.turned(degrees)) }
 
+// Whether one of the stencils has a cut that goes in a box of this size, at some whole degree.
+pub spec fn can_turn_to_fit(stencils: [Stencil], width: Int, length: Int) -> Bool {
+  opaque
+  any degrees in 0..180 {
+    any upright in stencils {
+      upright.turned(degrees) returns _ and upright.turned(degrees).cut.fits_in(width, length)
+    }
+  }
+}
+
 fn notch_spots(item: Item, finger: Int) -> List<Point> {
   // The middle of a fingertip follows this track as the finger slides around the item.
   track = contour.grow(item.outline, finger / 2 + slack)

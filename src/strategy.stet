@@ -23,6 +23,8 @@ pub fn by_preference() -> List<Strategy> {
 
 // Returns the positions of the job's items, in the order to place them.
 pub fn Order.arrange(self, job: Job, stencils: [List<Stencil>]) -> List<Int> {
+  claim every item in 0..job.items.size { result.has(item) }
+
   ranks = List.filled_by(job.items.size, item => {
     cut = stencils[item][0].cut
     measure = match self {

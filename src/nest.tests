@@ -1,5 +1,6 @@
+import ./gaps
 import ./job { Drawer, Margins }
-import ./shapes { Spoke, drawer, item, rectangle, star, usual }
+import ./shapes { Spoke, at, drawer, item, rectangle, star, usual }
 
 fn plan_for(drawers: [Drawer], items: [Item]) -> Plan {
   nest(Job { margins: usual, drawers, items })
@@ -70,10 +71,86 @@ test "any job passes the audit, and no item is stretched or mirrored" (
     (given, placed) = (job.items[pocket.item].outline, pocket.shape.outline)
     expect placed.edges().sum(edge => edge.from.cross(edge.to)) > 0  // A star runs clockwise.
     for i in 0..7 {
+      reach = given.corners[i].distance_to(job.items[pocket.item].balance)
+      expect (placed.corners[i].distance_to(pocket.shape.balance) - reach).abs() < 3.0
       for j in 0..i {
         span = given.corners[i].distance_to(given.corners[j])
         expect (placed.corners[i].distance_to(placed.corners[j]) - span).abs() < 3.0
       }
     }
   }
+}
+
+type BarLength = Int where 15 <= it <= 110
+type Bars = [(BarLength, Few, Thickness); 3]
+type Sizes = [(Side, Side, Thickness); 3]
+
+fn job_of(bars: Bars, sizes: Sizes) -> Job {
+  Job {
+    margins: usual,
+    drawers: sizes.map(((width, length, depth)) => drawer(width, length, [depth, 3])),
+    items: bars.map(((length, quantity, thickness)) => bar(length, quantity, thickness)),
+  }
+}
+
+// Whether the cut's box would fit among the boxes of a drawer's pockets. A box that fits can slide
+// left and back until it's stopped, so those are the only places to try. The nesting sees foam in
+// bands of half a millimetre, so it's allowed to miss a space with less than `spare` all round.
+fn has_space(job: Job, plan: Plan, drawer_index: Int, cut: Bounds) -> Bool {
+  spare = 1100
+  (gap, drawer) = (job.margins.wall + spare, job.drawers[drawer_index])
+  taken = plan.pockets.filter(p => p.drawer == drawer_index).map(p => p.shape.cut.bounds())
+  for left in taken.map(box => box.right + gap) + [gap] {
+    for top in taken.map(box => box.bottom + gap) + [gap] {
+      box = Bounds { left, top, right: left + cut.width(), bottom: top + cut.height() }
+      if box.right + gap > drawer.width or box.bottom + gap > drawer.length { continue }
+      if taken.all(other => gaps.are_bounds_apart(box, other, gap)) { return true }
+    }
+  }
+
+  false
+}
+
+test "an item passes a drawer only if that's too shallow or has no space for it" (
+  bars: Bars,
+  sizes: Sizes,
+) {
+  set_time_limit(120s)
+  job = job_of(bars, sizes)
+  found = nest(job)
+  for index, tool in job.items {
+    for drawer_index, passed in job.drawers {
+      so_far = found.pockets.count(p => p.item == index and p.drawer <= drawer_index)
+      if so_far == tool.quantity or passed.layers.sum() < tool.thickness { continue }
+      for shape in stencil.for_item(tool, job.margins) {
+        for degrees in [0, 90] {
+          expect not has_space(job, found, drawer_index, shape.cut.turned(degrees).bounds())
+        }
+      }
+    }
+  }
+}
+
+test "the first strategy that leaves the fewest items over wins" (bars: Bars, sizes: Sizes) {
+  set_time_limit(120s)
+  job = job_of(bars, sizes)
+  stencils = stencils_for(job)
+  plans = strategy.by_preference().map(how => attempt(job, stencils, how))
+  best =
+    plans.min_by(found => found.left_over.sum(left => left.count)) else panic("there are twelve")
+  expect plans.size == 12 and nest(job) == best
+}
+
+test "a drawer that's exactly large enough is used, and one that's a micrometre less is too small" {
+  tool = Item { ..bar(100), balance: at(50, 0) }
+  [shape] = stencil.for_item(tool, usual) else panic("the far side isn't offered")
+  (cut, less) = (shape.cut.bounds(), each(0, 1))
+  snug = Drawer {
+    ..drawer(1, 1),
+    width: cut.width() + 2 * usual.wall - less,
+    length: cut.height() + 2 * usual.wall,
+  }
+
+  reasons = plan_for([snug], [tool]).left_over.map(left => left.reason)
+  expect reasons == List.filled(less, Reason.too_large)
 }

@@ -72,6 +72,24 @@ test "the item and a finger fit side by side in the cut" (
   }
 }
 
+// An oversized cut would pass every check, and leave items over as too large.
+test "a cut reaches no further than the item's clearance and the notch" (
+  spokes: [Spoke; 9],
+  clearance: Clearance,
+  wall: Margin,
+  finger: Margin,
+) {
+  for stencil in for_item(item(star(spokes)), Margins { clearance, wall, finger }) {
+    for degrees in 0..360 by 30 {
+      turned = stencil.turned(degrees)
+      mouth = turned.notch.toward(turned.outline.nearest_to(turned.notch), 0.6)
+      needed =
+        max(turned.outline.bounds().right + clearance, max(turned.notch.x, mouth.x) + finger / 2)
+      expect turned.cut.bounds().right < needed + 200
+    }
+  }
+}
+
 test "no finger that comes straight at the balance point gets nearer" (spokes: [Spoke; 7]) {
   stencil = for_item(item(star(spokes)), usual)[0]
   for degrees in 0..360 by 10 {

@@ -1,9 +1,11 @@
 #!/usr/bin/env python3
 """Runs the built program on a crowded job, and measures what it saved and printed.
 
-The geometry here shares nothing with the program's, and knows only what a cutter would.
+Each item's shape and balance point are taken from the job. The picture only says where it lies.
 """
+import cmath
 import collections
+import functools
 import json
 import math
 import os
@@ -11,13 +13,15 @@ import re
 import subprocess
 import xml.etree.ElementTree as xml
 
+from shapes import centroid, distance, is_inside, nearest_approach, read_path
+
 with open(os.path.join(os.path.dirname(__file__), "../examples/galley.json")) as file:
     job = json.load(file)
 for item in job["items"]:
     item["quantity"] += 1
 with open("job.json", "w") as file:
     json.dump(job, file)
-thicknesses = {item["name"]: item["thickness"] for item in job["items"]}
+items = {item["name"]: item for item in job["items"]}
 
 
 def elements(name, tag):
@@ -25,27 +29,10 @@ def elements(name, tag):
 
 
 def polygons(name):
-    """A point is a complex number."""
     return [
         [complex(*map(float, pair.split(","))) for pair in polygon.get("points").split()]
         for polygon in elements(name, "polygon")
     ]
-
-
-def edges(shape):
-    return zip(shape, shape[1:] + shape[:1])
-
-
-def distance(point, shape):
-    return min(
-        abs(point - a - (b - a) * min(1, max(0, ((point - a) / (b - a)).real)))
-        for a, b in edges(shape)
-    )
-
-
-def is_inside(point, shape):
-    turns = [(b - point) / (a - point) for a, b in edges(shape)]
-    return abs(sum(math.atan2(turn.imag, turn.real) for turn in turns)) > math.pi
 
 
 def check_walls(cuts, drawer):
@@ -59,6 +46,32 @@ def check_walls(cuts, drawer):
                 assert distance(point, cut) >= wall and not is_inside(point, cut), point
 
 
+@functools.cache
+def given(name):
+    """An item's outline and balance point, and how near a finger can get to that."""
+    outline = read_path(items[name]["outline"])
+    balance = complex(*items[name]["balance"]) if "balance" in items[name] else centroid(outline)
+    return outline, balance, nearest_approach(outline, balance, job["finger"] / 2)
+
+
+def check_pocket(name, cut, drawn, dot, notch):
+    """Lays the job's item where it's drawn, without turning it over, and measures the cut."""
+    outline, balance, approach = given(name)
+    degrees = round(math.degrees(cmath.phase((dot - drawn[0]) / (balance - outline[0]))))
+    turn = cmath.rect(1, math.radians(degrees))
+    balance, *outline = [drawn[0] + (p - outline[0]) * turn for p in [balance, *outline]]
+    assert abs(dot - balance) < 0.1 and all(distance(p, outline) < 0.1 for p in drawn), name
+
+    for shape in [outline, drawn]:
+        assert all(is_inside(p, cut) and distance(p, cut) >= job["clearance"] for p in shape), name
+        assert all(distance(p, shape) >= job["clearance"] for p in cut), name
+
+    radius = job["finger"] / 2
+    assert is_inside(notch, cut) and not is_inside(notch, outline), name
+    assert min(distance(notch, cut), distance(notch, outline)) >= radius, name
+    assert abs(notch - balance) <= approach + radius + 0.2, name
+
+
 def check_drawer(prefix, drawer, names):
     """`names` gives the item that the report lists under each of this drawer's numbers."""
     drawn = polygons(f"{prefix}-check")
@@ -67,14 +80,18 @@ def check_drawer(prefix, drawer, names):
     assert [int(badge.text) for badge in badges] == list(names) and len(cuts) == len(names)
     check_walls(cuts, drawer)
 
-    for cut, outline, badge in zip(cuts, outlines, badges):
-        assert all(is_inside(p, cut) and distance(p, cut) >= job["clearance"] for p in outline)
-        assert all(distance(p, outline) >= job["clearance"] for p in cut)
+    circles = [
+        complex(float(circle.get("cx")), float(circle.get("cy")))
+        for circle in elements(f"{prefix}-check", "circle")
+    ]
+    for pocket in zip(names.values(), cuts, outlines, circles[0::2], circles[1::2], strict=True):
+        check_pocket(*pocket)
+    for cut, badge in zip(cuts, badges):
         assert is_inside(complex(float(badge.get("x")), float(badge.get("y"))), cut)
 
     for layer in range(len(drawer["layers"])):
         above = sum(drawer["layers"][:layer])
-        reaching = [cut for cut, name in zip(cuts, names.values()) if thicknesses[name] > above]
+        reaching = [cut for cut, name in zip(cuts, names.values()) if items[name]["thickness"] > above]
         assert polygons(f"{prefix}-layer-{layer + 1}") == reaching, (prefix, layer)
 
 

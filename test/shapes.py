@@ -1,0 +1,72 @@
+"""Geometry for measure.py, which shares nothing with the program's. A point is a complex number."""
+import cmath
+import math
+import re
+
+
+def edges(shape):
+    return zip(shape, shape[1:] + shape[:1])
+
+
+def distance(point, shape):
+    return min(
+        abs(point - a - (b - a) * min(1, max(0, ((point - a) / (b - a)).real)))
+        for a, b in edges(shape)
+    )
+
+
+def is_inside(point, shape):
+    turns = [(b - point) / (a - point) for a, b in edges(shape)]
+    return abs(sum(math.atan2(turn.imag, turn.real) for turn in turns)) > math.pi
+
+
+def centroid(shape):
+    weights = [(a.conjugate() * b).imag for a, b in edges(shape)]
+    return sum((a + b) * w for (a, b), w in zip(edges(shape), weights)) / (3 * sum(weights))
+
+
+def bezier(points, t):
+    return bezier([a + (b - a) * t for a, b in zip(points, points[1:])], t) if points[1:] else points[0]
+
+
+def arc(start, end, radius, is_large, is_clockwise, t):
+    half = (end - start) / 2
+    rise = math.sqrt(max(radius**2 / abs(half) ** 2 - 1, 0))
+    centre = start + half + half * 1j * (-rise if is_large == is_clockwise else rise)
+    angle = cmath.phase((end - centre) / (start - centre)) % math.tau
+    return centre + (start - centre) * cmath.rect(1, t * (angle if is_clockwise else angle - math.tau))
+
+
+def read_path(path):
+    """Returns points on a path that has only absolute commands and circular arcs."""
+    shape = []
+    for command, operands in re.findall(r"([A-Y])([^A-Z]*)", path):
+        n = [float(word) for word in operands.replace(",", " ").split()]
+        points = [complex(x, y) for x, y in zip(n[0::2], n[1::2])]
+        if command in "ML":
+            shape += points
+        elif command == "H":
+            shape += [complex(n[0], shape[-1].imag)]
+        elif command == "V":
+            shape += [complex(shape[-1].real, n[0])]
+        elif command in "QC":
+            shape += [bezier([shape[-1], *points], i / 24) for i in range(1, 25)]
+        else:
+            assert command == "A" and n[0] == n[1], path
+            end = complex(n[5], n[6])
+            shape += [arc(shape[-1], end, n[0], n[3], n[4], i / 80) for i in range(1, 81)]
+    return shape[:-1] if abs(shape[-1] - shape[0]) < 1e-6 else shape
+
+
+def nearest_approach(shape, target, radius):
+    """How near to the target a disc's centre gets, coming straight at it from outside."""
+    stops = []
+    for degrees in range(0, 360, 15):
+        reach = max(abs(p - target) for p in shape) + 2 * radius
+        while reach > 0:
+            free = distance(target + cmath.rect(reach, math.radians(degrees)), shape) - radius
+            if free < 0.2:
+                break
+            reach -= min(free, reach)  # The target may be in the open, as between a pair of tongs.
+        stops.append(reach)
+    return min(stops)

@@ -1,11 +1,10 @@
 #!/usr/bin/env python3
-"""Runs the built program on a crowded job, and measures what it saved and printed.
+"""Runs the built program on crowded and awkward jobs, and measures what it saved and printed.
 
 Each item's shape and balance point are taken from the job. The picture only says where it lies.
 """
 import cmath
 import collections
-import functools
 import json
 import math
 import os
@@ -13,15 +12,7 @@ import re
 import subprocess
 import xml.etree.ElementTree as xml
 
-from shapes import centroid, distance, is_inside, nearest_approach, read_path
-
-with open(os.path.join(os.path.dirname(__file__), "../examples/galley.json")) as file:
-    job = json.load(file)
-for item in job["items"]:
-    item["quantity"] += 1
-with open("job.json", "w") as file:
-    json.dump(job, file)
-items = {item["name"]: item for item in job["items"]}
+from shapes import centroid, distance, find_thin_foam, is_inside, nearest_approach, read_path
 
 
 def elements(name, tag):
@@ -35,9 +26,9 @@ def polygons(name):
     ]
 
 
-def check_walls(cuts, drawer):
-    wall = job["wall"]
+def check_walls(cuts, drawer, wall):
     for cut in cuts:
+        assert (thin := find_thin_foam(cut, wall)) is None, thin
         left, right = min(p.real for p in cut) - wall, max(p.real for p in cut) + wall
         top, bottom = min(p.imag for p in cut) - wall, max(p.imag for p in cut) + wall
         assert min(left, top) >= 0 and right <= drawer["width"] and bottom <= drawer["length"]
@@ -46,17 +37,10 @@ def check_walls(cuts, drawer):
                 assert distance(point, cut) >= wall and not is_inside(point, cut), point
 
 
-@functools.cache
-def given(name):
-    """An item's outline and balance point, and how near a finger can get to that."""
-    outline = read_path(items[name]["outline"])
-    balance = complex(*items[name]["balance"]) if "balance" in items[name] else centroid(outline)
-    return outline, balance, nearest_approach(outline, balance, job["finger"] / 2)
-
-
-def check_pocket(name, cut, drawn, dot, notch):
+def check_pocket(job, item, cut, drawn, dot, notch):
     """Lays the job's item where it's drawn, without turning it over, and measures the cut."""
-    outline, balance, approach = given(name)
+    name, outline = item["name"], read_path(item["outline"])
+    balance = complex(*item["balance"]) if "balance" in item else centroid(outline)
     degrees = round(math.degrees(cmath.phase((dot - drawn[0]) / (balance - outline[0]))))
     turn = cmath.rect(1, math.radians(degrees))
     balance, *outline = [drawn[0] + (p - outline[0]) * turn for p in [balance, *outline]]
@@ -69,23 +53,24 @@ def check_pocket(name, cut, drawn, dot, notch):
     radius = job["finger"] / 2
     assert is_inside(notch, cut) and not is_inside(notch, outline), name
     assert min(distance(notch, cut), distance(notch, outline)) >= radius, name
-    assert abs(notch - balance) <= approach + radius + 0.2, name
+    assert abs(notch - balance) <= nearest_approach(outline, balance, radius) + radius + 0.2, name
 
 
-def check_drawer(prefix, drawer, names):
+def check_drawer(job, prefix, drawer, names):
     """`names` gives the item that the report lists under each of this drawer's numbers."""
+    items = {item["name"]: item for item in job["items"]}
     drawn = polygons(f"{prefix}-check")
     cuts, outlines = drawn[0::2], drawn[1::2]
     badges = [text for text in elements(f"{prefix}-check", "text") if text.get("text-anchor")]
     assert [int(badge.text) for badge in badges] == list(names) and len(cuts) == len(names)
-    check_walls(cuts, drawer)
+    check_walls(cuts, drawer, job["wall"])
 
     circles = [
         complex(float(circle.get("cx")), float(circle.get("cy")))
         for circle in elements(f"{prefix}-check", "circle")
     ]
-    for pocket in zip(names.values(), cuts, outlines, circles[0::2], circles[1::2], strict=True):
-        check_pocket(*pocket)
+    for name, *pocket in zip(names.values(), cuts, outlines, circles[0::2], circles[1::2], strict=True):
+        check_pocket(job, items[name], *pocket)
     for cut, badge in zip(cuts, badges):
         assert is_inside(complex(float(badge.get("x")), float(badge.get("y"))), cut)
 
@@ -95,16 +80,63 @@ def check_drawer(prefix, drawer, names):
         assert polygons(f"{prefix}-layer-{layer + 1}") == reaching, (prefix, layer)
 
 
-command = [os.environ["PROGRAM"], "job.json", "out"]
-run = subprocess.run(command, capture_output=True, encoding="utf-8")
-assert run.returncode == 1, run.stderr
-placed, left_over = run.stdout.split("Left over:")
+def check_job(job, exit_code):
+    with open("job.json", "w") as file:
+        json.dump(job, file)
+    command = [os.environ["PROGRAM"], "job.json", "out"]
+    run = subprocess.run(command, capture_output=True, encoding="utf-8")
+    assert run.returncode == exit_code, run.stdout + run.stderr
+    placed, _, left = run.stdout.partition("Left over:")
 
-counts = collections.Counter({name: int(n) for n, name in re.findall(r"(\d+) × (.*):", left_over)})
-for index, section in enumerate(placed.split("Drawer ")[1:]):
-    names = {}
-    for first, count, name in re.findall(r"^ *(\d+)[-\d]*  (\d+) × (.*) \(", section, re.M):
-        names.update({int(first) + i: name for i in range(int(count))})
-    check_drawer(f"drawer-{index + 1}", job["drawers"][index], names)
-    counts.update(names.values())
-assert counts == {item["name"]: item["quantity"] for item in job["items"]}, counts
+    counts = collections.Counter({name: int(n) for n, name in re.findall(r"(\d+) × (.*):", left)})
+    for index, section in enumerate(placed.split("Drawer ")[1:]):
+        names = {}
+        for first, count, name in re.findall(r"^ *(\d+)[-\d]*  (\d+) × (.*) \(", section, re.M):
+            names.update({int(first) + i: name for i in range(int(count))})
+        check_drawer(job, f"drawer-{index + 1}", job["drawers"][index], names)
+        counts.update(names.values())
+    assert counts == {item["name"]: item["quantity"] for item in job["items"]}, counts
+
+
+def crowded_galley():
+    with open(os.path.join(os.path.dirname(__file__), "../examples/galley.json")) as file:
+        job = json.load(file)
+    for item in job["items"]:
+        item["quantity"] += 1
+    return job
+
+
+def slot(gap):
+    return f"M 0,0 H 5 V 50 H {5 + gap} V 0 H {10 + gap} V 55 H 0"
+
+
+def neck(gap):
+    return f"M 0,0 H 20 V 5 H 5 V 40 H {30 + gap} V 5 H {20 + gap} V 0 H {35 + gap} V 45 H 0"
+
+
+def wedge(gap):
+    return f"M 0,0 H 5 L {5 + gap},60 L {5 + 2 * gap},0 H {10 + 2 * gap} V 65 H 0"
+
+
+def narrow_gaps(clearance, wall, finger):
+    """Items that would leave foam from well under the wall's thickness to a little over it."""
+    items = [
+        {"name": f"{shape.__name__} {foam}", "outline": shape(foam + 2 * clearance)}
+        for shape in [slot, neck, wedge]
+        for foam in [wall / 2, wall - 0.1, wall + 0.1, wall + 0.3, wall + 0.5, wall + 2]
+    ]
+    return {
+        "clearance": clearance,
+        "wall": wall,
+        "finger": finger,
+        "drawers": [{"name": "Forks", "width": 700, "length": 700, "layers": [5, 5]}],
+        "items": [{**item, "thickness": 5, "quantity": 1} for item in items],
+    }
+
+
+# The measure has to see thin foam when it's there.
+assert all(find_thin_foam(read_path(shape(5.9)), 6) is not None for shape in [slot, neck, wedge])
+
+check_job(crowded_galley(), exit_code=1)
+for margins in [(1, 6, 18), (0, 1.5, 10), (2.5, 14, 25)]:
+    check_job(narrow_gaps(*margins), exit_code=0)

@@ -8,11 +8,12 @@ def edges(shape):
     return zip(shape, shape[1:] + shape[:1])
 
 
+def nearest_on_edge(point, a, b):
+    return a + (b - a) * min(1, max(0, ((point - a) / (b - a)).real))
+
+
 def distance(point, shape):
-    return min(
-        abs(point - a - (b - a) * min(1, max(0, ((point - a) / (b - a)).real)))
-        for a, b in edges(shape)
-    )
+    return min(abs(point - nearest_on_edge(point, a, b)) for a, b in edges(shape))
 
 
 def is_inside(point, shape):
@@ -70,3 +71,27 @@ def nearest_approach(shape, target, radius):
             reach -= min(free, reach)  # The target may be in the open, as between a pair of tongs.
         stops.append(reach)
     return min(stops)
+
+
+def find_thin_foam(cut, wall):
+    """Returns a spot where a tear that's shorter than the wall would take off a piece of foam.
+
+    Any rounded tip can be shaved, so a piece only counts if it stands out by more than a half disc.
+    """
+    corners = []
+    for a, b in edges(cut):  # A sharp wedge has no corner near its tip, so long edges get one more.
+        corners += [a, a + (b - a) / abs(b - a) * wall / 2] if abs(b - a) > wall else [a]
+
+    for i, corner in enumerate(corners):
+        others = corners[i + 1 :] + corners[:i]
+        for j in range(1, len(others)):
+            tear = nearest_on_edge(corner, others[j - 1], others[j]) - corner
+            if abs(tear) >= wall:
+                continue
+            middle = corner + tear / 2
+            reach = min(max(abs(p - middle) for p in side) for side in [others[:j], others[j:]])
+            if reach > abs(tear) / 2 + 0.001 and not any(
+                is_inside(corner + tear * t, cut) for t in [0.5, 0.001, 0.999]
+            ):
+                return middle
+    return None

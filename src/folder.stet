@@ -8,6 +8,10 @@ pub fn sheet_name(drawer: Size, layer: Size) -> Text { "drawer-{drawer + 1}-laye
 pub fn picture_name(drawer: Size) -> Text { "drawer-{drawer + 1}-check.svg" }
 
 pub fn replace_drawings(path: Path, drawings: [Drawing]) {
+  claim before io.remove(_, _) { io.lock returned _ and io.save never called }
+  claim before io.save(_, _, _) { io.lock returned _ and io.remove never failed }
+  claim if succeeds { io.save.calls.size == drawings.size and io.save never failed }
+
   io.make_folders(path)
   _lock = io.lock("{path}/")
   for name in io.list_names(path) {

@@ -58,10 +58,28 @@ fn main() -> u8 {
 fn drawings(job: Job, plan: Plan) -> List<Drawing> {
   proved require plan.is_in_order(), keep_walls(plan.pockets, job.margins.wall)
   proved require every pocket in plan.pockets { pocket.has_fewest_layers(job) }
+  claim result.size == job.drawers.sum(drawer => drawer.layers.size + 1)
+  claim every index, drawer in job.drawers {
+    every layer in 0..drawer.layers.size {
+      includes(result, folder.sheet_name(index, layer), sheet.draw(job, plan, index, layer))
+    }
+  }
 
   var all = List<Drawing>()
   for index, drawer in job.drawers {
+    invariant every i, earlier in job.drawers[..index] {
+      every j in 0..earlier.layers.size {
+        includes(all, folder.sheet_name(i, j), sheet.draw(job, plan, i, j))
+      }
+    }
+
+    spec before = all
     for layer in 0..drawer.layers.size {
+      invariant all.size >= before.size and all[..before.size] == before
+      invariant every j in 0..layer {
+        includes(all, folder.sheet_name(index, j), sheet.draw(job, plan, index, j))
+      }
+
       svg = sheet.draw(job, plan, index, layer)
       all.push(Drawing { name: folder.sheet_name(index, layer), svg })
     }
@@ -70,6 +88,10 @@ fn drawings(job: Job, plan: Plan) -> List<Drawing> {
   }
 
   all
+}
+
+spec fn includes(all: [Drawing], name: Str, svg: Str) -> Bool {
+  any drawing in all { drawing.name == name and drawing.svg == svg }
 }
 
 fn complain(exit_code: u8, message: Str) -> u8 {

@@ -101,3 +101,14 @@ test "a folder that can't be made exits with 3" with scenarios {
     expect read_file("one") == one_drawer
   })
 }
+
+test "every layer of a deep drawer is saved under its own number" with scenarios {
+  with_tool(() => {
+    write_file("deep", one_drawer.replace("[10]", "[{List.filled(12, "0.3").join(", ")}]"))
+    expect run_command("deep out").exit_code == 0
+    for layer in 1..=12 {
+      svg = saved("drawer-1-layer-{layer}.svg")
+      expect svg.contains("layer {layer} of 12") and svg.contains("<polygon") == (layer <= 10)
+    }
+  })
+}

@@ -90,3 +90,12 @@ test "a cut may not leave a strip of foam that's thinner than the wall" {
   ])
   expect passes([pocket_at(6000, 6000, shape: Stencil { ..sound_shape(), cut })]) == (slot == 6)
 }
+
+test "the clearance is kept from the job's item, even if the pocket's outline has drifted inward" {
+  shape = sound_shape()
+  outline = shape.outline.map(corner => Point(min(corner.x, 47_997), corner.y))
+  right = each(48_999, 49_020)
+  cut = shape.cut.map(corner => Point(min(corner.x, right), corner.y))
+  expect passes([pocket_at(6000, 6000, shape: Stencil { ..shape, outline, cut })])
+    == (right > 49_000)
+}

@@ -1,6 +1,6 @@
 import ./gaps
 import ./job { Drawer, Margins }
-import ./shapes { Spoke, at, drawer, item, rectangle, star, usual }
+import ./shapes { Spoke, at, drawer, item, polygon, rectangle, star, usual }
 
 fn plan_for(drawers: [Drawer], items: [Item]) -> Plan {
   nest(Job { margins: usual, drawers, items })
@@ -153,4 +153,16 @@ test "a drawer that's exactly large enough is used, and one that's a micrometre 
 
   reasons = plan_for([snug], [tool]).left_over.map(left => left.reason)
   expect reasons == List.filled(less, Reason.too_large)
+}
+
+test "copies of one item fill a drawer until it has no space" {
+  job = Job { margins: usual, drawers: [drawer(500, 400)], items: [bar(30, 200)] }
+  found = nest(job)
+  expect found.left_over.map(left => left.reason) == [Reason.no_room]
+  expect not has_space(job, found, 0, found.pockets[0].shape.cut.bounds())
+}
+
+test "items lie on a slant if that places more of them" {
+  triangles = item(polygon([(0, 0), (80, 0), (40, 69)]), 5)  // Only four fit by quarter turns.
+  expect plan_for([drawer(190, 180)], [triangles]).left_over == []
 }

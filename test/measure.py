@@ -89,12 +89,17 @@ def check_job(job, exit_code):
     placed, _, left = run.stdout.partition("Left over:")
 
     counts = collections.Counter({name: int(n) for n, name in re.findall(r"(\d+) × (.*):", left)})
+    numbers = []
     for index, section in enumerate(placed.split("Drawer ")[1:]):
         names = {}
-        for first, count, name in re.findall(r"^ *(\d+)[-\d]*  (\d+) × (.*) \(", section, re.M):
-            names.update({int(first) + i: name for i in range(int(count))})
+        for first, last, count, name in re.findall(r"(\d+)-?(\d*)  (\d+) × (.*) \(", section):
+            listed = range(int(first), int(last or first) + 1)
+            assert len(listed) == int(count), name
+            numbers += listed
+            names.update({number: name for number in listed})
         check_drawer(job, f"drawer-{index + 1}", job["drawers"][index], names)
         counts.update(names.values())
+    assert numbers == list(range(1, len(numbers) + 1)), numbers
     assert counts == {item["name"]: item["quantity"] for item in job["items"]}, counts
 
 

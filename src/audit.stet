@@ -92,11 +92,7 @@ fn keep_walls_between(pockets: [Pocket], wall: gaps.Gap) -> Bool {
 
   bounds = pockets.map(pocket => pocket.shape.cut.bounds())
   for i, pocket in pockets {
-    invariant keep_walls(pockets[..i], wall)
-
     for j in 0..i {
-      invariant every other in pockets[..j] { pocket.keeps_wall_from(other, wall) }
-
       if gaps.are_bounds_apart(bounds[i], bounds[j], wall) {
         proof gaps.apart_by_bounds(
           pocket.shape.cut,

@@ -94,6 +94,8 @@ spec fn norm(x: Int, y: Int) -> Int { x * x + y * y }
 pub fn are_apart(a: Polygon, b: Polygon, gap: Gap) -> Bool {
   claim if result { keep_apart(a, b, gap) } by {
     gap_is_mutual(a, b, gap)
+
+    // The boundaries never meet, so one corner of each shape speaks for all its others.
     corners_share_a_side(a, b, gap)
     corners_share_a_side(b, a, gap)
   }

@@ -106,8 +106,6 @@ pub fn Polygon.bounds(self) -> Bounds {
 
   var bounds = @edge(0).bounds()
   for corner in @corners {
-    invariant @touches_every_side(bounds)
-
     bounds.left = min(bounds.left, corner.x)
     bounds.top = min(bounds.top, corner.y)
     bounds.right = max(bounds.right, corner.x)

@@ -125,8 +125,6 @@ fn slide(shape: [List<Span>], free: [List<Span>], edit probe: Int) -> Int? {
     before = shift
     gaps = free[probe]
     for span in shape[probe] {
-      invariant if is_all_room(shape, free) { shift == 0 }
-
       ahead = gaps[gaps.partition_point(gap => gap.to < shift + span.to)..]
       gap = try ahead.first_where(gap => gap.to - gap.from >= span.to - span.from)
       shift = max(shift, gap.from - span.from)
@@ -189,11 +187,6 @@ fn slice(shape: Polygon, first: Int, end: Int) -> List<List<Span>> {
 
     Bounds { left, top, right, bottom } = edge.bounds()
     for index in max(top.floor_div(band), first)..min(bottom.ceil_div(band), end) {
-      invariant every row in spans { stay_within(row, limits.left, limits.right) }
-      invariant every row in crossings {
-        every x in row { limits.left <= x <= limits.right }
-      }
-
       y = index * band
       (enters, leaves) = if top == bottom {
         (left, right)

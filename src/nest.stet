@@ -50,6 +50,7 @@ fn attempt(job: Job, stencils: [List<Stencil>], how: Strategy) -> Plan {
   var pockets = List<Pocket>(), waiting = job.items.map(item => item.quantity)
   order = how.order.arrange(job, stencils)
   for done, item in order {
+    // Each copy is either in a pocket or still waiting.
     invariant is_sound_so_far(job, pockets, waiting)
     invariant are_liners_for(job, liners, pockets, how.sweep)
     invariant none_is_past_a_free_drawer(job, stencils, pockets)
@@ -184,7 +185,6 @@ fn place(edit liner: Liner, poses: [Pose], wanted: Int) -> List<Stencil> {
 
   var placed = List<Stencil>(), next_bands = List.filled(poses.size, 0)
   while placed.size < wanted {
-    invariant liner.is_same_foam(old liner)
     invariant if placed.is_empty() {
       identical(liner, old liner) and every band in next_bands { band == 0 }
     }
@@ -209,11 +209,6 @@ fn best_fit(liner: Liner, poses: [Pose], edit next_bands: [Int]) -> Stencil? {
   var best: Stencil? = none, to_beat = (Int.max_value(), 0)
   for index, pose in poses {
     invariant best is not none or to_beat == (Int.max_value(), 0)
-    invariant next_bands.size == (old next_bands).size
-      and every i in index..next_bands.size { next_bands[i] == (old next_bands)[i] }
-    invariant if best is none and liner.is_uncut() and every band in old next_bands { band == 0 } {
-      every earlier in poses[..index] { not has_room(liner, earlier.bounds) }
-    }
 
     spot = liner.find_spot(pose.footprint, edit next_bands[index], to_beat.0) else continue
     if (spot.reach, spot.across) < to_beat {

@@ -85,7 +85,7 @@ proof fn one_edge(edge: Segment, path: Segment) {
   require not (reaches_line(edge, path) and reaches_line(path, edge))
   claim crosses_as_it_enters_or_leaves(edge, path)
 
-  lines_meet(edge, path)
+  lines_meet(edge, path)  // This ties the four turns to the four heights.
   by_signs(
     edge.from.y,
     edge.to.y,
@@ -176,8 +176,4 @@ proof fn beside_edge(edge: Segment, bounds: Bounds, point: Point) {
   require bounds.holds(edge.from), bounds.holds(edge.to), not bounds.holds(point)
   claim ray_crosses(edge, point)
     == (point.x < bounds.left and (edge.from.y > point.y) != (edge.to.y > point.y))
-
-  prove turn(edge, point)
-    == (edge.from.x - point.x) * (edge.to.y - point.y)
-      - (edge.to.x - point.x) * (edge.from.y - point.y)
 }

@@ -23,8 +23,6 @@ pub proof fn is_clear_all_along(segment: Segment, point: Point, gap: Gap, part: 
 proof fn moving_away(x: Int, y: Int, dx: Int, dy: Int, gap: Int, part: Int, whole: Int) {
   require part >= 0, whole >= 0, x * dx + y * dy <= 0, norm(x, y) >= gap * gap
   claim norm(x * whole - dx * part, y * whole - dy * part) >= gap * gap * whole * whole
-
-  prove (x * dx + y * dy) * (whole * part) <= 0
 }
 
 proof fn passing_by(x: Int, y: Int, dx: Int, dy: Int, gap: Int, part: Int, whole: Int) {
@@ -76,21 +74,12 @@ proof fn bounds_keep_gap(a: Segment, b: Segment, around_a: Bounds, around_b: Bou
     }
   } by {
     Spots { on_a, on_b, whole } = spots
-    stays_between(a.from.x, a.to.x, around_a.left, around_a.right, on_a, whole)
-    stays_between(a.from.y, a.to.y, around_a.top, around_a.bottom, on_a, whole)
-    stays_between(b.from.x, b.to.x, around_b.left, around_b.right, on_b, whole)
-    stays_between(b.from.y, b.to.y, around_b.top, around_b.bottom, on_b, whole)
     long_on_one_axis(
       between(a.from.x, a.to.x, on_a, whole) - between(b.from.x, b.to.x, on_b, whole),
       between(a.from.y, a.to.y, on_a, whole) - between(b.from.y, b.to.y, on_b, whole),
       gap * whole,
     )
   }
-}
-
-proof fn stays_between(from: Int, to: Int, low: Int, high: Int, part: Int, whole: Int) {
-  require low <= from <= high, low <= to <= high, 0 <= part <= whole
-  claim low * whole <= between(from, to, part, whole) <= high * whole
 }
 
 proof fn long_on_one_axis(x: Int, y: Int, length: Int) {
@@ -244,11 +233,6 @@ proof fn stops_before_meeting(part: Int, whole: Int, speed: Int, shrink: Int, st
   require 0 < part < whole, stop.part > 0, stop.whole > 0, shrink >= 0
   require 0 <= part * stop.whole + speed * stop.part <= whole * stop.whole
   claim shrink * stop.part <= stop.whole or meets_midway(part, whole, speed, shrink)
-
-  if shrink * stop.part > stop.whole {
-    prove (part * shrink + speed) * stop.part > 0
-    prove ((whole - part) * shrink - speed) * stop.part > 0
-  }
 }
 
 proof fn no_nearer_before_sliding(
@@ -282,8 +266,6 @@ proof fn no_nearer_before_sliding(
     - between(b.from.x, b.to.x, end_b, whole * stop.whole)
   end_y = between(a.from.y, a.to.y, end_a, whole * stop.whole)
     - between(b.from.y, b.to.y, end_b, whole * stop.whole)
-  prove end_x == x * left
-  prove end_y == y * left
   longer_than_its_part(x, y, end_x, end_y, left, stop.whole, gap * whole)
 }
 
@@ -301,6 +283,4 @@ proof fn longer_than_its_part(
   claim norm(x, y) >= length * length
 
   prove norm(short_x, short_y) == norm(x, y) * (part * part)
-  prove part * part <= whole * whole
-  prove norm(x, y) * (part * part) <= norm(x, y) * (whole * whole)
 }

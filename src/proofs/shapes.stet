@@ -102,7 +102,5 @@ proof fn segments_keep_smaller_gap(a: Segment, b: Segment, gap: Int, smaller: In
     }
   } by {
     at_spots(a, b, gap, spots)
-    prove smaller * smaller <= gap * gap
-    prove smaller * smaller * (spots.whole * spots.whole) <= gap * gap * (spots.whole * spots.whole)
   }
 }

@@ -7,8 +7,8 @@
 - **Should the sheets allow for the width of the cut?** They don't. Lines are where the foam should end, so set the cutter's own offset, or add its kerf to `wall`.
 
 ## Rules that must always hold
-1. Every item gets exactly one pocket, or is listed as left over.
-2. Pockets and notches leave at least the minimum wall of foam between them, and to the liner's edge.
+1. Every item gets exactly one pocket, or is listed as left over with a true reason.
+2. Pockets and notches leave at least the minimum wall of foam between them, to the liner's edge, and within one pocket.
 3. Each pocket goes through the fewest layers that will hold its item's thickness.
 4. Every item drops into its pocket the right way up, with the clearance all round.
 5. Every pocket has a notch near the item's balance point, where a finger fits beside the item.

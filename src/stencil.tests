@@ -73,21 +73,37 @@ test "the item and a finger fit side by side in the cut" (
 }
 
 // An oversized cut would pass every check, and leave items over as too large.
+fn expect_no_excess(tool: Item, margins: Margins) {
+  // A notch may be equally near two spikes, so its mouth is found before a turn's rounding can
+  // change which is nearer.
+  mouths = notch_spots(tool, margins.finger).map(notch => {
+    notch.toward(tool.outline.nearest_to(notch), 0.6).turned(squaring_turn(tool.outline))
+  })
+
+  for index, stencil in for_item(tool, margins) {
+    for degrees in 0..360 by 30 {
+      (turned, mouth) = (stencil.turned(degrees), mouths[index].turned(degrees))
+      needed = max(
+        turned.outline.bounds().right + margins.clearance,
+        max(turned.notch.x, mouth.x) + margins.finger / 2,
+      )
+      expect turned.cut.bounds().right < needed + 200
+    }
+  }
+}
+
 test "a cut reaches no further than the item's clearance and the notch" (
   spokes: [Spoke; 9],
   clearance: Clearance,
   wall: Margin,
   finger: Margin,
 ) {
-  for stencil in for_item(item(star(spokes)), Margins { clearance, wall, finger }) {
-    for degrees in 0..360 by 30 {
-      turned = stencil.turned(degrees)
-      mouth = turned.notch.toward(turned.outline.nearest_to(turned.notch), 0.6)
-      needed =
-        max(turned.outline.bounds().right + clearance, max(turned.notch.x, mouth.x) + finger / 2)
-      expect turned.cut.bounds().right < needed + 200
-    }
-  }
+  expect_no_excess(item(star(spokes)), Margins { clearance, wall, finger })
+}
+
+test "a notch that's equally near two spikes runs on toward just one" {
+  margins = Margins { clearance: 0, wall: 100, finger: 15_316 }
+  expect_no_excess(item(star([2, 1, 2, 1, 2, 1, 2, 2, 1])), margins)
 }
 
 test "no finger that comes straight at the balance point gets nearer" (spokes: [Spoke; 7]) {

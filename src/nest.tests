@@ -166,3 +166,7 @@ test "items lie on a slant if that places more of them" {
   triangles = item(polygon([(0, 0), (80, 0), (40, 69)]), 5)  // Only four fit by quarter turns.
   expect plan_for([drawer(190, 180)], [triangles]).left_over == []
 }
+
+test "an item goes on a slant into the room that square ones have left" {
+  expect plan_for([drawer(75, 125)], [bar(70), bar(50), bar(95)]).left_over == []
+}

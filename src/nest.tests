@@ -1,3 +1,4 @@
+import random
 import ./gaps
 import ./job { Drawer, Margins }
 import ./shapes { Spoke, at, drawer, item, polygon, rectangle, star, usual }
@@ -169,4 +170,29 @@ test "items lie on a slant if that places more of them" {
 
 test "an item goes on a slant into the room that square ones have left" {
   expect plan_for([drawer(75, 125)], [bar(70), bar(50), bar(95)]).left_over == []
+}
+
+// Whether a new search of the finished drawer finds room, at a multiple of 15°.
+fn finds_room(job: Job, found: Plan, tool: Item, sweep: Sweep) -> Bool {
+  var foam = Liner.new(job.drawers[0], job.margins.wall, sweep)
+  for pocket in found.pockets { foam.reserve(pocket.shape.cut) }
+  poses = turn(stencil.for_item(tool, job.margins), 15, sweep, _ => true)
+  not place(edit foam, poses, 1).is_empty()
+}
+
+// Bars that only go lengthwise in a narrow drawer often leave a gap that runs on a slant.
+test "nothing is left over that still fits the finished drawer" (seed: u64) {
+  set_time_limit(120s)
+  var rng = random.new(seed)
+  job = Job {
+    margins: usual,
+    drawers: [drawer(70 + rng.below(10), 110 + rng.below(25))],
+    items: [40, 60, 85].map(least => bar(least + rng.below(20), 1 + rng.below(2))),
+  }
+
+  found = nest(job)
+  for left in found.left_over {
+    // The plan was made by one sweep, whose bands may miss a tight fit that the other's find.
+    expect not Sweep.all.all(sweep => finds_room(job, found, job.items[left.item], sweep))
+  }
 }

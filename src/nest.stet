@@ -6,9 +6,10 @@ import ./job { Item, Job, Quantity }
 import ./liner { Footprint, Liner, Sweep }
 import ./plan { LeftOver, Plan, Pocket, Reason }
 import ./stencil { Stencil }
-import ./strategy { Strategy }
+import ./strategy { Move, Strategy }
 
-// Returns the plan of the first strategy that leaves the fewest items over.
+// Returns the plan of the first strategy that leaves the fewest items over, topped up with any of
+// those that fit on a slant.
 pub fn nest(job: Job) -> Plan {
   claim result.accounts_for_every_item(job)
   claim every pocket in result.pockets { pocket.has_fewest_layers(job) }
@@ -25,9 +26,15 @@ pub fn nest(job: Job) -> Plan {
   strategies = strategy.by_preference()
   var best = attempt(job, stencils, strategies[0])
   if best.left_over.any(left => left.reason is :no_room) {
-    for rival in parallel.map(strategies[1..], how => attempt(job, stencils, how)) {
-      if rival.pockets.size > best.pockets.size { best = rival }
+    var winner = 0
+    for index, rival in parallel.map(strategies[1..], how => attempt(job, stencils, how)) {
+      if rival.pockets.size > best.pockets.size {
+        best = rival
+        winner = index + 1
+      }
     }
+
+    if strategies[winner].topped_up() is some(how) { best = attempt(job, stencils, how) }
   }
 
   if not audit.is_safe_to_cut(job, best) { panic("the nesting broke a wall or a clearance") }
@@ -48,23 +55,25 @@ fn attempt(job: Job, stencils: [List<Stencil>], how: Strategy) -> Plan {
 
   var liners = job.drawers.map(drawer => Liner.new(drawer, job.margins.wall, how.sweep))
   var pockets = List<Pocket>(), waiting = job.items.map(item => item.quantity)
-  order = how.order.arrange(job, stencils)
-  for done, item in order {
+  moves = how.moves(job, stencils)
+  for done, move in moves {
     // Each copy is either in a pocket or still waiting.
     invariant is_sound_so_far(job, pockets, waiting)
     invariant are_liners_for(job, liners, pockets, how.sweep)
     invariant none_is_past_a_free_drawer(job, stencils, pockets)
-    invariant every earlier in order[..done] {
-      has_used_free_drawers(earlier, job.drawers.size, job, stencils, pockets, waiting)
+    invariant every earlier in moves[..done] {
+      has_used_free_drawers(earlier.item, job.drawers.size, job, stencils, pockets, waiting)
     }
 
-    poses = turn(stencils[item], how.step, how.sweep, _ => true)
+    Move { item, step } = move
+    if waiting[item] == 0 { continue }
+    poses = turn(stencils[item], step, how.sweep, _ => true)
     for drawer in 0..job.drawers.size {
       invariant is_sound_so_far(job, pockets, waiting)
       invariant are_liners_for(job, liners, pockets, how.sweep)
       invariant none_is_past_a_free_drawer(job, stencils, pockets)
-      invariant every earlier in order[..done] {
-        has_used_free_drawers(earlier, job.drawers.size, job, stencils, pockets, waiting)
+      invariant every earlier in moves[..done] {
+        has_used_free_drawers(earlier.item, job.drawers.size, job, stencils, pockets, waiting)
       }
 
       invariant has_used_free_drawers(item, drawer, job, stencils, pockets, waiting)

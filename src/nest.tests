@@ -139,7 +139,12 @@ test "the first strategy that leaves the fewest items over wins" (bars: Bars, si
   plans = strategy.by_preference().map(how => attempt(job, stencils, how))
   best =
     plans.min_by(found => found.left_over.sum(left => left.count)) else panic("there are twelve")
-  expect plans.size == 12 and nest(job) == best
+  expect plans.size == 12
+
+  // Topping it up may add pockets, but moves none.
+  found = nest(job)
+  expect found.pockets.filter(pocket => best.pockets.has(pocket)) == best.pockets
+  if found.pockets.size == best.pockets.size { expect found == best }
 }
 
 test "a drawer that's exactly large enough is used, and one that's a micrometre less is too small" {

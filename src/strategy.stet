@@ -3,8 +3,14 @@ import ./job { Job }
 import ./liner { Sweep }
 import ./stencil { Stencil }
 
-// Items are turned by multiples of `step` degrees.
-pub data Strategy { order: Order, sweep: Sweep, step: Int }
+const square_step = 90
+const fine_step = 15
+
+// There's a round for each of `steps`, which turns items by multiples of that many degrees.
+pub data Strategy { order: Order, sweep: Sweep, steps: List<Int> } where steps.size > 0
+
+// One item's part in a round.
+pub data Move { item: Int, step: Int }
 
 // Going by thickness keeps thin items from filling the only drawer that a thick one could use.
 pub type Order = largest_first | longest_first | thickest_first
@@ -12,17 +18,33 @@ pub type Order = largest_first | longest_first | thickest_first
 // Those that keep items square to the drawer come first, since tidy rows are quicker to check.
 pub fn by_preference() -> List<Strategy> {
   var strategies = List<Strategy>()
-  for step in [90, 15] {
+  for step in [square_step, fine_step] {
     for order in Order.all {
-      for sweep in Sweep.all { strategies.push(Strategy { order, sweep, step }) }
+      for sweep in Sweep.all { strategies.push(Strategy { order, sweep, steps: [step] }) }
     }
   }
 
   strategies
 }
 
+// Returns a strategy that makes the same pockets, and then tries what's left on a slant, unless
+// this one has tried that already.
+pub fn Strategy.topped_up(self) -> Strategy? {
+  if @steps.has(fine_step) { return none }
+  Strategy { ..self, steps: @steps + [fine_step] }
+}
+
+pub fn Strategy.moves(self, job: Job, stencils: [List<Stencil>]) -> List<Move> {
+  claim every item in 0..job.items.size {
+    any move in result { move.item == item }
+  }
+
+  order = @order.arrange(job, stencils)
+  @steps.flat_map(step => order.map(item => Move { item, step }))
+}
+
 // Returns the positions of the job's items, in the order to place them.
-pub fn Order.arrange(self, job: Job, stencils: [List<Stencil>]) -> List<Int> {
+fn Order.arrange(self, job: Job, stencils: [List<Stencil>]) -> List<Int> {
   claim every item in 0..job.items.size { result.has(item) }
 
   ranks = List.filled_by(job.items.size, item => {

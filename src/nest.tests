@@ -1,6 +1,7 @@
 import random
 import ./gaps
 import ./job { Drawer, Margins }
+import ./outline
 import ./shapes { Spoke, at, drawer, item, polygon, rectangle, star, usual }
 
 fn plan_for(drawers: [Drawer], items: [Item]) -> Plan {
@@ -200,4 +201,14 @@ test "nothing is left over that still fits the finished drawer" (seed: u64) {
     // The plan was made by one sweep, whose bands may miss a tight fit that the other's find.
     expect not Sweep.all.all(sweep => finds_room(job, found, job.items[left.item], sweep))
   }
+}
+
+test "a bar that was traced at 30.5° fits the narrow drawer that it fits when drawn level" {
+  traced = outline.read("M 0,0 344.652,203.015 334.501,220.248 -10.151,17.233")  // 400 by 20
+  expect plan_for([drawer(420, 53)], [item(traced)]).left_over == []
+}
+
+test "a square that was traced 3° askew still goes twelve to a drawer" {
+  traced = rectangle(0, 0, 100, 100).turned(each(0, 3))
+  expect plan_for([drawer(442, 390)], [item(traced, 12)]).left_over == []
 }

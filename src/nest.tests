@@ -1,5 +1,6 @@
 import random
 import ./gaps
+import ./geometry { Point }
 import ./job { Drawer, Margins }
 import ./outline
 import ./shapes { Spoke, at, drawer, item, polygon, rectangle, star, usual }
@@ -211,4 +212,33 @@ test "a bar that was traced at 30.5° fits the narrow drawer that it fits when d
 test "a square that was traced 3° askew still goes twelve to a drawer" {
   traced = rectangle(0, 0, 100, 100).turned(each(0, 3))
   expect plan_for([drawer(442, 390)], [item(traced, 12)]).left_over == []
+}
+
+type Hundredths = Int where 0 <= it < 36_000
+type RowItemLength = Int where 100 <= it <= 400
+type Breadth = Int where 10 <= it <= 90
+type Copies = Int where 1 <= it <= 4
+
+test "a row that fits when it's drawn level fits at whatever angle it was traced" (
+  length: RowItemLength,
+  breadth: Breadth,
+  copies: Copies,
+  askew: Hundredths,
+) {
+  set_time_limit(120s)
+  level = rectangle(0, 0, length, breadth)
+  cut = stencil.for_item(item(level), usual)[0].cut.bounds()
+  snug = Drawer {
+    ..drawer(1, 1),
+    width: copies * (cut.width() + usual.wall + 700) + usual.wall,
+    length: cut.height() + 2 * usual.wall + stencil.slack,
+  }
+
+  angle = (F64(askew) / 100.0).to_radians()
+  traced = level.map(corner => {
+    (x, y) = (F64(corner.x), F64(corner.y))
+    Point.rounded(x * angle.cos() - y * angle.sin(), x * angle.sin() + y * angle.cos())
+  })
+
+  expect plan_for([snug], [item(traced, copies)]).left_over == []
 }

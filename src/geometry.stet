@@ -36,9 +36,11 @@ pub fn Point.toward(self, target: Point, fraction: F64) -> Point {
   @plus(Point.rounded(F64(target.x - @x) * fraction, F64(target.y - @y) * fraction))
 }
 
+pub fn Point.turned(self, degrees: Int) -> Point { @turned_finely(F64(degrees)) }
+
 // Turns clockwise about the origin.
-pub fn Point.turned(self, degrees: Int) -> Point {
-  angle = F64(degrees).to_radians()
+pub fn Point.turned_finely(self, degrees: F64) -> Point {
+  angle = degrees.to_radians()
   (sin, cos) = (angle.sin(), angle.cos())
   Point.rounded(F64(@x) * cos - F64(@y) * sin, F64(@x) * sin + F64(@y) * cos)
 }

@@ -41,7 +41,7 @@ pub fn nest(job: Job) -> Plan {
   best
 }
 
-// Returns the choice of notches for each of the job's items.
+// Returns the choice of notches and lies for each of the job's items.
 fn stencils_for(job: Job) -> List<List<Stencil>> {
   parallel.map(job.items, item => stencil.for_item(item, job.margins))
 }
@@ -67,7 +67,7 @@ fn attempt(job: Job, stencils: [List<Stencil>], how: Strategy) -> Plan {
 
     Move { item, step } = move
     if waiting[item] == 0 { continue }
-    poses = turn(stencils[item], step, how.sweep, _ => true)
+    poses = turn(stencils[item].filter(shape => shape.lie == how.lie), step, how.sweep, _ => true)
     for drawer in 0..job.drawers.size {
       invariant is_sound_so_far(job, pockets, waiting)
       invariant are_liners_for(job, liners, pockets, how.sweep)

@@ -140,8 +140,8 @@ test "the first strategy that leaves the fewest items over wins" (bars: Bars, si
   stencils = stencils_for(job)
   plans = strategy.by_preference().map(how => attempt(job, stencils, how))
   best =
-    plans.min_by(found => found.left_over.sum(left => left.count)) else panic("there are twelve")
-  expect plans.size == 12
+    plans.min_by(found => found.left_over.sum(left => left.count)) else panic("there are eighteen")
+  expect plans.size == 18
 
   // Topping it up may add pockets, but moves none.
   found = nest(job)
@@ -151,7 +151,7 @@ test "the first strategy that leaves the fewest items over wins" (bars: Bars, si
 
 test "a drawer that's exactly large enough is used, and one that's a micrometre less is too small" {
   tool = Item { ..bar(100), balance: at(50, 0) }
-  [shape] = stencil.for_item(tool, usual) else panic("the far side isn't offered")
+  [shape, _] = stencil.for_item(tool, usual) else panic("the far side isn't offered")
   (cut, less) = (shape.cut.bounds(), each(0, 1))
   snug = Drawer {
     ..drawer(1, 1),

@@ -7,20 +7,33 @@ import ./job { Item, Margins }
 // outline's curves, and rounding as the stencil is turned.
 pub const slack = 2 * contour.max_error + 30
 
+// How an outline is squared up before it's nested. Either may fit a drawer that the other doesn't.
+pub type Lie =
+  // As it was drawn, so that a knife's spine stays level, unless some whole degree is far better.
+  | tidy
+  // In its smallest box, however it was traced.
+  | tightest
+
 pub data Stencil {
   outline: Polygon,
   balance: Point,
   notch: Point,  // where the middle of the fingertip goes
   cut: Polygon,  // one line around both the pocket and its notch
+  lie: Lie = :tidy,
 }
 
 // Returns the stencil whose notch is nearest the balance point. If the item's other side is nearly
-// as good, a second has its notch there, since it may nest where the first doesn't.
+// as good, a second has its notch there, since it may nest where the first doesn't. Each comes in
+// every lie.
 pub fn for_item(item: Item, margins: Margins) -> List<Stencil> {
-  degrees = squaring_turn(item.outline)
-  notch_spots(item, margins.finger).map(notch => {
+  drawn = notch_spots(item, margins.finger).map(notch => {
     cut = cut_line(item.outline, notch, margins)
-    Stencil { outline: copy item.outline, balance: item.balance, notch, cut }.turned(degrees)
+    Stencil { outline: copy item.outline, balance: item.balance, notch, cut }
+  })
+
+  Lie.all.flat_map(lie => {
+    degrees = lie.degrees_for(item.outline)
+    drawn.map(shape => Stencil { ..shape.map(point => point.turned_finely(degrees)), lie })
   })
 }
 
@@ -30,6 +43,7 @@ pub fn Stencil.map(self, move: fn(Point) -> Point) -> Stencil {
     balance: move(@balance),
     notch: move(@notch),
     cut: @cut.map(move),
+    lie: @lie,
   }
 }
 
@@ -76,14 +90,30 @@ fn cut_line(outline: Polygon, notch: Point, margins: Margins) -> Polygon {
   contour.roll_around(ink, margins.wall / 2 + slack)
 }
 
-// An outline that was traced askew is turned to its smallest box. One that's nearly as small as it
-// was drawn is left alone, so that a knife's spine stays level.
-fn squaring_turn(outline: Polygon) -> Int {
-  areas = List.filled_by(90, degrees => {
-    bounds = outline.turned(degrees).bounds()
-    bounds.width() * bounds.height()
-  })
+fn Lie.degrees_for(self, outline: Polygon) -> F64 {
+  whole = turn_to_smallest_box(outline, List.filled_by(90, degrees => F64(degrees)))
+  match self {
+    :tidy => if box_area(outline, whole) * 10 < box_area(outline, 0.0) * 9 { whole } else { 0.0 }
+    :tightest => refined_turn(outline, whole)
+  }
+}
 
-  best = areas.find_min_by(area => area) else panic("there are 90")
-  if areas[best] * 10 < areas[0] * 9 { best } else { 0 }
+// Halves its step each time, down to a ten-thousandth of a degree.
+fn refined_turn(outline: Polygon, whole_degrees: F64) -> F64 {
+  var best = whole_degrees, step = 0.5
+  while step > 0.0001 {
+    best = turn_to_smallest_box(outline, [best, best - step, best + step])
+    step /= 2.0
+  }
+
+  best
+}
+
+fn turn_to_smallest_box(outline: Polygon, turns: [F64]) -> F64 {
+  turns.min_by(degrees => box_area(outline, degrees)) else panic("there's a turn to try")
+}
+
+fn box_area(outline: Polygon, degrees: F64) -> Int {
+  bounds = outline.map(corner => corner.turned_finely(degrees)).bounds()
+  bounds.width() * bounds.height()
 }

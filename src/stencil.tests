@@ -4,14 +4,19 @@ import ./thin_foam
 
 fn is_near(a: Point, b: Point) -> Bool { a.distance_to(b) < 200.0 }
 
+fn in_lie(lie: Lie, tool: Item, margins: Margins = usual) -> List<Stencil> {
+  for_item(tool, margins).filter(stencil => stencil.lie == lie)
+}
+
 test "a bar may be notched on either side of its middle" {
-  notches = for_item(item(rectangle(0, 0, 200, 20)), usual).map(s => s.notch).sorted_by(p => p.y)
+  notches =
+    in_lie(each(Lie.all), item(rectangle(0, 0, 200, 20))).map(s => s.notch).sorted_by(p => p.y)
   expect notches.size == 2
   expect is_near(notches[0], at(100, -9)) and is_near(notches[1], at(100, 29))
 }
 
 test "the notch follows a measured balance point, and a far side isn't offered" {
-  stencils = for_item(Item { ..item(rectangle(0, 0, 200, 40)), balance: at(60, 5) }, usual)
+  stencils = in_lie(each(Lie.all), Item { ..item(rectangle(0, 0, 200, 40)), balance: at(60, 5) })
   expect stencils.size == 1 and is_near(stencils[0].notch, at(60, -9))
 }
 
@@ -73,14 +78,14 @@ test "the item and a finger fit side by side in the cut" (
 }
 
 // An oversized cut would pass every check, and leave items over as too large.
-fn expect_no_excess(tool: Item, margins: Margins) {
+fn expect_no_excess(lie: Lie, tool: Item, margins: Margins) {
   // A notch may be equally near two spikes, so its mouth is found before a turn's rounding can
   // change which is nearer.
   mouths = notch_spots(tool, margins.finger).map(notch => {
-    notch.toward(tool.outline.nearest_to(notch), 0.6).turned(squaring_turn(tool.outline))
+    notch.toward(tool.outline.nearest_to(notch), 0.6).turned_finely(lie.degrees_for(tool.outline))
   })
 
-  for index, stencil in for_item(tool, margins) {
+  for index, stencil in in_lie(lie, tool, margins) {
     for degrees in 0..360 by 30 {
       (turned, mouth) = (stencil.turned(degrees), mouths[index].turned(degrees))
       needed = max(
@@ -98,12 +103,14 @@ test "a cut reaches no further than the item's clearance and the notch" (
   wall: Margin,
   finger: Margin,
 ) {
-  expect_no_excess(item(star(spokes)), Margins { clearance, wall, finger })
+  for lie in Lie.all {
+    expect_no_excess(lie, item(star(spokes)), Margins { clearance, wall, finger })
+  }
 }
 
 test "a notch that's equally near two spikes runs on toward just one" {
   margins = Margins { clearance: 0, wall: 100, finger: 15_316 }
-  expect_no_excess(item(star([2, 1, 2, 1, 2, 1, 2, 2, 1])), margins)
+  expect_no_excess(each(Lie.all), item(star([2, 1, 2, 1, 2, 1, 2, 2, 1])), margins)
 }
 
 test "no finger that comes straight at the balance point gets nearer" (spokes: [Spoke; 7]) {

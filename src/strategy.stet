@@ -1,13 +1,13 @@
 // The ways to go about a nesting. Each is greedy, and none is best for every job.
 import ./job { Job }
 import ./liner { Sweep }
-import ./stencil { Stencil }
+import ./stencil { Lie, Stencil }
 
 const square_step = 90
 const fine_step = 15
 
 // There's a round for each of `steps`, which turns items by multiples of that many degrees.
-pub data Strategy { order: Order, sweep: Sweep, steps: List<Int> } where steps.size > 0
+pub data Strategy { order: Order, sweep: Sweep, lie: Lie, steps: List<Int> } where steps.size > 0
 
 // One item's part in a round.
 pub data Move { item: Int, step: Int }
@@ -18,9 +18,11 @@ pub type Order = largest_first | longest_first | thickest_first
 // Those that keep items square to the drawer come first, since tidy rows are quicker to check.
 pub fn by_preference() -> List<Strategy> {
   var strategies = List<Strategy>()
-  for step in [square_step, fine_step] {
+  for (lie, step) in [(Lie.tidy, square_step), (:tidy, fine_step), (:tightest, square_step)] {
     for order in Order.all {
-      for sweep in Sweep.all { strategies.push(Strategy { order, sweep, steps: [step] }) }
+      for sweep in Sweep.all {
+        strategies.push(Strategy { order, sweep, lie, steps: [step] })
+      }
     }
   }
 

@@ -62,3 +62,12 @@ test "a damaged path is refused, or has an area" (position: u8, new_byte: Ascii)
   shape = read(path.utf8_lossy()) catch _ { return }
   expect shape.area() > 0
 }
+
+test "a crescent's horn and a needle's point don't cross themselves" {
+  expect refusal("M0 0A52 52 0 0 1 104 0H100A50 50 0 0 0 0 0") == "accepted"
+  expect refusal("M0 0C50 0 80 0 100-10V10C80 0 50 0 0 0Z") == "accepted"
+}
+
+test "a path that was rounded to two places may end just past its start" {
+  expect refusal("m0 0h100v20h-100v-20.01z") == "accepted"
+}

@@ -1,4 +1,5 @@
-import ./shapes { at, rectangle }
+import ./shapes { Spoke, at, rectangle, star }
+import ./svg
 
 fn refusal(path: Str) -> Text {
   _ = read(path) catch e { return e.reason }
@@ -70,4 +71,41 @@ test "a crescent's horn and a needle's point don't cross themselves" {
 
 test "a path that was rounded to two places may end just past its start" {
   expect refusal("m0 0h100v20h-100v-20.01z") == "accepted"
+}
+
+type Extent = Int where 1 <= it <= 150
+type Swell = Int where 1 <= it <= 6
+type Miss = Int where -30 <= it <= 30
+
+test "two curves may meet in a point, however fine" (radius: Extent, swell: Swell, bend: Extent) {
+  outer = radius + swell
+  for path in [
+    "M0 0A{outer} {outer} 0 0 1 {2 * outer} 0H{2 * radius}A{radius} {radius} 0 0 0 0 0",
+    "M{2 * outer} 0A{outer} {outer} 0 0 0 0 0A{radius} {radius} 0 0 1 {2 * radius} 0",
+    "M0 0C{radius} 0 150 0 200 {bend}v{swell}C150 0 {radius} 0 0 0",
+  ] {
+    expect refusal(path) == "accepted"
+  }
+}
+
+test "a path may miss its start by a few hundredths, on any side" (
+  spokes: [Spoke; 7],
+  miss: (Miss, Miss),
+) {
+  corners = star(spokes).corners
+  drawn = Polygon { corners: corners + [corners[0].plus(Point(miss.0, miss.1))] }
+  expect read("M{svg.points(drawn)}").corners[..7] == corners
+}
+
+test "a twist that's wide enough to see is refused, however closely it's traced" (
+  tail: Extent,
+  fifths: Swell,
+  steps: Extent,
+) {
+  (tip, heel) = (Point((100 + tail) * millimetre, -200 * fifths), at(100, 1))
+  back = List.filled_by(steps + 1, step => tip.toward(heel, F64(step) / F64(steps)))
+  corners = back + [at(0, 30), at(0, 0), at(100 + tail, 0)]
+  for way in [corners, corners.reversed()] {
+    expect refusal("M{svg.points(Polygon { corners: way })}").starts_with("crosses itself")
+  }
 }

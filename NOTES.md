@@ -19,6 +19,7 @@
 - The nesting is greedy, so "no room left" doesn't mean that no arrangement exists. Of eighteen strategies, the first that leaves the fewest items over wins, and what it leaves over is still tried at every 15° in the foam that remains. The same job always gives the same drawings.
 - Items lie square to the drawer, unless steps of 15° place more of them. One that's too large for a drawer at each of a strategy's steps is tried there at every whole degree.
 - An outline is taken to be square as it was drawn, unless a turn by whole degrees saves a tenth of its box. It's turned exactly to its smallest box if that places more items.
+- An outline that crosses itself is refused, unless it only does so within a sliver about 0.05 mm wide, as at a fine point or where it overruns its start. The pocket goes around the sliver too.
 - A notch is at the nearest place to the balance point that a finger can slide to along the outside of the outline, so it's beside the item even if that balances in mid-air, as tongs do. It may be on the opposite side instead, if that's at most half a finger further away.
 - A notch is part of its pocket's cut, and is as deep.
 - A pocket is about 0.1 mm larger all round than the clearance asks, so that rounding never makes it tight.

@@ -4,6 +4,7 @@ import scan
 import vectors { Vec2, vec2 }
 import ./gaps
 import ./geometry { Point, Polygon, millimetre, mm }
+import ./slivers
 
 // Within this reach, the product of two lengths in micrometres fits in an Int.
 pub const max_millimetres = 10_000
@@ -34,7 +35,7 @@ pub fn read(path: Str) -> Polygon {
 
   if corners.size < 3 { fail OutlineError { reason: "has fewer than three corners" } }
   shape = Polygon { corners }
-  if gaps.find_crossing(shape) is some(edge) {
+  if gaps.find_crossing(shape) is some(edge) and not slivers.explain_crossings(shape) {
     fail OutlineError { reason: "crosses itself after {mm(edge.from.x)},{mm(edge.from.y)}" }
   }
 

@@ -41,3 +41,12 @@ test "a mistake is refused, and its place is named" {
   expect refusal("Bar", each(`B\nar`, " ", `\uffff`)) == `"items[0].name": must be one line of text`
   expect refusal("8}", "8,}").contains("line 2")
 }
+
+fn disc(radius: Int, balance: Str) -> Text {
+  arc = "A{radius} {radius} 0 0 1"
+  "M0 0{arc} {2 * radius} 0{arc} 0 0" + `", "balance": ` + balance
+}
+
+test "a balance point may be on the rim of a disc" {
+  expect refusal(`M0 0H90V20H0"`, disc(31, "[31, 31]")) == "accepted"
+}

@@ -50,3 +50,15 @@ fn disc(radius: Int, balance: Str) -> Text {
 test "a balance point may be on the rim of a disc" {
   expect refusal(`M0 0H90V20H0"`, disc(31, "[31, 31]")) == "accepted"
 }
+
+type Radius = Int where 1 <= it <= 4000
+
+test "a balance point may be anywhere in a curved outline's box, but not beyond" (radius: Radius) {
+  for corner in ["[0, -{radius}]", "[{2 * radius}, {radius}]"] {
+    expect refusal(`M0 0H90V20H0"`, disc(radius, corner)) == "accepted"
+  }
+
+  for beyond in ["[-0.1, 0]", "[{2 * radius}.1, 0]", "[0, {radius}.1]", "[0, -{radius}.1]"] {
+    expect refusal(`M0 0H90V20H0"`, disc(radius, beyond)).ends_with("beyond the outline")
+  }
+}

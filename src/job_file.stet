@@ -73,10 +73,12 @@ fn ItemEntry.item(self) -> Item {
 
 fn ItemEntry.balance_point(self, shape: Polygon) -> Point {
   (x, y) = @balance else return shape.centroid()
-  bounds = shape.bounds()
-  if not (bounds.left <= x.units <= bounds.right and bounds.top <= y.units <= bounds.bottom) {
+  (point, bounds) = (Point(x.units, y.units), shape.bounds())
+  across = max(bounds.left - point.x, point.x - bounds.right)
+  down = max(bounds.top - point.y, point.y - bounds.bottom)
+  if max(across, down) > outline.max_error {
     fail BadJob { reason: "{@name}: the balance point is beyond the outline" }
   }
 
-  Point(x.units, y.units)
+  point
 }

@@ -12,6 +12,9 @@ pub const max_millimetres = 10_000
 // Curves become straight edges that stray from them by at most this many millimetres.
 const flatness = 0.015
 
+// With rounding, the outline that's read is within this many micrometres of the one that was given.
+pub const max_error = 21
+
 pub data OutlineError { reason: Text }
 
 type Position = Vec2<F64>

@@ -112,3 +112,14 @@ test "every layer of a deep drawer is saved under its own number" with scenarios
     }
   })
 }
+
+test "a job that has a drawing's name isn't replaced by that drawing" with scenarios {
+  with_tool(() => {
+    _ = run_command("two out")
+    write_file("out/drawer-2-check.svg", one_drawer)
+    stderr = "foam: nothing was saved, since drawer-2-check.svg in that folder is the job itself\n"
+    expect run_command("out/drawer-2-check.svg out") == CommandResult { exit_code: 3, stderr }
+    expect saved("drawer-2-check.svg") == one_drawer
+    expect saved("drawer-1-layer-1.svg").contains("Top")
+  })
+}

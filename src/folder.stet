@@ -7,7 +7,8 @@ pub data Drawing { name: Text, svg: Text }
 pub fn sheet_name(drawer: Size, layer: Size) -> Text { "drawer-{drawer + 1}-layer-{layer + 1}.svg" }
 pub fn picture_name(drawer: Size) -> Text { "drawer-{drawer + 1}-check.svg" }
 
-pub fn replace_drawings(path: Path, drawings: [Drawing]) {
+pub fn replace_drawings(path: Path, drawings: [Drawing], job_file: Path) {
+  claim before io.remove(removed, _) { leads_to(removed, job_file) returned false }
   claim before io.remove(_, _) { io.lock returned _ and io.save never called }
   claim before io.save(_, _, _) { io.lock returned _ and io.remove never failed }
   claim if succeeds { io.save.calls.size == drawings.size and io.save never failed }
@@ -19,6 +20,11 @@ pub fn replace_drawings(path: Path, drawings: [Drawing]) {
   }
 
   for drawing in drawings { io.save("{path}/{drawing.name}", drawing.svg) }
+}
+
+fn leads_to(entry: Path, file: Path) -> Bool {
+  // A link out of the folder is denied. Removing it leaves what it leads to alone.
+  io.is_same_file(entry, file) catch io.Error { reason: :denied, .. } { false }
 }
 
 fn is_drawing_name(name: Str) -> Bool {

@@ -33,10 +33,11 @@ claim before checklist.report(job, plan) {
   any nest.nest(nested) returned made { nested == job and made == plan }
 }
 
-claim before folder.replace_drawings(_, saved) {
+claim before folder.replace_drawings(_, saved, _) {
   any nest.nest(job) returned plan { saved == drawings(job, plan) }
 }
 
+claim before folder.replace_drawings(_, _, spared) { io.read_text(spared, _) returned _ }
 claim never uses files except [files.read, folder.replace_drawings]
 
 fn main() -> u8 {
@@ -46,7 +47,7 @@ fn main() -> u8 {
 
   plan = nest.nest(job)
   {
-    folder.replace_drawings(options.out.path(), drawings(job, plan))
+    folder.replace_drawings(options.out.path(), drawings(job, plan), options.job.path())
     io.with_stdout(add => add(checklist.report(job, plan)))
   } catch e {
     return complain(exit_not_saved, "the output is incomplete: {e}")

@@ -1,30 +1,44 @@
 // Saves a run's drawings. A sheet from an earlier run wouldn't line up with the new ones, so those
 // are all removed before any is saved.
+import file_details
 import io
 
 pub data Drawing { name: Text, svg: Text }
+
+// The job is kept in the folder under this name, which is a drawing's.
+pub data JobInTheWay { name: Text }
 
 pub fn sheet_name(drawer: Size, layer: Size) -> Text { "drawer-{drawer + 1}-layer-{layer + 1}.svg" }
 pub fn picture_name(drawer: Size) -> Text { "drawer-{drawer + 1}-check.svg" }
 
 pub fn replace_drawings(path: Path, drawings: [Drawing], job_file: Path) {
-  claim before io.remove(removed, _) { leads_to(removed, job_file) returned false }
+  claim before io.remove(removed, _) { is_name_of(removed, job_file) returned false }
   claim before io.remove(_, _) { io.lock returned _ and io.save never called }
   claim before io.save(_, _, _) { io.lock returned _ and io.remove never failed }
   claim if succeeds { io.save.calls.size == drawings.size and io.save never failed }
 
   io.make_folders(path)
   _lock = io.lock("{path}/")
-  for name in io.list_names(path) {
-    if is_drawing_name(name) { io.remove("{path}/{name}") }
+  earlier = io.list_names(path).filter(name => is_drawing_name(name))
+  for checked, name in earlier {
+    invariant every other in earlier[..checked] {
+      is_name_of(path_in(path, other), job_file) returned false
+    }
+
+    if is_name_of(path_in(path, name), job_file) { fail JobInTheWay { name } }
   }
 
-  for drawing in drawings { io.save("{path}/{drawing.name}", drawing.svg) }
+  for name in earlier { io.remove(path_in(path, name)) }
+  for drawing in drawings { io.save(path_in(path, drawing.name), drawing.svg) }
 }
 
-fn leads_to(entry: Path, file: Path) -> Bool {
-  // A link out of the folder is denied. Removing it leaves what it leads to alone.
-  io.is_same_file(entry, file) catch io.Error { reason: :denied, .. } { false }
+fn path_in(folder: Path, name: Str) -> Path { "{folder}/{name}" }
+
+// A link doesn't count, since removing one leaves its target alone.
+fn is_name_of(entry: Path, file: Path) -> Bool {
+  file_details.metadata(entry, false) is some(details)
+    and details.kind is :file
+    and io.is_same_file(entry, file)
 }
 
 fn is_drawing_name(name: Str) -> Bool {

@@ -50,7 +50,11 @@ fn main() -> u8 {
     folder.replace_drawings(options.out.path(), drawings(job, plan), options.job.path())
     io.with_stdout(add => add(checklist.report(job, plan)))
   } catch e {
-    return complain(exit_not_saved, "the output is incomplete: {e}")
+    return complain(exit_not_saved, match e {
+      folder.JobInTheWay(file) =>
+        "nothing was saved, since {file.name} in that folder is the job itself"
+      io.Error(error) => "the output is incomplete: {error}"
+    })
   }
 
   if plan.left_over.is_empty() { 0 } else { exit_left_over }

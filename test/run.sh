@@ -26,6 +26,20 @@ expect_exit 1 "$PROGRAM" job.json sheets/new
 expect_text out '2 × Knife: no room left'
 expect_text sheets/new/drawer-1-layer-1.svg '<polygon'
 
+# A link with a drawing's name is replaced, and not what it leads to.
+ln -sf ../../job.json sheets/new/drawer-1-check.svg
+ln -s nowhere sheets/new/drawer-2-check.svg
+ln -s drawer-3-check.svg sheets/new/drawer-3-check.svg
+expect_exit 1 "$PROGRAM" job.json sheets/new
+expect_text job.json outline
+test "$(ls sheets/new | wc -l)" = 2
+
+# A job isn't removed as an old drawing, even if it's named through a link.
+cp job.json sheets/new/drawer-9-check.svg
+ln -s sheets/new/drawer-9-check.svg linked.json
+expect_exit 3 "$PROGRAM" linked.json sheets/new
+cmp job.json linked.json
+
 expect_exit 2 "$PROGRAM" missing sheets
 expect_text err 'no such file or folder'
 

@@ -1,4 +1,6 @@
-import ./shapes { sample_job, sample_plan }
+import ./job { Margins }
+import ./nest
+import ./shapes { drawer, item, rectangle, sample_job, sample_plan }
 
 fn texts(drawing: Str) -> Text {
   drawing.split('<')
@@ -22,4 +24,38 @@ test "numbers run on into the next drawer" {
 test "an empty drawer has a picture too" {
   expect texts(draw(sample_job(), Plan { pockets: [], left_over: [] }, 1))
     == "Drawer 2: Side|0 items in 70 × 60 mm"
+}
+
+fn length_in(tag: Str, attribute: Str) -> F64 {
+  rest = tag.cut_text(" {attribute}=\"").1 else panic("it has that attribute")
+  1000.0 * (rest.cut('"').0.to_float() else panic("it's a number"))
+}
+
+// What's drawn later covers what's drawn earlier.
+fn expect_every_number_shows(job: Job) {
+  found = nest.nest(job)
+  var badges = List<(Point, F64)>()
+  for tag in draw(job, found, 0).split('<') {
+    if not (tag.starts_with("circle") and tag.contains("#ffc21a")) { continue }
+    (centre, radius) =
+      (Point.rounded(length_in(tag, "cx"), length_in(tag, "cy")), length_in(tag, "r"))
+    for (other, other_radius) in badges {
+      expect centre.distance_to(other) >= radius + other_radius
+    }
+
+    expect radius + 1.0 >= F64(job.margins.finger) / 2.0
+    badges.push((centre, radius))
+  }
+
+  expect badges.size == found.pockets.size
+  after_a_number = draw(job, found, 0).cut_text("text-anchor").1 else panic("there's a pocket")
+  expect not after_a_number.contains("<polygon")
+}
+
+test "small notches that are close together don't hide each other's numbers" {
+  expect_every_number_shows(Job {
+    margins: Margins { clearance: 200, wall: 1000, finger: 1000 },
+    drawers: [drawer(36, 30)],
+    items: [item(rectangle(0, 0, 30, 2), 5)],
+  })
 }

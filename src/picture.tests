@@ -59,3 +59,14 @@ test "small notches that are close together don't hide each other's numbers" {
     items: [item(rectangle(0, 0, 30, 2), 5)],
   })
 }
+
+type Margin = Int where 100 <= it <= 12_000
+type Side = Int where 1 <= it <= 25
+
+test "every number shows, whatever the margins" (wall: Margin, finger: Margin, size: (Side, Side)) {
+  expect_every_number_shows(Job {
+    margins: Margins { clearance: 0, wall, finger },
+    drawers: [drawer(70, 400)],
+    items: [item(rectangle(0, 0, size.0, size.1), 6)],
+  })
+}

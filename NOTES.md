@@ -25,4 +25,5 @@
 - A pocket is about 0.1 mm larger all round than the clearance asks, so that rounding never makes it tight.
 - Foam within one pocket that would be thinner than the wall, or held only by such a neck, is cut out.
 - Pockets are numbered by drawer and then in the job's order of items, and no number repeats in a job.
+- On the picture, a number's disc is in its notch and at least 8 mm wide, unless it would then reach over halfway to another notch.
 - Every layer gets a sheet and every drawer a picture, even with no pockets. Every picture lists what's left over.

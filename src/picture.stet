@@ -54,10 +54,14 @@ fn Page.add_liner(edit self, drawer: Drawer, entries: [Entry], finger: Int) {
   @elements.push("""
     <rect width="{mm(drawer.width)}" height="{mm(drawer.length)}" fill="#2a3139"/>
     """)
+  shapes = entries.flat_map(entry => entry.pockets.map(pocket => pocket.shape))
+  for shape in shapes { @elements.push(filled_pocket(shape)) }
+
+  // Numbers come last, so that no pocket is drawn over one.
   for entry in entries {
     for index, pocket in entry.pockets {
-      @elements.push(filled_pocket(pocket.shape))
-      @elements.push(badge(pocket.shape.notch, finger, entry.first_number + index))
+      radius = badge_radius(pocket.shape.notch, shapes, finger)
+      @elements.push(badge(pocket.shape.notch, radius, entry.first_number + index))
     }
   }
 }
@@ -70,9 +74,20 @@ fn filled_pocket(shape: Stencil) -> Html {
     """
 }
 
-// The number goes in the notch, which has room for it however slender the item is.
-fn badge(centre: Point, finger: Int, number: Int) -> Html {
-  radius = max(finger / 2, 4 * millimetre)
+// The number goes in the notch, which has room for it however slender the item is. It spills out of
+// a notch that's too small to read it in, but only halfway to the next one.
+fn badge_radius(notch: Point, shapes: [Stencil], finger: Int) -> Int {
+  var radius = 4 * millimetre
+  if finger / 2 >= radius { return finger / 2 }
+  for other in shapes {
+    apart = other.notch.minus(notch)
+    if other.notch != notch { radius = min(radius, apart.dot(apart).isqrt() / 2) }
+  }
+
+  radius
+}
+
+fn badge(centre: Point, radius: Int, number: Int) -> Html {
   size = radius * 5 / 2 / max("{number}".size, 2)
   """
     <circle cx="{mm(centre.x)}" cy="{mm(centre.y)}" r="{mm(radius)}" fill="#ffc21a"/>

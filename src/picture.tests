@@ -28,7 +28,7 @@ test "an empty drawer has a picture too" {
 
 fn length_in(tag: Str, attribute: Str) -> F64 {
   rest = tag.cut_text(" {attribute}=\"").1 else panic("it has that attribute")
-  1000.0 * (rest.cut('"').0.to_float() else panic("it's a number"))
+  (1000.0 * (rest.cut('"').0.to_float() else panic("it's a number"))).round()
 }
 
 // What's drawn later covers what's drawn earlier.

@@ -69,7 +69,8 @@ def check_drawer(job, prefix, drawer, names):
         complex(float(circle.get("cx")), float(circle.get("cy")))
         for circle in elements(f"{prefix}-check", "circle")
     ]
-    for name, *pocket in zip(names.values(), cuts, outlines, circles[0::2], circles[1::2], strict=True):
+    dots, notches = circles[: len(cuts)], circles[len(cuts) :]
+    for name, *pocket in zip(names.values(), cuts, outlines, dots, notches, strict=True):
         check_pocket(job, items[name], *pocket)
     for cut, badge in zip(cuts, badges):
         assert is_inside(complex(float(badge.get("x")), float(badge.get("y"))), cut)

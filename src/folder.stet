@@ -14,8 +14,30 @@ pub fn picture_name(drawer: Size) -> Text { "drawer-{drawer + 1}-check.svg" }
 pub fn replace_drawings(path: Path, drawings: [Drawing], job_file: Path) {
   claim before io.remove(removed, _) { is_name_of(removed, job_file) returned false }
   claim before io.remove(_, _) { io.lock returned _ and io.save never called }
+
+  // Only drawings are removed, and all of them are gone before a new one is saved.
+  claim before io.remove(removed, _) {
+    any io.list_names(_) returned names {
+      any name in names { is_drawing_name(name) and removed == path_in(path, name) }
+    }
+  }
+
+  claim before io.save(_, _, _) {
+    any io.list_names(listed) returned names {
+      listed == path and every name in names {
+        if is_drawing_name(name) { io.remove(path_in(path, name), _) returned _ }
+      }
+    }
+  }
+
+  claim before io.list_names(_) { io.lock returned _ }
   claim before io.save(_, _, _) { io.lock returned _ and io.remove never failed }
   claim if succeeds { io.save.calls.size == drawings.size and io.save never failed }
+  claim if succeeds {
+    every drawing in drawings {
+      io.save(path_in(path, drawing.name), drawing.svg.bytes, _) returned _
+    }
+  }
 
   io.make_folders(path)
   _lock = io.lock("{path}/")
@@ -28,7 +50,12 @@ pub fn replace_drawings(path: Path, drawings: [Drawing], job_file: Path) {
     if is_name_of(path_in(path, name), job_file) { fail JobInTheWay { name } }
   }
 
-  for name in earlier { io.remove(path_in(path, name)) }
+  for done, name in earlier {
+    invariant every gone in earlier[..done] { io.remove(path_in(path, gone), _) returned _ }
+
+    io.remove(path_in(path, name))
+  }
+
   for drawing in drawings { io.save(path_in(path, drawing.name), drawing.svg) }
 }
 

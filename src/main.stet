@@ -41,6 +41,12 @@ claim before folder.replace_drawings(_, _, spared) { io.read_text(spared, _) ret
 claim never uses files except [files.read, folder.replace_drawings]
 
 fn main() -> u8 {
+  // These two codes say that the drawings are saved, and whether anything is left over.
+  claim if result == 0 or result == exit_left_over {
+    folder.replace_drawings returned _
+      and any nest.nest(_) returned plan { plan.left_over.is_empty() == (result == 0) }
+  }
+
   options = cli.read<Options>("foam") catch e { return cli.report(e) }
   source = io.read_text(options.job.path()) catch e { return complain(exit_bad_job, "{e}") }
   job = job_file.read(source) catch e { return complain(exit_bad_job, e.reason) }
@@ -70,8 +76,16 @@ fn drawings(job: Job, plan: Plan) -> List<Drawing> {
     }
   }
 
+  claim every index in 0..job.drawers.size {
+    includes(result, folder.picture_name(index), picture.draw(job, plan, index))
+  }
+
   var all = List<Drawing>()
   for index, drawer in job.drawers {
+    invariant every i in 0..index {
+      includes(all, folder.picture_name(i), picture.draw(job, plan, i))
+    }
+
     invariant every i, earlier in job.drawers[..index] {
       every j in 0..earlier.layers.size {
         includes(all, folder.sheet_name(i, j), sheet.draw(job, plan, i, j))

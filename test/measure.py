@@ -41,7 +41,9 @@ def check_pocket(job, item, cut, drawn, dot, notch):
     """Lays the job's item where it's drawn, without turning it over, and measures the cut."""
     name, outline = item["name"], read_path(item["outline"])
     balance = complex(*item["balance"]) if "balance" in item else centroid(outline)
-    degrees = round(math.degrees(cmath.phase((dot - drawn[0]) / (balance - outline[0]))))
+    degrees = math.degrees(cmath.phase((dot - drawn[0]) / (balance - outline[0])))
+    if abs(degrees - round(degrees)) < 0.1:  # Most turns are whole, and a centroid is only close.
+        degrees = round(degrees)
     turn = cmath.rect(1, math.radians(degrees))
     balance, *outline = [drawn[0] + (p - outline[0]) * turn for p in [balance, *outline]]
     assert abs(dot - balance) < 0.1 and all(distance(p, outline) < 0.1 for p in drawn), name
@@ -140,9 +142,23 @@ def narrow_gaps(clearance, wall, finger):
     }
 
 
+def traced_askew(degrees):
+    """These only all fit if they're turned exactly square."""
+    corners = [corner * cmath.rect(100, math.radians(degrees)) for corner in [0, 1, 1 + 1j, 1j]]
+    outline = "M " + " ".join(f"{p.real:.3f},{p.imag:.3f}" for p in corners)
+    return {
+        "clearance": 1,
+        "wall": 6,
+        "finger": 18,
+        "drawers": [{"name": "Tins", "width": 442, "length": 390, "layers": [10]}],
+        "items": [{"name": "Tin", "outline": outline, "thickness": 5, "quantity": 12}],
+    }
+
+
 # The measure has to see thin foam when it's there.
 assert all(find_thin_foam(read_path(shape(5.9)), 6) is not None for shape in [slot, neck, wedge])
 
 check_job(crowded_galley(), exit_code=1)
+check_job(traced_askew(2.6), exit_code=0)
 for margins in [(1, 6, 18), (0, 1.5, 10), (2.5, 14, 25)]:
     check_job(narrow_gaps(*margins), exit_code=0)

@@ -3,8 +3,11 @@
 ## Open questions
 - **May a pocket go through the bottom layer?** The spec doesn't say. It may, and the item then rests on the drawer's floor. A base sheet that must stay whole is left out of the job's `layers`.
 - **Does the minimum wall apply at the liner's edge, and inside one pocket,** as between a fork's tines? The spec only says "between them". Thin foam tears wherever it is, so it applies to both.
-- **Should a notch avoid a knife's cutting edge?** An outline doesn't say which edge is sharp, so it doesn't. A supervisor can steer the notch by giving a `balance` on the handle.
+- **Should a notch avoid a knife's cutting edge?** An outline doesn't say which edge is sharp, so it doesn't, and the example's bread knife has its notch on the blade. A supervisor can steer the notch by giving a `balance` on the handle. The alternative is a field that marks the sharp edge.
 - **Should the sheets allow for the width of the cut?** They don't. Lines are where the foam should end, so set the cutter's own offset, or add its kerf to `wall`.
+- **May a notch move further from the balance point to make an item fit?** It doesn't. A 110 × 100 mm tin is "too large" for a 400 × 120 mm drawer, though it would fit with its notch on an end, 5 mm further away.
+- **May a notch go in a hollow whose mouth is narrower than a finger?** It doesn't, though a finger could reach it from above. A nearly closed 200 mm frame has its notch outside, 108 mm from its balance point, and not inside at about 40 mm.
+- **Should left-overs be tried at every whole degree?** They're tried every 15°, which is much quicker. Whole degrees would find one more pocket in roughly a tenth of overfull jobs.
 
 ## Rules that must always hold
 1. Every item gets exactly one pocket, or is listed as left over with a true reason.

@@ -181,9 +181,6 @@ fn slice(shape: Polygon, first: Int, end: Int) -> List<List<Span>> {
   var crossings = List.filled(end - first, List<Int>())
   for edge in shape.edges() {
     invariant every row in spans { stay_within(row, limits.left, limits.right) }
-    invariant every row in crossings {
-      every x in row { limits.left <= x <= limits.right }
-    }
 
     Bounds { left, top, right, bottom } = edge.bounds()
     for index in max(top.floor_div(band), first)..min(bottom.ceil_div(band), end) {

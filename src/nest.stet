@@ -59,6 +59,8 @@ fn attempt(job: Job, stencils: [List<Stencil>], how: Strategy) -> Plan {
   for done, move in moves {
     // Each copy is either in a pocket or still waiting.
     invariant is_sound_so_far(job, pockets, waiting)
+
+    // Each liner is its drawer's size, and is uncut until that drawer has a pocket.
     invariant are_liners_for(job, liners, pockets, how.sweep)
     invariant none_is_past_a_free_drawer(job, stencils, pockets)
     invariant every earlier in moves[..done] {

@@ -109,3 +109,8 @@ test "a twist that's wide enough to see is refused, however closely it's traced"
     expect refusal("M{svg.points(Polygon { corners: way })}").starts_with("crosses itself")
   }
 }
+
+test "a slicer's spine may be an arc whose radius is over 10,000 mm" {
+  expect refusal("M 0,0 A 12000,12000 0 0 1 300,0 V 25 H 0 Z") == "accepted"
+  expect refusal("M 0,0 A 12000,12000 0 1 1 300,0 V 25 H 0 Z") == "reaches beyond 10000 mm"
+}

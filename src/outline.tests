@@ -114,3 +114,46 @@ test "a slicer's spine may be an arc whose radius is over 10,000 mm" {
   expect refusal("M 0,0 A 12000,12000 0 0 1 300,0 V 25 H 0 Z") == "accepted"
   expect refusal("M 0,0 A 12000,12000 0 1 1 300,0 V 25 H 0 Z") == "reaches beyond 10000 mm"
 }
+
+type Digit = Int where 1 <= it <= 9
+type Exponent = Int where 3 <= it <= 150
+
+// The path is accepted just if it's within reach, and then it rises to `height` above y = 0.
+fn expect_rises_to(path: Str, height: F64) {
+  if height > 10_000.0 {
+    expect refusal(path) == "reaches beyond 10000 mm"
+  } else {
+    expect refusal(path) == "accepted"
+    expect (F64(read(path).bounds().top) + height * 1000.0).abs() <= F64(max_error)
+  }
+}
+
+test "an arc of any radius is judged by where it goes" (digit: Digit, exponent: Exponent) {
+  for power in [3, 4, 5, exponent, 2 * exponent] {
+    radius = F64(digit) * 10.0.powi(power)
+    rise = 22_500.0 / (radius * (1.0 + (1.0 - (150.0 / radius).powi(2)).sqrt()))
+    arc = "M 0,0 A {digit}e{power},{digit}e{power} 0"
+    expect_rises_to("{arc} 0 1 300,0 V 25 H 0", rise)
+    expect_rises_to("{arc} 1 1 300,0 V 25 H 0", 2.0 * radius - rise)
+  }
+}
+
+test "the tip of an ellipse keeps its shape, however long that is" (
+  digit: Digit,
+  exponent: Exponent,
+) {
+  // It's as good as a parabola.
+  (across, along) = ("1e{exponent + 3}", "{digit}e{2 * exponent + 3}")
+  expect_rises_to("M 0,0 A {across},{along} 0 0 1 200,0 V 25 H 0", 5.0 * F64(digit))
+}
+
+type Far = Int where 1 <= it <= 30_000
+
+test "a step, a control point or a tilt may be any number that keeps the path in reach" (far: Far) {
+  for size in [far, 10_000 + far] {
+    expect_rises_to("M 0,10000 v -{10_000 + size} h 9 V 10000", F64(size))
+    expect_rises_to("M 0,0 Q 50,-{size} 100,0", F64(size) / 2.0)
+    expect_rises_to("M 0,0 C 0,-{size} 100,-{size} 100,0", F64(size) * 0.75)
+    expect_rises_to("M 0,0 A 50,20 {180 * size} 0 1 100,0", 20.0)
+  }
+}

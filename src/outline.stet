@@ -12,6 +12,10 @@ pub const max_millimetres = 10_000
 // Curves become straight edges that stray from them by at most this many millimetres.
 const flatness = 0.015
 
+// No curve that stays in reach bends this hard. The hardest is a cubic that swings from corner to
+// corner three times, at 136 times the reach.
+const max_second_derivative = 200.0 * F64(max_millimetres)
+
 // With rounding, the outline that's read is within this many micrometres of the one that was given.
 pub const max_error = 21
 
@@ -137,16 +141,30 @@ fn Pen.arc_to(edit self, arc: Arc, end: Position) {
   sweep = if arc.is_clockwise { angle } else { -angle }
   steps = step_count(max(radii.x, radii.y) * sweep * sweep)
   for step in 1..steps {
-    on_circle = centre + rotated(start - centre, sweep * F64(step) / F64(steps))
+    turn = sweep * F64(step) / F64(steps)
+
+    // Going by way of a centre that's very far off would round the arc away.
+    on_circle = if is_in_reach(max(radii.x, radii.y)) {
+      centre + rotated(start - centre, turn)
+    } else {
+      start + chord(start - centre, turn)
+    }
+
     @line_to(middle + rotated(on_circle.times(radii), arc.tilt))
   }
 
   @line_to(end)
 }
 
+// How far the tip of a spoke moves as it turns.
+fn chord(spoke: Position, radians: F64) -> Position {
+  rotated(vec2(-spoke.y, spoke.x), radians / 2.0).scale(2.0 * (radians / 2.0).sin())
+}
+
 // A chord strays from a curve by at most an eighth of its second derivative, over steps squared.
 fn step_count(second_derivative: F64) -> Int {
-  (second_derivative / (8.0 * flatness)).sqrt().ceil().to_int() else panic("operands are in reach")
+  if not (second_derivative <= max_second_derivative) { fail out_of_reach() }
+  (second_derivative / (8.0 * flatness)).sqrt().ceil().to_int() else panic("it's bounded")
 }
 
 fn rotated(v: Position, radians: F64) -> Position {
@@ -180,10 +198,8 @@ fn Operands.number(edit self) -> F64 {
   @skip_integer()
   if @scanner.eat(".") { @scanner.skip_while(digits) }
   if @scanner.eat("e") or @scanner.eat("E") { @skip_integer() }
-  number = @scanner.text_since(start).to_float()
+  @scanner.text_since(start).to_float()
     else fail OutlineError { reason: "needs a number at character {start + 1}" }
-  if not is_in_reach(number) { fail out_of_reach() }
-  number
 }
 
 fn Operands.skip_integer(edit self) {

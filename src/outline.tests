@@ -157,3 +157,18 @@ test "a step, a control point or a tilt may be any number that keeps the path in
     expect_rises_to("M 0,0 A 50,20 {180 * size} 0 1 100,0", 20.0)
   }
 }
+
+test "a curve may swing from corner to corner of the limits" {
+  swing = "M -10000,-10000 C 49999,49999 -49999,-49999 10000,10000"
+  expect draw(swing).size > 1000
+}
+
+test "numbers that are too large to work with are refused" {
+  path = each(
+    "M 0,0 C 1e308,0 -1e308,0 9,9",
+    "M 0,0 A 5,5 0 0 1 1e308,1e308",
+    "M 0,0 A 1e308,1e308 0 1 1 9,0",
+    "M 0,0 A 1e308,5 0 0 1 0,9",
+  )
+  expect refusal(path) == "reaches beyond 10000 mm"
+}

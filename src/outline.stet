@@ -1,9 +1,10 @@
-// Reads an item's outline from SVG path data in millimetres, such as "M 0,0 H 90 V 20 H 0 Z".
+// Reads an item's outline, and the edges that are marked on it, from SVG path data in millimetres,
+// such as "M 0,0 H 90 V 20 H 0 Z".
 import math { tau }
 import scan
 import vectors { Vec2, vec2 }
 import ./gaps
-import ./geometry { Point, Polygon, millimetre, mm }
+import ./geometry { Point, Polygon, Segment, millimetre, mm }
 import ./slivers
 
 // Within this reach, the product of two lengths in micrometres fits in an Int.
@@ -26,7 +27,15 @@ type Position = Vec2<F64>
 // S and T mirror the last control point of the curve before them, if it's of their own kind.
 type Control = no_curve | quadratic(Position) | cubic(Position)
 
-type Pen { at: Position, control: Control = :no_curve, corners: List<Point> = [] }
+type Form = one_loop | any_lines
+
+// Each M begins a part at `start`, which is where a Z returns to.
+type Pen {
+  start: Position = Vec2.zero(),
+  at: Position = Vec2.zero(),
+  control: Control = :no_curve,
+  parts: List<List<Point>> = [],
+}
 
 // The numbers that follow one command. Its positions count from `origin`.
 type Operands { scanner: scan.Scanner, origin: Position }
@@ -35,7 +44,11 @@ const separators = ascii_set(" ,\t\r\n")
 const digits = ascii_set("0123456789")
 
 pub fn read(path: Str) -> Polygon {
-  var corners = draw(path)
+  var corners = List<Point>()
+  for corner in draw(path, :one_loop)[0] {
+    if not (corners.last() is some(last) and is_same_spot(last, corner)) { corners.push(corner) }
+  }
+
   while corners.size > 1 and is_same_spot(corners[0], corners[corners.size - 1]) {
     _ = corners.pop()
   }
@@ -50,25 +63,39 @@ pub fn read(path: Str) -> Polygon {
   shape
 }
 
+// These needn't close, and may be in several parts.
+pub fn read_edges(path: Str) -> List<Segment> {
+  edges = draw(path, :any_lines).flat_map(points => {
+    List.filled_by(points.size - 1, i => Segment { from: points[i], to: points[i + 1] })
+  })
+
+  if edges.all(edge => edge.from == edge.to) { fail OutlineError { reason: "draws no line" } }
+  edges
+}
+
 // Drawing programs round their numbers, so a path may end just beside its start.
 fn is_same_spot(a: Point, b: Point) -> Bool { a.distance_to(b) <= 5.0 }
 
-fn draw(path: Str) -> List<Point> {
+// Returns the points along each part of the path.
+fn draw(path: Str, form: Form) -> List<List<Point>> {
   var operands = Operands { scanner: scan.new(path), origin: Vec2.zero() }
   var command = operands.next_command() else ' '
   if command.lower_ascii() != 'm' { fail OutlineError { reason: "must begin with M" } }
 
-  var pen = Pen { at: Vec2.zero() }
-  pen.line_to(operands.position())
-  command = if command == 'M' { 'L' } else { 'l' }
+  var pen = Pen {}
+  pen.move_to(operands.position())
   while not operands.is_at_end() {
-    command = operands.next_command() else command
-    if command is 'Z' | 'z' and operands.is_at_end() { break }
+    command = operands.next_command() else operands.implied_after(command)
+    if form is :one_loop and command.lower_ascii() is 'm' | 'z' {
+      if command is 'Z' | 'z' and operands.is_at_end() { break }
+      fail OutlineError { reason: "must be one loop, without holes or other parts" }
+    }
+
     operands.origin = if command is 'a'..='z' { pen.at } else { Vec2.zero() }
     pen.follow(command, edit operands)
   }
 
-  pen.corners
+  pen.parts
 }
 
 fn Pen.follow(edit self, command: u8, edit operands: Operands) {
@@ -88,19 +115,25 @@ fn Pen.follow(edit self, command: u8, edit operands: Operands) {
       @quadratic_to(middle, operands.position())
     }
     'a' => @arc_to(operands.arc(), operands.position())
-    'm' | 'z' => fail OutlineError { reason: "must be one loop, without holes or other parts" }
+    'm' => @move_to(operands.position())
+    'z' => @line_to(@start)
     else => fail OutlineError { reason: "has an unknown command, {Char(command)}" }
   }
 }
 
 fn Pen.mirror(self, control: Position) -> Position { @at + @at - control }
 
+fn Pen.move_to(edit self, start: Position) {
+  @start = start
+  @parts.push([])
+  @line_to(start)
+}
+
 fn Pen.line_to(edit self, end: Position) {
   if not (is_in_reach(end.x) and is_in_reach(end.y)) { fail out_of_reach() }
   @at = end
   corner = Point.rounded(end.x * F64(millimetre), end.y * F64(millimetre))
-  if @corners.last() is some(last) and is_same_spot(last, corner) { return }
-  @corners.push(corner)
+  @parts[@parts.size - 1].push(corner)
 }
 
 fn Pen.cubic_to(edit self, first: Position, second: Position, end: Position) {
@@ -189,6 +222,18 @@ fn Operands.next_command(edit self) -> u8? {
   if not letter.is_letter() { return none }
   _ = @scanner.next()
   letter
+}
+
+// Returns the command for numbers that have no letter of their own.
+fn Operands.implied_after(self, command: u8) -> u8 {
+  match command {
+    'M' => 'L'
+    'm' => 'l'
+    'Z' | 'z' => fail OutlineError {
+      reason: "needs a command at character {@scanner.offset() + 1}",
+    }
+    else => command
+  }
 }
 
 // Numbers needn't be separated, so "1.5.5-2" is three of them.

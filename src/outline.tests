@@ -1,4 +1,4 @@
-import ./shapes { Spoke, at, rectangle, star }
+import ./shapes { Spoke, at, line, rectangle, star }
 import ./svg
 
 fn refusal(path: Str) -> Text {
@@ -160,7 +160,7 @@ test "a step, a control point or a tilt may be any number that keeps the path in
 
 test "a curve may swing from corner to corner of the limits" {
   swing = "M -10000,-10000 C 49999,49999 -49999,-49999 10000,10000"
-  expect draw(swing).size > 1000
+  expect read_edges(swing).size > 1000
 }
 
 test "numbers that are too large to work with are refused" {
@@ -171,4 +171,38 @@ test "numbers that are too large to work with are refused" {
     "M 0,0 A 1e308,5 0 0 1 0,9",
   )
   expect refusal(path) == "reaches beyond 10000 mm"
+}
+
+test "edges needn't close, and each M starts another" {
+  path = each("M 5,5 H 9 M 20,0 L 20,7 30,7", "m5 5h4m11-5 0 7 10 0", "M1 1M5 5 9 5M20 0V7H30M0 0")
+  expect read_edges(path) == [line(5, 5, 9, 5), line(20, 0, 20, 7), line(20, 7, 30, 7)]
+}
+
+test "Z draws the line back to the last M, and the path carries on from there" {
+  closed: List<Segment> = [line(0, 0, 1, 0), line(5, 5, 9, 5), line(9, 5, 9, 8), line(9, 8, 5, 5)]
+  expect read_edges("M0 0H1M5 5H9V8Z") == closed
+  expect read_edges("M0 0H1M5 5H9V8zv2") == closed + [line(5, 5, 5, 7)]
+  expect read_edges("M0 0H1M5 5H9V8zm1 1h2") == closed + [line(6, 6, 8, 6)]
+}
+
+test "edges take the same curves and arcs as an outline" {
+  path = "M1 2h30.5c5 0 9 4 9 9s-4 9-9 9q-5 3-9 0t-9 0A9 6e1 10 0 1 1 12V5z"
+  expect read_edges(path) == read(path).edges()
+}
+
+test "a line of no length marks a point, if there's another line" {
+  expect read_edges("M0 0H1M5 5Z") == [line(0, 0, 1, 0), line(5, 5, 5, 5)]
+}
+
+fn edges_refusal(path: Str) -> Text {
+  _ = read_edges(path) catch e { return e.reason }
+  "accepted"
+}
+
+test "bad edges are refused with their reason" {
+  expect edges_refusal("") == "must begin with M"
+  expect edges_refusal(each("M 5,5", "M 5,5 Z M 9,9 L 9,9 M 1,1")) == "draws no line"
+  expect edges_refusal("M 0,0 H 9 Z 5,5") == "needs a command at character 13"
+  expect edges_refusal("M 0,0 H 9 M 5") == "needs a number at character 14"
+  expect edges_refusal("M 0,0 H 10001") == "reaches beyond 10000 mm"
 }

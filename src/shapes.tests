@@ -1,5 +1,5 @@
 // Shapes, jobs and plans for the tests, given in millimetres.
-import ./geometry { Point, Polygon, millimetre }
+import ./geometry { Point, Polygon, Segment, millimetre }
 import ./job { Drawer, Item, Job, Margins }
 import ./plan { LeftOver, Plan, Pocket }
 import ./stencil { Stencil }
@@ -7,6 +7,10 @@ import ./stencil { Stencil }
 pub const usual = Margins { clearance: 1000, wall: 6000, finger: 18_000 }
 
 pub fn at(x: Int, y: Int) -> Point { Point(x * millimetre, y * millimetre) }
+
+pub fn line(from_x: Int, from_y: Int, to_x: Int, to_y: Int) -> Segment {
+  Segment { from: at(from_x, from_y), to: at(to_x, to_y) }
+}
 
 pub fn polygon(corners: [(Int, Int)]) -> Polygon {
   Polygon { corners: corners.map(((x, y)) => at(x, y)) }

@@ -166,7 +166,7 @@ fn are_boundaries_apart(a: Polygon, b: Polygon, gap: Gap) -> Bool {
 }
 
 // Two segments that don't cross are nearest at an end of one of them.
-fn are_segments_apart(a: Segment, b: Segment, gap: Gap) -> Bool {
+pub fn are_segments_apart(a: Segment, b: Segment, gap: Gap) -> Bool {
   claim if result { segments_keep_gap(a, b, gap) } by {
     if are_bounds_apart(a.bounds(), b.bounds(), gap) {
       bounds_keep_gap(a, b, a.bounds(), b.bounds(), gap)
@@ -194,7 +194,7 @@ fn side(line: Segment, point: Point) -> Int {
 }
 
 // Whether all of the segment is at least `gap` from the point.
-fn is_clear(segment: Segment, point: Point, gap: Gap) -> Bool {
+pub fn is_clear(segment: Segment, point: Point, gap: Gap) -> Bool {
   run = segment.to.minus(segment.from)
   (from_start, from_end) = (point.minus(segment.from), point.minus(segment.to))
   if from_start.dot(run) <= 0 { return from_start.dot(from_start) >= gap * gap }

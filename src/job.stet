@@ -1,5 +1,5 @@
 // What the supervisor asks for. Lengths are in micrometres.
-import ./geometry { Point, Polygon }
+import ./geometry { Point, Polygon, Segment }
 
 pub type Length = Int where 0 < it <= 10_000_000
 pub type Quantity = Int where 0 <= it <= 1_000_000
@@ -22,6 +22,7 @@ pub data Item {
   balance: Point,
   thickness: Length,
   quantity: Quantity,
+  sharp: List<Segment> = [],  // its cutting edges
 }
 
 // Returns the fewest layers that hold an item of this thickness, or none if all of them won't.

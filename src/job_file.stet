@@ -1,8 +1,9 @@
 // Reads a job from JSON, where lengths are in millimetres.
 import json { Json }
-import ./geometry { Point, Polygon }
+import ./geometry { Point, Polygon, Segment, mm }
 import ./job { Drawer, Item, Job, Margins, Quantity }
 import ./outline
+import ./sharp
 
 pub data BadJob { reason: Text }
 
@@ -31,6 +32,7 @@ data ItemEntry {
   thickness: Extent,
   quantity: Quantity = 1,
   balance: (Coordinate, Coordinate)?,
+  sharp: Text?,
 }
 
 // Names go into SVG files, and XML has no way to write U+FFFE or U+FFFF.
@@ -67,8 +69,29 @@ fn ItemEntry.item(self) -> Item {
     fail BadJob { reason: "{@name}: the outline {e.reason}" }
   }
 
-  balance = @balance_point(shape)
-  Item { name: @name, outline: shape, balance, thickness: @thickness.units, quantity: @quantity }
+  (balance, edges) = (@balance_point(shape), @sharp_edges(shape))
+  Item {
+    name: @name,
+    outline: shape,
+    balance,
+    thickness: @thickness.units,
+    quantity: @quantity,
+    sharp: edges,
+  }
+}
+
+fn ItemEntry.sharp_edges(self, shape: Polygon) -> List<Segment> {
+  path = @sharp else return []
+  edges = outline.read_edges(path) catch e {
+    fail BadJob { reason: "{@name}: the sharp edge {e.reason}" }
+  }
+
+  if sharp.find_stray(edges, shape) is some(spot) {
+    strays = "strays more than {mm(sharp.max_stray)} mm from the outline"
+    fail BadJob { reason: "{@name}: the sharp edge {strays} at {mm(spot.x)},{mm(spot.y)}" }
+  }
+
+  edges
 }
 
 fn ItemEntry.balance_point(self, shape: Polygon) -> Point {

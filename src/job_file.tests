@@ -1,4 +1,4 @@
-import ./shapes { at, rectangle }
+import ./shapes { at, line, rectangle }
 
 const sample = """
   \{"drawers": [\{"name": "Top", "width": 300, "length": 200.5, "layers": [6.35, 10]}],
@@ -60,5 +60,39 @@ test "a balance point may be anywhere in a curved outline's box, but not beyond"
 
   for beyond in ["[-0.1, 0]", "[{2 * radius}.1, 0]", "[0, {radius}.1]", "[0, -{radius}.1]"] {
     expect refusal(`M0 0H90V20H0"`, disc(radius, beyond)).ends_with("beyond the outline")
+  }
+}
+
+fn with_sharp(path: Str) -> Text { `8, "sharp": "` + path + `"}` }
+
+test "an item's sharp edges are read in its outline's coordinates" {
+  expect read(sample.replace("8}", with_sharp("M90 20H40M0 0V5"))).items[0].sharp
+    == [line(90, 20, 40, 20), line(0, 0, 0, 5)]
+}
+
+test "a bad sharp edge is refused with its item and its cause" {
+  expect refusal("8}", with_sharp("")) == "Bar: the sharp edge must begin with M"
+  expect refusal("8}", with_sharp("M0 0X")) == "Bar: the sharp edge has an unknown command, X"
+  expect refusal("8}", with_sharp("M0 0")) == "Bar: the sharp edge draws no line"
+  expect refusal("8}", with_sharp("M0 0H9M40 10h9"))
+    == "Bar: the sharp edge strays more than 2 mm from the outline at 40,10"
+}
+
+test "a sharp edge may be 2 mm from the outline, on either side" {
+  expect refusal("8}", with_sharp(each("M9 18H80", "M0 22H90", "M0 20H92"))) == "accepted"
+  for path in ["M9 17.95H80", "M0 22.05H90", "M0 20H92.05", "M0 20Q45 24.1 90 20"] {
+    expect refusal("8}", with_sharp(path)).contains("strays")
+  }
+}
+
+test "a curved sharp edge may be 2 mm from a curved outline" (radius: Radius) {
+  rim = radius + 4  // so that the half disc is over 4 mm across
+  for (away, strays) in [(2.0, false), (-2.0, false), (2.1, true), (-2.1, true)] {
+    edge = F64(rim) + away
+    fields = "M0 -{rim}A{rim} {rim} 0 0 1 0 {rim}"
+      + `", "sharp": "`
+      + "M{edge} 0A{edge} {edge} 0 0 1 0 {edge}"
+    reason = refusal("M0 0H90V20H0", fields)
+    expect if strays { reason.contains("strays") } else { reason == "accepted" }
   }
 }

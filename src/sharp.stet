@@ -1,0 +1,35 @@
+// Measures from the edges that a job marks as sharp.
+import ./gaps
+import ./geometry { Point, Polygon, Segment, millimetre }
+import ./outline
+
+pub const max_stray = 2 * millimetre
+
+// Returns a spot on the edges that's too far from the shape's boundary, inside it or outside.
+pub fn find_stray(edges: [Segment], shape: Polygon) -> Point? {
+  // Both were straightened as they were read.
+  (boundary, limit) = (shape.edges(), max_stray + 2 * outline.max_error)
+  for edge in edges {
+    if clear_parts(edge, boundary, limit).first() is some(part) { return part.from }
+  }
+
+  none
+}
+
+// Returns the parts of the path that are at least `gap` from all the edges, less a few micrometres
+// at each end. One stretch may come in several parts.
+fn clear_parts(path: Segment, edges: [Segment], gap: gaps.Gap) -> List<Segment> {
+  near = edges.filter(edge => not gaps.are_segments_apart(path, edge, gap))
+  if near.is_empty() { return [path] }
+
+  // If both its ends are near one edge, then so is all that's between them.
+  Segment { from, to } = path
+  if from.distance_to(to) <= 2.0
+      or near.any(edge => not gaps.is_clear(edge, from, gap) and not gaps.is_clear(edge, to, gap)) {
+    return []
+  }
+
+  middle = from.toward(to, 0.5)
+  clear_parts(Segment { from, to: middle }, near, gap)
+    + clear_parts(Segment { from: middle, to }, near, gap)
+}

@@ -4,6 +4,7 @@ import ./geometry { Point, Polygon, Segment, mm }
 import ./job { Drawer, Item, Job, Margins, Quantity }
 import ./outline
 import ./sharp
+import ./stencil
 
 pub data BadJob { reason: Text }
 
@@ -51,7 +52,7 @@ pub fn read(source: Str) -> Job {
       finger: file.finger.units,
     },
     drawers: file.drawers.map(entry => entry.drawer()),
-    items: file.items.map(entry => entry.item()),
+    items: file.items.map(entry => entry.item(file.finger.units)),
   }
 }
 
@@ -64,13 +65,13 @@ fn DrawerEntry.drawer(self) -> Drawer {
   }
 }
 
-fn ItemEntry.item(self) -> Item {
+fn ItemEntry.item(self, finger: Int) -> Item {
   shape = outline.read(@outline) catch e {
     fail BadJob { reason: "{@name}: the outline {e.reason}" }
   }
 
   (balance, edges) = (@balance_point(shape), @sharp_edges(shape))
-  Item {
+  item = Item {
     name: @name,
     outline: shape,
     balance,
@@ -78,6 +79,12 @@ fn ItemEntry.item(self) -> Item {
     quantity: @quantity,
     sharp: edges,
   }
+
+  if not stencil.has_safe_place(item, finger) {
+    fail BadJob { reason: "{@name}: the sharp edge leaves no safe place for a notch" }
+  }
+
+  item
 }
 
 fn ItemEntry.sharp_edges(self, shape: Polygon) -> List<Segment> {

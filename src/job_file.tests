@@ -63,6 +63,8 @@ test "a balance point may be anywhere in a curved outline's box, but not beyond"
   }
 }
 
+const no_safe_place = "Bar: the sharp edge leaves no safe place for a notch"
+
 fn with_sharp(path: Str) -> Text { `8, "sharp": "` + path + `"}` }
 
 test "an item's sharp edges are read in its outline's coordinates" {
@@ -76,6 +78,13 @@ test "a bad sharp edge is refused with its item and its cause" {
   expect refusal("8}", with_sharp("M0 0")) == "Bar: the sharp edge draws no line"
   expect refusal("8}", with_sharp("M0 0H9M40 10h9"))
     == "Bar: the sharp edge strays more than 2 mm from the outline at 40,10"
+  expect refusal("8}", with_sharp("M0 0H90V20H0Z")) == no_safe_place
+}
+
+test "a gap in a sharp edge is a safe place only if a fingertip has 5 mm on each side" {
+  // A fingertip that's 14 mm from a corner, and 9 mm out, is 10.7 mm along from it.
+  expect refusal("8}", with_sharp("M51.6 0H90V20H0V0H30")) == "accepted"
+  expect refusal("8}", with_sharp("M51.2 0H90V20H0V0H30")) == no_safe_place
 }
 
 test "a sharp edge may be 2 mm from the outline, on either side" {

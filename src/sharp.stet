@@ -1,9 +1,20 @@
-// Measures from the edges that a job marks as sharp.
+// Keeps fingers off the edges that a job marks as sharp.
 import ./gaps
 import ./geometry { Point, Polygon, Segment, millimetre }
 import ./outline
 
+pub const finger_gap = 5 * millimetre
 pub const max_stray = 2 * millimetre
+
+// Added to the gap, for the straightening of an edge's curves, and for rounding as it's turned.
+const slack = outline.max_error + 24
+
+// Returns the parts of the track where the middle of a fingertip is safe from the edges.
+pub fn safe_parts(track: Polygon, edges: [Segment], finger: Int) -> List<Segment> {
+  track.edges().flat_map(path => clear_parts(path, edges, safe_distance(finger)))
+}
+
+fn safe_distance(finger: Int) -> gaps.Gap { finger.ceil_div(2) + finger_gap + slack }
 
 // Returns a spot on the edges that's too far from the shape's boundary, inside it or outside.
 pub fn find_stray(edges: [Segment], shape: Polygon) -> Point? {

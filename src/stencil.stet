@@ -2,6 +2,7 @@
 import ./contour { Stroke }
 import ./geometry { Point, Polygon, Segment }
 import ./job { Item, Margins }
+import ./sharp
 
 // Added to each distance that has to be kept. It covers two tracings, the straightening of the
 // outline's curves, and rounding as the stencil is turned.
@@ -19,16 +20,17 @@ pub data Stencil {
   balance: Point,
   notch: Point,  // where the middle of the fingertip goes
   cut: Polygon,  // one line around both the pocket and its notch
+  sharp: List<Segment> = [],
   lie: Lie = :tidy,
 }
 
-// Returns the stencil whose notch is nearest the balance point. If the item's other side is nearly
-// as good, a second has its notch there, since it may nest where the first doesn't. Each comes in
-// every lie.
+// Returns the stencil whose notch is at the nearest safe place to the balance point. If the item's
+// other side is nearly as good, a second has its notch there, since it may nest where the first
+// doesn't. Each comes in every lie.
 pub fn for_item(item: Item, margins: Margins) -> List<Stencil> {
   drawn = notch_spots(item, margins.finger).map(notch => {
     cut = cut_line(item.outline, notch, margins)
-    Stencil { outline: copy item.outline, balance: item.balance, notch, cut }
+    Stencil { outline: copy item.outline, balance: item.balance, notch, cut, sharp: item.sharp }
   })
 
   Lie.all.flat_map(lie => {
@@ -43,6 +45,7 @@ pub fn Stencil.map(self, move: fn(Point) -> Point) -> Stencil {
     balance: move(@balance),
     notch: move(@notch),
     cut: @cut.map(move),
+    sharp: @sharp.map(edge => Segment { from: move(edge.from), to: move(edge.to) }),
     lie: @lie,
   }
 }
@@ -59,14 +62,22 @@ pub spec fn can_turn_to_fit(stencils: [Stencil], width: Int, length: Int) -> Boo
   }
 }
 
+// An item needs one of these to have a stencil.
+pub fn has_safe_place(item: Item, finger: Int) -> Bool {
+  item.sharp.is_empty() or not safe_track(item, finger).is_empty()
+}
+
+// Returns where the middle of a fingertip is safe, as the finger slides around the item.
+fn safe_track(item: Item, finger: Int) -> List<Segment> {
+  sharp.safe_parts(contour.grow(item.outline, finger / 2 + slack), item.sharp, finger)
+}
+
 fn notch_spots(item: Item, finger: Int) -> List<Point> {
-  // The middle of a fingertip follows this track as the finger slides around the item.
-  track = contour.grow(item.outline, finger / 2 + slack)
-  spots = track.edges()
+  spots = safe_track(item, finger)
     .map(edge => edge.nearest_to(item.balance))
     .sorted_by(spot => spot.distance_to(item.balance))
 
-  nearest = spots[0]
+  nearest = spots.first() else panic("the item has a safe place")
   near_side = nearest.minus(item.balance)
   if spots.first_where(spot => spot.minus(item.balance).dot(near_side) < 0) is some(opposite)
       and opposite.distance_to(item.balance)

@@ -1,5 +1,5 @@
 import ./gaps
-import ./shapes { Spoke, at, fork, item, keyhole, rectangle, star, usual }
+import ./shapes { Spoke, at, fork, item, keyhole, line, rectangle, star, usual }
 import ./thin_foam
 
 fn is_near(a: Point, b: Point) -> Bool { a.distance_to(b) < 200.0 }
@@ -124,4 +124,58 @@ test "no finger that comes straight at the balance point gets nearer" (spokes: [
 
     expect stencil.notch.distance_to(stencil.balance) <= F64(reach)
   }
+}
+
+fn blade(breadth: Int, edges: [Segment]) -> Item {
+  Item { ..item(rectangle(0, 0, 200, breadth)), sharp: edges }
+}
+
+fn notches_of(tool: Item) -> List<Point> { in_lie(:tidy, tool).map(stencil => stencil.notch) }
+
+test "a notch goes on the spine, and the sharp side isn't offered" {
+  notches = notches_of(blade(5, [line(0, 5, 200, 5)]))
+  expect notches.size == 1 and is_near(notches[0], at(100, -9))
+}
+
+test "a blade that's under 5 mm wide is notched on its handle, however far that is" {
+  // Beside the sharp side, 14 mm from the edge's end is 10.7 mm along. Across the blade it's 5.1.
+  notches = notches_of(blade(4, [line(30, 4, 200, 4)]))
+  expect notches.size == 1 and is_near(notches[0], Point(24_900, -9100))
+}
+
+test "the opposite side is offered where it's safe, if that's at most half a finger further" {
+  notches = notches_of(blade(20, [line(95, 20, 200, 20)]))
+  expect notches.size == 2 and is_near(notches[1], Point(84_300, 29_100))
+  expect notches_of(blade(20, [line(89, 20, 200, 20)])).size == 1
+}
+
+fn gap_to(edges: [Segment], point: Point) -> F64 {
+  edges.map(edge => edge.distance_to(point)).min() else F64.infinity()
+}
+
+test "every notch is safe, and no safe place beside the item is nearer than the first" (
+  spokes: [Spoke; 7],
+  is_sharp: [Bool; 7],
+  finger: Margin,
+) {
+  outline = star(spokes)
+  edges = List.filled_by(7, i => i).filter(i => is_sharp[i]).map(i => outline.edge(i))
+  tool = Item { ..item(outline), sharp: edges }
+  needed = F64(finger) / 2.0 + 5000.0
+  safe_spots = contour.grow(outline, finger / 2 + slack)
+    .edges()
+    .flat_map(edge => List.filled_by(50, i => edge.from.toward(edge.to, F64(i) / 50.0)))
+    .filter(spot => gap_to(edges, spot) > needed + 60.0)
+  if not has_safe_place(tool, finger) {
+    expect safe_spots.is_empty()
+    return
+  }
+
+  stencils = for_item(tool, Margins { ..usual, finger })
+  for stencil in stencils {
+    expect stencil.sharp.size == edges.size and gap_to(stencil.sharp, stencil.notch) >= needed
+  }
+
+  reach = stencils[0].notch.distance_to(stencils[0].balance)
+  expect safe_spots.all(spot => spot.distance_to(tool.balance) > reach - 10.0)
 }

@@ -2,7 +2,9 @@
 // thin bands, and a shape takes up a few spans of each, so one shape can lie in another's hollow.
 import ./contour
 import ./geometry { Bounds, Point, Polygon, Segment }
-import ./job { Drawer }
+import ./job { Drawer, Margins }
+import ./sharp { Neighbours }
+import ./stencil { Stencil }
 
 const band = 500
 
@@ -20,10 +22,16 @@ fn Sweep.view(self, point: Point) -> Point {
 data Span { from: Int, to: Int }
 
 // `room` and `free` are in the sweep's view, and begin inside the wall at the liner's edge.
-pub type Liner { pub readonly sweep: Sweep, wall: Int, room: Point, free: List<List<Span>> }
+pub type Liner {
+  pub readonly sweep: Sweep,
+  wall: Int,
+  room: Point,
+  free: List<List<Span>>,
+  neighbours: Neighbours,
+}
 
-// A cut as any liner with the same sweep sees it.
-pub type Footprint { bounds: Bounds, bands: List<List<Span>> }
+// A cut as any liner with the same sweep sees it. `notch` and `sharp` are as the stencil has them.
+pub type Footprint { bounds: Bounds, bands: List<List<Span>>, notch: Point, sharp: List<Segment> }
   claim every spans in @bands { stay_within(spans, 0, @bounds.right - @bounds.left) }
 
 // Moving the cut by `offset` puts it in free foam. It then ends `reach` along the sweep, and begins
@@ -41,7 +49,9 @@ pub spec fn Liner.is_same_foam(self, other: Liner) -> Bool {
 
 // Nothing has been taken out of the foam.
 pub spec fn Liner.is_uncut(self) -> Bool {
-  @free.size * band >= @room.y and every gaps in @free { is_whole(gaps, @room.x) }
+  @neighbours.is_empty()
+    and @free.size * band >= @room.y
+    and every gaps in @free { is_whole(gaps, @room.x) }
 }
 
 spec fn is_whole(gaps: [Span], width: Int) -> Bool {
@@ -57,13 +67,16 @@ spec fn stay_within(spans: [Span], left: Int, right: Int) -> Bool {
   every span in spans { left <= span.from and span.to <= right }
 }
 
-pub fn Liner.new(drawer: Drawer, wall: Int, sweep: Sweep) -> Liner {
+pub fn Liner.new(drawer: Drawer, margins: Margins, sweep: Sweep) -> Liner {
   claim result.is_uncut() and result.sweep == sweep
-  claim result.width() == drawer.width - 2 * wall and result.length() == drawer.length - 2 * wall
+  claim result.width() == drawer.width - 2 * margins.wall
+  claim result.length() == drawer.length - 2 * margins.wall
 
+  wall = margins.wall
   room = sweep.view(Point(drawer.width - 2 * wall, drawer.length - 2 * wall))
   whole: List<Span> = [Span { from: 0, to: room.x }]
-  Liner { sweep, wall, room, free: List.filled(max(room.y, 0).ceil_div(band), whole) }
+  free = List.filled(max(room.y, 0).ceil_div(band), whole)
+  Liner { sweep, wall, room, free, neighbours: Neighbours.new(margins.finger) }
 }
 
 // Whether a cut with these bounds would fit if the liner were empty.
@@ -77,13 +90,14 @@ pub spec fn Footprint.has_size_of(self, cut: Bounds, sweep: Sweep) -> Bool {
     and sweep.view(Point(@bounds.right, @bounds.bottom)) == Point(cut.right, cut.bottom)
 }
 
-pub fn Sweep.footprint(self, cut: Polygon) -> Footprint {
-  claim result.has_size_of(cut.bounds(), self)
+pub fn Sweep.footprint(self, pocket: Stencil) -> Footprint {
+  claim result.has_size_of(pocket.cut.bounds(), self)
 
-  viewed = cut.map(corner => @view(corner))
+  viewed = pocket.cut.map(corner => @view(corner))
   bounds = viewed.bounds()
   shape = viewed.map(corner => corner.minus(Point(bounds.left, bounds.top)))
-  Footprint { bounds, bands: slice(shape, 0, bounds.height().ceil_div(band)) }
+  bands = slice(shape, 0, bounds.height().ceil_div(band))
+  Footprint { bounds, bands, notch: pocket.notch, sharp: pocket.sharp }
 }
 
 // Returns the spot with the least reach, unless that's beyond `max_reach`. Free foam only shrinks,
@@ -96,31 +110,53 @@ pub fn Liner.find_spot(self, footprint: Footprint, edit next_band: Int, max_reac
     result is some(spot) and spot.reach < max_reach
   }
 
-  bounds = footprint.bounds
   var probe = 0
   loop {
     invariant next_band == old next_band or not (@is_uncut() and @has_room_for(footprint))
 
     top = next_band * band
-    reach = top + bounds.height()
+    reach = top + footprint.bounds.height()
     if reach > min(@room.y, max_reach) { return none }
-    if slide(footprint.bands, @free[next_band..], edit probe) is some(across) {
-      offset = Point(@wall + across - bounds.left, @wall + top - bounds.top)
-      return Spot { offset: @sweep.view(offset), reach, across }
+    if @slide_safely(footprint, next_band, edit probe) is some(across) {
+      return Spot { offset: @offset(footprint, across, top), reach, across }
     }
 
     next_band += 1
   }
 }
 
-// Returns the least shift that puts every span of the shape in free foam. It begins with the band
-// at `probe`, and leaves that at the one that didn't fit, which is likely to fail again next time.
-fn slide(shape: [List<Span>], free: [List<Span>], edit probe: Int) -> Int? {
-  claim if is_all_room(shape, free) { result is some(0) }
+fn Liner.offset(self, footprint: Footprint, across: Int, top: Int) -> Point {
+  @sweep.view(Point(@wall + across - footprint.bounds.left, @wall + top - footprint.bounds.top))
+}
 
-  var shift = 0, settled = 0
+// A thin wall doesn't keep one pocket's notch far enough from another's sharp edge, so this slides
+// on past such places, a band's width at a time.
+fn Liner.slide_safely(self, footprint: Footprint, first_band: Int, edit probe: Int) -> Int? {
+  var from = 0
+  loop {
+    across = try slide(footprint.bands, @free[first_band..], from, edit probe)
+    from = across
+    while not @neighbours.allow(
+      footprint.notch,
+      footprint.sharp,
+      @offset(footprint, from, first_band * band),
+    ) {
+      from += band
+    }
+
+    if from == across { return across }
+  }
+}
+
+// Returns the least shift, of at least `from`, that puts every span of the shape in free foam. It
+// begins with the band at `probe`, and leaves that at the one that didn't fit, which is likely to
+// fail again next time.
+fn slide(shape: [List<Span>], free: [List<Span>], from: Int, edit probe: Int) -> Int? {
+  claim if from == 0 and is_all_room(shape, free) { result is some(0) }
+
+  var shift = from, settled = 0
   while settled < shape.size {
-    invariant if is_all_room(shape, free) { shift == 0 }
+    invariant if from == 0 and is_all_room(shape, free) { shift == 0 }
 
     before = shift
     gaps = free[probe]
@@ -143,9 +179,10 @@ spec fn is_all_room(shape: [List<Span>], free: [List<Span>]) -> Bool {
   }
 }
 
-// Takes a cut, and the wall around it, out of the free foam.
-pub fn Liner.reserve(edit self, cut: Polygon) {
-  walled = contour.grow(cut, @wall + contour.max_error)
+// Takes a pocket's cut, and the wall around it, out of the free foam.
+pub fn Liner.reserve(edit self, pocket: Stencil) {
+  @neighbours.add(pocket.notch, pocket.sharp)
+  walled = contour.grow(pocket.cut, @wall + contour.max_error)
     .map(corner => @sweep.view(corner).minus(Point(@wall, @wall)))
   bounds = walled.bounds()
   first = max(bounds.top, 0) / band

@@ -1,16 +1,22 @@
 import ./gaps
-import ./shapes { Spoke, drawer, fork, rectangle, star }
+import ./shapes { Spoke, at, drawer, fork, line, rectangle, sound_shape, star, usual }
 
-fn Liner.place(edit self, cut: Polygon) -> Polygon? {
+fn with_wall(wall: Int) -> Margins { Margins { ..usual, wall } }
+
+fn Liner.place_stencil(edit self, shape: Stencil) -> Stencil? {
   var next_band = 0
-  spot = try @find_spot(@sweep.footprint(cut), edit next_band, Int.max_value())
-  placed = cut.map(corner => corner.plus(spot.offset))
+  spot = try @find_spot(@sweep.footprint(shape), edit next_band, Int.max_value())
+  placed = shape.map(point => point.plus(spot.offset))
   @reserve(placed)
   placed
 }
 
+fn Liner.place(edit self, cut: Polygon) -> Polygon? {
+  @place_stencil(Stencil { ..sound_shape(), cut })?.cut
+}
+
 test "a cut may fill the liner right up to its wall" {
-  var liner = Liner.new(drawer(100, 50), 5000, each(Sweep.all))
+  var liner = Liner.new(drawer(100, 50), with_wall(5000), each(Sweep.all))
   for cut in [rectangle(0, 0, 91, 40), rectangle(0, 0, 90, 41)] {
     expect not liner.could_hold(cut.bounds()) and liner.place(cut) is none
   }
@@ -21,12 +27,12 @@ test "a cut may fill the liner right up to its wall" {
 }
 
 test "a liner that's all wall holds nothing" {
-  var liner = Liner.new(drawer(100, 8), 5000, each(Sweep.all))
+  var liner = Liner.new(drawer(100, 8), with_wall(5000), each(Sweep.all))
   expect liner.place(rectangle(0, 0, 1, 1)) is none
 }
 
 test "a small cut nests between another's prongs" {
-  var liner = Liner.new(drawer(46, 61), 3000, each(Sweep.all))
+  var liner = Liner.new(drawer(46, 61), with_wall(3000), each(Sweep.all))
   expect liner.place(fork(30)) is not none
   expect liner.place(rectangle(0, 0, 25, 40)) is none
   expect liner.place(rectangle(0, 0, 23, 40)) is not none
@@ -39,7 +45,7 @@ test "cuts keep a wall from each other and from the edge" (
   wall: Wall,
   sweep: Sweep,
 ) {
-  var liner = Liner.new(drawer(110, 80), wall, sweep), cuts = List<Polygon>()
+  var liner = Liner.new(drawer(110, 80), with_wall(wall), sweep), cuts = List<Polygon>()
   for spokes in outlines {
     cut = liner.place(star(spokes)) else continue
     expect gaps.surrounds(rectangle(0, 0, 110, 80), cut, wall)
@@ -48,4 +54,27 @@ test "cuts keep a wall from each other and from the edge" (
   }
 
   expect cuts.size > 0
+}
+
+test "behind a thin wall, a pocket is set back only if a notch would face a sharp edge" {
+  // The fingertip ends 1 mm inside the front of the cut, and the edge is 2 mm inside the back.
+  blade = Stencil { ..sound_shape(), sharp: [line(2, 2, 48, 2)] }
+  (first, second, top) = each(
+    (sound_shape(), sound_shape(), 42_500),
+    (blade, sound_shape(), 42_500),
+    (blade.turned(180), blade, 42_500),
+    (sound_shape(), blade, 43_500),
+    (blade.turned(180), sound_shape().turned(180), 43_500),
+  )
+  var liner = Liner.new(drawer(52, 100), with_wall(1000), :from_back)
+  expect liner.place_stencil(first) is not none
+  expect liner.place_stencil(second)?.cut.bounds().top == top
+}
+
+test "a notch slides along past a neighbour's sharp edge" {
+  var liner = Liner.new(drawer(90, 84), with_wall(1000), :from_back)
+  _ = liner.place_stencil(Stencil { ..sound_shape(), sharp: [line(2, 40, 48, 40)] })
+  placed = liner.place_stencil(sound_shape().turned(180)) else panic("there's room")
+  expect placed.cut.bounds().top == 42_500
+  expect 14_000.0 < placed.notch.distance_to(at(49, 41)) < 14_600.0
 }

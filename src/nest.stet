@@ -53,7 +53,7 @@ fn attempt(job: Job, stencils: [List<Stencil>], how: Strategy) -> Plan {
   claim plan.gives_true_reasons(result.left_over, job, stencils)
   claim result.passes_no_empty_drawer(job, stencils)
 
-  var liners = job.drawers.map(drawer => Liner.new(drawer, job.margins.wall, how.sweep))
+  var liners = job.drawers.map(drawer => Liner.new(drawer, job.margins, how.sweep))
   var pockets = List<Pocket>(), waiting = job.items.map(item => item.quantity)
   moves = how.moves(job, stencils)
   for done, move in moves {
@@ -159,7 +159,7 @@ fn turn(stencils: [Stencil], step: Int, sweep: Sweep, fits: fn(Bounds) -> Bool) 
       turned = upright.turned(degrees)
       bounds = turned.cut.bounds()
       if not fits(bounds) { continue }
-      poses.push(Pose { footprint: sweep.footprint(turned.cut), bounds, stencil: turned })
+      poses.push(Pose { footprint: sweep.footprint(turned), bounds, stencil: turned })
     }
   }
 
@@ -201,7 +201,7 @@ fn place(edit liner: Liner, poses: [Pose], wanted: Int) -> List<Stencil> {
     }
 
     shape = best_fit(liner, poses, edit next_bands) else break
-    liner.reserve(shape.cut)
+    liner.reserve(shape)
     placed.push(shape)
   }
 
@@ -262,7 +262,7 @@ fn why_left_over(job: Job, item: Item, stencils: [Stencil]) -> Reason {
     }
 
     if drawer.layers_for(item.thickness) is none { continue }
-    empty = Liner.new(drawer, job.margins.wall, :from_back)
+    empty = Liner.new(drawer, job.margins, :from_back)
     for degrees in 0..180 {
       invariant every tried in 0..degrees {
         every shape in stencils {

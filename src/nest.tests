@@ -1,6 +1,6 @@
 import random
 import ./gaps
-import ./geometry { Point }
+import ./geometry { Point, Segment }
 import ./job { Drawer, Margins }
 import ./outline
 import ./shapes { Spoke, at, drawer, item, polygon, rectangle, star, usual }
@@ -181,8 +181,8 @@ test "an item goes on a slant into the room that square ones have left" {
 
 // Whether a new search of the finished drawer finds room, at a multiple of 15°.
 fn finds_room(job: Job, found: Plan, tool: Item, sweep: Sweep) -> Bool {
-  var foam = Liner.new(job.drawers[0], job.margins.wall, sweep)
-  for pocket in found.pockets { foam.reserve(pocket.shape.cut) }
+  var foam = Liner.new(job.drawers[0], job.margins, sweep)
+  for pocket in found.pockets { foam.reserve(pocket.shape) }
   poses = turn(stencil.for_item(tool, job.margins), 15, sweep, _ => true)
   not place(edit foam, poses, 1).is_empty()
 }
@@ -241,4 +241,31 @@ test "a row that fits when it's drawn level fits at whatever angle it was traced
   })
 
   expect plan_for([snug], [item(traced, copies)]).left_over == []
+}
+
+type Thin = Int where 100 <= it <= 4000
+type Stray = Int where -2000 <= it <= 2000
+
+test "no fingertip is within 5 mm of any sharp edge in its drawer, however thin the wall" (
+  lengths: [BarLength; 2],
+  clearance: Clearance,
+  wall: Thin,
+  finger: Margin,
+  stray: Stray,
+) {
+  set_time_limit(120s)
+  edge = Segment { from: Point(5000, stray), to: Point(lengths[0] * 1000, stray) }
+  knife = Item { ..bar(lengths[0], 5), sharp: [edge] }
+  job = Job {
+    margins: Margins { clearance, wall, finger },
+    drawers: [drawer(150, 110)],
+    items: [knife, bar(lengths[1], 3)],
+  }
+
+  pockets = nest(job).pockets
+  edges = pockets.flat_map(pocket => pocket.shape.sharp)
+  expect edges.size == pockets.count(pocket => pocket.item == 0) and pockets.size > 1
+  for pocket in pockets {
+    expect edges.all(sharp => sharp.distance_to(pocket.shape.notch) >= F64(finger) / 2.0 + 5000.0)
+  }
 }

@@ -14,6 +14,27 @@ pub fn safe_parts(track: Polygon, edges: [Segment], finger: Int) -> List<Segment
   track.edges().flat_map(path => clear_parts(path, edges, safe_distance(finger)))
 }
 
+// The notches and sharp edges of the pockets that are in a drawer so far.
+pub type Neighbours { gap: gaps.Gap, notches: List<Point>, edges: List<Segment> }
+
+pub spec fn Neighbours.is_empty(self) -> Bool { @notches.size == 0 and @edges.size == 0 }
+
+pub fn Neighbours.new(finger: Int) -> Neighbours {
+  Neighbours { gap: safe_distance(finger), notches: [], edges: [] }
+}
+
+pub fn Neighbours.add(edit self, notch: Point, edges: [Segment]) {
+  @notches.push(notch)
+  @edges.extend(edges)
+}
+
+// Whether a new pocket's notch is safe from their edges, and their notches from its edges, once
+// it's moved by `offset`.
+pub fn Neighbours.allow(self, notch: Point, edges: [Segment], offset: Point) -> Bool {
+  @edges.all(edge => gaps.is_clear(edge, notch.plus(offset), @gap))
+    and edges.all(edge => @notches.all(other => gaps.is_clear(edge, other.minus(offset), @gap)))
+}
+
 fn safe_distance(finger: Int) -> gaps.Gap { finger.ceil_div(2) + finger_gap + slack }
 
 // Returns a spot on the edges that's too far from the shape's boundary, inside it or outside.

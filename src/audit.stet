@@ -1,9 +1,11 @@
 // Measures a finished plan. The nesting works with approximate shapes, and this doesn't trust it.
 import parallel
 import ./gaps
-import ./geometry { Polygon }
-import ./job { Drawer, Job, Margins }
-import ./plan { Plan, Pocket, keep_walls }
+import ./geometry { Point, Polygon, Segment }
+import ./job { Drawer, Item, Job, Length, Margins }
+import ./outline
+import ./plan { Plan, Pocket, keep_fingers_safe, keep_walls }
+import ./sharp
 import ./stencil { Stencil }
 import ./thin_foam
 
@@ -23,31 +25,50 @@ pub fn is_safe_to_cut(job: Job, plan: Plan) -> Bool {
     }
   }
 
+  claim if result { keep_fingers_safe(plan.pockets, job.margins.finger) }
+  claim if result {
+    every pocket in plan.pockets { pocket.has_every_sharp_edge(job) }
+  }
+
   parallel.map(plan.pockets, pocket => is_sound(pocket, job)).all(passed => passed)
     and keep_walls_between(plan.pockets, job.margins.wall)
+    and are_notches_safe(plan.pockets, job.margins.finger)
 }
 
 fn is_sound(pocket: Pocket, job: Job) -> Bool {
-  claim if result { pocket.keeps_wall_from_edge(job) }
+  claim if result {
+    pocket.keeps_wall_from_edge(job) and pocket.has_every_sharp_edge(job)
+  }
+
   claim if result {
     pocket.has_clearance(job.margins) and pocket.has_room_for_finger(job.margins)
   }
 
-  is_turned_copy(pocket.shape.outline, job.items[pocket.item].outline)
+  is_made_for(pocket.shape, job.items[pocket.item])
     and holds_item_and_finger(pocket, job.margins)
     and keeps_edge_wall(pocket.shape, job.drawers[pocket.drawer], job.margins.wall)
     and thin_foam.is_absent(pocket.shape.cut, job.margins.wall)
 }
 
+// The sharp edges have to have turned and moved along with the outline.
+fn is_made_for(shape: Stencil, item: Item) -> Bool {
+  shape.sharp.size == item.sharp.size
+    and is_turned_copy(corners(shape.outline, shape.sharp), corners(item.outline, item.sharp))
+}
+
+fn corners(shape: Polygon, edges: [Segment]) -> List<Point> {
+  shape.corners + edges.map(edge => edge.from) + edges.map(edge => edge.to)
+}
+
 // Whether `placed` is `given`, turned and moved, but not stretched or mirrored. Each corner is
 // measured along and across the line from the first corner to the one that's furthest from it.
-fn is_turned_copy(placed: Polygon, given: Polygon) -> Bool {
-  if placed.corners.size != given.corners.size { return false }
-  spokes = given.corners.map(corner => corner.minus(given.corners[0]))
+fn is_turned_copy(placed: [Point], given: [Point]) -> Bool {
+  if placed.size != given.size { return false }
+  spokes = given.map(corner => corner.minus(given[0]))
   furthest = spokes.find_max_by(spoke => spoke.dot(spoke)) else panic("there's a corner")
-  (axis, placed_axis) = (spokes[furthest], placed.corners[furthest].minus(placed.corners[0]))
+  (axis, placed_axis) = (spokes[furthest], placed[furthest].minus(placed[0]))
   for index, spoke in spokes {
-    placed_spoke = placed.corners[index].minus(placed.corners[0])
+    placed_spoke = placed[index].minus(placed[0])
     along = i128(placed_axis.dot(placed_spoke) - axis.dot(spoke))
     across = i128(placed_axis.cross(placed_spoke) - axis.cross(spoke))
     if along * along + across * across > i128(axis.dot(axis)) * max_drift * max_drift {
@@ -84,6 +105,20 @@ fn holds_item_and_finger(pocket: Pocket, margins: Margins) -> Bool {
 fn keeps_edge_wall(shape: Stencil, drawer: Drawer, wall: Int) -> Bool {
   shape.cut.corners.all(corner => {
     wall <= corner.x <= drawer.width - wall and wall <= corner.y <= drawer.length - wall
+  })
+}
+
+// The real edges need the gap too. They have drifted as the outline has, and their curves have been
+// straightened.
+fn are_notches_safe(pockets: [Pocket], finger: Length) -> Bool {
+  claim if result { keep_fingers_safe(pockets, finger) }
+
+  (gap, spare) = (finger.ceil_div(2) + sharp.finger_gap, outline.max_error + 2 * max_drift)
+  pockets.all(pocket => {
+    pocket.shape.sharp.is_empty() or pockets.all(other => {
+      pocket.drawer != other.drawer
+        or gaps.are_edges_clear(pocket.shape.sharp, other.shape.notch, gap, spare)
+    })
   })
 }
 

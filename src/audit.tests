@@ -1,15 +1,18 @@
-import ./geometry { Point }
-import ./shapes { Spoke, at, drawer, item, polygon, rectangle, sound_shape, star, usual }
+import ./shapes { Spoke, at, drawer, item, line, polygon, rectangle, sound_shape, star, usual }
 
 fn pocket_at(x: Int, y: Int, in_drawer: Size = 0, shape: Stencil = sound_shape()) -> Pocket {
   Pocket { item: 0, drawer: in_drawer, layers: 1, shape: shape.map(p => p.plus(Point(x, y))) }
 }
 
-fn passes(pockets: [Pocket], outline: Polygon = sound_shape().outline) -> Bool {
+fn passes(
+  pockets: [Pocket],
+  shape: Polygon = sound_shape().outline,
+  edges: [Segment] = [],
+) -> Bool {
   job = Job {
     margins: usual,
     drawers: [drawer(200, 100), drawer(200, 100)],
-    items: [item(outline)],
+    items: [Item { ..item(shape), sharp: edges }],
   }
 
   is_safe_to_cut(job, Plan { pockets, left_over: [] })
@@ -70,10 +73,11 @@ test "an outline of any size is recognized after two turns, unless it's turned o
   large = star(spokes).map(corner => Point(corner.x * 300, corner.y * 300))
   small = star(spokes).map(corner => Point(corner.x / shrink, corner.y / shrink))
   for given in [large, small] {
-    expect is_turned_copy(given.turned(turns[0]).turned(turns[1]), given)
+    expect is_turned_copy(given.turned(turns[0]).turned(turns[1]).corners, given.corners)
   }
 
-  expect not is_turned_copy(large.map(corner => Point(corner.y, corner.x)).turned(turns[0]), large)
+  mirrored = large.map(corner => Point(corner.y, corner.x))
+  expect not is_turned_copy(mirrored.turned(turns[0]).corners, large.corners)
 }
 
 test "a cut may not leave a strip of foam that's thinner than the wall" {
@@ -98,4 +102,29 @@ test "the clearance is kept from the job's item, even if the pocket's outline ha
   cut = shape.cut.map(corner => Point(min(corner.x, right), corner.y))
   expect passes([pocket_at(6000, 6000, shape: Stencil { ..shape, outline, cut })])
     == (right > 49_000)
+}
+
+test "a fingertip may not be within 5 mm of its item's sharp edge, even in the middle of that" {
+  y = each(15_950, 16_000, 16_001)
+  edges: List<Segment> = [line(2, 2, 48, 2), Segment { from: Point(2000, y), to: Point(48_000, y) }]
+  pocket = pocket_at(6000, 6000, shape: Stencil { ..sound_shape(), sharp: edges })
+
+  // Exactly 5 mm leaves nothing for a curve that was straightened.
+  expect passes([pocket], edges: edges) == (y == 15_950)
+}
+
+test "a fingertip may not be within 5 mm of another item's sharp edge in its drawer" {
+  blade = Stencil { ..sound_shape(), sharp: [line(2, 2, 48, 2)] }
+  (y, in_drawer) = (each(41_900, 42_100), each(0, 1))
+  (back, front) = (pocket_at(0, 0, shape: blade), pocket_at(0, y, in_drawer, blade))
+  expect are_notches_safe(each([back, front], [front, back]), usual.finger)
+    == (y > 42_000 or in_drawer == 1)
+}
+
+test "a pocket is refused if its sharp edges aren't where the job has them" {
+  pockets = [pocket_at(6000, 6000, shape: Stencil { ..sound_shape(), sharp: [line(2, 2, 48, 2)] })]
+  expect passes(pockets, edges: [line(2, 2, 48, 2)])
+  expect not passes(pockets, edges: [line(2, 20, 48, 20)])
+  expect not passes(pockets, edges: [line(2, 2, 48, 2), line(2, 20, 48, 20)])
+  expect not passes([pocket_at(6000, 6000)], edges: [line(2, 20, 48, 20)])
 }

@@ -55,6 +55,14 @@ pub spec fn boundary_avoids(shape: Polygon, point: Point, gap: Int) -> Bool {
   }
 }
 
+// Every spot on each of the edges is at least `gap` from the point.
+pub spec fn edges_avoid(edges: [Segment], point: Point, gap: Int) -> Bool {
+  opaque
+  every edge in edges {
+    segments_keep_gap(edge, Segment { from: point, to: point }, gap)
+  }
+}
+
 // A spot on each of two segments, as fractions of the way along them. These numbers have no limit.
 pub spec data Spots { on_a: Int, on_b: Int, whole: Int }
 
@@ -152,6 +160,15 @@ pub fn is_boundary_clear(shape: Polygon, point: Point, gap: Gap) -> Bool {
   }
 
   shape.edges().all(edge => is_clear(edge, point, gap))
+}
+
+// Whether the edges are at least `gap` from the point, with `spare` on top.
+pub fn are_edges_clear(edges: [Segment], point: Point, gap: Gap, spare: Size) -> Bool {
+  claim if result { edges_avoid(edges, point, gap) } by {
+    clear_with_spare(edges, point, gap, spare)
+  }
+
+  edges.all(edge => is_clear(edge, point, gap + spare))
 }
 
 fn are_boundaries_apart(a: Polygon, b: Polygon, gap: Gap) -> Bool {

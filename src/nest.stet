@@ -20,6 +20,8 @@ pub fn nest(job: Job) -> Plan {
   claim every pocket in result.pockets { pocket.keeps_wall_from_edge(job) }
   claim every pocket in result.pockets { pocket.has_clearance(job.margins) }
   claim every pocket in result.pockets { pocket.has_room_for_finger(job.margins) }
+  claim plan.keep_fingers_safe(result.pockets, job.margins.finger)
+  claim every pocket in result.pockets { pocket.has_every_sharp_edge(job) }
   claim audit.is_safe_to_cut(job, result)
 
   stencils = stencils_for(job)
@@ -37,7 +39,7 @@ pub fn nest(job: Job) -> Plan {
     if strategies[winner].topped_up() is some(how) { best = attempt(job, stencils, how) }
   }
 
-  if not audit.is_safe_to_cut(job, best) { panic("the nesting broke a wall or a clearance") }
+  if not audit.is_safe_to_cut(job, best) { panic("the nesting broke a wall or a gap") }
   best
 }
 

@@ -126,3 +126,17 @@ pub spec fn Pocket.has_room_for_finger(self, margins: Margins) -> Bool {
     and gaps.boundary_avoids(@shape.cut, @shape.notch, radius)
     and gaps.boundary_avoids(@shape.outline, @shape.notch, radius)
 }
+
+// No fingertip is within 5 mm of a sharp edge in its drawer, whichever item that belongs to.
+pub spec fn keep_fingers_safe(pockets: [Pocket], finger: Int) -> Bool {
+  every pocket in pockets {
+    every other in pockets {
+      pocket.drawer != other.drawer
+        or gaps.edges_avoid(pocket.shape.sharp, other.shape.notch, finger.ceil_div(2) + 5000)
+    }
+  }
+}
+
+pub spec fn Pocket.has_every_sharp_edge(self, job: Job) -> Bool {
+  @item < job.items.size and @shape.sharp.size == job.items[@item].sharp.size
+}

@@ -81,6 +81,18 @@ proof fn clear_of_each_edge(shape: Polygon, point: Point, gap: Gap) {
   }
 }
 
+proof fn clear_with_spare(edges: [Segment], point: Point, gap: Gap, spare: Size) {
+  require edges.all(edge => is_clear(edge, point, gap + spare))
+  claim edges_avoid(edges, point, gap)
+
+  prove every edge in edges {
+    segments_keep_gap(edge, Segment { from: point, to: point }, gap)
+  } by {
+    point_keeps_gap(edge, point, gap + spare)
+    segments_keep_smaller_gap(edge, Segment { from: point, to: point }, gap + spare, gap)
+  }
+}
+
 pub proof fn keeps_smaller_gap(outer: Polygon, inner: Polygon, gap: Int, smaller: Int) {
   require keeps_around(outer, inner, gap), 0 <= smaller <= gap
   claim keeps_around(outer, inner, smaller)

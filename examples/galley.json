@@ -9,15 +9,18 @@
   "items": [
     {
       "name": "Chef's knife", "quantity": 2, "thickness": 22, "balance": [135, 16],
-      "outline": "M 8,0 H 240 Q 300,2 330,16 Q 280,48 200,48 H 126 V 30 Q 126,22 116,22 Q 70,28 30,24 Q 22,24 18,30 Q 0,32 0,16 Q 0,0 8,0 Z"
+      "outline": "M 8,0 H 240 Q 300,2 330,16 Q 280,48 200,48 H 126 V 30 Q 126,22 116,22 Q 70,28 30,24 Q 22,24 18,30 Q 0,32 0,16 Q 0,0 8,0 Z",
+      "sharp": "M 330,16 Q 280,48 200,48 H 126"
     },
     {
       "name": "Bread knife", "quantity": 1, "thickness": 20,
-      "outline": "M 8,0 H 310 Q 342,4 350,30 H 124 V 21 Q 70,26 26,22 L 16,28 Q 0,28 0,14 Q 0,0 8,0 Z"
+      "outline": "M 8,0 H 310 Q 342,4 350,30 H 124 V 21 Q 70,26 26,22 L 16,28 Q 0,28 0,14 Q 0,0 8,0 Z",
+      "sharp": "M 350,30 H 124"
     },
     {
       "name": "Paring knife", "quantity": 4, "thickness": 14,
-      "outline": "M 7,0 H 150 Q 175,1 190,8 Q 160,21 100,20 V 15 Q 50,20 7,17 A 8.6,8.6 0 0 1 7,0 Z"
+      "outline": "M 7,0 H 150 Q 175,1 190,8 Q 160,21 100,20 V 15 Q 50,20 7,17 A 8.6,8.6 0 0 1 7,0 Z",
+      "sharp": "M 190,8 Q 160,21 100,20"
     },
     {
       "name": "Turner", "quantity": 2, "thickness": 24,

@@ -2,7 +2,7 @@
 // a list to tick off below it.
 import markup
 import ./checklist { Entry }
-import ./geometry { Bounds, Point, millimetre, mm }
+import ./geometry { Bounds, Point, Segment, millimetre, mm }
 import ./job { Drawer, Job }
 import ./plan { Plan }
 import ./stencil { Stencil }
@@ -56,6 +56,7 @@ fn Page.add_liner(edit self, drawer: Drawer, entries: [Entry], finger: Int) {
     """)
   shapes = entries.flat_map(entry => entry.pockets.map(pocket => pocket.shape))
   for shape in shapes { @elements.push(filled_pocket(shape)) }
+  for edge in shapes.flat_map(shape => shape.sharp) { @elements.push(sharp_line(edge)) }
 
   // Numbers come last, so that no pocket is drawn over one.
   for entry in entries {
@@ -71,6 +72,12 @@ fn filled_pocket(shape: Stencil) -> Html {
     <polygon fill="#ffc21a" points="{svg.points(shape.cut)}"/>
     <polygon fill="#dde3e9" stroke="#6b7682" stroke-width="0.3" points="{svg.points(shape.outline)}"/>
     <circle cx="{mm(shape.balance.x)}" cy="{mm(shape.balance.y)}" r="1.2" fill="#6b7682"/>
+    """
+}
+
+fn sharp_line(edge: Segment) -> Html {
+  """
+    <line x1="{mm(edge.from.x)}" y1="{mm(edge.from.y)}" x2="{mm(edge.to.x)}" y2="{mm(edge.to.y)}" stroke="red" stroke-width="1.5" stroke-linecap="round"/>
     """
 }
 

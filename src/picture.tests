@@ -1,6 +1,7 @@
 import ./job { Margins }
 import ./nest
-import ./shapes { drawer, item, rectangle, sample_job, sample_plan }
+import ./sheet
+import ./shapes { drawer, item, line, rectangle, sample_job, sample_plan }
 
 fn texts(drawing: Str) -> Text {
   drawing.split('<')
@@ -24,6 +25,18 @@ test "numbers run on into the next drawer" {
 test "an empty drawer has a picture too" {
   expect texts(draw(sample_job(), Plan { pockets: [], left_over: [] }, 1))
     == "Drawer 2: Side|0 items in 70 × 60 mm"
+}
+
+test "a sharp edge is red on its drawer's picture, over the pockets, and isn't on the sheets" {
+  var marked = sample_plan()
+  marked.pockets[0].shape.sharp = [line(12, 12, 58, 13)]
+  (before, some(after)) = draw(sample_job(), marked, 0)
+      .cut_text(`<line x1="12" y1="12" x2="58" y2="13" stroke="red"`)
+    else panic("it's drawn")
+  expect not before.contains("<line") and not after.contains("<line")
+  expect not after.contains("<polygon")
+  expect draw(sample_job(), marked, 1) == draw(sample_job(), sample_plan(), 1)
+  expect sheet.draw(sample_job(), marked, 0, 0) == sheet.draw(sample_job(), sample_plan(), 0, 0)
 }
 
 fn length_in(tag: Str, attribute: Str) -> F64 {

@@ -123,3 +123,76 @@ test "a job that has a drawing's name isn't replaced by that drawing" with scena
     expect saved("drawer-1-layer-1.svg").contains("Top")
   })
 }
+
+const top = `{"name": "Top", "width": 400, "length": 200, "layers": [10, 10]}`
+
+fn run_job(drawers: [Str], items: [Str]) -> CommandResult {
+  write_file(
+    "job",
+    """
+      \{"drawers": [{drawers.join(", ")}], "items": [{items.join(", ")}]}
+      """,
+  )
+  run_command("job out")
+}
+
+test "knives with marked edges get their pockets" with scenarios {
+  with_tool(() => {
+    bread = """
+      \{"name": "Bread knife", "thickness": 20, "sharp": "M 350,30 H 124",
+       "outline": "M 8,0 H 310 Q 342,4 350,30 H 124 V 21 Q 70,26 26,22 L 16,28 Q 0,28 0,14 Q 0,0 8,0 Z"}
+      """
+    paring = """
+      \{"name": "Paring knife", "quantity": 2, "thickness": 14, "sharp": "M 190,8 Q 160,21 100,20",
+       "outline": "M 7,0 H 150 Q 175,1 190,8 Q 160,21 100,20 V 15 Q 50,20 7,17 A 8.6,8.6 0 0 1 7,0 Z"}
+      """
+    stdout = """
+      Drawer 1: Top (3 items in 400 × 200 mm)
+            1  1 × Bread knife (2 layers, 20 mm)
+          2-3  2 × Paring knife (2 layers, 20 mm)
+      Nothing is left over.
+
+      """
+    expect run_job([top], [bread, paring]) == CommandResult { stdout }
+  })
+}
+
+test "a mistake in a path exits with 2, names its item and cause, and saves nothing"
+    with scenarios {
+  with_tool(() => {
+    cutter = """
+      \{"name": "Cutter", "thickness": 15, "outline": "M 0,0 A 30,30 0 0 1 60,0 A 30,30 0 0 1 0,0 Z",
+       "sharp": "M 0,0 A 30,30 0 0 1 60,0 A 30,30 0 0 1 0,0 Z"}
+      """
+    slicer = """
+      \{"name": "Slicer", "thickness": 15, "outline": "M 0,0 H 300 V 25 H 0 Z",
+       "sharp": "M 100,25 L 300,0"}
+      """
+    hoop = """
+      \{"name": "Hoop", "thickness": 15, "outline": "M 0,0 A 12000,12000 0 1 1 300,0 V 25 H 0 Z"}
+      """
+    for (item, cause) in [
+      (cutter, "Cutter: the sharp edge leaves no safe place for a notch"),
+      (slicer, "Slicer: the sharp edge strays more than 2 mm from the outline at 116.318,22.958"),
+      (hoop, "Hoop: the outline reaches beyond 10000 mm"),
+    ] {
+      expect run_job([top], [item]) == CommandResult { exit_code: 2, stderr: "foam: {cause}\n" }
+      expect read_file("out/drawer-1-layer-1.svg") is none
+    }
+  })
+}
+
+test "a slicer with a nearly straight spine gets a pocket" with scenarios {
+  with_tool(() => {
+    slicer = """
+      \{"name": "Slicer", "thickness": 15, "outline": "M 0,0 A 12000,12000 0 0 1 300,0 V 25 H 0 Z"}
+      """
+    stdout = """
+      Drawer 1: Top (1 item in 400 × 200 mm)
+            1  1 × Slicer (2 layers, 20 mm)
+      Nothing is left over.
+
+      """
+    expect run_job([top], [slicer]) == CommandResult { stdout }
+  })
+}

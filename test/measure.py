@@ -12,7 +12,8 @@ import re
 import subprocess
 import xml.etree.ElementTree as xml
 
-from shapes import centroid, distance, find_thin_foam, is_inside, nearest_approach, read_path
+from shapes import centroid, distance, distance_to_lines, find_thin_foam, is_inside
+from shapes import nearest_approach, read_lines, read_path
 
 
 def elements(name, tag):
@@ -38,13 +39,17 @@ def check_walls(cuts, drawer, wall):
 
 
 def check_pocket(job, item, cut, drawn, dot, notch):
-    """Lays the job's item where it's drawn, without turning it over, and measures the cut."""
+    """Lays the job's item where it's drawn, without turning it over, and measures the cut.
+
+    Returns its sharp edges, as they then lie.
+    """
     name, outline = item["name"], read_path(item["outline"])
     balance = complex(*item["balance"]) if "balance" in item else centroid(outline)
     degrees = math.degrees(cmath.phase((dot - drawn[0]) / (balance - outline[0])))
     if abs(degrees - round(degrees)) < 0.1:  # Most turns are whole, and a centroid is only close.
         degrees = round(degrees)
     turn = cmath.rect(1, math.radians(degrees))
+    sharp = [[drawn[0] + (p - outline[0]) * turn for p in ends] for ends in read_lines(item.get("sharp", ""))]
     balance, *outline = [drawn[0] + (p - outline[0]) * turn for p in [balance, *outline]]
     assert abs(dot - balance) < 0.1 and all(distance(p, outline) < 0.1 for p in drawn), name
 
@@ -55,7 +60,21 @@ def check_pocket(job, item, cut, drawn, dot, notch):
     radius = job["finger"] / 2
     assert is_inside(notch, cut) and not is_inside(notch, outline), name
     assert min(distance(notch, cut), distance(notch, outline)) >= radius, name
-    assert abs(notch - balance) <= nearest_approach(outline, balance, radius) + radius + 0.2, name
+    assert abs(notch - balance) <= nearest_approach(outline, balance, radius, sharp) + radius + 0.2, name
+    return sharp
+
+
+def check_sharp_edges(job, prefix, sharp, notches):
+    for notch in notches:
+        assert distance_to_lines(notch, sharp) >= job["finger"] / 2 + 5, notch
+
+    red = [
+        [complex(float(line.get(f"x{end}")), float(line.get(f"y{end}"))) for end in "12"]
+        for line in elements(f"{prefix}-check", "line")
+        if line.get("stroke") == "red"
+    ]
+    for lines, others in [(red, sharp), (sharp, red)]:
+        assert all(distance_to_lines(p, others) < 0.1 for a, b in lines for p in [a, (a + b) / 2, b])
 
 
 def check_drawer(job, prefix, drawer, names):
@@ -72,8 +91,10 @@ def check_drawer(job, prefix, drawer, names):
         for circle in elements(f"{prefix}-check", "circle")
     ]
     dots, notches = circles[: len(cuts)], circles[len(cuts) :]
+    sharp = []
     for name, *pocket in zip(names.values(), cuts, outlines, dots, notches, strict=True):
-        check_pocket(job, items[name], *pocket)
+        sharp += check_pocket(job, items[name], *pocket)
+    check_sharp_edges(job, prefix, sharp, notches)
     for cut, badge in zip(cuts, badges):
         assert is_inside(complex(float(badge.get("x")), float(badge.get("y"))), cut)
 
@@ -81,6 +102,7 @@ def check_drawer(job, prefix, drawer, names):
         above = sum(drawer["layers"][:layer])
         reaching = [cut for cut, name in zip(cuts, names.values()) if items[name]["thickness"] > above]
         assert polygons(f"{prefix}-layer-{layer + 1}") == reaching, (prefix, layer)
+        assert not list(elements(f"{prefix}-layer-{layer + 1}", "line"))
 
 
 def check_job(job, exit_code):
@@ -112,6 +134,13 @@ def crowded_galley():
     for item in job["items"]:
         item["quantity"] += 1
     return job
+
+
+def knives_with_thin_walls():
+    job = crowded_galley()
+    knives = [{**item, "quantity": 5} for item in job["items"] if "sharp" in item]
+    assert len(knives) == 3
+    return {**job, "clearance": 0.2, "wall": 1, "items": knives}
 
 
 def slot(gap):
@@ -159,6 +188,7 @@ def traced_askew(degrees):
 assert all(find_thin_foam(read_path(shape(5.9)), 6) is not None for shape in [slot, neck, wedge])
 
 check_job(crowded_galley(), exit_code=1)
+check_job(knives_with_thin_walls(), exit_code=0)
 check_job(traced_askew(2.6), exit_code=0)
 for margins in [(1, 6, 18), (0, 1.5, 10), (2.5, 14, 25)]:
     check_job(narrow_gaps(*margins), exit_code=0)

@@ -59,8 +59,20 @@ def read_path(path):
     return shape[:-1] if abs(shape[-1] - shape[0]) < 1e-6 else shape
 
 
-def nearest_approach(shape, target, radius):
-    """How near to the target a disc's centre gets, coming straight at it from outside."""
+def read_lines(path):
+    """Returns the ends of short lines along a path that has several parts and no Z."""
+    parts = [read_path("M" + part) for part in path.split("M")[1:]]
+    return [line for points in parts for line in zip(points, points[1:])]
+
+
+def distance_to_lines(point, lines):
+    return min((abs(point - nearest_on_edge(point, a, b)) for a, b in lines), default=math.inf)
+
+
+def nearest_approach(shape, target, radius, sharp):
+    """How near to the target a disc's centre gets, coming straight at it from outside, if it
+    stops 5 mm from the sharp lines.
+    """
     stops = []
     for degrees in range(0, 360, 15):
         reach = max(abs(p - target) for p in shape) + 2 * radius
@@ -69,7 +81,8 @@ def nearest_approach(shape, target, radius):
             if free < 0.2:
                 break
             reach -= min(free, reach)  # The target may be in the open, as between a pair of tongs.
-        stops.append(reach)
+        if distance_to_lines(target + cmath.rect(reach, math.radians(degrees)), sharp) > radius + 5.2:
+            stops.append(reach)
     return min(stops)
 
 

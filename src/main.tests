@@ -196,3 +196,61 @@ test "a slicer with a nearly straight spine gets a pocket" with scenarios {
     expect run_job([top], [slicer]) == CommandResult { stdout }
   })
 }
+
+fn narrow(width: Int) -> Text {
+  """
+    \{"name": "Narrow", "width": {width}, "length": 120, "layers": [20, 20]}
+    """
+}
+
+fn tin(name: Str, length: Int, more: Str = "") -> Text {
+  """
+    \{"name": "{name}", "thickness": 30, "outline": "M 0,0 H {length} V 100 H 0 Z"{more}}
+    """
+}
+
+test "a tin fits a narrow drawer with its notch on an end" with scenarios {
+  with_tool(() => {
+    stdout = """
+      Drawer 1: Narrow (1 item in 400 × 120 mm)
+            1  1 × Tin (2 layers, 40 mm)
+      Nothing is left over.
+
+      """
+    expect run_job([narrow(400)], [tin("Tin", 110)]) == CommandResult { stdout }
+  })
+}
+
+test "a notch moves to fit the first drawer, but by no more than a finger" with scenarios {
+  with_tool(() => {
+    wide = `{"name": "Wide", "width": 400, "length": 300, "layers": [30]}`
+    stdout = """
+      Drawer 1: Narrow (1 item in 400 × 120 mm)
+            1  1 × Tin (2 layers, 40 mm)
+      Drawer 2: Wide (1 item in 400 × 300 mm)
+            2  1 × Long tin (1 layer, 30 mm)
+      Nothing is left over.
+
+      """
+    expect run_job([narrow(400), wide], [tin("Tin", 130), tin("Long tin", 140)])
+      == CommandResult { stdout }
+  })
+}
+
+test "a notch moves only to a safe place, and a left-over's reason allows for that" with scenarios {
+  with_tool(() => {
+    scrapers = [
+      tin("Scraper", 110, `, "quantity": 2, "sharp": "M 0,0 V 100"`),
+      tin("Double scraper", 110, `, "sharp": "M 0,0 V 100 M 110,0 V 100"`),
+    ]
+    stdout = """
+      Drawer 1: Narrow (1 item in 200 × 120 mm)
+            1  1 × Scraper (2 layers, 40 mm)
+      Left over:
+        1 × Scraper: no room left
+        1 × Double scraper: too large for any drawer that's deep enough
+
+      """
+    expect run_job([narrow(200)], scrapers) == CommandResult { exit_code: 1, stdout }
+  })
+}

@@ -1,6 +1,7 @@
 import random
+import ./contour
 import ./gaps
-import ./geometry { Point, Segment }
+import ./geometry { Point, Polygon, Segment }
 import ./job { Drawer, Margins }
 import ./outline
 import ./shapes { Spoke, at, drawer, item, polygon, rectangle, star, usual }
@@ -267,5 +268,82 @@ test "no fingertip is within 5 mm of any sharp edge in its drawer, however thin 
   expect edges.size == pockets.count(pocket => pocket.item == 0) and pockets.size > 1
   for pocket in pockets {
     expect edges.all(sharp => sharp.distance_to(pocket.shape.notch) >= F64(finger) / 2.0 + 5000.0)
+  }
+}
+
+type Finger = Int where 4000 <= it <= 25_000
+type Degrees = Int where 0 <= it < 360
+
+// Where the middle of a fingertip could go, with `spare` more than 5 mm from every sharp edge.
+fn safe_places(tool: Item, finger: Int, spare: F64) -> List<Point> {
+  contour.grow(tool.outline, finger / 2 + stencil.slack)
+    .edges()
+    .flat_map(edge => List.filled_by(40, i => edge.from.toward(edge.to, F64(i) / 40.0)))
+    .filter(place => {
+      tool.sharp.all(edge => edge.distance_to(place) >= F64(finger) / 2.0 + 5000.0 + spare)
+    })
+}
+
+fn reach(shape: Stencil) -> F64 { shape.notch.distance_to(shape.balance) }
+
+// The smallest drawer for the item with a notch at this place, and `spare` all round.
+fn drawer_around(tool: Item, notch: Point, degrees: Int, margins: Margins, spare: Int) -> Drawer {
+  mouth = notch.toward(tool.outline.nearest_to(notch), 0.6)
+  discs = tool.outline.corners.map(corner => (corner, margins.clearance))
+    + [(notch, margins.finger / 2), (mouth, margins.finger / 2)]
+  box = Polygon {
+    corners: discs.flat_map(((centre, radius)) => {
+      [-radius, radius].map(out => centre.turned(degrees).plus(Point(out, out)))
+    }),
+  }.bounds()
+
+  border = 2 * (margins.wall + spare)
+  Drawer { ..drawer(1, 1), width: box.width() + border, length: box.height() + border }
+}
+
+test "an item takes the first drawer that it fits with any notch that's safe and near enough" (
+  spokes: [Spoke; 6],
+  is_sharp: [Bool; 2],
+  finger: Finger,
+  choice: u16,
+  degrees: Degrees,
+) {
+  set_time_limit(120s)
+  (shape, margins) = (star(spokes), Margins { ..usual, finger })
+  edges = [0, 1].filter(i => is_sharp[i]).map(i => shape.edge(i))
+  tool = Item { ..item(shape), sharp: edges }
+  if not stencil.has_safe_place(tool, finger) { return }
+
+  // Places are tried every half millimetre, so the ends of their range may be missed.
+  limit = reach(stencil.for_item(tool, margins)[0]) + F64(finger)
+  places = safe_places(tool, finger, 600.0)
+    .filter(place => place.distance_to(tool.balance) < limit - 600.0)
+  if places.is_empty() { return }
+  snug = drawer_around(tool, places[Int(choice) * 7919 % places.size], degrees, margins, 400)
+  [pocket] = nest(Job { margins, drawers: [snug, drawer(200, 200)], items: [tool] }).pockets
+    else panic("the second drawer holds anything")
+  expect pocket.drawer == 0 and reach(pocket.shape) < limit + 50.0
+}
+
+type Longer = Int where 0 <= it <= 60
+
+test "a box's notch moves to its end just if it has to, and that's at most a finger further" (
+  breadth: Breadth,
+  longer: Longer,
+  is_roomy: Bool,
+  is_turned: Bool,
+) {
+  set_time_limit(120s)
+
+  // A notch on a long side needs 17 mm more than the first of these.
+  across = 20 + breadth + if is_roomy { 32 } else { 15 }
+  tin = item(rectangle(0, 0, 20 + breadth + longer, 20 + breadth), 4)
+  found = plan_for([if is_turned { drawer(across, 400) } else { drawer(400, across) }], [tin])
+  fits = is_roomy or longer <= 36
+  expect found.left_over.all(left => left.reason == if fits { :no_room } else { :too_large })
+  expect found.pockets.is_empty() != fits
+  for pocket in found.pockets {
+    side = 20 + breadth + if is_roomy { 0 } else { longer }
+    expect (reach(pocket.shape) - F64(side * 500 + 9100)).abs() < 50.0
   }
 }

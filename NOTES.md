@@ -1,14 +1,14 @@
 # Notes
 
 ## Open questions
-- **May a notch move further from the balance point to make an item fit?** It doesn't. A 110 × 100 mm tin is "too large" for a 400 × 120 mm drawer, though it would fit with its notch on an end, 5 mm further away.
+None.
 
 ## Rules that must always hold
 1. Every item gets exactly one pocket, or is listed as left over with a true reason.
 2. Pockets and notches leave at least the minimum wall of foam between them, to the liner's edge, and within one pocket.
 3. Each pocket goes through the fewest layers that will hold its item's thickness.
 4. Every item drops into its pocket the right way up, with the clearance all round.
-5. Every pocket has a notch where a finger fits beside the item, as near its balance point as is safe.
+5. Every pocket has a notch where a finger fits beside the item, near its balance point or the nearest safe place to that.
 6. The sheets in a folder all come from one run, so the layers line up and match the checking picture.
 7. No notch puts a fingertip within 5 mm of an edge that's marked sharp, on its own item or on any other in the drawer.
 
@@ -21,6 +21,7 @@
 - An outline is taken to be square as it was drawn, unless a turn by whole degrees saves a tenth of its box. It's turned exactly to its smallest box if that places more items.
 - An outline that crosses itself is refused, unless it only does so within a sliver about 0.05 mm wide, as at a fine point or where it overruns its start. The pocket goes around the sliver too.
 - A notch is at the nearest safe place to the balance point that a finger can slide to along the outside of the outline, however far that is. So it's beside the item even if that balances in mid-air, as tongs do. It may be on the opposite side instead, if that's safe and at most half a finger further away.
+- A notch moves from there only in a drawer that the item is otherwise too large for, even empty and at every whole degree. It goes to the nearest safe place that makes it fit, at most a finger further away (and 0.035 mm for rounding). That drawer then counts as one that the item fits, both for the first with room and for a left-over's reason. A notch never moves, or moves further, to squeeze more in.
 - A notch doesn't go in a hollow whose mouth is narrower than a finger.
 - A place is safe if the fingertip there is 5 mm from each of the item's sharp edges, measured straight, even across the item. About 0.05 mm is added, so that rounding never makes it less.
 - Where the wall is too thin to keep a notch 5 mm from a neighbour's sharp edge, the pockets are set further apart. The notch doesn't move for that.

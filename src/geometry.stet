@@ -55,6 +55,12 @@ pub fn Segment.nearest_to(self, point: Point) -> Point {
 
 pub fn Segment.distance_to(self, point: Point) -> F64 { @nearest_to(point).distance_to(point) }
 
+// Returns both ends, and points between them that are at most `spacing` apart.
+pub fn Segment.points_along(self, spacing: Int) -> List<Point> {
+  steps = round(@from.distance_to(@to)) / spacing + 1
+  List.filled_by(steps + 1, step => @from.toward(@to, F64(step) / F64(steps)))
+}
+
 pub fn Segment.bounds(self) -> Bounds {
   Bounds {
     left: min(@from.x, @to.x),
@@ -70,6 +76,28 @@ pub spec fn Bounds.holds(self, point: Point) -> Bool {
 
 pub fn Bounds.width(self) -> Int { @right - @left }
 pub fn Bounds.height(self) -> Int { @bottom - @top }
+
+pub fn Bounds.fits_in(self, width: Int, height: Int) -> Bool {
+  @width() <= width and @height() <= height
+}
+
+pub fn Bounds.grown(self, margin: Int) -> Bounds {
+  Bounds {
+    left: @left - margin,
+    top: @top - margin,
+    right: @right + margin,
+    bottom: @bottom + margin,
+  }
+}
+
+pub fn Bounds.union(self, other: Bounds) -> Bounds {
+  Bounds {
+    left: min(@left, other.left),
+    top: min(@top, other.top),
+    right: max(@right, other.right),
+    bottom: max(@bottom, other.bottom),
+  }
+}
 
 pub fn Polygon.edge(self, index: Size) -> Segment {
   next = if index + 1 == @corners.size { 0 } else { index + 1 }

@@ -39,8 +39,8 @@ pub type Footprint { bounds: Bounds, bands: List<List<Span>>, notch: Point, shar
 pub data Spot { offset: Point, reach: Int, across: Int }
 
 // The liner's size within its wall, as the drawer lies.
-pub spec fn Liner.width(self) -> Int { @sweep.view(@room).x }
-pub spec fn Liner.length(self) -> Int { @sweep.view(@room).y }
+pub fn Liner.width(self) -> Int { @sweep.view(@room).x }
+pub fn Liner.length(self) -> Int { @sweep.view(@room).y }
 
 // Whether they differ at most in what has been cut from them.
 pub spec fn Liner.is_same_foam(self, other: Liner) -> Bool {

@@ -2,10 +2,10 @@
 import parallel
 import ./audit
 import ./geometry { Bounds }
-import ./job { Item, Job, Quantity }
+import ./job { Item, Job, Margins, Quantity }
 import ./liner { Footprint, Liner, Sweep }
 import ./plan { LeftOver, Plan, Pocket, Reason }
-import ./stencil { Stencil }
+import ./stencil { Lie, Stencil }
 import ./strategy { Move, Strategy }
 
 // Returns the plan of the first strategy that leaves the fewest items over, topped up with any of
@@ -71,7 +71,8 @@ fn attempt(job: Job, stencils: [List<Stencil>], how: Strategy) -> Plan {
 
     Move { item, step } = move
     if waiting[item] == 0 { continue }
-    poses = turn(stencils[item].filter(shape => shape.lie == how.lie), step, how.sweep, _ => true)
+    batch = Batch { item: job.items[item], margins: job.margins, lie: how.lie, step }
+    poses = turn(batch.in_lie(stencils[item]), step, how.sweep, _ => true)
     for drawer in 0..job.drawers.size {
       invariant is_sound_so_far(job, pockets, waiting)
       invariant are_liners_for(job, liners, pockets, how.sweep)
@@ -83,7 +84,7 @@ fn attempt(job: Job, stencils: [List<Stencil>], how: Strategy) -> Plan {
       invariant has_used_free_drawers(item, drawer, job, stencils, pockets, waiting)
 
       layers = job.drawers[drawer].layers_for(job.items[item].thickness) else continue
-      shapes = fill(edit liners[drawer], stencils[item], poses, waiting[item])
+      shapes = fill(edit liners[drawer], batch, stencils[item], poses, waiting[item])
       pockets.append(shapes.map(shape => Pocket { item, drawer, layers, shape }))
       waiting[item] -= shapes.size
     }
@@ -134,6 +135,13 @@ spec fn has_used_free_drawers(
   }
 }
 
+// The copies of one item, and how they're turned in this round.
+data Batch { item: read Item, margins: Margins, lie: Lie, step: Int }
+
+fn Batch.in_lie(self, stencils: [Stencil]) -> List<Stencil> {
+  stencils.filter(shape => shape.lie == @lie)
+}
+
 // One way to lay an item down.
 data Pose { stencil: Stencil, bounds: Bounds, footprint: Footprint }
 
@@ -169,20 +177,29 @@ fn turn(stencils: [Stencil], step: Int, sweep: Sweep, fits: fn(Bounds) -> Bool) 
 }
 
 // Places as many copies of one item as fit, up to `wanted`. An item that's too long for the liner
-// in all its usual poses may still fit on a slant.
-fn fill(edit liner: Liner, stencils: [Stencil], usual: [Pose], wanted: Int) -> List<Stencil> {
+// in all its usual poses may still fit on a slant, or else with its notch moved.
+fn fill(
+  edit liner: Liner,
+  batch: Batch,
+  stencils: [Stencil],
+  usual: [Pose],
+  wanted: Int,
+) -> List<Stencil> {
   proved require are_measured(usual, liner.sweep)
   claim liner.is_same_foam(old liner)
   claim if result.is_empty() { identical(liner, old liner) }
   claim if wanted > 0
       and (old liner).is_uncut()
-      and stencil.can_turn_to_fit(stencils, liner.width(), liner.length()) {
+      and stencil.can_fit(batch.item, batch.margins, stencils, liner.width(), liner.length()) {
     result.size > 0
   }
 
   if wanted == 0 { return [] }
   if usual.any(pose => liner.could_hold(pose.bounds)) { return place(edit liner, usual, wanted) }
-  slanted = turn(stencils, 1, liner.sweep, bounds => liner.could_hold(bounds))
+  shapes = stencil.for_box(batch.item, batch.margins, stencils, liner.width(), liner.length())
+  stepped = turn(batch.in_lie(shapes), batch.step, liner.sweep, bounds => liner.could_hold(bounds))
+  if not stepped.is_empty() { return place(edit liner, stepped, wanted) }
+  slanted = turn(shapes, 1, liner.sweep, bounds => liner.could_hold(bounds))
   place(edit liner, slanted, wanted)
 }
 
@@ -260,30 +277,13 @@ fn why_left_over(job: Job, item: Item, stencils: [Stencil]) -> Reason {
     invariant (reason is :too_thick)
       == every earlier in job.drawers[..index] { earlier.layers.sum() < item.thickness }
     invariant every earlier in job.drawers[..index] {
-      not plan.suits(earlier, item, stencils, job.margins.wall)
+      not plan.suits(earlier, item, stencils, job.margins)
     }
 
     if drawer.layers_for(item.thickness) is none { continue }
     empty = Liner.new(drawer, job.margins, :from_back)
-    for degrees in 0..180 {
-      invariant every tried in 0..degrees {
-        every shape in stencils {
-          not shape.turned(tried).cut.fits_in(empty.width(), empty.length())
-        }
-      }
-
-      if stencils.any(shape => empty.could_hold(shape.turned(degrees).cut.bounds())) {
-        prove any shape in stencils {
-          shape.turned(degrees) returns _
-            and shape.turned(degrees).cut.fits_in(empty.width(), empty.length())
-        }
-
-        prove stencil.can_turn_to_fit(stencils, empty.width(), empty.length())
-        prove plan.suits(drawer, item, stencils, job.margins.wall)
-        return :no_room
-      }
-    }
-
+    shapes = stencil.for_box(item, job.margins, stencils, empty.width(), empty.length())
+    if not shapes.is_empty() { return :no_room }
     reason = :too_large
   }
 

@@ -325,6 +325,26 @@ test "an item takes the first drawer that it fits with any notch that's safe and
   expect pocket.drawer == 0 and reach(pocket.shape) < limit + 50.0
 }
 
+test "a notch moves for a drawer that the cut then fills exactly" {
+  (tin, less) = (item(rectangle(0, 0, 110, 100)), each(0, 100))
+  snug = Drawer { ..drawer(400, 1), length: 114_200 - less }
+  expect plan_for([snug], [tin]).pockets.size == if less == 0 { 1 } else { 0 }
+}
+
+test "items with a moved notch lie square, and don't stagger their notches to squeeze in" {
+  found = plan_for([each(drawer(400, 120), drawer(120, 400))], [item(rectangle(0, 0, 110, 100), 3)])
+  expect found.left_over == [LeftOver { item: 0, count: 1, reason: :no_room }]
+  for pocket in found.pockets {
+    bounds = pocket.shape.outline.bounds()
+    expect min(bounds.width(), bounds.height()) == 100_000
+  }
+}
+
+test "a notch that moved for one drawer is back in its usual place in the next" {
+  found = plan_for([drawer(150, 120), drawer(150, 140)], [item(rectangle(0, 0, 110, 100), 2)])
+  expect found.pockets.map(pocket => (reach(pocket.shape) / 1000.0).round()) == [64.0, 59.0]
+}
+
 type Longer = Int where 0 <= it <= 60
 
 test "a box's notch moves to its end just if it has to, and that's at most a finger further" (

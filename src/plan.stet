@@ -28,18 +28,18 @@ pub spec fn count_left_over(left_over: [LeftOver], item: Int) -> Int {
   left_over.sum(left => if left.item == item { left.count } else { 0 })
 }
 
-// Whether the drawer is deep enough for the item, and one of its stencils would fit if the drawer
-// were empty.
-pub spec fn suits(drawer: Drawer, item: Item, stencils: [Stencil], wall: Int) -> Bool {
-  drawer.layers.sum() >= item.thickness
-    and stencil.can_turn_to_fit(stencils, drawer.width - 2 * wall, drawer.length - 2 * wall)
+// Whether the drawer is deep enough for the item, and would hold it if it were empty, either with
+// one of its usual stencils or with its notch moved.
+pub spec fn suits(drawer: Drawer, item: Item, stencils: [Stencil], margins: Margins) -> Bool {
+  (width, length) = (drawer.width - 2 * margins.wall, drawer.length - 2 * margins.wall)
+  drawer.layers.sum() >= item.thickness and stencil.can_fit(item, margins, stencils, width, length)
 }
 
 // An item that's neither too thick nor short of room is too large.
 pub spec fn Reason.is_true_of(self, item: Item, stencils: [Stencil], job: Job) -> Bool {
   (self is :too_thick) == (every drawer in job.drawers { drawer.layers.sum() < item.thickness })
     and (self is :no_room)
-      == any drawer in job.drawers { suits(drawer, item, stencils, job.margins.wall) }
+      == any drawer in job.drawers { suits(drawer, item, stencils, job.margins) }
 }
 
 // `stencils` has a list for each of the job's items.
@@ -73,7 +73,7 @@ pub spec fn is_free_for(
 ) -> Bool {
   0 <= item < min(job.items.size, stencils.size)
     and 0 <= drawer < job.drawers.size
-    and suits(job.drawers[drawer], job.items[item], stencils[item], job.margins.wall)
+    and suits(job.drawers[drawer], job.items[item], stencils[item], job.margins)
     and every pocket in pockets { pocket.drawer != drawer }
 }
 

@@ -1,12 +1,15 @@
 // Shapes the pocket for an item: its outline with clearance all round, and a finger notch.
 import ./contour { Stroke }
-import ./geometry { Point, Polygon, Segment }
+import ./geometry { Bounds, Point, Polygon, Segment }
 import ./job { Item, Margins }
 import ./sharp
 
 // Added to each distance that has to be kept. It covers two tracings, the straightening of the
 // outline's curves, and rounding as the stencil is turned.
 pub const slack = 2 * contour.max_error + 30
+
+// A notch that has to move is tried at places that are at most this far apart.
+const place_spacing = 500
 
 // How an outline is squared up before it's nested. Either may fit a drawer that the other doesn't.
 pub type Lie =
@@ -28,7 +31,28 @@ pub data Stencil {
 // other side is nearly as good, a second has its notch there, since it may nest where the first
 // doesn't. Each comes in every lie.
 pub fn for_item(item: Item, margins: Margins) -> List<Stencil> {
-  drawn = notch_spots(item, margins.finger).map(notch => {
+  with_notches(item, margins, notch_spots(item, margins.finger))
+}
+
+// Returns the stencils to use in a box of this size, which are the item's usual ones unless its
+// notch has to move. There are none if it's too large even then.
+pub fn for_box(
+  item: Item,
+  margins: Margins,
+  usual: [Stencil],
+  width: Int,
+  length: Int,
+) -> List<Stencil> {
+  claim if can_turn_to_fit(usual, width, length) { result == usual }
+  claim result.is_empty() != can_fit(item, margins, usual, width, length)
+  claim result.is_empty() or can_turn_to_fit(result, width, length)
+
+  if turns_to_fit(usual, width, length) { return usual }
+  with_moved_notch(item, margins, width, length)
+}
+
+fn with_notches(item: Item, margins: Margins, notches: [Point]) -> List<Stencil> {
+  drawn = notches.map(notch => {
     cut = cut_line(item.outline, notch, margins)
     Stencil { outline: copy item.outline, balance: item.balance, notch, cut, sharp: item.sharp }
   })
@@ -62,6 +86,95 @@ pub spec fn can_turn_to_fit(stencils: [Stencil], width: Int, length: Int) -> Boo
   }
 }
 
+// Whether the item goes in a box of this size, with a usual notch or a moved one.
+pub spec fn can_fit(
+  item: Item,
+  margins: Margins,
+  usual: [Stencil],
+  width: Int,
+  length: Int,
+) -> Bool {
+  opaque
+  can_turn_to_fit(usual, width, length)
+    or (with_moved_notch(item, margins, width, length) returns _
+      and can_turn_to_fit(with_moved_notch(item, margins, width, length), width, length))
+}
+
+fn turns_to_fit(stencils: [Stencil], width: Int, length: Int) -> Bool {
+  claim result == can_turn_to_fit(stencils, width, length)
+
+  for degrees in 0..180 {
+    invariant every tried in 0..degrees {
+      every shape in stencils { not shape.turned(tried).cut.fits_in(width, length) }
+    }
+
+    if stencils.any(shape => shape.turned(degrees).cut.bounds().fits_in(width, length)) {
+      prove any shape in stencils {
+        shape.turned(degrees) returns _ and shape.turned(degrees).cut.fits_in(width, length)
+      }
+
+      return true
+    }
+  }
+
+  false
+}
+
+// The box around a pocket that has no notch yet, once it's turned.
+data Turn { degrees: F64, bounds: Bounds }
+
+// Returns the stencils with a notch at the nearest place that lets the cut go in a box of this
+// size, if there is one.
+fn with_moved_notch(item: Item, margins: Margins, width: Int, length: Int) -> List<Stencil> {
+  claim result.is_empty() or can_turn_to_fit(result, width, length)
+
+  turns = every_turn(item.outline, margins).filter(turn => turn.bounds.fits_in(width, length))
+  if turns.is_empty() { return [] }
+  places = places_to_move_to(item, margins.finger)
+
+  // Tracing a cut is slow, so a place is chosen by the box around its strokes. If the traced cut
+  // comes out a hair too large, the next choice leaves room for that.
+  for spare in [0, slack] {
+    notch = places.first_where(place => {
+      stroke = notch_stroke(item.outline, place, margins.finger)
+      turns.any(turn => turn.bounds_with(stroke).fits_in(width - spare, length - spare))
+    }) else break
+
+    stencils = with_notches(item, margins, [notch])
+    if turns_to_fit(stencils, width, length) { return stencils }
+  }
+
+  []
+}
+
+// Each whole degree of each lie. Half a circle is enough, since the other half has the same boxes.
+fn every_turn(outline: Polygon, margins: Margins) -> List<Turn> {
+  Lie.all.flat_map(lie => {
+    square = lie.degrees_for(outline)
+    List.filled_by(180, whole => {
+      degrees = square + F64(whole)
+      bounds = outline.map(corner => corner.turned_finely(degrees)).bounds()
+      Turn { degrees, bounds: bounds.grown(margins.clearance + slack) }
+    })
+  })
+}
+
+fn Turn.bounds_with(self, stroke: Stroke) -> Bounds {
+  Segment { from, to } = stroke.segment
+  turned = Segment { from: from.turned_finely(@degrees), to: to.turned_finely(@degrees) }
+  @bounds.union(turned.bounds().grown(stroke.radius))
+}
+
+// Returns safe places that are at most a finger further from the balance point than the nearest
+// one, with the nearest first. One that's right on that limit isn't lost to the track's error.
+fn places_to_move_to(item: Item, finger: Int) -> List<Point> {
+  places = safe_track(item, finger)
+    .flat_map(part => part.points_along(place_spacing) + [part.nearest_to(item.balance)])
+    .sorted_by(place => place.distance_to(item.balance))
+  limit = places[0].distance_to(item.balance) + F64(finger + contour.max_error)
+  places.filter(place => place.distance_to(item.balance) <= limit)
+}
+
 // An item needs one of these to have a stencil.
 pub fn has_safe_place(item: Item, finger: Int) -> Bool {
   item.sharp.is_empty() or not safe_track(item, finger).is_empty()
@@ -89,16 +202,17 @@ fn notch_spots(item: Item, finger: Int) -> List<Point> {
 }
 
 fn cut_line(outline: Polygon, notch: Point, margins: Margins) -> Polygon {
-  // A circle would meet the pocket at a narrow neck, so the notch runs on toward the item.
-  mouth = notch.toward(outline.nearest_to(notch), 0.6)
   var ink = contour.strokes(outline, margins.clearance + slack)
-  ink.push(Stroke {
-    segment: Segment { from: notch, to: mouth },
-    radius: margins.finger / 2 + slack,
-  })
+  ink.push(notch_stroke(outline, notch, margins.finger))
 
   // Foam that's thinner than a wall would tear off, so it's cut out with the pocket.
   contour.roll_around(ink, margins.wall / 2 + slack)
+}
+
+// A circle would meet the pocket at a narrow neck, so the notch runs on toward the item.
+fn notch_stroke(outline: Polygon, notch: Point, finger: Int) -> Stroke {
+  mouth = notch.toward(outline.nearest_to(notch), 0.6)
+  Stroke { segment: Segment { from: notch, to: mouth }, radius: finger / 2 + slack }
 }
 
 fn Lie.degrees_for(self, outline: Polygon) -> F64 {

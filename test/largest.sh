@@ -18,3 +18,14 @@ END
   grep -qF "  $((1000000 - pockets)) × Door: no room left" out
   grep -qF '  1 × Wing: too large' out
 done
+
+# The largest item whose notch has to move, with sharp edges that leave it just one end.
+cat > job.json <<END
+{"drawers": [{"name": "Hangar", "width": 10000, "length": 9955, "layers": [10]}],
+ "items": [{"name": "Blade", "thickness": 1, "quantity": 2, "outline": "M 0,0 H 9960 V 9940 H 0",
+   "sharp": "M 0,0 A 1e8,1e8 0 0 1 0,9940"}]}
+END
+code=0
+"$PROGRAM" job.json sheets > out || code=$?
+test "$code" = 1
+grep -qF '  1 × Blade: no room left' out

@@ -38,7 +38,7 @@ def check_walls(cuts, drawer, wall):
                 assert distance(point, cut) >= wall and not is_inside(point, cut), point
 
 
-def check_pocket(job, item, cut, drawn, dot, notch):
+def check_pocket(job, drawer, item, cut, drawn, dot, notch):
     """Lays the job's item where it's drawn, without turning it over, and measures the cut.
 
     Returns its sharp edges, as they then lie.
@@ -60,7 +60,8 @@ def check_pocket(job, item, cut, drawn, dot, notch):
     radius = job["finger"] / 2
     assert is_inside(notch, cut) and not is_inside(notch, outline), name
     assert min(distance(notch, cut), distance(notch, outline)) >= radius, name
-    assert abs(notch - balance) <= nearest_approach(outline, balance, radius, sharp) + radius + 0.2, name
+    further = job["finger"] if drawer["name"] == "Narrow" else radius  # Only there must notches move.
+    assert abs(notch - balance) <= nearest_approach(outline, balance, radius, sharp) + further + 0.2, name
     return sharp
 
 
@@ -93,7 +94,7 @@ def check_drawer(job, prefix, drawer, names):
     dots, notches = circles[: len(cuts)], circles[len(cuts) :]
     sharp = []
     for name, *pocket in zip(names.values(), cuts, outlines, dots, notches, strict=True):
-        sharp += check_pocket(job, items[name], *pocket)
+        sharp += check_pocket(job, drawer, items[name], *pocket)
     check_sharp_edges(job, prefix, sharp, notches)
     for cut, badge in zip(cuts, badges):
         assert is_inside(complex(float(badge.get("x")), float(badge.get("y"))), cut)
@@ -184,11 +185,28 @@ def traced_askew(degrees):
     }
 
 
+def moved_notches():
+    """None of these fits with a usual notch."""
+    items = [
+        {"name": "Tin", "outline": "M 0,0 H 130 V 100 H 0"},
+        {"name": "Scraper", "outline": "M 0,0 H 110 V 100 H 0", "sharp": "M 0,0 V 100 M 110,0 V 45"},
+        {"name": "Dish", "outline": "M 0,0 H 15 A 51,51 0 0 1 15,102 H 0 A 51,51 0 0 1 0,0"},
+    ]
+    return {
+        "clearance": 1,
+        "wall": 6,
+        "finger": 18,
+        "drawers": [{"name": "Narrow", "width": 900, "length": 117, "layers": [10]}],
+        "items": [{**item, "thickness": 5, "quantity": 2} for item in items],
+    }
+
+
 # The measure has to see thin foam when it's there.
 assert all(find_thin_foam(read_path(shape(5.9)), 6) is not None for shape in [slot, neck, wedge])
 
 check_job(crowded_galley(), exit_code=1)
 check_job(knives_with_thin_walls(), exit_code=0)
+check_job(moved_notches(), exit_code=0)
 check_job(traced_askew(2.6), exit_code=0)
 for margins in [(1, 6, 18), (0, 1.5, 10), (2.5, 14, 25)]:
     check_job(narrow_gaps(*margins), exit_code=0)

@@ -164,11 +164,12 @@ pub fn is_boundary_clear(shape: Polygon, point: Point, gap: Gap) -> Bool {
 
 // Whether the edges are at least `gap` from the point, with `spare` on top.
 pub fn are_edges_clear(edges: [Segment], point: Point, gap: Gap, spare: Size) -> Bool {
-  claim if result { edges_avoid(edges, point, gap) } by {
-    clear_with_spare(edges, point, gap, spare)
-  }
+  claim if result { edges_avoid(edges, point, gap) }
 
-  edges.all(edge => is_clear(edge, point, gap + spare))
+  wider = gap + spare
+  if not edges.all(edge => is_clear(edge, point, wider)) { return false }
+  proof clear_by_more(edges, point, wider, gap)
+  true
 }
 
 fn are_boundaries_apart(a: Polygon, b: Polygon, gap: Gap) -> Bool {

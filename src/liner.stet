@@ -132,8 +132,17 @@ fn Liner.offset(self, footprint: Footprint, across: Int, top: Int) -> Point {
 // A thin wall doesn't keep one pocket's notch far enough from another's sharp edge, so this slides
 // on past such places, a band's width at a time.
 fn Liner.slide_safely(self, footprint: Footprint, first_band: Int, edit probe: Int) -> Int? {
+  require 0 <= first_band <= @free.size
+  claim if @neighbours.is_empty() and is_all_room(footprint.bands, @free[first_band..]) {
+    result is some(0)
+  }
+
   var from = 0
   loop {
+    invariant if @neighbours.is_empty() and is_all_room(footprint.bands, @free[first_band..]) {
+      from == 0
+    }
+
     across = try slide(footprint.bands, @free[first_band..], from, edit probe)
     from = across
     while not @neighbours.allow(

@@ -165,6 +165,12 @@ fn turn(stencils: [Stencil], step: Int, sweep: Sweep, fits: fn(Bounds) -> Bool) 
 
   var poses = List<Pose>()
   for degrees in 0..360 by step {
+    invariant if step == 1 and poses.is_empty() {
+      every tried in 0..degrees {
+        every upright in stencils { not fits(upright.turned(tried).cut.bounds()) }
+      }
+    }
+
     for upright in stencils {
       turned = upright.turned(degrees)
       bounds = turned.cut.bounds()

@@ -31,6 +31,8 @@ pub fn Neighbours.add(edit self, notch: Point, edges: [Segment]) {
 // Whether a new pocket's notch is safe from their edges, and their notches from its edges, once
 // it's moved by `offset`.
 pub fn Neighbours.allow(self, notch: Point, edges: [Segment], offset: Point) -> Bool {
+  claim if @is_empty() { result }
+
   @edges.all(edge => gaps.is_clear(edge, notch.plus(offset), @gap))
     and edges.all(edge => @notches.all(other => gaps.is_clear(edge, other.minus(offset), @gap)))
 }

@@ -108,16 +108,26 @@ fn turns_to_fit(stencils: [Stencil], width: Int, length: Int) -> Bool {
       every shape in stencils { not shape.turned(tried).cut.fits_in(width, length) }
     }
 
-    if stencils.any(shape => shape.turned(degrees).cut.bounds().fits_in(width, length)) {
-      prove any shape in stencils {
-        shape.turned(degrees) returns _ and shape.turned(degrees).cut.fits_in(width, length)
-      }
-
+    for shape in stencils {
+      if not shape.turned(degrees).cut.bounds().fits_in(width, length) { continue }
+      proof one_turn_is_enough(stencils, shape, degrees, width, length)
       return true
     }
   }
 
   false
+}
+
+proof fn one_turn_is_enough(
+  stencils: [Stencil],
+  shape: Stencil,
+  degrees: Int,
+  width: Int,
+  length: Int,
+) {
+  require stencils.has(shape), 0 <= degrees < 180
+  require shape.turned(degrees) returns _ and shape.turned(degrees).cut.fits_in(width, length)
+  claim can_turn_to_fit(stencils, width, length)
 }
 
 // The box around a pocket that has no notch yet, once it's turned.

@@ -81,15 +81,15 @@ proof fn clear_of_each_edge(shape: Polygon, point: Point, gap: Gap) {
   }
 }
 
-proof fn clear_with_spare(edges: [Segment], point: Point, gap: Gap, spare: Size) {
-  require edges.all(edge => is_clear(edge, point, gap + spare))
-  claim edges_avoid(edges, point, gap)
+proof fn clear_by_more(edges: [Segment], point: Point, gap: Gap, smaller: Int) {
+  require edges.all(edge => is_clear(edge, point, gap)), 0 <= smaller <= gap
+  claim edges_avoid(edges, point, smaller)
 
   prove every edge in edges {
-    segments_keep_gap(edge, Segment { from: point, to: point }, gap)
+    segments_keep_gap(edge, Segment { from: point, to: point }, smaller)
   } by {
-    point_keeps_gap(edge, point, gap + spare)
-    segments_keep_smaller_gap(edge, Segment { from: point, to: point }, gap + spare, gap)
+    point_keeps_gap(edge, point, gap)
+    segments_keep_smaller_gap(edge, Segment { from: point, to: point }, gap, smaller)
   }
 }
 

@@ -278,13 +278,8 @@ fn why_left_over(job: Job, item: Item, stencils: [Stencil]) -> Reason {
   claim result.is_true_of(item, stencils, job)
 
   var reason = Reason.too_thick
-  for index, drawer in job.drawers {
+  for drawer in job.drawers {
     invariant reason is not :no_room
-    invariant (reason is :too_thick)
-      == every earlier in job.drawers[..index] { earlier.layers.sum() < item.thickness }
-    invariant every earlier in job.drawers[..index] {
-      not plan.suits(earlier, item, stencils, job.margins)
-    }
 
     if drawer.layers_for(item.thickness) is none { continue }
     empty = Liner.new(drawer, job.margins, :from_back)

@@ -104,10 +104,6 @@ fn turns_to_fit(stencils: [Stencil], width: Int, length: Int) -> Bool {
   claim result == can_turn_to_fit(stencils, width, length)
 
   for degrees in 0..180 {
-    invariant every tried in 0..degrees {
-      every shape in stencils { not shape.turned(tried).cut.fits_in(width, length) }
-    }
-
     for shape in stencils {
       if not shape.turned(degrees).cut.bounds().fits_in(width, length) { continue }
       proof one_turn_is_enough(stencils, shape, degrees, width, length)

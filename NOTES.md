@@ -1,7 +1,7 @@
 # Notes
 
 ## Open questions
-None.
+- **Should the 5 mm allow for an item sliding in its pocket?** It doesn't. It's measured with the item in the middle of its pocket, so a knife that slides can come nearer by the `clearance`, which is usually 1 mm.
 
 ## Rules that must always hold
 1. Every item gets exactly one pocket, or is listed as left over with a true reason.

@@ -1,7 +1,7 @@
 # Notes
 
 ## Open questions
-- **Should the 5 mm allow for an item sliding in its pocket?** It doesn't. It's measured with the item in the middle of its pocket, so a knife that slides can come nearer by the `clearance`, which is usually 1 mm.
+None.
 
 ## Rules that must always hold
 1. Every item gets exactly one pocket, or is listed as left over with a true reason.
@@ -9,11 +9,15 @@
 3. Each pocket goes through the fewest layers that will hold its item's thickness.
 4. Every item drops into its pocket the right way up, with the clearance all round.
 5. Every pocket has a notch where a finger fits beside the item, near its balance point or the nearest safe place to that.
-6. The sheets in a folder all come from one run, so the layers line up and match the checking picture.
-7. No notch puts a fingertip within 5 mm of an edge that's marked sharp, on its own item or on any other in the drawer.
+6. The sheets and the record in a folder all come from one run, so the layers line up and match the checking picture.
+7. No notch puts a fingertip within 5 mm of an edge that's marked sharp, on its own item or on any other in the drawer. That's measured with each item in the middle of its pocket.
+8. A kept pocket never moves, changes shape or depth, or changes number, and no number is ever given to a second pocket.
+9. A kept layer's old cuts and its new ones are together exactly its usual sheet.
+10. The wall and the 5 mm hold between all of a drawer's pockets: kept, plugged and new.
+11. A run changes none of the files in the folder that it keeps.
 
 ## Other rules
-- An item goes in the first listed drawer that's deep enough and has room. "Fewest layers" is counted in that drawer, from the top.
+- A copy that has no kept pocket goes in the first listed drawer that's deep enough and has room. "Fewest layers" is counted in that drawer, from the top.
 - A pocket may go through the bottom layer, and its item then rests on the drawer's floor. A base sheet that must stay whole is left out of the job's `layers`.
 - The sheets make no allowance for the width of the cut. Lines are where the foam should end, so set the cutter's own offset, or add its kerf to `wall`.
 - The nesting is greedy, so "no room left" doesn't mean that no arrangement exists. Of eighteen strategies, the first that leaves the fewest items over wins, and what it leaves over is still tried at every 15° in the foam that remains. The same job always gives the same drawings.
@@ -30,7 +34,16 @@
 - A notch is part of its pocket's cut, and is as deep.
 - A pocket is about 0.1 mm larger all round than the clearance asks, so that rounding never makes it tight.
 - Foam within one pocket that would be thinner than the wall, or held only by such a neck, is cut out.
-- Pockets are numbered by drawer and then in the job's order of items, and no number repeats in a job.
+- New pockets are numbered by drawer and then in the job's order of items, on from the highest number that the kept record has ever used. Two runs that keep the same folder each go on from there, so only one of them should be cut.
 - On the picture, a number's disc is in its notch and at least 8 mm wide, unless it would then reach over halfway to another notch.
 - Sharp edges are red on the picture, and aren't on the cutting sheets.
 - Every layer gets a sheet and every drawer a picture, even with no pockets. Every picture lists what's left over.
+- Names are matched exactly, so case and spaces count. They only have to differ from each other with `--keep`, but then that goes for every drawer and item of the job that made the record too.
+- An outline or a `sharp` is unchanged if it's drawn through the same points in the same order, to the micrometre, however the path is written. A `balance` is unchanged if it's the same point, whether given or worked out.
+- An item whose pockets were all in dropped drawers, or that had none, may change under its old name.
+- A dropped drawer is forgotten. If its name comes back in a later run, that's uncut foam.
+- A drawer that the record has is kept even if it has no pockets, so its new cuts get `-new` sheets. A drawer with a new name gets none, though its pockets are listed as new.
+- A record's pockets break the rules if they fail the check that every plan gets (README.md), go through the wrong layers, or have numbers that don't rise or are above its highest. That goes for the pockets of dropped drawers too.
+- FOLDER may be inside OLD, or OLD inside FOLDER.
+- The record is removed before the drawings and saved after them, so a run that stops partway leaves no record beside an incomplete set.
+- The picture's list leaves out plugged pockets, and has one line for a run of an item's numbers, whether they're kept or new. A plugged pocket's sharp edges aren't drawn.

@@ -1,7 +1,13 @@
 import ./shapes { Spoke, at, drawer, item, line, polygon, rectangle, sound_shape, star, usual }
 
 fn pocket_at(x: Int, y: Int, in_drawer: Size = 0, shape: Stencil = sound_shape()) -> Pocket {
-  Pocket { item: 0, drawer: in_drawer, layers: 1, shape: shape.map(p => p.plus(Point(x, y))) }
+  Pocket {
+    number: 1,
+    item: 0,
+    drawer: in_drawer,
+    layers: 1,
+    shape: shape.map(p => p.plus(Point(x, y))),
+  }
 }
 
 fn passes(
@@ -15,7 +21,7 @@ fn passes(
     items: [Item { ..item(shape), sharp: edges }],
   }
 
-  is_safe_to_cut(job, Plan { pockets, left_over: [] })
+  is_safe_to_cut(job, Plan { pockets, left_over: [], last_number: 1 })
 }
 
 test "a wall between pockets may not be a micrometre too thin" {

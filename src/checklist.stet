@@ -1,53 +1,52 @@
-// Numbers the pockets, and lists what goes where. Numbers run on from one drawer to the next.
+// Lists what goes where.
 import ./geometry { mm }
 import ./job { Job }
-import ./plan { Plan, Pocket }
+import ./plan { Plan, Pocket, are_numbered }
 
-// The pockets for one kind of item in one drawer, which are numbered up from `first_number`.
-pub data Entry { first_number: Int, pockets: List<Pocket> } where pockets.size > 0
+// A run of consecutive numbers in one drawer, all for one kind of item.
+pub data Entry { pockets: List<Pocket> } where pockets.size > 0
 
-// A pocket's number is its position in the plan, from 1, so no two pockets share one.
 pub fn entries(plan: Plan, drawer: Size) -> List<Entry> {
-  proved require plan.is_in_order()
-  claim every entry in result { entry.lists_one_item(plan.pockets, drawer) }
-  claim every i in 1..result.size { result[i].follows(result[i - 1]) }
+  claim every entry in result { entry.is_one_run() }
+  claim every i in 1..result.size { not result[i - 1].goes_on_to(result[i].pockets[0]) }
   claim result.flat_map(entry => entry.pockets)
     == plan.pockets.filter(pocket => pocket.drawer == drawer)
 
   var found = List<Entry>()
   for index, pocket in plan.pockets {
-    invariant every entry in found { entry.lists_one_item(plan.pockets[..index], drawer) }
-    invariant every i in 1..found.size { found[i].follows(found[i - 1]) }
+    invariant every entry in found { entry.is_one_run() }
+    invariant every i in 1..found.size { not found[i - 1].goes_on_to(found[i].pockets[0]) }
     invariant found.flat_map(entry => entry.pockets)
       == plan.pockets[..index].filter(pocket => pocket.drawer == drawer)
 
     if pocket.drawer != drawer { continue }
-    if edit found.last() is some(entry) and entry.pockets[0].item == pocket.item {
+    if edit found.last() is some(entry)
+        and entry.pockets[0].item == pocket.item
+        and entry.last_number() + 1 == pocket.number {
       entry.pockets.push(pocket)
     } else {
-      found.push(Entry { first_number: index + 1, pockets: [pocket] })
+      found.push(Entry { pockets: [pocket] })
     }
   }
 
   found
 }
 
-// Its numbers are those of all the pockets for one item in this drawer, and of no others.
-spec fn Entry.lists_one_item(self, all: [Pocket], drawer: Int) -> Bool {
-  (start, end) = (@first_number - 1, @first_number - 1 + @pockets.size)
-  0 <= start and end <= all.size and @pockets == all[start..end] and every index, pocket in all {
-    (start <= index < end) == (pocket.drawer == drawer and pocket.item == @pockets[0].item)
+spec fn Entry.is_one_run(self) -> Bool {
+  every i, pocket in @pockets {
+    pocket.number == @pockets[0].number + i and pocket.item == @pockets[0].item
   }
 }
 
-spec fn Entry.follows(self, before: Entry) -> Bool {
-  @first_number == before.first_number + before.pockets.size
-    and @pockets[0].item > before.pockets[0].item
+spec fn Entry.goes_on_to(self, next: Pocket) -> Bool {
+  next.number == @pockets[0].number + @pockets.size and next.item == @pockets[0].item
 }
 
+fn Entry.last_number(self) -> Int { @pockets[@pockets.size - 1].number }
+
 pub fn Entry.numbers(self) -> Text {
-  last = @first_number + @pockets.size - 1
-  if last == @first_number { "{last}" } else { "{@first_number}-{last}" }
+  first = @pockets[0].number
+  if @pockets.size == 1 { "{first}" } else { "{first}-{@last_number()}" }
 }
 
 pub fn Entry.contents(self, job: Job) -> Text {
@@ -75,7 +74,7 @@ pub fn left_over_lines(job: Job, plan: Plan) -> List<Text> {
 }
 
 pub fn report(job: Job, plan: Plan) -> Text {
-  proved require plan.is_in_order()
+  proved require are_numbered(plan.pockets, plan.last_number)
 
   var text = ""
   for drawer in 0..job.drawers.size {

@@ -8,7 +8,7 @@ import ./job { Job }
 import ./job_file
 import ./nest
 import ./picture
-import ./plan { Plan, keep_walls }
+import ./plan { Plan, are_numbered, keep_walls }
 import ./sheet
 
 // Nests utensils into foam drawer liners, and saves cutting sheets and checking pictures.
@@ -67,7 +67,8 @@ fn main() -> u8 {
 }
 
 fn drawings(job: Job, plan: Plan) -> List<Drawing> {
-  proved require plan.is_in_order(), keep_walls(plan.pockets, job.margins.wall)
+  proved require are_numbered(plan.pockets, plan.last_number)
+  proved require keep_walls(plan.pockets, job.margins.wall)
   proved require every pocket in plan.pockets { pocket.has_fewest_layers(job) }
   claim result.size == job.drawers.sum(drawer => drawer.layers.size + 1)
   claim every index, drawer in job.drawers {

@@ -13,7 +13,7 @@ import ./strategy { Move, Strategy }
 pub fn nest(job: Job) -> Plan {
   claim result.accounts_for_every_item(job)
   claim every pocket in result.pockets { pocket.has_fewest_layers(job) }
-  claim result.is_in_order()
+  claim plan.are_in_order(result.pockets) and plan.are_numbered(result.pockets, result.last_number)
   claim plan.gives_true_reasons(result.left_over, job, stencils_for(job))
   claim result.passes_no_empty_drawer(job, stencils_for(job))
   claim plan.keep_walls(result.pockets, job.margins.wall)
@@ -51,7 +51,7 @@ fn stencils_for(job: Job) -> List<List<Stencil>> {
 fn attempt(job: Job, stencils: [List<Stencil>], how: Strategy) -> Plan {
   claim result.accounts_for_every_item(job)
   claim every pocket in result.pockets { pocket.has_fewest_layers(job) }
-  claim result.is_in_order()
+  claim plan.are_in_order(result.pockets) and plan.are_numbered(result.pockets, result.last_number)
   claim plan.gives_true_reasons(result.left_over, job, stencils)
   claim result.passes_no_empty_drawer(job, stencils)
 
@@ -85,13 +85,14 @@ fn attempt(job: Job, stencils: [List<Stencil>], how: Strategy) -> Plan {
 
       layers = job.drawers[drawer].layers_for(job.items[item].thickness) else continue
       shapes = fill(edit liners[drawer], batch, stencils[item], poses, waiting[item])
-      pockets.append(shapes.map(shape => Pocket { item, drawer, layers, shape }))
+      pockets.append(shapes.map(shape => Pocket { number: 0, item, drawer, layers, shape }))
       waiting[item] -= shapes.size
     }
   }
 
   pockets.sort_by(pocket => (pocket.drawer, pocket.item))
-  Plan { pockets, left_over: list_left_over(job, stencils, waiting) }
+  for index, edit pocket in pockets { pocket.number = index + 1 }
+  Plan { pockets, left_over: list_left_over(job, stencils, waiting), last_number: pockets.size }
 }
 
 spec fn is_sound_so_far(job: Job, pockets: [Pocket], waiting: [Quantity]) -> Bool {

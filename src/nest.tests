@@ -14,8 +14,10 @@ fn bar(length: Int, quantity: Int = 1, thickness: Int = 10) -> Item {
   item(rectangle(0, 0, length, 10), quantity, thickness)
 }
 
-expect plan_for([drawer(99, 99)], []) == Plan { pockets: [], left_over: [] }
-expect plan_for([drawer(99, 99)], [bar(500, 0)]) == Plan { pockets: [], left_over: [] }
+expect plan_for([drawer(99, 99)], []) == Plan { pockets: [], left_over: [], last_number: 0 }
+
+expect plan_for([drawer(99, 99)], [bar(500, 0)])
+  == Plan { pockets: [], left_over: [], last_number: 0 }
 
 test "items spill into the next drawer, and then are left over" {
   found = plan_for([drawer(120, 45), drawer(45, 120)], [bar(100, 5)])
@@ -135,6 +137,10 @@ test "an item passes a drawer only if that's too shallow or has no space for it"
   }
 }
 
+fn unnumbered(pockets: [Pocket]) -> List<Pocket> {
+  pockets.map(pocket => Pocket { ..pocket, number: 0 })
+}
+
 test "the first strategy that leaves the fewest items over wins" (bars: Bars, sizes: Sizes) {
   set_time_limit(120s)
   job = job_of(bars, sizes)
@@ -144,9 +150,10 @@ test "the first strategy that leaves the fewest items over wins" (bars: Bars, si
     plans.min_by(found => found.left_over.sum(left => left.count)) else panic("there are eighteen")
   expect plans.size == 18
 
-  // Topping it up may add pockets, but moves none.
+  // Topping it up may add pockets, which take numbers among the others, but moves none.
   found = nest(job)
-  expect found.pockets.filter(pocket => best.pockets.has(pocket)) == best.pockets
+  (before, after) = (unnumbered(best.pockets), unnumbered(found.pockets))
+  expect after.filter(pocket => before.has(pocket)) == before
   if found.pockets.size == best.pockets.size { expect found == best }
 }
 

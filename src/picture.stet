@@ -4,7 +4,7 @@ import markup
 import ./checklist { Entry }
 import ./geometry { Bounds, Point, Segment, millimetre, mm }
 import ./job { Drawer, Job }
-import ./plan { Plan }
+import ./plan { Plan, are_numbered }
 import ./stencil { Stencil }
 import ./svg
 
@@ -22,7 +22,7 @@ table Style | size: Int | weight: Int | colour: Str {
 type Page { em: Int, right: Int, bottom: Int, elements: List<Html> = [] }
 
 pub fn draw(job: Job, plan: Plan, drawer_index: Size) -> Text {
-  proved require plan.is_in_order()
+  proved require are_numbered(plan.pockets, plan.last_number)
 
   drawer = job.drawers[drawer_index]
   entries = checklist.entries(plan, drawer_index)
@@ -60,9 +60,9 @@ fn Page.add_liner(edit self, drawer: Drawer, entries: [Entry], finger: Int) {
 
   // Numbers come last, so that no pocket is drawn over one.
   for entry in entries {
-    for index, pocket in entry.pockets {
+    for pocket in entry.pockets {
       radius = badge_radius(pocket.shape.notch, shapes, finger)
-      @elements.push(badge(pocket.shape.notch, radius, entry.first_number + index))
+      @elements.push(badge(pocket.shape.notch, radius, pocket.number))
     }
   }
 }

@@ -23,7 +23,7 @@ test "numbers run on into the next drawer" {
 }
 
 test "an empty drawer has a picture too" {
-  expect texts(draw(sample_job(), Plan { pockets: [], left_over: [] }, 1))
+  expect texts(draw(sample_job(), Plan { pockets: [], left_over: [], last_number: 0 }, 1))
     == "Drawer 2: Side|0 items in 70 × 60 mm"
 }
 

@@ -3,10 +3,11 @@ import ./gaps
 import ./job { Drawer, Item, Job, Margins, Quantity }
 import ./stencil { Stencil }
 
-pub data Plan { pockets: List<Pocket>, left_over: List<LeftOver> }
+// `last_number` is the highest that any pocket has ever had.
+pub data Plan { pockets: List<Pocket>, left_over: List<LeftOver>, last_number: Int }
 
 // It goes through the top `layers` layers. `shape` is measured from the drawer's back left corner.
-pub data Pocket { item: Size, drawer: Size, layers: Size, shape: Stencil }
+pub data Pocket { number: Int, item: Size, drawer: Size, layers: Size, shape: Stencil }
 
 pub data LeftOver { item: Size, count: Quantity, reason: Reason }
 
@@ -77,10 +78,17 @@ pub spec fn is_free_for(
     and every pocket in pockets { pocket.drawer != drawer }
 }
 
-// Pockets are listed by drawer, and then in the job's order of items.
-pub spec fn Plan.is_in_order(self) -> Bool {
-  every i, pocket in @pockets {
-    every earlier in @pockets[..i] {
+// The numbers rise, so none repeats, and any number after `last` is unused.
+pub spec fn are_numbered(pockets: [Pocket], last: Int) -> Bool {
+  last >= 0 and every i, pocket in pockets {
+    1 <= pocket.number <= last and every earlier in pockets[..i] { earlier.number < pocket.number }
+  }
+}
+
+// They go by drawer, and then in the job's order of items.
+pub spec fn are_in_order(pockets: [Pocket]) -> Bool {
+  every i, pocket in pockets {
+    every earlier in pockets[..i] {
       earlier.drawer < pocket.drawer
         or (earlier.drawer == pocket.drawer and earlier.item <= pocket.item)
     }

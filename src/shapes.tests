@@ -108,10 +108,11 @@ pub fn sample_job() -> Job {
 }
 
 pub fn sample_plan() -> Plan {
-  places = [(0, 0, 1, 10), (0, 0, 1, 70), (1, 0, 2, 130), (1, 1, 1, 10)]
+  places = [(1, 0, 0, 1, 10), (2, 0, 0, 1, 70), (3, 1, 0, 2, 130), (4, 1, 1, 1, 10)]
   Plan {
-    pockets: places.map(((kind, in_drawer, layers, x)) => {
+    pockets: places.map(((number, kind, in_drawer, layers, x)) => {
       Pocket {
+        number,
         item: kind,
         drawer: in_drawer,
         layers,
@@ -119,5 +120,6 @@ pub fn sample_plan() -> Plan {
       }
     }),
     left_over: [LeftOver { item: 1, count: 3, reason: :no_room }],
+    last_number: 4,
   }
 }

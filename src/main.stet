@@ -3,18 +3,19 @@ import cli
 import io
 import system
 import ./checklist
-import ./folder { Drawing }
+import ./folder { Output }
 import ./job { Job }
 import ./job_file
 import ./nest
 import ./picture
 import ./plan { Plan, are_numbered, keep_walls }
+import ./record
 import ./sheet
 
 // Nests utensils into foam drawer liners, and saves cutting sheets and checking pictures.
 data Options {
   job: cli.File,  // a JSON file of drawers and items
-  out: cli.File,  // where to save the SVG files, in place of an earlier run's
+  out: cli.File,  // where to save the SVG files and the record, in place of an earlier run's
 }
 
 Options is cli.Cli { job as "JOB", out as "FOLDER" }
@@ -33,17 +34,17 @@ claim before checklist.report(job, plan) {
   any nest.nest(nested) returned made { nested == job and made == plan }
 }
 
-claim before folder.replace_drawings(_, saved, _) {
-  any nest.nest(job) returned plan { saved == drawings(job, plan) }
+claim before folder.replace_outputs(_, saved, _) {
+  any nest.nest(job) returned plan { saved == outputs(job, plan) }
 }
 
-claim before folder.replace_drawings(_, _, spared) { io.read_text(spared, _) returned _ }
-claim never uses files except [files.read, folder.replace_drawings]
+claim before folder.replace_outputs(_, _, spared) { io.read_text(spared, _) returned _ }
+claim never uses files except [files.read, folder.replace_outputs]
 
 fn main() -> u8 {
-  // These two codes say that the drawings are saved, and whether anything is left over.
+  // These two codes say that the outputs are saved, and whether anything is left over.
   claim if result == 0 or result == exit_left_over {
-    folder.replace_drawings returned _
+    folder.replace_outputs returned _
       and any nest.nest(_) returned plan { plan.left_over.is_empty() == (result == 0) }
   }
 
@@ -53,7 +54,7 @@ fn main() -> u8 {
 
   plan = nest.nest(job)
   {
-    folder.replace_drawings(options.out.path(), drawings(job, plan), options.job.path())
+    folder.replace_outputs(options.out.path(), outputs(job, plan), options.job.path())
     io.with_stdout(add => add(checklist.report(job, plan)))
   } catch e {
     return complain(exit_not_saved, match e {
@@ -66,7 +67,16 @@ fn main() -> u8 {
   if plan.left_over.is_empty() { 0 } else { exit_left_over }
 }
 
-fn drawings(job: Job, plan: Plan) -> List<Drawing> {
+// The record comes last, so that there's none for a set of drawings that was never finished.
+fn outputs(job: Job, plan: Plan) -> List<Output> {
+  proved require are_numbered(plan.pockets, plan.last_number)
+  proved require keep_walls(plan.pockets, job.margins.wall)
+  proved require every pocket in plan.pockets { pocket.has_fewest_layers(job) }
+
+  drawings(job, plan) + [Output { name: folder.record_name, text: record.write(job, plan) }]
+}
+
+fn drawings(job: Job, plan: Plan) -> List<Output> {
   proved require are_numbered(plan.pockets, plan.last_number)
   proved require keep_walls(plan.pockets, job.margins.wall)
   proved require every pocket in plan.pockets { pocket.has_fewest_layers(job) }
@@ -81,7 +91,7 @@ fn drawings(job: Job, plan: Plan) -> List<Drawing> {
     includes(result, folder.picture_name(index), picture.draw(job, plan, index))
   }
 
-  var all = List<Drawing>()
+  var all = List<Output>()
   for index, drawer in job.drawers {
     invariant every i in 0..index {
       includes(all, folder.picture_name(i), picture.draw(job, plan, i))
@@ -101,17 +111,17 @@ fn drawings(job: Job, plan: Plan) -> List<Drawing> {
       }
 
       svg = sheet.draw(job, plan, index, layer)
-      all.push(Drawing { name: folder.sheet_name(index, layer), svg })
+      all.push(Output { name: folder.sheet_name(index, layer), text: svg })
     }
 
-    all.push(Drawing { name: folder.picture_name(index), svg: picture.draw(job, plan, index) })
+    all.push(Output { name: folder.picture_name(index), text: picture.draw(job, plan, index) })
   }
 
   all
 }
 
-spec fn includes(all: [Drawing], name: Str, svg: Str) -> Bool {
-  any drawing in all { drawing.name == name and drawing.svg == svg }
+spec fn includes(all: [Output], name: Str, svg: Str) -> Bool {
+  any drawing in all { drawing.name == name and drawing.text == svg }
 }
 
 fn complain(exit_code: u8, message: Str) -> u8 {

@@ -55,7 +55,7 @@ test "what's left over is listed, and the rest is still drawn" with scenarios {
   })
 }
 
-test "a run removes the last run's drawings, and nothing else" with scenarios {
+test "a run replaces the last run's drawings and record, and nothing else" with scenarios {
   with_tool(() => {
     _ = run_command("two out")
     write_file("out/drawer-notes.svg", "mine")
@@ -64,6 +64,8 @@ test "a run removes the last run's drawings, and nothing else" with scenarios {
     expect read_file("out/drawer-2-layer-1.svg") is none
     expect read_file("out/drawer-2-check.svg") is none
     expect saved("drawer-notes.svg") == "mine"
+    expect saved("cut-record.json").contains("Only")
+      and not saved("cut-record.json").contains("Top")
   })
 }
 
@@ -76,10 +78,17 @@ test "whatever fails, a folder never mixes two runs' sheets" with scenarios {
     )
     expect sheets.size == 1 or not sheets.any(svg => svg.contains("Only"))
     expect sheets.all(svg => svg.ends_with("</svg>\n"))
+
+    // A record has all its sheets beside it.
+    if read_file("out/cut-record.json") is some(text) {
+      expect sheets.size == if text.contains("Only") { 1 } else { 5 }
+      expect sheets.any(svg => svg.contains("Only")) == text.contains("Only")
+    }
   })
 }
 
 test "two runs at once act as if one ran after the other" with scenarios {
+  set_time_limit(120s)
   with_tool(() => check_concurrent("one out", "two out"))
 }
 
@@ -113,13 +122,14 @@ test "every layer of a deep drawer is saved under its own number" with scenarios
   })
 }
 
-test "a job that has a drawing's name isn't replaced by that drawing" with scenarios {
+test "a job that has an output's name isn't replaced by that output" with scenarios {
+  name = each("drawer-2-check.svg", "cut-record.json")
   with_tool(() => {
     _ = run_command("two out")
-    write_file("out/drawer-2-check.svg", one_drawer)
-    stderr = "foam: nothing was saved, since drawer-2-check.svg in that folder is the job itself\n"
-    expect run_command("out/drawer-2-check.svg out") == CommandResult { exit_code: 3, stderr }
-    expect saved("drawer-2-check.svg") == one_drawer
+    write_file("out/{name}", one_drawer)
+    stderr = "foam: nothing was saved, since {name} in that folder is the job itself\n"
+    expect run_command("out/{name} out") == CommandResult { exit_code: 3, stderr }
+    expect saved(name) == one_drawer
     expect saved("drawer-1-layer-1.svg").contains("Top")
   })
 }

@@ -32,7 +32,7 @@ ln -s nowhere sheets/new/drawer-2-check.svg
 ln -s drawer-3-check.svg sheets/new/drawer-3-check.svg
 expect_exit 1 "$PROGRAM" job.json sheets/new
 expect_text job.json outline
-test "$(ls sheets/new | wc -l)" = 2
+test "$(ls sheets/new | wc -l)" = 3
 
 # A job isn't removed as an old drawing, even if it's named through a link.
 cp job.json sheets/new/drawer-9-check.svg

@@ -4,7 +4,7 @@ import ./gaps
 import ./geometry { Point, Polygon, Segment }
 import ./job { Drawer, Item, Job, Length, Margins }
 import ./outline
-import ./plan { Plan, Pocket, keep_fingers_safe, keep_walls }
+import ./plan { Pocket, keep_fingers_safe, keep_walls }
 import ./sharp
 import ./stencil { Stencil }
 import ./thin_foam
@@ -13,26 +13,26 @@ import ./thin_foam
 // by less than this, measured from two other corners that have shifted too.
 const max_drift = 8
 
-pub fn is_safe_to_cut(job: Job, plan: Plan) -> Bool {
-  claim if result { keep_walls(plan.pockets, job.margins.wall) }
+pub fn is_safe_to_cut(job: Job, pockets: [Pocket]) -> Bool {
+  claim if result { keep_walls(pockets, job.margins.wall) }
   claim if result {
-    every pocket in plan.pockets { pocket.keeps_wall_from_edge(job) }
+    every pocket in pockets { pocket.keeps_wall_from_edge(job) }
   }
 
   claim if result {
-    every pocket in plan.pockets {
+    every pocket in pockets {
       pocket.has_clearance(job.margins) and pocket.has_room_for_finger(job.margins)
     }
   }
 
-  claim if result { keep_fingers_safe(plan.pockets, job.margins.finger) }
+  claim if result { keep_fingers_safe(pockets, job.margins.finger) }
   claim if result {
-    every pocket in plan.pockets { pocket.has_every_sharp_edge(job) }
+    every pocket in pockets { pocket.has_every_sharp_edge(job) }
   }
 
-  parallel.map(plan.pockets, pocket => is_sound(pocket, job)).all(passed => passed)
-    and keep_walls_between(plan.pockets, job.margins.wall)
-    and are_notches_safe(plan.pockets, job.margins.finger)
+  parallel.map(pockets, pocket => is_sound(pocket, job)).all(passed => passed)
+    and keep_walls_between(pockets, job.margins.wall)
+    and are_notches_safe(pockets, job.margins.finger)
 }
 
 fn is_sound(pocket: Pocket, job: Job) -> Bool {

@@ -21,7 +21,7 @@ fn passes(
     items: [Item { ..item(shape), sharp: edges }],
   }
 
-  is_safe_to_cut(job, Plan { pockets, left_over: [], last_number: 1 })
+  is_safe_to_cut(job, pockets)
 }
 
 test "a wall between pockets may not be a micrometre too thin" {

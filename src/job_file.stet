@@ -37,7 +37,7 @@ data ItemEntry {
 }
 
 // Names go into SVG files, and XML has no way to write U+FFFE or U+FFFF.
-fn is_name(text: Str) -> Bool {
+pub fn is_name(text: Str) -> Bool {
   not text.is_blank()
     and not text.chars.any(c => c < ' ' or c.is_unsafe_to_print() or Int(c) is 0xFFFE | 0xFFFF)
 }

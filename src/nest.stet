@@ -22,7 +22,7 @@ pub fn nest(job: Job) -> Plan {
   claim every pocket in result.pockets { pocket.has_room_for_finger(job.margins) }
   claim plan.keep_fingers_safe(result.pockets, job.margins.finger)
   claim every pocket in result.pockets { pocket.has_every_sharp_edge(job) }
-  claim audit.is_safe_to_cut(job, result)
+  claim audit.is_safe_to_cut(job, result.pockets)
 
   stencils = stencils_for(job)
   strategies = strategy.by_preference()
@@ -39,7 +39,7 @@ pub fn nest(job: Job) -> Plan {
     if strategies[winner].topped_up() is some(how) { best = attempt(job, stencils, how) }
   }
 
-  if not audit.is_safe_to_cut(job, best) { panic("the nesting broke a wall or a gap") }
+  if not audit.is_safe_to_cut(job, best.pockets) { panic("the nesting broke a wall or a gap") }
   best
 }
 

@@ -6,6 +6,7 @@ fn pocket_at(x: Int, y: Int, in_drawer: Size = 0, shape: Stencil = sound_shape()
     item: 0,
     drawer: in_drawer,
     layers: 1,
+    status: :new,
     shape: shape.map(p => p.plus(Point(x, y))),
   }
 }

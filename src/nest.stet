@@ -1,19 +1,21 @@
-// Turns and nests the items. Each goes in the first drawer that's deep enough and has room.
+// Turns and nests the items. Each copy that has no kept pocket goes in the first drawer that's deep
+// enough and has room.
 import parallel
 import ./audit
 import ./geometry { Bounds }
 import ./job { Item, Job, Margins, Quantity }
 import ./liner { Footprint, Liner, Sweep }
-import ./plan { LeftOver, Plan, Pocket, Reason }
+import ./plan { Kept, LeftOver, Plan, Pocket, Reason }
 import ./stencil { Lie, Stencil }
 import ./strategy { Move, Strategy }
 
 // Returns the plan of the first strategy that leaves the fewest items over, topped up with any of
 // those that fit on a slant.
-pub fn nest(job: Job) -> Plan {
+pub fn nest(job: Job, kept: Kept = Kept {}) -> Plan {
+  proved require kept.is_sound_for(job)
   claim result.accounts_for_every_item(job)
   claim every pocket in result.pockets { pocket.has_fewest_layers(job) }
-  claim plan.are_in_order(result.pockets) and plan.are_numbered(result.pockets, result.last_number)
+  claim result.adds_to(kept) and plan.are_numbered(result.pockets, result.last_number)
   claim plan.gives_true_reasons(result.left_over, job, stencils_for(job))
   claim result.passes_no_empty_drawer(job, stencils_for(job))
   claim plan.keep_walls(result.pockets, job.margins.wall)
@@ -26,17 +28,17 @@ pub fn nest(job: Job) -> Plan {
 
   stencils = stencils_for(job)
   strategies = strategy.by_preference()
-  var best = attempt(job, stencils, strategies[0])
+  var best = attempt(job, kept, stencils, strategies[0])
   if best.left_over.any(left => left.reason is :no_room) {
     var winner = 0
-    for index, rival in parallel.map(strategies[1..], how => attempt(job, stencils, how)) {
+    for index, rival in parallel.map(strategies[1..], how => attempt(job, kept, stencils, how)) {
       if rival.pockets.size > best.pockets.size {
         best = rival
         winner = index + 1
       }
     }
 
-    if strategies[winner].topped_up() is some(how) { best = attempt(job, stencils, how) }
+    if strategies[winner].topped_up() is some(how) { best = attempt(job, kept, stencils, how) }
   }
 
   if not audit.is_safe_to_cut(job, best.pockets) { panic("the nesting broke a wall or a gap") }
@@ -48,25 +50,33 @@ fn stencils_for(job: Job) -> List<List<Stencil>> {
   parallel.map(job.items, item => stencil.for_item(item, job.margins))
 }
 
-fn attempt(job: Job, stencils: [List<Stencil>], how: Strategy) -> Plan {
+fn attempt(job: Job, kept: Kept, stencils: [List<Stencil>], how: Strategy) -> Plan {
+  proved require kept.is_sound_for(job)
   claim result.accounts_for_every_item(job)
   claim every pocket in result.pockets { pocket.has_fewest_layers(job) }
-  claim plan.are_in_order(result.pockets) and plan.are_numbered(result.pockets, result.last_number)
+  claim result.adds_to(kept) and plan.are_numbered(result.pockets, result.last_number)
   claim plan.gives_true_reasons(result.left_over, job, stencils)
   claim result.passes_no_empty_drawer(job, stencils)
 
-  var liners = job.drawers.map(drawer => Liner.new(drawer, job.margins, how.sweep))
-  var pockets = List<Pocket>(), waiting = job.items.map(item => item.quantity)
+  var liners = liners_for(job, kept, how.sweep), waiting = without_pockets(job, kept)
+  var added = List<Pocket>()
   moves = how.moves(job, stencils)
   for done, move in moves {
     // Each copy is either in a pocket or still waiting.
-    invariant is_sound_so_far(job, pockets, waiting)
+    invariant is_sound_so_far(job, kept, added, waiting)
 
     // Each liner is its drawer's size, and is uncut until that drawer has a pocket.
-    invariant are_liners_for(job, liners, pockets, how.sweep)
-    invariant none_is_past_a_free_drawer(job, stencils, pockets)
+    invariant are_liners_for(job, liners, kept.pockets + added, how.sweep)
+    invariant none_is_past_a_free_drawer(job, stencils, kept.pockets + added)
     invariant every earlier in moves[..done] {
-      has_used_free_drawers(earlier.item, job.drawers.size, job, stencils, pockets, waiting)
+      has_used_free_drawers(
+        earlier.item,
+        job.drawers.size,
+        job,
+        stencils,
+        kept.pockets + added,
+        waiting,
+      )
     }
 
     Move { item, step } = move
@@ -74,32 +84,77 @@ fn attempt(job: Job, stencils: [List<Stencil>], how: Strategy) -> Plan {
     batch = Batch { item: job.items[item], margins: job.margins, lie: how.lie, step }
     poses = turn(batch.in_lie(stencils[item]), step, how.sweep, _ => true)
     for drawer in 0..job.drawers.size {
-      invariant is_sound_so_far(job, pockets, waiting)
-      invariant are_liners_for(job, liners, pockets, how.sweep)
-      invariant none_is_past_a_free_drawer(job, stencils, pockets)
+      invariant is_sound_so_far(job, kept, added, waiting)
+      invariant are_liners_for(job, liners, kept.pockets + added, how.sweep)
+      invariant none_is_past_a_free_drawer(job, stencils, kept.pockets + added)
       invariant every earlier in moves[..done] {
-        has_used_free_drawers(earlier.item, job.drawers.size, job, stencils, pockets, waiting)
+        has_used_free_drawers(
+          earlier.item,
+          job.drawers.size,
+          job,
+          stencils,
+          kept.pockets + added,
+          waiting,
+        )
       }
 
-      invariant has_used_free_drawers(item, drawer, job, stencils, pockets, waiting)
+      invariant has_used_free_drawers(item, drawer, job, stencils, kept.pockets + added, waiting)
 
       layers = job.drawers[drawer].layers_for(job.items[item].thickness) else continue
       shapes = fill(edit liners[drawer], batch, stencils[item], poses, waiting[item])
-      pockets.append(shapes.map(shape => Pocket { number: 0, item, drawer, layers, shape }))
+      added.append(shapes.map(shape => Pocket {
+        number: 0,
+        item,
+        drawer,
+        layers,
+        shape,
+        status: :new,
+      }))
+
       waiting[item] -= shapes.size
     }
   }
 
-  pockets.sort_by(pocket => (pocket.drawer, pocket.item))
-  for index, edit pocket in pockets { pocket.number = index + 1 }
-  Plan { pockets, left_over: list_left_over(job, stencils, waiting), last_number: pockets.size }
+  added.sort_by(pocket => (pocket.drawer, pocket.item))
+  for index, edit pocket in added { pocket.number = kept.last_number + index + 1 }
+  Plan {
+    pockets: kept.pockets + added,
+    left_over: list_left_over(job, stencils, waiting),
+    last_number: kept.last_number + added.size,
+  }
 }
 
-spec fn is_sound_so_far(job: Job, pockets: [Pocket], waiting: [Quantity]) -> Bool {
+// A plugged pocket takes up its foam, and keeps fingers and blades away, just as the others do.
+fn liners_for(job: Job, kept: Kept, sweep: Sweep) -> List<Liner> {
+  claim are_liners_for(job, result, kept.pockets, sweep)
+
+  var liners = job.drawers.map(drawer => Liner.new(drawer, job.margins, sweep))
+  for pocket in kept.pockets {
+    invariant are_liners_for(job, liners, kept.pockets, sweep)
+
+    liners[pocket.drawer].reserve(pocket.shape)
+  }
+
+  liners
+}
+
+// Returns how many copies of each item have no kept pocket.
+fn without_pockets(job: Job, kept: Kept) -> List<Quantity> {
+  claim is_sound_so_far(job, kept, [], result)
+
+  List.filled_by(job.items.size, item => {
+    Quantity(job.items[item].quantity - kept.pockets.count(pocket => pocket.holds(item)))
+  })
+}
+
+spec fn is_sound_so_far(job: Job, kept: Kept, added: [Pocket], waiting: [Quantity]) -> Bool {
   waiting.size == job.items.size
-    and (every pocket in pockets { pocket.has_fewest_layers(job) })
+    and (every pocket in added { pocket.status is :new and pocket.has_fewest_layers(job) })
     and every index, item in job.items {
-      pockets.count(pocket => pocket.item == index) + waiting[index] == item.quantity
+      kept.pockets.count(pocket => pocket.holds(index))
+          + added.count(pocket => pocket.holds(index))
+          + waiting[index]
+        == item.quantity
     }
 }
 
@@ -115,7 +170,7 @@ spec fn are_liners_for(job: Job, liners: [Liner], pockets: [Pocket], sweep: Swee
 spec fn none_is_past_a_free_drawer(job: Job, stencils: [List<Stencil>], pockets: [Pocket]) -> Bool {
   every pocket in pockets {
     every drawer in 0..pocket.drawer {
-      not plan.is_free_for(pocket.item, drawer, job, stencils, pockets)
+      pocket.status is not :new or not plan.is_free_for(pocket.item, drawer, job, stencils, pockets)
     }
   }
 }

@@ -145,7 +145,7 @@ test "the first strategy that leaves the fewest items over wins" (bars: Bars, si
   set_time_limit(120s)
   job = job_of(bars, sizes)
   stencils = stencils_for(job)
-  plans = strategy.by_preference().map(how => attempt(job, stencils, how))
+  plans = strategy.by_preference().map(how => attempt(job, Kept {}, stencils, how))
   best =
     plans.min_by(found => found.left_over.sum(left => left.count)) else panic("there are eighteen")
   expect plans.size == 18
@@ -372,5 +372,54 @@ test "a box's notch moves to its end just if it has to, and that's at most a fin
   for pocket in found.pockets {
     side = 20 + breadth + if is_roomy { 0 } else { longer }
     expect (reach(pocket.shape) - F64(side * 500 + 9100)).abs() < 50.0
+  }
+}
+
+fn kept_with(found: Plan, status: plan.Status) -> Kept {
+  pockets = found.pockets.map(pocket => Pocket { ..pocket, status })
+  Kept { pockets, last_number: found.last_number + 10 }
+}
+
+test "a new pocket goes in the foam between kept ones, and takes the next number" {
+  job = Job { margins: usual, drawers: [drawer(120, 125)], items: [bar(100, 3)] }
+  var kept = kept_with(nest(job), :kept)
+  kept.pockets.sort_by(pocket => pocket.shape.cut.bounds().top)
+  _ = kept.pockets.remove(1)
+  found = nest(job, kept)
+  [back, front, added] = found.pockets else panic("there's room for three")
+  expect [back, front] == kept.pockets and (added.number, added.status) == (14, :new)
+  expect back.shape.notch.y < added.shape.notch.y < front.shape.notch.y
+}
+
+test "no other item gets a plugged pocket, or the foam that it was cut from" {
+  drawers = [drawer(120, 45)]
+  kept = kept_with(plan_for(drawers, [bar(100)]), :plugged)
+  found = nest(Job { margins: usual, drawers, items: [bar(100, 0), bar(100)] }, kept)
+  expect found.pockets == kept.pockets
+  expect found.left_over == [LeftOver { item: 1, count: 1, reason: :no_room }]
+}
+
+test "new pockets keep the wall and the 5 mm from plugged ones, however thin the wall" (
+  lengths: [BarLength; 2],
+  wall: Thin,
+  finger: Margin,
+  stray: Stray,
+) {
+  set_time_limit(120s)
+  knives = lengths.map(length => {
+    edge = Segment { from: Point(5000, stray), to: Point(length * 1000, stray) }
+    Item { ..bar(length, 3), sharp: [edge] }
+  })
+
+  margins = Margins { clearance: 0, wall, finger }
+  job = Job { margins, drawers: [drawer(150, 190)], items: [knives[0]] }
+  items = [Item { ..knives[0], quantity: 0 }, knives[1]]
+  pockets = nest(Job { ..job, items }, kept_with(nest(job), :plugged)).pockets
+  expect pockets.size == 6
+  for i, pocket in pockets {
+    expect pockets[..i].all(other => gaps.are_apart(pocket.shape.cut, other.shape.cut, wall))
+    for edge in pockets.flat_map(other => other.shape.sharp) {
+      expect edge.distance_to(pocket.shape.notch) >= F64(finger) / 2.0 + 5000.0
+    }
   }
 }

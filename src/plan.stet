@@ -7,7 +7,20 @@ import ./stencil { Stencil }
 pub data Plan { pockets: List<Pocket>, left_over: List<LeftOver>, last_number: Int }
 
 // It goes through the top `layers` layers. `shape` is measured from the drawer's back left corner.
-pub data Pocket { number: Int, item: Size, drawer: Size, layers: Size, shape: Stencil }
+pub data Pocket {
+  number: Int,
+  item: Size,
+  drawer: Size,
+  layers: Size,
+  shape: Stencil,
+  status: Status,
+}
+
+// A plugged pocket is a kept one that no copy of its item needs.
+pub type Status = kept | plugged | new
+
+// What's already cut. There's nothing, unless a run keeps an earlier one's liners.
+pub data Kept { pockets: List<Pocket> = [], last_number: Int = 0 }
 
 pub data LeftOver { item: Size, count: Quantity, reason: Reason }
 
@@ -17,10 +30,29 @@ pub table Reason | explanation: Str {
   no_room        | "no room left"
 }
 
+pub fn Pocket.holds(self, item: Int) -> Bool { @item == item and @status is not :plugged }
+
+pub spec fn Kept.is_sound_for(self, job: Job) -> Bool {
+  are_numbered(@pockets, @last_number)
+    and every pocket in @pockets { pocket.status is not :new and pocket.has_fewest_layers(job) }
+}
+
+// The kept pockets are just as they were, and the others take the numbers that follow.
+pub spec fn Plan.adds_to(self, kept: Kept) -> Bool {
+  count = kept.pockets.size
+  @pockets.size >= count
+    and @pockets[..count] == kept.pockets
+    and @last_number == kept.last_number + @pockets.size - count
+    and are_in_order(@pockets[count..])
+    and every i, pocket in @pockets[count..] {
+      pocket.status is :new and pocket.number == kept.last_number + i + 1
+    }
+}
+
 // Each copy of each item has one pocket or is left over, and none is both.
 pub spec fn Plan.accounts_for_every_item(self, job: Job) -> Bool {
   every index, item in job.items {
-    @pockets.count(pocket => pocket.item == index) + count_left_over(@left_over, index)
+    @pockets.count(pocket => pocket.holds(index)) + count_left_over(@left_over, index)
       == item.quantity
   }
 }
@@ -52,13 +84,15 @@ pub spec fn gives_true_reasons(left_over: [LeftOver], job: Job, stencils: [List<
   }
 }
 
-// A drawer is left empty only if each item that it suits has all its pockets in earlier drawers.
+// A drawer is left empty only if each item that it suits has all its new pockets in earlier
+// drawers.
 pub spec fn Plan.passes_no_empty_drawer(self, job: Job, stencils: [List<Stencil>]) -> Bool {
   every item in 0..job.items.size {
     every drawer in 0..job.drawers.size {
       if is_free_for(item, drawer, job, stencils, @pockets) {
-        count_left_over(@left_over, item) == 0
-          and every pocket in @pockets { pocket.item != item or pocket.drawer < drawer }
+        count_left_over(@left_over, item) == 0 and every pocket in @pockets {
+          pocket.item != item or pocket.status is not :new or pocket.drawer < drawer
+        }
       }
     }
   }

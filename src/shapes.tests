@@ -116,6 +116,7 @@ pub fn sample_plan() -> Plan {
         item: kind,
         drawer: in_drawer,
         layers,
+        status: :new,
         shape: sound_shape().map(p => p.plus(at(x, 10))),
       }
     }),

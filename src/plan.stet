@@ -20,7 +20,12 @@ pub data Pocket {
 pub type Status = kept | plugged | new
 
 // What's already cut. There's nothing, unless a run keeps an earlier one's liners.
-pub data Kept { pockets: List<Pocket> = [], last_number: Int = 0 }
+pub data Kept {
+  pockets: List<Pocket> = [],
+  last_number: Int = 0,
+  drawers: List<Size> = [],  // those of the job's whose liners are cut, even with no pockets
+  dropped: List<Text> = [],  // the names of the cut ones that the job no longer has
+}
 
 pub data LeftOver { item: Size, count: Quantity, reason: Reason }
 

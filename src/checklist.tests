@@ -7,7 +7,7 @@ fn numbered(numbers: [Int]) -> Plan {
 }
 
 test "a gap in an item's numbers starts another line" {
-  expect report(sample_job(), numbered([2, 9, 10, 12])) == """
+  expect report(sample_job(), Kept {}, numbered([2, 9, 10, 12])) == """
     Drawer 1: Knives & forks (3 items in 200 × 100 mm)
           2  1 × Knife (1 layer, 10 mm)
           9  1 × Knife (1 layer, 10 mm)
@@ -15,6 +15,26 @@ test "a gap in an item's numbers starts another line" {
     Drawer 2: Side (1 item in 70 × 60 mm)
          12  1 × Scoop <8> (1 layer, 40 mm)
     Nothing is left over.
+
+    """
+}
+
+test "another ending starts another line, and plugged pockets aren't counted" {
+  var plan = sample_plan()
+  plan.pockets[0].status = :kept
+  plan.pockets[2].status = :plugged
+  kept = Kept { is_from_record: true, dropped: ["Old", "Deep"] }
+  expect report(sample_job(), kept, plan) == """
+    Drawer 1: Knives & forks (2 items in 200 × 100 mm)
+          1  1 × Knife (1 layer, 10 mm)
+          2  1 × Knife (1 layer, 10 mm): new
+          3  1 × Scoop <8> (2 layers, 30 mm): plugged
+    Drawer 2: Side (1 item in 70 × 60 mm)
+          4  1 × Scoop <8> (1 layer, 40 mm): new
+    Dropped: Old
+    Dropped: Deep
+    Left over:
+      3 × Scoop <8>: no room left
 
     """
 }

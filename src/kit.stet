@@ -32,6 +32,7 @@ pub fn carry_over(job: Job, earlier: Record) -> Kit {
   Kit {
     job: whole,
     kept: Kept {
+      is_from_record: true,
       pockets: hand_out(staying, earlier.job, whole),
       last_number: earlier.last_number,
       drawers: earlier.job.drawers.filter_map(was => find_drawer(job, was.name)),

@@ -8,7 +8,7 @@ import ./job { Job }
 import ./job_file
 import ./nest
 import ./picture
-import ./plan { Plan, are_numbered, keep_walls }
+import ./plan { Kept, Plan, are_numbered, keep_walls }
 import ./record
 import ./sheet
 
@@ -30,7 +30,7 @@ claim before nest.nest(job) {
   any job_file.read(_) returned given { given == job }
 }
 
-claim before checklist.report(job, plan) {
+claim before checklist.report(job, _, plan) {
   any nest.nest(nested) returned made { nested == job and made == plan }
 }
 
@@ -55,7 +55,7 @@ fn main() -> u8 {
   plan = nest.nest(job)
   {
     folder.replace_outputs(options.out.path(), outputs(job, plan), options.job.path())
-    io.with_stdout(add => add(checklist.report(job, plan)))
+    io.with_stdout(add => add(checklist.report(job, Kept {}, plan)))
   } catch e {
     return complain(exit_not_saved, match e {
       folder.JobInTheWay(file) =>

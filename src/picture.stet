@@ -25,7 +25,7 @@ pub fn draw(job: Job, plan: Plan, drawer_index: Size) -> Text {
   proved require are_numbered(plan.pockets, plan.last_number)
 
   drawer = job.drawers[drawer_index]
-  entries = checklist.entries(plan, drawer_index)
+  entries = checklist.entries(plan, drawer_index, marks_new: false)
   title = checklist.title(job, drawer_index)
 
   // Text grows with the drawer, so that it can be read when the picture is shrunk to fit paper.

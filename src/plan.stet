@@ -21,6 +21,7 @@ pub type Status = kept | plugged | new
 
 // What's already cut. There's nothing, unless a run keeps an earlier one's liners.
 pub data Kept {
+  is_from_record: Bool = false,
   pockets: List<Pocket> = [],
   last_number: Int = 0,
   drawers: List<Size> = [],  // those of the job's whose liners are cut, even with no pockets

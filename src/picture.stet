@@ -1,5 +1,5 @@
 // Draws the checking picture for one drawer: the liner with every item in its numbered pocket, and
-// a list to tick off below it.
+// a list to tick off below it. A plugged pocket has nothing to check, so it's crossed out.
 import markup
 import ./checklist { Entry }
 import ./geometry { Bounds, Point, Segment, millimetre, mm }
@@ -34,7 +34,7 @@ pub fn draw(job: Job, plan: Plan, drawer_index: Size) -> Text {
   page.write(Point(0, -3 * em), :title, title)
   page.write(Point(0, -em * 13 / 10), :body, checklist.summary(job, plan, drawer_index))
   page.add_liner(drawer, entries, job.margins.finger)
-  page.add_checklist(job, entries)
+  page.add_checklist(job, entries.filter(entry => entry.ending is not :plugged))
   page.add_left_over(checklist.left_over_lines(job, plan))
 
   view = Bounds {
@@ -54,16 +54,22 @@ fn Page.add_liner(edit self, drawer: Drawer, entries: [Entry], finger: Int) {
   @elements.push("""
     <rect width="{mm(drawer.width)}" height="{mm(drawer.length)}" fill="#2a3139"/>
     """)
-  shapes = entries.flat_map(entry => entry.pockets.map(pocket => pocket.shape))
-  for shape in shapes { @elements.push(filled_pocket(shape)) }
-  for edge in shapes.flat_map(shape => shape.sharp) { @elements.push(sharp_line(edge)) }
+  pockets = entries.flat_map(entry => entry.pockets)
+
+  // A cross may span a hollow that another pocket lies in, so it's drawn first.
+  for pocket in pockets {
+    if pocket.status is :plugged { @elements.push(plugged_pocket(pocket.shape)) }
+  }
+
+  filled = pockets.filter(pocket => pocket.status is not :plugged).map(pocket => pocket.shape)
+  for shape in filled { @elements.push(filled_pocket(shape)) }
+  for edge in filled.flat_map(shape => shape.sharp) { @elements.push(sharp_line(edge)) }
 
   // Numbers come last, so that no pocket is drawn over one.
-  for entry in entries {
-    for pocket in entry.pockets {
-      radius = badge_radius(pocket.shape.notch, shapes, finger)
-      @elements.push(badge(pocket.shape.notch, radius, pocket.number))
-    }
+  shapes = pockets.map(pocket => pocket.shape)
+  for pocket in pockets {
+    radius = badge_radius(pocket.shape.notch, shapes, finger)
+    @elements.push(badge(pocket.shape.notch, radius, pocket.number))
   }
 }
 
@@ -72,6 +78,15 @@ fn filled_pocket(shape: Stencil) -> Html {
     <polygon fill="#ffc21a" points="{svg.points(shape.cut)}"/>
     <polygon fill="#dde3e9" stroke="#6b7682" stroke-width="0.3" points="{svg.points(shape.outline)}"/>
     <circle cx="{mm(shape.balance.x)}" cy="{mm(shape.balance.y)}" r="1.2" fill="#6b7682"/>
+    """
+}
+
+fn plugged_pocket(shape: Stencil) -> Html {
+  [a, b, c, d] = shape.box_corners().map(corner => "{mm(corner.x)},{mm(corner.y)}")
+    else panic("a box has four corners")
+  """
+    <polygon fill="#59636e" points="{svg.points(shape.cut)}"/>
+    <path d="M {a} L {c} M {b} L {d}" fill="none" stroke="#dde3e9" stroke-width="1.5" stroke-linecap="round"/>
     """
 }
 

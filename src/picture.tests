@@ -39,6 +39,27 @@ test "a sharp edge is red on its drawer's picture, over the pockets, and isn't o
   expect sheet.draw(sample_job(), marked, 0, 0) == sheet.draw(sample_job(), sample_plan(), 0, 0)
 }
 
+test "a plugged pocket is crossed out, with its number but no item, sharp edge or tick box" {
+  var changed = Plan { ..sample_plan(), left_over: [] }
+  changed.pockets[1].status = :plugged
+  changed.pockets[1].shape.sharp = [line(72, 12, 118, 12)]
+  drawing = draw(sample_job(), changed, 0)
+  expect texts(drawing)
+    == "Drawer 1: Knives &amp; forks|2 items in 200 × 100 mm|1|2|3"
+      + "|1|1 × Knife|1 layer, 10 mm|3|1 × Scoop &lt;8&gt;|2 layers, 30 mm"
+  expect drawing.contains(svg.points(changed.pockets[1].shape.cut))
+  expect not drawing.contains(svg.points(changed.pockets[1].shape.outline))
+  expect drawing.count("<path") == 1 and drawing.contains(`d="M 72,12 L 118,30 M 118,12 L 72,30"`)
+  expect not drawing.contains("<line")
+  expect drawing.count(`fill="none" stroke="#1d232a"`) == 2
+}
+
+test "a picture doesn't tell new pockets from kept ones" {
+  var changed = sample_plan()
+  changed.pockets[0].status = :kept
+  expect draw(sample_job(), changed, 0) == draw(sample_job(), sample_plan(), 0)
+}
+
 fn length_in(tag: Str, attribute: Str) -> F64 {
   rest = tag.cut_text(" {attribute}=\"").1 else panic("it has that attribute")
   (1000.0 * (rest.cut('"').0.to_float() else panic("it's a number"))).round()

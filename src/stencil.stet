@@ -76,6 +76,16 @@ pub fn Stencil.map(self, move: fn(Point) -> Point) -> Stencil {
 
 pub fn Stencil.turned(self, degrees: Int) -> Stencil { @map(point => point.turned(degrees)) }
 
+// Returns the corners of the box around the outline, in order, at whatever slant that lies.
+pub fn Stencil.box_corners(self) -> List<Point> {
+  degrees = Lie.tidy.degrees_for(@outline)
+  Bounds { left, top, right, bottom } =
+    @outline.map(corner => corner.turned_finely(degrees)).bounds()
+  [Point(left, top), Point(right, top), Point(right, bottom), Point(left, bottom)].map(
+    corner => corner.turned_finely(-degrees)
+  )
+}
+
 // Whether one of the stencils has a cut that goes in a box of this size, at some whole degree.
 pub spec fn can_turn_to_fit(stencils: [Stencil], width: Int, length: Int) -> Bool {
   opaque

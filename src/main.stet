@@ -1,4 +1,4 @@
-// foam JOB FOLDER
+// foam JOB FOLDER [--keep OLD]
 import cli
 import io
 import system
@@ -6,6 +6,7 @@ import ./checklist
 import ./folder { Output }
 import ./job { Job }
 import ./job_file
+import ./kit { Kit }
 import ./nest
 import ./picture
 import ./plan { Kept, Plan, are_numbered, keep_walls }
@@ -14,30 +15,38 @@ import ./sheet
 
 // Nests utensils into foam drawer liners, and saves cutting sheets and checking pictures.
 data Options {
-  job: cli.File,  // a JSON file of drawers and items
-  out: cli.File,  // where to save the SVG files and the record, in place of an earlier run's
+  job: cli.File,    // a JSON file of drawers and items
+  out: cli.File,    // where to save the SVG files and the record, in place of an earlier run's
+  keep: cli.File?,  // an earlier run's folder, whose liners are already cut
 }
 
-Options is cli.Cli { job as "JOB", out as "FOLDER" }
+Options is cli.Cli { job as "JOB", out as "FOLDER", keep as "--keep OLD" }
+
+data SameFolder {}
 
 const exit_left_over = 1
 const exit_bad_job = 2
 const exit_not_saved = 3
 
 // What's saved and what's listed are the plan that `nest` made and checked, for the job that was
-// read.
-claim before nest.nest(job) {
-  any job_file.read(_) returned given { given == job }
+// read and the liners that it keeps.
+claim before nest.nest(job, kept) {
+  any job_file.read(_) returned given {
+    any kit_for(asked, _, _) returned found {
+      asked == given and found.job == job and found.kept == kept
+    }
+  }
 }
 
-claim before checklist.report(job, _, plan) {
-  any nest.nest(nested) returned made { nested == job and made == plan }
+claim before checklist.report(job, kept, plan) {
+  any nest.nest(nested, around) returned made { nested == job and around == kept and made == plan }
 }
 
 claim before folder.replace_outputs(_, saved, _) {
-  any nest.nest(job) returned plan { saved == outputs(job, plan) }
+  any nest.nest(job, _) returned plan { saved == outputs(job, plan) }
 }
 
+claim before folder.replace_outputs(out, _, _) { kit_for(_, _, out) returned _ }
 claim before folder.replace_outputs(_, _, spared) { io.read_text(spared, _) returned _ }
 claim never uses files except [files.read, folder.replace_outputs]
 
@@ -45,17 +54,25 @@ fn main() -> u8 {
   // These two codes say that the outputs are saved, and whether anything is left over.
   claim if result == 0 or result == exit_left_over {
     folder.replace_outputs returned _
-      and any nest.nest(_) returned plan { plan.left_over.is_empty() == (result == 0) }
+      and any nest.nest(_, _) returned plan { plan.left_over.is_empty() == (result == 0) }
   }
 
   options = cli.read<Options>("foam") catch e { return cli.report(e) }
   source = io.read_text(options.job.path()) catch e { return complain(exit_bad_job, "{e}") }
-  job = job_file.read(source) catch e { return complain(exit_bad_job, e.reason) }
+  given = job_file.read(source) catch e { return complain(exit_bad_job, e.reason) }
+  Kit { job, kept } = kit_for(given, options.keep?.path(), options.out.path()) catch e {
+    return complain(exit_bad_job, match e {
+      SameFolder(_) => "the folder to keep is the one to save in, so choose another for this run"
+      io.Error(error) => "the record can't be read: {error}"
+      record.BadRecord(bad) => "the record is damaged: {bad.reason}"
+      kit.Mismatch(mismatch) => mismatch.reason
+    })
+  }
 
-  plan = nest.nest(job)
+  plan = nest.nest(job, kept)
   {
     folder.replace_outputs(options.out.path(), outputs(job, plan), options.job.path())
-    io.with_stdout(add => add(checklist.report(job, Kept {}, plan)))
+    io.with_stdout(add => add(checklist.report(job, kept, plan)))
   } catch e {
     return complain(exit_not_saved, match e {
       folder.JobInTheWay(file) =>
@@ -65,6 +82,20 @@ fn main() -> u8 {
   }
 
   if plan.left_over.is_empty() { 0 } else { exit_left_over }
+}
+
+fn kit_for(job: Job, keep: Path?, out: Path) -> Kit {
+  claim if succeeds { result.is_for(job) and result.kept.is_sound_for(result.job) }
+  claim if succeeds and keep is none { result == Kit { job, kept: Kept {} } }
+  claim if succeeds and keep is some(old_folder) {
+    io.is_same_file(old_folder, out) returned false
+      and any record.read(_) returned earlier { kit.carry_over(job, earlier) returned result }
+  }
+
+  old_folder = keep else return Kit { job, kept: Kept {} }
+  source = io.read("{old_folder}/{folder.record_name}")
+  if io.is_same_file(old_folder, out) { fail SameFolder {} }
+  kit.carry_over(job, record.read(source))
 }
 
 // The record comes last, so that there's none for a set of drawings that was never finished.

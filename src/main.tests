@@ -136,14 +136,14 @@ test "a job that has an output's name isn't replaced by that output" with scenar
 
 const top = `{"name": "Top", "width": 400, "length": 200, "layers": [10, 10]}`
 
-fn run_job(drawers: [Str], items: [Str]) -> CommandResult {
+fn run_job(drawers: [Str], items: [Str], arguments: Str = "out") -> CommandResult {
   write_file(
     "job",
     """
       \{"drawers": [{drawers.join(", ")}], "items": [{items.join(", ")}]}
       """,
   )
-  run_command("job out")
+  run_command("job {arguments}")
 }
 
 test "knives with marked edges get their pockets" with scenarios {
@@ -262,5 +262,129 @@ test "a notch moves only to a safe place, and a left-over's reason allows for th
 
       """
     expect run_job([narrow(200)], scrapers) == CommandResult { exit_code: 1, stdout }
+  })
+}
+
+const cut_top = `{"name": "Top", "width": 400, "length": 300, "layers": [10, 10]}`
+const deep = `{"name": "Deep", "width": 150, "length": 130, "layers": [20, 20]}`
+const spare = `{"name": "Spare", "width": 300, "length": 200, "layers": [40]}`
+const steel = `{"name": "Steel", "thickness": 18, "outline": "M 0,0 H 300 V 25 H 0 Z"}`
+const small_tin = `{"name": "Tin", "thickness": 30, "outline": "M 0,0 H 100 V 80 H 0 Z"}`
+const peeler = `{"name": "Peeler", "thickness": 8, "outline": "M 0,0 H 120 V 20 H 0 Z"}`
+const mould = `{"name": "Mould", "thickness": 30, "outline": "M 0,0 H 90 V 80 H 0 Z"}`
+
+fn knives(quantity: Int) -> Text {
+  """
+    \{"name": "Knife", "quantity": {quantity}, "thickness": 14,
+     "outline": "M 0,0 H 180 V 20 H 0 Z", "sharp": "M 80,20 H 180"}
+    """
+}
+
+fn cut_first_kit() -> CommandResult { run_job([cut_top, deep], [knives(3), small_tin], "first") }
+
+test "a kit is changed four times, and each change keeps the one before" with scenarios {
+  with_tool(() => {
+    expect cut_first_kit() == CommandResult {
+      stdout: """
+        Drawer 1: Top (3 items in 400 × 300 mm)
+            1-3  3 × Knife (2 layers, 20 mm)
+        Drawer 2: Deep (1 item in 150 × 130 mm)
+              4  1 × Tin (2 layers, 40 mm)
+        Nothing is left over.
+
+        """,
+    }
+
+    expect run_job([cut_top, deep], [steel, knives(4), small_tin], "second --keep first")
+      == CommandResult {
+        stdout: """
+          Drawer 1: Top (5 items in 400 × 300 mm)
+              1-3  3 × Knife (2 layers, 20 mm)
+                5  1 × Steel (2 layers, 20 mm): new
+                6  1 × Knife (2 layers, 20 mm): new
+          Drawer 2: Deep (1 item in 150 × 130 mm)
+                4  1 × Tin (2 layers, 40 mm)
+          Nothing is left over.
+
+          """,
+      }
+
+    expect run_job([cut_top, deep], [knives(2), peeler, mould], "third --keep second")
+      == CommandResult {
+        exit_code: 1,
+        stdout: """
+          Drawer 1: Top (3 items in 400 × 300 mm)
+              1-2  2 × Knife (2 layers, 20 mm)
+                3  1 × Knife (2 layers, 20 mm): plugged
+                5  1 × Steel (2 layers, 20 mm): plugged
+                6  1 × Knife (2 layers, 20 mm): plugged
+                7  1 × Peeler (1 layer, 10 mm): new
+          Drawer 2: Deep (0 items in 150 × 130 mm)
+                4  1 × Tin (2 layers, 40 mm): plugged
+          Left over:
+            1 × Mould: no room left
+
+          """,
+      }
+
+    expect run_job([spare, cut_top], [small_tin, peeler, knives(3)], "fourth --keep third")
+      == CommandResult {
+        stdout: """
+          Drawer 1: Spare (1 item in 300 × 200 mm)
+                8  1 × Tin (1 layer, 40 mm): new
+          Drawer 2: Top (4 items in 400 × 300 mm)
+              1-3  3 × Knife (2 layers, 20 mm)
+                5  1 × Steel (2 layers, 20 mm): plugged
+                6  1 × Knife (2 layers, 20 mm): plugged
+                7  1 × Peeler (1 layer, 10 mm)
+          Dropped: Deep
+          Nothing is left over.
+
+          """,
+      }
+
+    expect run_job([cut_top], [steel, knives(5), peeler], "fifth --keep fourth") == CommandResult {
+      stdout: """
+        Drawer 1: Top (7 items in 400 × 300 mm)
+            1-3  3 × Knife (2 layers, 20 mm)
+              5  1 × Steel (2 layers, 20 mm)
+              6  1 × Knife (2 layers, 20 mm)
+              7  1 × Peeler (1 layer, 10 mm)
+              9  1 × Knife (2 layers, 20 mm): new
+        Dropped: Spare
+        Nothing is left over.
+
+        """,
+    }
+  })
+}
+
+test "a mistake with --keep exits with 2, names its cause, and saves nothing" with scenarios {
+  with_tool(() => {
+    _ = cut_first_kit()
+    before = read_file("first/cut-record.json") else panic("it was saved")
+    write_file("edited/cut-record.json", before.replace(`"number":2`, `"number":1`))
+    write_file("short/cut-record.json", before[..100])
+    (thicker, deeper) = (knives(3).replace("14", "15"), deep.replace("20]", "20, 10]"))
+    for (drawer, knife, arguments, cause) in [
+      (Text(deep), thicker, "out --keep first", "Knife: the thickness has changed"),
+      (deeper, knives(3), "out --keep first", "Deep: the layers have changed"),
+      (Text(deep), knives(4), "./first --keep first", "the folder to keep is the one to save in"),
+      (Text(deep), knives(3), "out --keep nowhere", "the record can't be read"),
+      (Text(deep), knives(3), "out --keep short", "the record is damaged"),
+      (
+        Text(deep),
+        knives(3),
+        "out --keep edited",
+        "the record is damaged: pocket 1, for Knife in Top",
+      ),
+    ] {
+      result = run_job([cut_top, drawer], [knife, small_tin], arguments)
+      expect (result.exit_code, result.stdout) == (2, "")
+      expect result.stderr.starts_with("foam: {cause}")
+      expect read_file("out/drawer-1-layer-1.svg") is none
+        and read_file("out/cut-record.json") is none
+      expect read_file("first/cut-record.json") == before
+    }
   })
 }

@@ -24,7 +24,7 @@ pub fn write(job: Job, plan: Plan) -> Text {
 }
 
 // Anyone can edit the file, so its pockets are measured as a new plan's are.
-pub fn read(source: Str) -> Record {
+pub fn read(source: [u8]) -> Record {
   claim if succeeds { json.means_as_saved(source, result) }
   claim if succeeds { are_numbered(result.pockets, result.last_number) }
   claim if succeeds {

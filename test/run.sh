@@ -40,6 +40,30 @@ ln -s sheets/new/drawer-9-check.svg linked.json
 expect_exit 3 "$PROGRAM" linked.json sheets/new
 cmp job.json linked.json
 
+# The folder that's kept is never saved in, under any name, and only its record is needed.
+expect_exit 1 "$PROGRAM" job.json old
+rm old/*.svg
+ln -s old alias
+for name in old old/ ./old old/. sheets/../old alias "$PWD/old"; do
+  expect_exit 2 "$PROGRAM" job.json "$name" --keep old
+  expect_text err 'the folder to keep'
+  expect_exit 2 "$PROGRAM" job.json old --keep "$name"
+  expect_text err 'the folder to keep'
+done
+expect_exit 1 "$PROGRAM" --keep alias job.json changed
+expect_exit 3 "$PROGRAM" job.json job.json/inside --keep old
+expect_exit 3 "$PROGRAM" job.json nowhere/../old --keep old
+test "$(ls old)" = cut-record.json
+for name in nowhere job.json sheets; do
+  expect_exit 2 "$PROGRAM" job.json unsaved --keep "$name"
+  expect_text err 'the record'
+  test ! -e unsaved
+done
+
+# Either folder may be inside the other.
+expect_exit 1 "$PROGRAM" job.json old/next --keep old
+expect_exit 1 "$PROGRAM" job.json old --keep old/next
+
 expect_exit 2 "$PROGRAM" missing sheets
 expect_text err 'no such file or folder'
 

@@ -11,6 +11,11 @@ pub data JobInTheWay { name: Text }
 pub const record_name = "cut-record.json"
 
 pub fn sheet_name(drawer: Size, layer: Size) -> Text { "drawer-{drawer + 1}-layer-{layer + 1}.svg" }
+
+pub fn new_sheet_name(drawer: Size, layer: Size) -> Text {
+  "drawer-{drawer + 1}-layer-{layer + 1}-new.svg"
+}
+
 pub fn picture_name(drawer: Size) -> Text { "drawer-{drawer + 1}-check.svg" }
 
 pub fn replace_outputs(path: Path, outputs: [Output], job_file: Path) {
@@ -75,7 +80,8 @@ fn is_output_name(name: Str) -> Bool {
   stem = name.strip_suffix(".svg") else return false
   match stem.split('-').list() {
     ["drawer", drawer, "check"] => is_number(drawer)
-    ["drawer", drawer, "layer", layer] => is_number(drawer) and is_number(layer)
+    ["drawer", drawer, "layer", layer] | ["drawer", drawer, "layer", layer, "new"] =>
+      is_number(drawer) and is_number(layer)
     else => false
   }
 }
@@ -83,9 +89,15 @@ fn is_output_name(name: Str) -> Bool {
 fn is_number(text: Str) -> Bool { text.to_u64() is not none and not text.starts_with("0") }
 
 expect is_output_name(sheet_name(0, 11)) and is_output_name(picture_name(9))
+expect is_output_name(new_sheet_name(0, 11))
 
 test "a name that a run wouldn't write isn't an output's" {
-  name =
-    each("drawer-1-layer-1-old.svg", "drawer-a-check.svg", "drawer-01-check.svg", "drawer-1-check")
+  name = each(
+    "drawer-1-layer-1-old.svg",
+    "drawer-1-check-new.svg",
+    "drawer-a-check.svg",
+    "drawer-01-check.svg",
+    "drawer-1-check",
+  )
   expect not is_output_name(name)
 }

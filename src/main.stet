@@ -43,7 +43,7 @@ claim before checklist.report(job, kept, plan) {
 }
 
 claim before folder.replace_outputs(_, saved, _) {
-  any nest.nest(job, _) returned plan { saved == outputs(job, plan) }
+  any nest.nest(job, kept) returned plan { saved == outputs(job, kept, plan) }
 }
 
 claim before folder.replace_outputs(out, _, _) { kit_for(_, _, out) returned _ }
@@ -71,7 +71,7 @@ fn main() -> u8 {
 
   plan = nest.nest(job, kept)
   {
-    folder.replace_outputs(options.out.path(), outputs(job, plan), options.job.path())
+    folder.replace_outputs(options.out.path(), outputs(job, kept, plan), options.job.path())
     io.with_stdout(add => add(checklist.report(job, kept, plan)))
   } catch e {
     return complain(exit_not_saved, match e {
@@ -99,12 +99,14 @@ fn kit_for(job: Job, keep: Path?, out: Path) -> Kit {
 }
 
 // The record comes last, so that there's none for a set of drawings that was never finished.
-fn outputs(job: Job, plan: Plan) -> List<Output> {
+fn outputs(job: Job, kept: Kept, plan: Plan) -> List<Output> {
   proved require are_numbered(plan.pockets, plan.last_number)
   proved require keep_walls(plan.pockets, job.margins.wall)
   proved require every pocket in plan.pockets { pocket.has_fewest_layers(job) }
 
-  drawings(job, plan) + [Output { name: folder.record_name, text: record.write(job, plan) }]
+  drawings(job, plan)
+    + new_sheets(job, kept, plan)
+    + [Output { name: folder.record_name, text: record.write(job, plan) }]
 }
 
 fn drawings(job: Job, plan: Plan) -> List<Output> {
@@ -146,6 +148,21 @@ fn drawings(job: Job, plan: Plan) -> List<Output> {
     }
 
     all.push(Output { name: folder.picture_name(index), text: picture.draw(job, plan, index) })
+  }
+
+  all
+}
+
+fn new_sheets(job: Job, kept: Kept, plan: Plan) -> List<Output> {
+  proved require keep_walls(plan.pockets, job.margins.wall)
+  proved require every pocket in plan.pockets { pocket.has_fewest_layers(job) }
+
+  var all = List<Output>()
+  for index in kept.drawers {
+    for layer in 0..job.drawers[index].layers.size {
+      text = sheet.draw_new(job, plan, index, layer) else continue
+      all.push(Output { name: folder.new_sheet_name(index, layer), text })
+    }
   }
 
   all

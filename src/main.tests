@@ -388,3 +388,29 @@ test "a mistake with --keep exits with 2, names its cause, and saves nothing" wi
     }
   })
 }
+
+fn cuts_in(path: Str) -> List<Text> {
+  svg = read_file(path) else return []
+  svg.lines().filter(line => line.starts_with("<polygon")).map(line => Text(line))
+}
+
+test "only a kept layer that gains a cut gets a sheet of new ones, until a later run"
+    with scenarios {
+  with_tool(() => {
+    _ = cut_first_kit()
+    _ = run_job([deep, spare, cut_top], [knives(2), small_tin, mould], "second --keep first")
+    _ = run_job([cut_top, deep], [knives(2), small_tin, peeler], "out --keep second")
+    for name in ["1-layer-1", "1-layer-2", "2-layer-1", "2-layer-2", "3-layer-1", "3-layer-2"] {
+      expect read_file("second/drawer-{name}-new.svg") is none
+      expect (read_file("out/drawer-{name}-new.svg") is not none) == (name == "1-layer-1")
+    }
+
+    (before, added) =
+      (cuts_in("first/drawer-1-layer-1.svg"), cuts_in("out/drawer-1-layer-1-new.svg"))
+    expect (before.size, added.size) == (3, 1)
+    expect cuts_in("out/drawer-1-layer-1.svg") == before + added
+
+    _ = run_command("job out")
+    expect read_file("out/drawer-1-layer-1-new.svg") is none
+  })
+}

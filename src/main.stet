@@ -61,12 +61,12 @@ fn main() -> u8 {
   source = io.read_text(options.job.path()) catch e { return complain(exit_bad_job, "{e}") }
   given = job_file.read(source) catch e { return complain(exit_bad_job, e.reason) }
   Kit { job, kept } = kit_for(given, options.keep?.path(), options.out.path()) catch e {
-    return complain(exit_bad_job, match e {
-      SameFolder(_) => "the folder to keep is the one to save in, so choose another for this run"
-      io.Error(error) => "the record can't be read: {error}"
-      record.BadRecord(bad) => "the record is damaged: {bad.reason}"
-      kit.Mismatch(mismatch) => mismatch.reason
-    })
+    return match e {
+      SameFolder(_) => complain(exit_bad_job, "the folder to keep is also the one to save in")
+      record.BadRecord(bad) => complain(exit_bad_job, "the record can't be used: {bad.reason}")
+      kit.Mismatch(mismatch) => complain(exit_bad_job, mismatch.reason)
+      io.Error(error) => complain(exit_not_saved, "nothing was saved: {error}")
+    }
   }
 
   plan = nest.nest(job, kept)
@@ -93,7 +93,10 @@ fn kit_for(job: Job, keep: Path?, out: Path) -> Kit {
   }
 
   old_folder = keep else return Kit { job, kept: Kept {} }
-  source = io.read("{old_folder}/{folder.record_name}")
+  source = io.read("{old_folder}/{folder.record_name}") catch e {
+    fail record.BadRecord { reason: "{e}" }
+  }
+
   if io.is_same_file(old_folder, out) { fail SameFolder {} }
   kit.carry_over(job, record.read(source))
 }

@@ -369,14 +369,24 @@ test "a mistake with --keep exits with 2, names its cause, and saves nothing" wi
     for (drawer, knife, arguments, cause) in [
       (Text(deep), thicker, "out --keep first", "Knife: the thickness has changed"),
       (deeper, knives(3), "out --keep first", "Deep: the layers have changed"),
-      (Text(deep), knives(4), "./first --keep first", "the folder to keep is the one to save in"),
-      (Text(deep), knives(3), "out --keep nowhere", "the record can't be read"),
-      (Text(deep), knives(3), "out --keep short", "the record is damaged"),
+      (
+        Text(deep),
+        knives(4),
+        "./first --keep first",
+        "the folder to keep is also the one to save in",
+      ),
+      (
+        Text(deep),
+        knives(3),
+        "out --keep nowhere",
+        `the record can't be used: "nowhere/cut-record.json": no such file`,
+      ),
+      (Text(deep), knives(3), "out --keep short", "the record can't be used"),
       (
         Text(deep),
         knives(3),
         "out --keep edited",
-        "the record is damaged: pocket 1, for Knife in Top",
+        "the record can't be used: pocket 1, for Knife in Top",
       ),
     ] {
       result = run_job([cut_top, drawer], [knife, small_tin], arguments)

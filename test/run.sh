@@ -53,6 +53,8 @@ done
 expect_exit 1 "$PROGRAM" --keep alias job.json changed
 expect_exit 3 "$PROGRAM" job.json job.json/inside --keep old
 expect_exit 3 "$PROGRAM" job.json nowhere/../old --keep old
+ln -s loop loop
+expect_exit 3 "$PROGRAM" job.json loop --keep old
 test "$(ls old)" = cut-record.json
 for name in nowhere job.json sheets; do
   expect_exit 2 "$PROGRAM" job.json unsaved --keep "$name"

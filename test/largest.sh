@@ -17,6 +17,15 @@ END
   pockets=$(grep -c '<polygon' sheets/drawer-1-layer-1.svg)
   grep -qF "  $((1000000 - pockets)) × Door: no room left" out
   grep -qF '  1 × Wing: too large' out
+
+  # With the doors plugged, there's no room for another kind.
+  sed 's/Door/Hatch/' job.json > changed.json
+  code=0
+  "$PROGRAM" changed.json changed --keep sheets > out || code=$?
+  test "$code" = 1
+  grep -qF " $pockets × Door (1 layer, 10000 mm): plugged" out
+  grep -qF '  1000000 × Hatch: no room left' out
+  cmp sheets/drawer-1-layer-1.svg changed/drawer-1-layer-1.svg
 done
 
 # The largest item whose notch has to move, with sharp edges that leave it just one end.
@@ -29,3 +38,7 @@ code=0
 "$PROGRAM" job.json sheets > out || code=$?
 test "$code" = 1
 grep -qF '  1 × Blade: no room left' out
+code=0
+"$PROGRAM" job.json changed --keep sheets > out || code=$?
+test "$code" = 1
+cmp sheets/drawer-1-check.svg changed/drawer-1-check.svg

@@ -20,9 +20,7 @@ pub fn carry_over(job: Job, earlier: Record) -> Kit {
   check_names(job, "the job")
   check_names(earlier.job, "the record")
   check_margins(job.margins, earlier.job.margins)
-  for was in earlier.job.drawers {
-    if find_drawer(job, was.name) is some(index) { check_drawer(job.drawers[index], was) }
-  }
+  check_drawers(job, earlier.job)
 
   staying = earlier.pockets.filter(pocket => {
     find_drawer(job, earlier.job.drawers[pocket.drawer].name) is not none
@@ -116,8 +114,19 @@ fn retired_items(job: Job, old_job: Job, staying: [Pocket]) -> List<Item> {
 
 // Gives each pocket to a copy of its item, or else plugs it.
 fn hand_out(staying: [Pocket], old_job: Job, job: Job) -> List<Pocket> {
+  proved require have_same_drawers(job, old_job)
+  claim if succeeds { are_same_pockets(result, job, staying, old_job) }
+  claim if succeeds { plugs_just_the_spares(result, job) }
+  claim if succeeds {
+    every pocket in result { pocket.status is not :new }
+  }
+
   var pockets = List<Pocket>()
-  for pocket in staying {
+  for done, pocket in staying {
+    invariant are_same_pockets(pockets, job, staying[..done], old_job)
+    invariant plugs_just_the_spares(pockets, job)
+    invariant every other in pockets { other.status is not :new }
+
     (old_drawer, old_item) = (old_job.drawers[pocket.drawer], old_job.items[pocket.item])
     drawer = find_drawer(job, old_drawer.name) else panic("its drawer is staying")
     item = find_item(job, old_item.name) else panic("its item is named or retired")
@@ -165,6 +174,22 @@ fn check_margins(now: Margins, was: Margins) {
   }
 
   fail Mismatch { reason: "the {field} has changed from the {mm(length)} mm that was cut" }
+}
+
+fn check_drawers(job: Job, old_job: Job) {
+  claim if succeeds { have_same_drawers(job, old_job) }
+
+  for was in old_job.drawers {
+    for now in job.drawers {
+      if now.name == was.name { check_drawer(now, was) }
+    }
+  }
+}
+
+spec fn have_same_drawers(job: Job, old_job: Job) -> Bool {
+  every was in old_job.drawers {
+    every now in job.drawers { now.name != was.name or now == was }
+  }
 }
 
 fn check_drawer(now: Drawer, was: Drawer) {

@@ -159,10 +159,33 @@ fn drawings(job: Job, plan: Plan) -> List<Output> {
 fn new_sheets(job: Job, kept: Kept, plan: Plan) -> List<Output> {
   proved require keep_walls(plan.pockets, job.margins.wall)
   proved require every pocket in plan.pockets { pocket.has_fewest_layers(job) }
+  claim every index in kept.drawers {
+    every layer in 0..job.drawers[index].layers.size {
+      if sheet.draw_new(job, plan, index, layer) is some(text) {
+        includes(result, folder.new_sheet_name(index, layer), text)
+      }
+    }
+  }
 
   var all = List<Output>()
-  for index in kept.drawers {
+  for done, index in kept.drawers {
+    invariant every i in kept.drawers[..done] {
+      i < job.drawers.size and every j in 0..job.drawers[i].layers.size {
+        if sheet.draw_new(job, plan, i, j) is some(text) {
+          includes(all, folder.new_sheet_name(i, j), text)
+        }
+      }
+    }
+
+    spec before = all
     for layer in 0..job.drawers[index].layers.size {
+      invariant all.size >= before.size and all[..before.size] == before
+      invariant every j in 0..layer {
+        if sheet.draw_new(job, plan, index, j) is some(text) {
+          includes(all, folder.new_sheet_name(index, j), text)
+        }
+      }
+
       text = sheet.draw_new(job, plan, index, layer) else continue
       all.push(Output { name: folder.new_sheet_name(index, layer), text })
     }

@@ -25,7 +25,10 @@ pub fn write(job: Job, plan: Plan) -> Text {
 
 // Anyone can edit the file, so its pockets are measured as a new plan's are.
 pub fn read(source: [u8]) -> Record {
-  claim if succeeds { json.means_as_saved(source, result) }
+  claim every written: Record {
+    if succeeds and json.spells(source, written) { result == written }
+  }
+
   claim if succeeds { are_numbered(result.pockets, result.last_number) }
   claim if succeeds {
     every pocket in result.pockets { pocket.has_fewest_layers(result.job) }

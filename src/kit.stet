@@ -16,6 +16,13 @@ pub fn carry_over(job: Job, earlier: Record) -> Kit {
   claim if succeeds { result.is_for(job) and result.kept.is_sound_for(result.job) }
   claim if succeeds { result.keeps_every_pocket_of(earlier) }
   claim if succeeds { plugs_just_the_spares(result.kept.pockets, result.job) }
+  claim if succeeds { wastes_no_pocket(result.kept.pockets, result.job) }
+  claim if succeeds { job.margins == earlier.job.margins }
+  claim if succeeds {
+    every index, drawer in job.drawers {
+      result.kept.drawers.has(index) == any was in earlier.job.drawers { was.name == drawer.name }
+    }
+  }
 
   check_names(job, "the job")
   check_names(earlier.job, "the record")
@@ -93,6 +100,15 @@ pub spec fn plugs_just_the_spares(pockets: [Pocket], job: Job) -> Bool {
   }
 }
 
+// No copy of an item is without a pocket while one of its own is plugged, and no pocket is left
+// open that would look like a missing item.
+pub spec fn wastes_no_pocket(pockets: [Pocket], job: Job) -> Bool {
+  every index, item in job.items {
+    pockets.count(pocket => pocket.holds(index))
+      == min(item.quantity, pockets.count(pocket => pocket.item == index))
+  }
+}
+
 fn find_drawer(job: Job, name: Str) -> Size? {
   job.drawers.find_where(drawer => drawer.name == name)
 }
@@ -116,7 +132,10 @@ fn retired_items(job: Job, old_job: Job, staying: [Pocket]) -> List<Item> {
 fn hand_out(staying: [Pocket], old_job: Job, job: Job) -> List<Pocket> {
   proved require have_same_drawers(job, old_job)
   claim if succeeds { are_same_pockets(result, job, staying, old_job) }
-  claim if succeeds { plugs_just_the_spares(result, job) }
+  claim if succeeds {
+    plugs_just_the_spares(result, job) and wastes_no_pocket(result, job)
+  }
+
   claim if succeeds {
     every pocket in result { pocket.status is not :new }
   }
@@ -124,7 +143,7 @@ fn hand_out(staying: [Pocket], old_job: Job, job: Job) -> List<Pocket> {
   var pockets = List<Pocket>()
   for done, pocket in staying {
     invariant are_same_pockets(pockets, job, staying[..done], old_job)
-    invariant plugs_just_the_spares(pockets, job)
+    invariant plugs_just_the_spares(pockets, job) and wastes_no_pocket(pockets, job)
     invariant every other in pockets { other.status is not :new }
 
     (old_drawer, old_item) = (old_job.drawers[pocket.drawer], old_job.items[pocket.item])
@@ -144,6 +163,12 @@ fn hand_out(staying: [Pocket], old_job: Job, job: Job) -> List<Pocket> {
 }
 
 fn check_names(job: Job, source: Str) {
+  claim if succeeds {
+    every i, drawer in job.drawers {
+      every j in 0..i { job.drawers[j].name != drawer.name }
+    }
+  }
+
   if find_repeat(job.drawers.map(drawer => drawer.name)) is some(name) {
     fail Mismatch { reason: "{name}: two drawers in {source} share this name" }
   }
@@ -154,6 +179,12 @@ fn check_names(job: Job, source: Str) {
 }
 
 fn find_repeat(names: [Text]) -> Text? {
+  claim if result is none {
+    every i, name in names {
+      every j in 0..i { names[j] != name }
+    }
+  }
+
   for index, name in names {
     if names[..index].has(name) { return name }
   }

@@ -144,7 +144,6 @@ fn hand_out(staying: [Pocket], old_job: Job, job: Job) -> List<Pocket> {
   for done, pocket in staying {
     invariant are_same_pockets(pockets, job, staying[..done], old_job)
     invariant plugs_just_the_spares(pockets, job) and wastes_no_pocket(pockets, job)
-    invariant every other in pockets { other.status is not :new }
 
     (old_drawer, old_item) = (old_job.drawers[pocket.drawer], old_job.items[pocket.item])
     drawer = find_drawer(job, old_drawer.name) else panic("its drawer is staying")

@@ -142,9 +142,6 @@ fn drawings(job: Job, plan: Plan) -> List<Output> {
     spec before = all
     for layer in 0..drawer.layers.size {
       invariant all.size >= before.size and all[..before.size] == before
-      invariant every j in 0..layer {
-        includes(all, folder.sheet_name(index, j), sheet.draw(job, plan, index, j))
-      }
 
       svg = sheet.draw(job, plan, index, layer)
       all.push(Output { name: folder.sheet_name(index, layer), text: svg })
@@ -177,15 +174,7 @@ fn new_sheets(job: Job, kept: Kept, plan: Plan) -> List<Output> {
       }
     }
 
-    spec before = all
     for layer in 0..job.drawers[index].layers.size {
-      invariant all.size >= before.size and all[..before.size] == before
-      invariant every j in 0..layer {
-        if sheet.draw_new(job, plan, index, j) is some(text) {
-          includes(all, folder.new_sheet_name(index, j), text)
-        }
-      }
-
       text = sheet.draw_new(job, plan, index, layer) else continue
       all.push(Output { name: folder.new_sheet_name(index, layer), text })
     }

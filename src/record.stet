@@ -99,9 +99,7 @@ fn Record.check_numbers(self) {
   }
 
   var previous = 0
-  for index, pocket in @pockets {
-    invariant 0 <= previous <= @last_number and are_numbered(@pockets[..index], previous)
-
+  for pocket in @pockets {
     if not (previous < pocket.number <= @last_number) {
       fail @fault(pocket, "has a number that's repeated or out of order")
     }

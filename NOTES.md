@@ -14,7 +14,7 @@ None.
 8. A kept pocket never moves, changes shape or depth, or changes number, and no number is ever given to a second pocket.
 9. A kept layer's old cuts and its new ones are together exactly its usual sheet.
 10. The wall and the 5 mm hold between all of a drawer's pockets: kept, plugged and new.
-11. A run changes none of the files in the folder that it keeps.
+11. A run changes none of the files in the folder that it keeps, outside FOLDER.
 
 ## Other rules
 - A copy that has no kept pocket goes in the first listed drawer that's deep enough and has room. "Fewest layers" is counted in that drawer, from the top.
@@ -45,5 +45,5 @@ None.
 - A drawer that the record has is kept even if it has no pockets, so its new cuts get `-new` sheets. A drawer with a new name gets none, though its pockets are listed as new.
 - A record's pockets break the rules if they fail the check that every plan gets (README.md), go through the wrong layers, or have numbers that don't rise or are above its highest. That goes for the pockets of dropped drawers too.
 - FOLDER may be inside OLD, or OLD inside FOLDER.
-- The record is removed before the drawings and saved after them, so a run that stops partway leaves no record beside an incomplete set.
+- The record is removed before the drawings and saved after them, so a run that stops partway leaves no record beside an incomplete set. A run that keeps a folder while another is saving in it may find no record, and is then refused.
 - The picture's list leaves out plugged pockets, and has one line for a run of an item's numbers, whether they're kept or new. A plugged pocket's sharp edges aren't drawn.

@@ -106,6 +106,12 @@ fn outputs(job: Job, kept: Kept, plan: Plan) -> List<Output> {
   proved require are_numbered(plan.pockets, plan.last_number)
   proved require keep_walls(plan.pockets, job.margins.wall)
   proved require every pocket in plan.pockets { pocket.has_fewest_layers(job) }
+  claim every output in drawings(job, plan) { result.has(output) }
+  claim every output in new_sheets(job, kept, plan) { result.has(output) }
+  claim result.size == drawings(job, plan).size + new_sheets(job, kept, plan).size + 1
+  claim result.last() is some(last)
+    and last.name == folder.record_name
+    and last.text == record.write(job, plan)
 
   drawings(job, plan)
     + new_sheets(job, kept, plan)

@@ -92,6 +92,15 @@ test "two runs at once act as if one ran after the other" with scenarios {
   with_tool(() => check_concurrent("one out", "two out"))
 }
 
+test "two runs that keep one folder and save in another don't mix either" with scenarios {
+  set_time_limit(120s)
+  with_tool(() => {
+    write_file("none", one_drawer.replace("3}", `3, "quantity": 0}`))
+    _ = run_command("none old")
+    check_concurrent("one out --keep old", "none out --keep old")
+  })
+}
+
 test "a job that can't be read exits with 2, and leaves the folder alone" with scenarios {
   with_tool(() => {
     _ = run_command("one out")

@@ -5,7 +5,7 @@ None.
 
 ## Rules that must always hold
 1. Every item gets exactly one pocket, or is listed as left over with a true reason.
-2. Pockets and notches leave at least the minimum wall of foam between them, to the liner's edge, and within one pocket.
+2. Pockets and notches leave at least the minimum wall of foam between them, to the liner's edge with its round corners, and within one pocket.
 3. Each pocket goes through the fewest layers that will hold its item's thickness.
 4. Every item drops into its pocket the right way up, with the clearance all round.
 5. Every pocket has a notch where a finger fits beside the item, near its balance point or the nearest safe place to that.
@@ -15,11 +15,14 @@ None.
 9. A kept layer's old cuts and its new ones are together exactly its usual sheet.
 10. The wall and the 5 mm hold between all of a drawer's pockets: kept, plugged and new.
 11. A run changes none of the files in the folder that it keeps, outside FOLDER.
+12. Every layer of a drawer has the same edge, and its picture shows that edge.
+13. A job whose drawers are all square gives the same list and drawings as before there was a `corner`, and a record from then can still be kept, with square drawers.
 
 ## Other rules
 - A copy that has no kept pocket goes in the first listed drawer that's deep enough and has room. "Fewest layers" is counted in that drawer, from the top.
 - A pocket may go through the bottom layer, and its item then rests on the drawer's floor. A base sheet that must stay whole is left out of the job's `layers`.
 - The sheets make no allowance for the width of the cut. Lines are where the foam should end, so set the cutter's own offset, or add its kerf to `wall`.
+- The wall follows a round corner, measured straight to the curve, so a radius that's more than the wall takes room from the pockets. An item that would only fit if the corners were square is too large for that drawer, unless turning it or moving its notch makes it fit.
 - The nesting is greedy, so "no room left" doesn't mean that no arrangement exists. Of eighteen strategies, the first that leaves the fewest items over wins, and what it leaves over is still tried at every 15° in the foam that remains. The same job always gives the same drawings.
 - Items lie square to the drawer, unless steps of 15° place more of them. One that's too large for a drawer at each of a strategy's steps is tried there at every whole degree.
 - An outline is taken to be square as it was drawn, unless a turn by whole degrees saves a tenth of its box. It's turned exactly to its smallest box if that places more items.
@@ -44,6 +47,7 @@ None.
 - A dropped drawer is forgotten. If its name comes back in a later run, that's uncut foam.
 - A drawer that the record has is kept even if it has no pockets, so its new cuts get `-new` sheets. A drawer with a new name gets none, though its pockets are listed as new.
 - A record's pockets break the rules if they fail the check that every plan gets (README.md), go through the wrong layers, or have numbers that don't rise or are above its highest. That goes for the pockets of dropped drawers too.
+- A record is damaged if a drawer's radius is negative or over half its shorter side, even if that drawer is dropped.
 - FOLDER may be inside OLD, or OLD inside FOLDER.
 - The record is removed before the drawings and saved after them, so a run that stops partway leaves no record beside an incomplete set. A run that keeps a folder while another is saving in it may find no record, and is then refused.
 - The picture's list leaves out plugged pockets, and has one line for a run of an item's numbers, whether they're kept or new. A plugged pocket's sharp edges aren't drawn.

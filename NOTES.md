@@ -41,6 +41,7 @@ None.
 - On the picture, a number's disc is in its notch and at least 8 mm wide, unless it would then reach over halfway to another notch.
 - Sharp edges are red on the picture, and aren't on the cutting sheets.
 - Every layer gets a sheet and every drawer a picture, even with no pockets. Every picture lists what's left over.
+- A `corner`, like any other length, may be a number in quotes.
 - Names are matched exactly, so case and spaces count. They only have to differ from each other with `--keep`, but then that goes for every drawer and item of the job that made the record too.
 - An outline or a `sharp` is unchanged if it's drawn through the same points in the same order, to the micrometre, however the path is written. A `balance` is unchanged if it's the same point, whether given or worked out.
 - An item whose pockets were all in dropped drawers, or that had none, may change under its old name.

@@ -89,7 +89,8 @@ pub fn summary(job: Job, plan: Plan, drawer_index: Size) -> Text {
   drawer = job.drawers[drawer_index]
   count =
     plan.pockets.count(pocket => pocket.drawer == drawer_index and pocket.status is not :plugged)
-  "{count.with_noun("item", "items")} in {mm(drawer.width)} × {mm(drawer.length)} mm"
+  corners = if drawer.corner == 0 { "" } else { ", {mm(drawer.corner)} mm corners" }
+  "{count.with_noun("item", "items")} in {mm(drawer.width)} × {mm(drawer.length)} mm{corners}"
 }
 
 pub fn left_over_lines(job: Job, plan: Plan) -> List<Text> {

@@ -13,8 +13,14 @@ pub data Margins {
 }
 
 // Seen from above, `length` runs from the back to the front. `layers` has the thickness of each
-// sheet of foam, from the top down.
-pub data Drawer { name: Text, width: Length, length: Length, layers: List<Length> }
+// sheet of foam, from the top down. `corner` is the radius of all four corners.
+pub data Drawer {
+  name: Text,
+  width: Length,
+  length: Length,
+  layers: List<Length>,
+  corner: Size = 0,
+}
 
 pub data Item {
   name: Text,
@@ -24,6 +30,8 @@ pub data Item {
   quantity: Quantity,
   sharp: List<Segment> = [],  // its cutting edges
 }
+
+pub fn max_corner(width: Length, length: Length) -> Int { min(width, length) / 2 }
 
 // Returns the fewest layers that hold an item of this thickness, or none if all of them won't.
 pub fn Drawer.layers_for(self, thickness: Length) -> Size? {

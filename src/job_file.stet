@@ -1,7 +1,7 @@
 // Reads a job from JSON, where lengths are in millimetres.
 import json { Json }
 import ./geometry { Point, Polygon, Segment, mm }
-import ./job { Drawer, Item, Job, Margins, Quantity }
+import ./job { Drawer, Item, Job, Margins, Quantity, max_corner }
 import ./outline
 import ./sharp
 import ./stencil
@@ -13,6 +13,7 @@ type Extent = Millimetres where 0 < it <= 10_000
 type Coordinate = Millimetres where -10_000 <= it <= 10_000
 type Clearance = Millimetres where 0 <= it <= 1000
 type Margin = Millimetres where 0.1 <= it <= 1000
+type Corner = Millimetres where it >= 0  // Its drawer sets the upper limit.
 type Name = Text where is_name(it), "must be one line of text"
 type Layers = List<Extent> where it.size > 0, "needs at least one layer"
 type Drawers = List<DrawerEntry> where it.size > 0, "needs at least one drawer"
@@ -25,7 +26,7 @@ data JobFile is Json {
   items: List<ItemEntry>,
 }
 
-data DrawerEntry { name: Name, width: Extent, length: Extent, layers: Layers }
+data DrawerEntry { name: Name, width: Extent, length: Extent, layers: Layers, corner: Corner = 0 }
 
 data ItemEntry {
   name: Name,
@@ -57,11 +58,16 @@ pub fn read(source: Str) -> Job {
 }
 
 fn DrawerEntry.drawer(self) -> Drawer {
+  if @corner.units > max_corner(@width.units, @length.units) {
+    fail BadJob { reason: "{@name}: the corner's radius is over half the shorter side" }
+  }
+
   Drawer {
     name: @name,
     width: @width.units,
     length: @length.units,
     layers: @layers.map(layer => layer.units),
+    corner: @corner.units,
   }
 }
 

@@ -42,6 +42,25 @@ test "a mistake is refused, and its place is named" {
   expect refusal("8}", "8,}").contains("line 2")
 }
 
+fn with_corner(value: Str) -> Text { `200.5, "corner": ` + value }
+
+test "a corner's radius goes from 0 to half the shorter side" {
+  for (value, corner) in [("0", 0), ("0.001", 1), (`"6"`, 6000), ("100.25", 100_250)] {
+    expect read(sample.replace("200.5", with_corner(value))).drawers[0].corner == corner
+  }
+}
+
+test "a larger radius is refused with its drawer's name" {
+  too_round = "Top: the corner's radius is over half the shorter side"
+  expect refusal("200.5", with_corner(each("100.251", "10001", "9e15"))) == too_round
+  expect refusal("300", `0.003, "corner": 0.002`) == too_round
+}
+
+test "a radius that isn't a length is refused" {
+  value = each("-0.001", "6.0001", "null", `"round"`, "true", "[6]", "1e30")
+  expect refusal("200.5", with_corner(value)).starts_with(`"drawers[0].corner": `)
+}
+
 fn disc(radius: Int, balance: Str) -> Text {
   arc = "A{radius} {radius} 0 0 1"
   "M0 0{arc} {2 * radius} 0{arc} 0 0" + `", "balance": ` + balance

@@ -225,7 +225,7 @@ spec fn have_same_drawers(job: Job, old_job: Job) -> Bool {
 fn check_drawer(now: Drawer, was: Drawer) {
   claim if now.name == was.name { succeeds == (now == was) }
 
-  if (now.width, now.length) != (was.width, was.length) {
+  if (now.width, now.length, now.corner) != (was.width, was.length, was.corner) {
     fail Mismatch { reason: "{now.name}: the size has changed since its liner was cut" }
   }
 

@@ -60,6 +60,7 @@ test "a change to the margins or to a kept drawer is refused" {
   expect refusal(job => job.margins.finger -= 1).starts_with("the finger has changed")
   expect refusal(job => job.drawers[1].width += 1).starts_with("Side: the size has changed")
   expect refusal(job => job.drawers[1].length += 1).starts_with("Side: the size has changed")
+  expect refusal(job => job.drawers[1].corner = 1).starts_with("Side: the size has changed")
   expect refusal(job => job.drawers[1].layers.push(1))
     == "Side: the layers have changed since its liner was cut"
 }

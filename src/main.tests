@@ -433,3 +433,113 @@ test "only a kept layer that gains a cut gets a sheet of new ones, until a later
     expect read_file("out/drawer-1-layer-1-new.svg") is none
   })
 }
+
+fn with_corner(drawer: Str, radius: Str) -> Text {
+  drawer.replace(`"layers"`, "\"corner\": {radius}, \"layers\"")
+}
+
+test "a round drawer is listed with its radius, and is kept only with that radius" with scenarios {
+  with_tool(() => {
+    round_top = with_corner(cut_top, "6")
+    expect run_job([round_top, deep], [knives(3), small_tin], "first") == CommandResult {
+      stdout: """
+        Drawer 1: Top (3 items in 400 × 300 mm, 6 mm corners)
+            1-3  3 × Knife (2 layers, 20 mm)
+        Drawer 2: Deep (1 item in 150 × 130 mm)
+              4  1 × Tin (2 layers, 40 mm)
+        Nothing is left over.
+
+        """,
+    }
+
+    items: List<Text> = [knives(3), small_tin, peeler]
+    expect run_job([round_top, with_corner(deep, "0")], items, "second --keep first")
+      == CommandResult {
+        stdout: """
+          Drawer 1: Top (4 items in 400 × 300 mm, 6 mm corners)
+              1-3  3 × Knife (2 layers, 20 mm)
+                5  1 × Peeler (1 layer, 10 mm): new
+          Drawer 2: Deep (1 item in 150 × 130 mm)
+                4  1 × Tin (2 layers, 40 mm)
+          Nothing is left over.
+
+          """,
+      }
+
+    changed = "the size has changed since its liner was cut"
+    expect run_job([cut_top, deep], items, "out --keep second")
+      == CommandResult { exit_code: 2, stderr: "foam: Top: {changed}\n" }
+    expect run_job([round_top, with_corner(deep, "5")], items, "out --keep second")
+      == CommandResult { exit_code: 2, stderr: "foam: Deep: {changed}\n" }
+    expect read_file("out/drawer-1-layer-1.svg") is none
+  })
+}
+
+test "a radius is written as other lengths are, on the picture too" with scenarios {
+  with_tool(() => {
+    stdout = """
+      Drawer 1: Top (1 item in 400 × 300 mm, 4.75 mm corners)
+            1  1 × Peeler (1 layer, 10 mm)
+      Nothing is left over.
+
+      """
+    expect run_job([with_corner(cut_top, "4.75")], [peeler]) == CommandResult { stdout }
+    expect saved("drawer-1-check.svg").contains(">1 item in 400 × 300 mm, 4.75 mm corners<")
+  })
+}
+
+test "a radius that's negative or over half the shorter side exits with 2" with scenarios {
+  with_tool(() => {
+    for (radius, item, cause) in [
+      ("150.001", small_tin, "Top: the corner's radius is over half the shorter side"),
+      ("-1", peeler, `"drawers[0].corner": must be at least 0`),
+    ] {
+      expect run_job([with_corner(cut_top, radius)], [item])
+        == CommandResult { exit_code: 2, stderr: "foam: {cause}\n" }
+      expect read_file("out/drawer-1-layer-1.svg") is none
+    }
+
+    stdout = """
+      Drawer 1: Top (0 items in 400 × 300 mm, 150 mm corners)
+      Left over:
+        1 × Tin: thicker than every drawer's foam
+
+      """
+    expect run_job([with_corner(cut_top, "150")], [small_tin])
+      == CommandResult { exit_code: 1, stdout }
+  })
+}
+
+// The program saved this before drawers had a corner.
+const record_without_corners = """
+  \{"job":\{"margins":\{"clearance":0,"wall":100,"finger":100},"drawers":[\{"name":"Only","width":90000,
+  "length":60000,"layers":[10000]}],"items":[\{"name":"Key","outline":\{"corners":[\{"x":0,"y":0},
+  \{"x":50000,"y":0},\{"x":50000,"y":10000},\{"x":0,"y":10000}]},"balance":\{"x":25000,"y":5000},
+  "thickness":3000,"quantity":1,"sharp":[]}]},"pockets":[\{"number":1,"item":0,"drawer":0,"layers":1,
+  "shape":\{"outline":\{"corners":[\{"x":200,"y":390},\{"x":50200,"y":390},\{"x":50200,"y":10390},
+  \{"x":200,"y":10390}]},"balance":\{"x":25200,"y":5390},"notch":\{"x":25201,"y":243},
+  "cut":\{"corners":[\{"x":109,"y":390},\{"x":150,"y":313},\{"x":250,"y":290},\{"x":24850,"y":290},
+  \{"x":24950,"y":269},\{"x":25096,"y":140},\{"x":25200,"y":100},\{"x":25400,"y":247},\{"x":25550,
+  "y":290},\{"x":50200,"y":295},\{"x":50266,"y":340},\{"x":50300,"y":440},\{"x":50295,"y":10390},
+  \{"x":50250,"y":10456},\{"x":50100,"y":10490},\{"x":200,"y":10478},\{"x":130,"y":10440},\{"x":100,
+  "y":10340}]},"sharp":[],"lie":"tidy"},"status":"new"}],"last_number":1}
+  """
+
+test "the drawers of a record that has no corners are square" with scenarios {
+  with_tool(() => {
+    write_file("old/cut-record.json", record_without_corners)
+    job = one_drawer.replace(`"items"`, `"clearance": 0, "wall": 0.1, "finger": 0.1, "items"`)
+    write_file("square", job)
+    stdout = """
+      Drawer 1: Only (1 item in 90 × 60 mm)
+            1  1 × Key (1 layer, 10 mm)
+      Nothing is left over.
+
+      """
+    expect run_command("square out --keep old") == CommandResult { stdout }
+
+    write_file("round", with_corner(job, "0.001"))
+    stderr = "foam: Only: the size has changed since its liner was cut\n"
+    expect run_command("round out --keep old") == CommandResult { exit_code: 2, stderr }
+  })
+}

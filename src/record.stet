@@ -3,7 +3,7 @@
 import json { Json }
 import ./audit
 import ./geometry { Point, Polygon, Segment, millimetre }
-import ./job { Job }
+import ./job { Job, max_corner }
 import ./job_file
 import ./plan { Plan, Pocket, are_numbered, keep_fingers_safe, keep_walls }
 import ./stencil
@@ -54,6 +54,12 @@ fn Record.check_job(self) {
   }
 
   if @job.margins.clearance > max_reach { fail BadRecord { reason: "the clearance is too large" } }
+  for drawer in @job.drawers {
+    if drawer.corner > max_corner(drawer.width, drawer.length) {
+      fail BadRecord { reason: "{drawer.name} has corners that are too large" }
+    }
+  }
+
   for item in @job.items {
     if not is_in_reach(item.outline, item.sharp, [item.balance]) {
       fail BadRecord { reason: "{item.name} reaches too far" }

@@ -1,4 +1,4 @@
-import ./shapes { at, line, sample_job, sample_plan }
+import ./shapes { at, line, rounded, sample_job, sample_plan }
 
 fn sample() -> Record {
   Record { job: sample_job(), pockets: sample_plan().pockets, last_number: 4 }
@@ -51,6 +51,12 @@ test "what no run could have written is refused without a panic" {
   expect refusal(r => r.job.margins.clearance = 1 << 50) == "the clearance is too large"
   expect refusal(r => r.last_number = far) == "the last number is out of range"
   expect refusal(r => r.job.drawers[0].name = "a\nb") == "a name isn't one line of text"
+}
+
+test "a corner's radius may be up to half the shorter side" {
+  expect refusal(r => r.job.drawers.push(rounded(90, 60, 30))) == "accepted"
+  expect refusal(r => r.job.drawers[1].corner = each(30_001, 1 << 50))
+    == "Side has corners that are too large"
 }
 
 test "a record with any one number changed is refused or read, and never panics" (

@@ -82,6 +82,10 @@ pub fn drawer(width: Int, length: Int, layers: [Int] = [10]) -> Drawer {
   }
 }
 
+pub fn rounded(width: Int, length: Int, corner: Int) -> Drawer {
+  Drawer { ..drawer(width, length), corner: corner * millimetre }
+}
+
 // A cut of 50 by 40 mm, with an item in its top and a finger below that.
 pub fn sound_shape() -> Stencil {
   Stencil {

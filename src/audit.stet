@@ -5,6 +5,7 @@ import ./geometry { Point, Polygon, Segment }
 import ./job { Drawer, Item, Job, Length, Margins }
 import ./outline
 import ./plan { Pocket, keep_fingers_safe, keep_walls }
+import ./room { Room }
 import ./sharp
 import ./stencil { Stencil }
 import ./thin_foam
@@ -102,10 +103,9 @@ fn holds_item_and_finger(pocket: Pocket, margins: Margins) -> Bool {
     and gaps.is_boundary_clear(shape.outline, shape.notch, radius)
 }
 
-fn keeps_edge_wall(shape: Stencil, drawer: Drawer, wall: Int) -> Bool {
-  shape.cut.corners.all(corner => {
-    wall <= corner.x <= drawer.width - wall and wall <= corner.y <= drawer.length - wall
-  })
+fn keeps_edge_wall(shape: Stencil, drawer: Drawer, wall: Length) -> Bool {
+  inside = Room(drawer, wall)
+  shape.cut.corners.all(corner => inside.holds(corner.minus(Point(wall, wall))))
 }
 
 // The real edges need the gap too. They have drifted as the outline has, and their curves have been

@@ -1,4 +1,6 @@
-import ./shapes { Spoke, at, drawer, item, line, polygon, rectangle, sound_shape, star, usual }
+import ./shapes {
+  Spoke, at, drawer, item, line, polygon, rectangle, rounded, sound_shape, star, usual,
+}
 
 fn pocket_at(x: Int, y: Int, in_drawer: Size = 0, shape: Stencil = sound_shape()) -> Pocket {
   Pocket {
@@ -39,6 +41,19 @@ test "every edge of the liner keeps its wall" {
   expect passes([pocket_at(144_000, 54_000)])
   (x, y) = each((5999, 6000), (6000, 5999), (144_001, 6000), (6000, 54_001))
   expect not passes([pocket_at(x, y)])
+}
+
+test "every round corner keeps its wall" {
+  job = Job {
+    margins: usual,
+    drawers: [rounded(200, 100, 31)],
+    items: [item(sound_shape().outline)],
+  }
+
+  // One corner of the cut is 15 mm across and 20 mm down from a curve's centre, so it's 25 mm away.
+  ((x, right), (y, down)) = (each((16_000, -1), (134_000, 1)), each((11_000, -1), (49_000, 1)))
+  expect is_safe_to_cut(job, [pocket_at(x, y)])
+  expect not is_safe_to_cut(job, [each(pocket_at(x + right, y), pocket_at(x, y + down))])
 }
 
 test "a tight pocket, a cramped notch and a tangled cut are refused" {

@@ -3,6 +3,7 @@
 import ./contour
 import ./geometry { Bounds, Point, Polygon, Segment }
 import ./job { Drawer, Margins }
+import ./room { Room }
 import ./sharp { Neighbours }
 import ./stencil { Stencil }
 
@@ -19,13 +20,18 @@ fn Sweep.view(self, point: Point) -> Point {
   }
 }
 
+fn Sweep.view_room(self, room: Room) -> Room {
+  size = @view(Point(room.width, room.length))
+  Room { ..room, width: size.x, length: size.y }
+}
+
 data Span { from: Int, to: Int }
 
 // `room` and `free` are in the sweep's view, and begin inside the wall at the liner's edge.
 pub type Liner {
   pub readonly sweep: Sweep,
   wall: Int,
-  room: Point,
+  room: Room,
   free: List<List<Span>>,
   neighbours: Neighbours,
 }
@@ -39,8 +45,8 @@ pub type Footprint { bounds: Bounds, bands: List<List<Span>>, notch: Point, shar
 pub data Spot { offset: Point, reach: Int, across: Int }
 
 // The liner's size within its wall, as the drawer lies.
-pub fn Liner.width(self) -> Int { @sweep.view(@room).x }
-pub fn Liner.length(self) -> Int { @sweep.view(@room).y }
+pub fn Liner.width(self) -> Int { @sweep.view_room(@room).width }
+pub fn Liner.length(self) -> Int { @sweep.view_room(@room).length }
 
 // Whether they differ at most in what has been cut from them.
 pub spec fn Liner.is_same_foam(self, other: Liner) -> Bool {
@@ -50,8 +56,8 @@ pub spec fn Liner.is_same_foam(self, other: Liner) -> Bool {
 // Nothing has been taken out of the foam.
 pub spec fn Liner.is_uncut(self) -> Bool {
   @neighbours.is_empty()
-    and @free.size * band >= @room.y
-    and every gaps in @free { is_whole(gaps, @room.x) }
+    and @free.size * band >= @room.length
+    and (@room.corner > 0 or every gaps in @free { is_whole(gaps, @room.width) })
 }
 
 spec fn is_whole(gaps: [Span], width: Int) -> Bool {
@@ -59,8 +65,8 @@ spec fn is_whole(gaps: [Span], width: Int) -> Bool {
 }
 
 pub spec fn Liner.has_room_for(self, footprint: Footprint) -> Bool {
-  footprint.bounds.right - footprint.bounds.left <= @room.x
-    and footprint.bounds.bottom - footprint.bounds.top <= @room.y
+  footprint.bounds.right - footprint.bounds.left <= @room.width
+    and footprint.bounds.bottom - footprint.bounds.top <= @room.length
 }
 
 spec fn stay_within(spans: [Span], left: Int, right: Int) -> Bool {
@@ -73,16 +79,21 @@ pub fn Liner.new(drawer: Drawer, margins: Margins, sweep: Sweep) -> Liner {
   claim result.length() == drawer.length - 2 * margins.wall
 
   wall = margins.wall
-  room = sweep.view(Point(drawer.width - 2 * wall, drawer.length - 2 * wall))
-  whole: List<Span> = [Span { from: 0, to: room.x }]
-  free = List.filled(max(room.y, 0).ceil_div(band), whole)
+  room = sweep.view_room(Room(drawer, wall))
+  free = List.filled_by(max(room.length, 0).ceil_div(band), index => uncut_band(room, index * band))
   Liner { sweep, wall, room, free, neighbours: Neighbours.new(margins.finger) }
+}
+
+// A band has just the foam that's in the room from its top to its bottom.
+fn uncut_band(room: Room, top: Int) -> List<Span> {
+  indent = max(room.indent_at(top), room.indent_at(min(top + band, room.length)))
+  [Span { from: indent, to: room.width - indent }]
 }
 
 // Whether a cut with these bounds would fit if the liner were empty.
 pub fn Liner.could_hold(self, bounds: Bounds) -> Bool {
   size = @sweep.view(Point(bounds.width(), bounds.height()))
-  size.x <= @room.x and size.y <= @room.y
+  size.x <= @room.width and size.y <= @room.length
 }
 
 pub spec fn Footprint.has_size_of(self, cut: Bounds, sweep: Sweep) -> Bool {
@@ -116,7 +127,7 @@ pub fn Liner.find_spot(self, footprint: Footprint, edit next_band: Int, max_reac
 
     top = next_band * band
     reach = top + footprint.bounds.height()
-    if reach > min(@room.y, max_reach) { return none }
+    if reach > min(@room.length, max_reach) { return none }
     if @slide_safely(footprint, next_band, edit probe) is some(across) {
       return Spot { offset: @offset(footprint, across, top), reach, across }
     }

@@ -1,5 +1,7 @@
 import ./gaps
-import ./shapes { Spoke, at, drawer, fork, line, rectangle, sound_shape, star, usual }
+import ./shapes {
+  Spoke, at, drawer, foam_to_edge, fork, line, rectangle, rounded, sound_shape, star, usual,
+}
 
 fn with_wall(wall: Int) -> Margins { Margins { ..usual, wall } }
 
@@ -54,6 +56,31 @@ test "cuts keep a wall from each other and from the edge" (
   }
 
   expect cuts.size > 0
+}
+
+type Corner = Int where 0 <= it <= 40
+
+test "cuts keep a wall from round corners" (
+  outlines: [[Spoke; 7]; 8],
+  wall: Wall,
+  corner: Corner,
+  sweep: Sweep,
+) {
+  var liner = Liner.new(rounded(110, 80, corner), with_wall(wall), sweep)
+  for index, spokes in outlines {
+    cut = liner.place(star(spokes)) else {
+      expect index > 0
+      continue
+    }
+
+    expect foam_to_edge(cut, rounded(110, 80, corner)) >= F64(wall)
+  }
+}
+
+test "cuts use the foam within each curve" {
+  var liner = Liner.new(rounded(100, 100, 50), with_wall(1000), each(Sweep.all)), count = 0
+  while liner.place(rectangle(0, 0, 5, 5)) is not none { count += 1 }
+  expect count > 121  // The largest square in this circle holds no more.
 }
 
 test "behind a thin wall, a pocket is set back only if a notch would face a sharp edge" {

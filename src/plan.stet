@@ -1,5 +1,6 @@
 // Where every item goes. Items and drawers are named by their positions in the job.
 import ./gaps
+import ./geometry { Point }
 import ./job { Drawer, Item, Job, Margins, Quantity }
 import ./stencil { Stencil }
 
@@ -158,8 +159,18 @@ pub spec fn Pocket.keeps_wall_from_edge(self, job: Job) -> Bool {
   drawer = job.drawers.get(@drawer) else return false
   every corner in @shape.cut.corners {
     min(min(corner.x, drawer.width - corner.x), min(corner.y, drawer.length - corner.y))
-      >= job.margins.wall
+        >= job.margins.wall
+      and keeps_wall_from_curves(corner, drawer, job.margins.wall)
   }
+}
+
+// A point that's beyond a curve's centre, toward both sides, is nearest the edge straight out from
+// that centre.
+pub spec fn keeps_wall_from_curves(point: Point, drawer: Drawer, wall: Int) -> Bool {
+  across = drawer.corner - min(point.x, drawer.width - point.x)
+  down = drawer.corner - min(point.y, drawer.length - point.y)
+  reach = drawer.corner - wall
+  across <= 0 or down <= 0 or (reach >= 0 and across * across + down * down <= reach * reach)
 }
 
 pub spec fn Pocket.has_clearance(self, margins: Margins) -> Bool {

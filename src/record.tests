@@ -28,6 +28,9 @@ test "a pocket that breaks a rule of cutting is refused, with its item and drawe
   expect refusal(r => shift(edit r.pockets[1], -4001))
     == "pocket 2, for Knife in Knives & forks, {broken}"
   expect refusal(r => shift(edit r.pockets[3], 4001)) == "pocket 4, for Scoop <8> in Side, {broken}"
+  expect refusal(r => r.job.drawers[1].corner = 19_000) == "accepted"
+  expect refusal(r => r.job.drawers[1].corner = 20_000)
+    == "pocket 4, for Scoop <8> in Side, {broken}"
   expect refusal(r => r.pockets[0].shape.notch = at(35, 21)).ends_with(broken)
   expect refusal(r => r.job.items[1].sharp = [line(2, 2, 48, 2)]).starts_with("pocket 3,")
   expect refusal(r => r.pockets[2].layers = each(0, 1, 3, 4))

@@ -86,6 +86,25 @@ pub fn rounded(width: Int, length: Int, corner: Int) -> Drawer {
   Drawer { ..drawer(width, length), corner: corner * millimetre }
 }
 
+// Returns the least foam between a cut and its liner's edge, which is negative if it crosses that.
+pub fn foam_to_edge(cut: Polygon, liner: Drawer) -> F64 {
+  radius = liner.corner
+  cut.corners
+      .map(point => {
+        centre = Point(
+          point.x.clamp(radius, liner.width - radius),
+          point.y.clamp(radius, liner.length - radius),
+        )
+        if centre.x != point.x and centre.y != point.y {
+          return F64(radius) - point.distance_to(centre)
+        }
+
+        F64(min(min(point.x, liner.width - point.x), min(point.y, liner.length - point.y)))
+      })
+      .min()
+    else panic("it has corners")
+}
+
 // A cut of 50 by 40 mm, with an item in its top and a finger below that.
 pub fn sound_shape() -> Stencil {
   Stencil {

@@ -90,6 +90,18 @@ pub fn Bounds.grown(self, margin: Int) -> Bounds {
   }
 }
 
+pub fn Bounds.middle(self) -> Point { Point(@left + @width() / 2, @top + @height() / 2) }
+
+// Cuts across the longer side, so that each of the points is in just one half.
+pub fn Bounds.halves(self) -> (Bounds, Bounds) {
+  Point { x, y } = @middle()
+  if @width() > @height() {
+    (Bounds { ..self, right: x }, Bounds { ..self, left: x + 1 })
+  } else {
+    (Bounds { ..self, bottom: y }, Bounds { ..self, top: y + 1 })
+  }
+}
+
 pub fn Bounds.union(self, other: Bounds) -> Bounds {
   Bounds {
     left: min(@left, other.left),

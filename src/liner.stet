@@ -36,17 +36,22 @@ pub type Liner {
   neighbours: Neighbours,
 }
 
-// A cut as any liner with the same sweep sees it. `notch` and `sharp` are as the stencil has them.
-pub type Footprint { bounds: Bounds, bands: List<List<Span>>, notch: Point, sharp: List<Segment> }
+// A cut as any liner with the same sweep sees it. The last three are as the stencil has them.
+pub type Footprint {
+  bounds: Bounds,
+  bands: List<List<Span>>,
+  pub readonly cut: Polygon,
+  notch: Point,
+  sharp: List<Segment>,
+}
   claim every spans in @bands { stay_within(spans, 0, @bounds.right - @bounds.left) }
 
 // Moving the cut by `offset` puts it in free foam. It then ends `reach` along the sweep, and begins
 // `across` from the side.
 pub data Spot { offset: Point, reach: Int, across: Int }
 
-// The liner's size within its wall, as the drawer lies.
-pub fn Liner.width(self) -> Int { @sweep.view_room(@room).width }
-pub fn Liner.length(self) -> Int { @sweep.view_room(@room).length }
+// What's within the liner's wall, as the drawer lies.
+pub fn Liner.inside(self) -> Room { @sweep.view_room(@room) }
 
 // Whether they differ at most in what has been cut from them.
 pub spec fn Liner.is_same_foam(self, other: Liner) -> Bool {
@@ -64,19 +69,13 @@ spec fn is_whole(gaps: [Span], width: Int) -> Bool {
   gaps.size == 1 and gaps[0].from == 0 and gaps[0].to == width
 }
 
-pub spec fn Liner.has_room_for(self, footprint: Footprint) -> Bool {
-  footprint.bounds.right - footprint.bounds.left <= @room.width
-    and footprint.bounds.bottom - footprint.bounds.top <= @room.length
-}
-
 spec fn stay_within(spans: [Span], left: Int, right: Int) -> Bool {
   every span in spans { left <= span.from and span.to <= right }
 }
 
 pub fn Liner.new(drawer: Drawer, margins: Margins, sweep: Sweep) -> Liner {
   claim result.is_uncut() and result.sweep == sweep
-  claim result.width() == drawer.width - 2 * margins.wall
-  claim result.length() == drawer.length - 2 * margins.wall
+  claim result.inside() == Room(drawer, margins.wall)
 
   wall = margins.wall
   room = sweep.view_room(Room(drawer, wall))
@@ -90,11 +89,8 @@ fn uncut_band(room: Room, top: Int) -> List<Span> {
   [Span { from: indent, to: room.width - indent }]
 }
 
-// Whether a cut with these bounds would fit if the liner were empty.
-pub fn Liner.could_hold(self, bounds: Bounds) -> Bool {
-  size = @sweep.view(Point(bounds.width(), bounds.height()))
-  size.x <= @room.width and size.y <= @room.length
-}
+// Whether the cut would fit if the liner were empty.
+pub fn Liner.could_hold(self, cut: Polygon) -> Bool { @inside().find_offset(cut) is not none }
 
 pub spec fn Footprint.has_size_of(self, cut: Bounds, sweep: Sweep) -> Bool {
   sweep.view(Point(@bounds.left, @bounds.top)) == Point(cut.left, cut.top)
@@ -102,20 +98,20 @@ pub spec fn Footprint.has_size_of(self, cut: Bounds, sweep: Sweep) -> Bool {
 }
 
 pub fn Sweep.footprint(self, pocket: Stencil) -> Footprint {
-  claim result.has_size_of(pocket.cut.bounds(), self)
+  claim result.cut == pocket.cut and result.has_size_of(pocket.cut.bounds(), self)
 
   viewed = pocket.cut.map(corner => @view(corner))
   bounds = viewed.bounds()
   shape = viewed.map(corner => corner.minus(Point(bounds.left, bounds.top)))
   bands = slice(shape, 0, bounds.height().ceil_div(band))
-  Footprint { bounds, bands, notch: pocket.notch, sharp: pocket.sharp }
+  Footprint { bounds, bands, cut: pocket.cut, notch: pocket.notch, sharp: pocket.sharp }
 }
 
 // Returns the spot with the least reach, unless that's beyond `max_reach`. Free foam only shrinks,
 // so the next search for this footprint can resume where this one leaves `next_band`.
 pub fn Liner.find_spot(self, footprint: Footprint, edit next_band: Int, max_reach: Int) -> Spot? {
   claim if @is_uncut()
-      and @has_room_for(footprint)
+      and @inside().has_place_for(footprint.cut)
       and old next_band == 0
       and max_reach == Int.max_value() {
     result is some(spot) and spot.reach < max_reach
@@ -123,16 +119,31 @@ pub fn Liner.find_spot(self, footprint: Footprint, edit next_band: Int, max_reac
 
   var probe = 0
   loop {
-    invariant next_band == old next_band or not (@is_uncut() and @has_room_for(footprint))
+    invariant next_band == old next_band
+      or not (@is_uncut() and @inside().has_place_for(footprint.cut))
 
     top = next_band * band
     reach = top + footprint.bounds.height()
-    if reach > min(@room.length, max_reach) { return none }
+    if reach > max_reach { return none }
+    if reach > @room.length { return @tight_spot(footprint) }
     if @slide_safely(footprint, next_band, edit probe) is some(across) {
       return Spot { offset: @offset(footprint, across, top), reach, across }
     }
 
     next_band += 1
+  }
+}
+
+// Bands see a round corner as steps, so they can miss a tight fit. That mustn't leave a drawer
+// empty.
+fn Liner.tight_spot(self, footprint: Footprint) -> Spot? {
+  if @room.corner == 0 or not @neighbours.is_empty() { return none }
+  offset = try @inside().find_offset(footprint.cut)
+  Point { x, y } = @sweep.view(offset)
+  Spot {
+    offset: offset.plus(Point(@wall, @wall)),
+    reach: y + footprint.bounds.bottom,
+    across: x + footprint.bounds.left,
   }
 }
 

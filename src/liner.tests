@@ -20,10 +20,10 @@ fn Liner.place(edit self, cut: Polygon) -> Polygon? {
 test "a cut may fill the liner right up to its wall" {
   var liner = Liner.new(drawer(100, 50), with_wall(5000), each(Sweep.all))
   for cut in [rectangle(0, 0, 91, 40), rectangle(0, 0, 90, 41)] {
-    expect not liner.could_hold(cut.bounds()) and liner.place(cut) is none
+    expect not liner.could_hold(cut) and liner.place(cut) is none
   }
 
-  expect liner.could_hold(rectangle(0, 0, 90, 40).bounds())
+  expect liner.could_hold(rectangle(0, 0, 90, 40))
   expect liner.place(rectangle(-90, 0, 0, 40)) == rectangle(5, 5, 95, 45)
   expect liner.place(rectangle(0, 0, 1, 1)) is none
 }
@@ -75,6 +75,16 @@ test "cuts keep a wall from round corners" (
 
     expect foam_to_edge(cut, rounded(110, 80, corner)) >= F64(wall)
   }
+}
+
+test "a cut may fill an empty liner right up to the wall at each curve" {
+  // The cut's corners are 25 mm from its middle, and its top isn't on a band's line.
+  less = each(0, 1)
+  var liner = Liner.new(rounded(60, 60, 30), with_wall(5000 + less), each(Sweep.all))
+  cut = rectangle(0, 0, 1, 1).map(p => Point(p.x * 468 / 10, p.y * 176 / 10))
+  expect liner.could_hold(cut) == (less == 0)
+  expect (liner.place(cut) == cut.map(p => p.plus(Point(6600, 21_200)))) == (less == 0)
+  expect liner.place(cut) is none
 }
 
 test "cuts use the foam within each curve" {

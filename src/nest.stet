@@ -2,10 +2,11 @@
 // enough and has room.
 import parallel
 import ./audit
-import ./geometry { Bounds }
+import ./geometry { Polygon }
 import ./job { Item, Job, Margins, Quantity }
 import ./liner { Footprint, Liner, Sweep }
 import ./plan { Kept, LeftOver, Plan, Pocket, Reason }
+import ./room { Room }
 import ./stencil { Lie, Stencil }
 import ./strategy { Move, Strategy }
 
@@ -161,8 +162,7 @@ spec fn is_sound_so_far(job: Job, kept: Kept, added: [Pocket], waiting: [Quantit
 spec fn are_liners_for(job: Job, liners: [Liner], pockets: [Pocket], sweep: Sweep) -> Bool {
   liners.size == job.drawers.size and every drawer, liner in liners {
     liner.sweep == sweep
-      and liner.width() == job.drawers[drawer].width - 2 * job.margins.wall
-      and liner.length() == job.drawers[drawer].length - 2 * job.margins.wall
+      and liner.inside() == Room(job.drawers[drawer], job.margins.wall)
       and (liner.is_uncut() or any pocket in pockets { pocket.drawer == drawer })
   }
 }
@@ -199,23 +199,22 @@ fn Batch.in_lie(self, stencils: [Stencil]) -> List<Stencil> {
 }
 
 // One way to lay an item down.
-data Pose { stencil: Stencil, bounds: Bounds, footprint: Footprint }
+data Pose { stencil: Stencil, footprint: Footprint }
 
 spec fn are_measured(poses: [Pose], sweep: Sweep) -> Bool {
-  every pose in poses { pose.footprint.has_size_of(pose.bounds, sweep) }
-}
-
-spec fn has_room(liner: Liner, bounds: Bounds) -> Bool {
-  bounds.right - bounds.left <= liner.width() and bounds.bottom - bounds.top <= liner.length()
+  every pose in poses {
+    pose.footprint.cut == pose.stencil.cut
+      and pose.footprint.has_size_of(pose.stencil.cut.bounds(), sweep)
+  }
 }
 
 // Returns the poses that fit, at each multiple of `step` degrees.
-fn turn(stencils: [Stencil], step: Int, sweep: Sweep, fits: fn(Bounds) -> Bool) -> List<Pose> {
+fn turn(stencils: [Stencil], step: Int, sweep: Sweep, fits: fn(Polygon) -> Bool) -> List<Pose> {
   claim are_measured(result, sweep)
-  claim every pose in result { fits(pose.bounds) }
+  claim every pose in result { fits(pose.stencil.cut) }
   claim if step == 1 and result.is_empty() {
     every degrees in 0..180 {
-      every upright in stencils { not fits(upright.turned(degrees).cut.bounds()) }
+      every upright in stencils { not fits(upright.turned(degrees).cut) }
     }
   }
 
@@ -223,15 +222,14 @@ fn turn(stencils: [Stencil], step: Int, sweep: Sweep, fits: fn(Bounds) -> Bool) 
   for degrees in 0..360 by step {
     invariant if step == 1 and poses.is_empty() {
       every tried in 0..degrees {
-        every upright in stencils { not fits(upright.turned(tried).cut.bounds()) }
+        every upright in stencils { not fits(upright.turned(tried).cut) }
       }
     }
 
     for upright in stencils {
       turned = upright.turned(degrees)
-      bounds = turned.cut.bounds()
-      if not fits(bounds) { continue }
-      poses.push(Pose { footprint: sweep.footprint(turned), bounds, stencil: turned })
+      if not fits(turned.cut) { continue }
+      poses.push(Pose { footprint: sweep.footprint(turned), stencil: turned })
     }
   }
 
@@ -252,16 +250,19 @@ fn fill(
   claim if result.is_empty() { identical(liner, old liner) }
   claim if wanted > 0
       and (old liner).is_uncut()
-      and stencil.can_fit(batch.item, batch.margins, stencils, liner.width(), liner.length()) {
+      and stencil.can_fit(batch.item, batch.margins, stencils, liner.inside()) {
     result.size > 0
   }
 
   if wanted == 0 { return [] }
-  if usual.any(pose => liner.could_hold(pose.bounds)) { return place(edit liner, usual, wanted) }
-  shapes = stencil.for_box(batch.item, batch.margins, stencils, liner.width(), liner.length())
-  stepped = turn(batch.in_lie(shapes), batch.step, liner.sweep, bounds => liner.could_hold(bounds))
+  if usual.any(pose => liner.could_hold(pose.stencil.cut)) {
+    return place(edit liner, usual, wanted)
+  }
+
+  shapes = stencil.for_room(batch.item, batch.margins, stencils, liner.inside())
+  stepped = turn(batch.in_lie(shapes), batch.step, liner.sweep, cut => liner.could_hold(cut))
   if not stepped.is_empty() { return place(edit liner, stepped, wanted) }
-  slanted = turn(shapes, 1, liner.sweep, bounds => liner.could_hold(bounds))
+  slanted = turn(shapes, 1, liner.sweep, cut => liner.could_hold(cut))
   place(edit liner, slanted, wanted)
 }
 
@@ -271,7 +272,7 @@ fn place(edit liner: Liner, poses: [Pose], wanted: Int) -> List<Stencil> {
   claim if result.is_empty() { identical(liner, old liner) }
   claim if wanted > 0
       and (old liner).is_uncut()
-      and any pose in poses { has_room(old liner, pose.bounds) } {
+      and any pose in poses { (old liner).inside().has_place_for(pose.stencil.cut) } {
     result.size > 0
   }
 
@@ -294,7 +295,7 @@ fn best_fit(liner: Liner, poses: [Pose], edit next_bands: [Int]) -> Stencil? {
   proved require are_measured(poses, liner.sweep)
   claim if liner.is_uncut()
       and (every band in old next_bands { band == 0 })
-      and any pose in poses { has_room(liner, pose.bounds) } {
+      and any pose in poses { liner.inside().has_place_for(pose.stencil.cut) } {
     result is not none
   }
 
@@ -338,8 +339,7 @@ fn why_left_over(job: Job, item: Item, stencils: [Stencil]) -> Reason {
     invariant reason is not :no_room
 
     if drawer.layers_for(item.thickness) is none { continue }
-    empty = Liner.new(drawer, job.margins, :from_back)
-    shapes = stencil.for_box(item, job.margins, stencils, empty.width(), empty.length())
+    shapes = stencil.for_room(item, job.margins, stencils, Room(drawer, job.margins.wall))
     if not shapes.is_empty() { return :no_room }
     reason = :too_large
   }

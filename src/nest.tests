@@ -1,10 +1,10 @@
 import random
 import ./contour
 import ./gaps
-import ./geometry { Point, Polygon, Segment }
+import ./geometry { Bounds, Point, Segment }
 import ./job { Drawer, Margins }
 import ./outline
-import ./shapes { Spoke, at, drawer, item, polygon, rectangle, star, usual }
+import ./shapes { Spoke, at, drawer, foam_to_edge, item, polygon, rectangle, rounded, star, usual }
 
 fn plan_for(drawers: [Drawer], items: [Item]) -> Plan {
   nest(Job { margins: usual, drawers, items })
@@ -422,4 +422,45 @@ test "new pockets keep the wall and the 5 mm from plugged ones, however thin the
       expect edge.distance_to(pocket.shape.notch) >= F64(finger) / 2.0 + 5000.0
     }
   }
+}
+
+test "an item that only square corners would hold is too large, or goes in the next drawer" {
+  expect plan_for([rounded(300, 130, 65)], [bar(298)]).left_over
+    == [LeftOver { item: 0, count: 1, reason: :too_large }]
+  found = plan_for([rounded(300, 130, 65), rounded(300, 130, 12)], [bar(298, 2)])
+  expect found.pockets.map(pocket => pocket.drawer) == [1]
+  expect found.left_over == [LeftOver { item: 0, count: 1, reason: :no_room }]
+}
+
+type Percent = Int where 0 <= it <= 100
+
+fn with_roundness(square: Drawer, roundness: Percent) -> Drawer {
+  Drawer { ..square, corner: min(square.width, square.length) * roundness / 200 }
+}
+
+test "an item takes the smallest round drawer that holds its cut in the middle" (
+  spokes: [Spoke; 6],
+  roundness: Percent,
+  degrees: Degrees,
+) {
+  set_time_limit(120s)
+  tool = item(star(spokes))
+  cut = stencil.for_item(tool, usual)[0].cut.turned(degrees)
+  box = cut.bounds()
+  for border in usual.wall..100_000 by 20 {
+    square = Drawer {
+      ..drawer(1, 1),
+      width: box.width() + 2 * border,
+      length: box.height() + 2 * border,
+    }
+
+    snug = with_roundness(square, roundness)
+    centred = cut.map(point => point.plus(Point(border - box.left, border - box.top)))
+    if foam_to_edge(centred, snug) < F64(usual.wall) { continue }
+    [pocket] = plan_for([snug], [tool]).pockets else panic("it fits")
+    expect foam_to_edge(pocket.shape.cut, snug) >= F64(usual.wall)
+    return
+  }
+
+  panic("some drawer holds it")
 }

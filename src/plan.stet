@@ -2,6 +2,7 @@
 import ./gaps
 import ./geometry { Point }
 import ./job { Drawer, Item, Job, Margins, Quantity }
+import ./room { Room }
 import ./stencil { Stencil }
 
 // `last_number` is the highest that any pocket has ever had.
@@ -71,8 +72,8 @@ pub spec fn count_left_over(left_over: [LeftOver], item: Int) -> Int {
 // Whether the drawer is deep enough for the item, and would hold it if it were empty, either with
 // one of its usual stencils or with its notch moved.
 pub spec fn suits(drawer: Drawer, item: Item, stencils: [Stencil], margins: Margins) -> Bool {
-  (width, length) = (drawer.width - 2 * margins.wall, drawer.length - 2 * margins.wall)
-  drawer.layers.sum() >= item.thickness and stencil.can_fit(item, margins, stencils, width, length)
+  drawer.layers.sum() >= item.thickness
+    and stencil.can_fit(item, margins, stencils, Room(drawer, margins.wall))
 }
 
 // An item that's neither too thick nor short of room is too large.

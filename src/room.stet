@@ -1,5 +1,5 @@
 // The part of a liner that's inside the wall at its edge, where pockets may be cut.
-import ./geometry { Point }
+import ./geometry { Bounds, Point, Polygon }
 import ./job { Drawer }
 
 // A rectangle from the origin, whose corners have a radius of `corner`.
@@ -22,6 +22,65 @@ pub fn Room.shrunk(self, margin: Size) -> Room {
 pub fn Room.holds(self, point: Point) -> Bool {
   (across, down) = (@past_centres(point.x, @width), @past_centres(point.y, @length))
   across * across + down * down <= @corner * @corner
+}
+
+// Whether the shape goes somewhere in the room, as it lies. A room has no hollows, so it holds the
+// lines between any points that it holds.
+pub spec fn Room.has_place_for(self, shape: Polygon) -> Bool {
+  opaque
+  any offset: Point { @holds_at(shape, offset) }
+}
+
+pub spec fn Room.holds_at(self, shape: Polygon, offset: Point) -> Bool {
+  every point in shape.corners { @includes(point.x + offset.x, point.y + offset.y) }
+}
+
+// A room is all that's within the radius of the rectangle that joins its curves' centres.
+pub spec fn Room.includes(self, x: Int, y: Int) -> Bool {
+  across = max(@corner - min(x, @width - x), 0)
+  down = max(@corner - min(y, @length - y), 0)
+  across * across + down * down <= @corner * @corner
+}
+
+// Returns a move that puts the shape in the room, however tight the fit.
+pub fn Room.find_offset(self, shape: Polygon) -> Point? {
+  claim (result is not none) == @has_place_for(shape)
+  claim if result is some(offset) { @holds_at(shape, offset) }
+
+  @search(shape, @offsets_for(shape.bounds()))
+}
+
+// Returns the moves that keep a box between the room's straight sides.
+pub fn Room.offsets_for(self, box: Bounds) -> Bounds {
+  Bounds { left: -box.left, top: -box.top, right: @width - box.right, bottom: @length - box.bottom }
+}
+
+// A lopsided shape may only fit off centre, so this halves the offsets until one works or all are
+// ruled out.
+fn Room.search(self, shape: Polygon, offsets: Bounds) -> Point? {
+  claim if result is some(offset) { @holds_at(shape, offset) }
+  claim if result is none {
+    every offset: Point { not (offsets.holds(offset) and @holds_at(shape, offset)) }
+  }
+
+  if not shape.corners.all(point => @could_hold(point, offsets)) { return none }
+  middle = offsets.middle()
+  if shape.corners.all(point => @holds(point.plus(middle))) { return middle }
+  (first, second) = offsets.halves()
+  @search(shape, first) else @search(shape, second)
+}
+
+// Whether any of the offsets moves the point into the room. The best is the one that takes it
+// nearest the middle.
+pub fn Room.could_hold(self, point: Point, offsets: Bounds) -> Bool {
+  offsets.width() >= 0
+    and offsets.height() >= 0
+    and @holds(
+      Point(
+        (@width / 2).clamp(point.x + offsets.left, point.x + offsets.right),
+        (@length / 2).clamp(point.y + offsets.top, point.y + offsets.bottom),
+      )
+    )
 }
 
 // Returns how far the corners reach in from each side at this height, rounded up.

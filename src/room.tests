@@ -1,4 +1,4 @@
-import ./shapes { at, rounded }
+import ./shapes { at, polygon, rounded }
 
 test "the wall follows a corner's curve, unless it's the thicker of the two" {
   expect Room(rounded(100, 80, 31), 6000) == Room { width: 88_000, length: 68_000, corner: 25_000 }
@@ -17,5 +17,32 @@ test "each row of a room begins at its indent" {
   for y in 0..=41 {
     expect room.holds(Point(room.indent_at(y), y))
     expect not room.holds(Point(room.indent_at(y) - 1, y))
+  }
+}
+
+test "a triangle fits a circle that its box doesn't, by lying off centre" {
+  triangle = polygon([(0, -25), (20, 15), (-20, 15)])
+  expect Room(rounded(50, 50, 25), 0).find_offset(triangle) == at(25, 25)
+  expect Room(rounded(50, 50, 25), 1).find_offset(triangle) is none
+}
+
+type Side = Int where -2 <= it <= 24
+type Place = Int where -8 <= it <= 8
+
+test "an offset is found just if trying every one finds some" (
+  width: Side,
+  length: Side,
+  roundness: u8,
+  points: [(Place, Place); 4],
+) {
+  room = Room { width, length, corner: Int(roundness) % (max(min(width, length), 0) / 2 + 1) }
+  shape = Polygon { corners: points.map(((x, y)) => Point(x, y)) }
+  working = List
+    .filled_by(41 * 41, i => Point(i % 41 - 8, i / 41 - 8))
+    .filter(offset => shape.corners.all(point => room.holds(point.plus(offset))))
+  expect if room.find_offset(shape) is some(offset) {
+    working.has(offset)
+  } else {
+    working.is_empty()
   }
 }

@@ -17,7 +17,7 @@ pub fn safe_parts(track: Polygon, edges: [Segment], finger: Int) -> List<Segment
 // The notches and sharp edges of the pockets that are in a drawer so far.
 pub type Neighbours { gap: gaps.Gap, notches: List<Point>, edges: List<Segment> }
 
-pub spec fn Neighbours.is_empty(self) -> Bool { @notches.size == 0 and @edges.size == 0 }
+pub fn Neighbours.is_empty(self) -> Bool { @notches.size == 0 and @edges.size == 0 }
 
 pub fn Neighbours.new(finger: Int) -> Neighbours {
   Neighbours { gap: safe_distance(finger), notches: [], edges: [] }

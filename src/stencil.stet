@@ -2,6 +2,7 @@
 import ./contour { Stroke }
 import ./geometry { Bounds, Point, Polygon, Segment }
 import ./job { Item, Margins }
+import ./room { Room }
 import ./sharp
 
 // Added to each distance that has to be kept. It covers two tracings, the straightening of the
@@ -34,21 +35,15 @@ pub fn for_item(item: Item, margins: Margins) -> List<Stencil> {
   with_notches(item, margins, notch_spots(item, margins.finger))
 }
 
-// Returns the stencils to use in a box of this size, which are the item's usual ones unless its
+// Returns the stencils to use in the room, which are the item's usual ones unless its
 // notch has to move. There are none if it's too large even then.
-pub fn for_box(
-  item: Item,
-  margins: Margins,
-  usual: [Stencil],
-  width: Int,
-  length: Int,
-) -> List<Stencil> {
-  claim if can_turn_to_fit(usual, width, length) { result == usual }
-  claim result.is_empty() != can_fit(item, margins, usual, width, length)
-  claim result.is_empty() or can_turn_to_fit(result, width, length)
+pub fn for_room(item: Item, margins: Margins, usual: [Stencil], room: Room) -> List<Stencil> {
+  claim if can_turn_to_fit(usual, room) { result == usual }
+  claim result.is_empty() != can_fit(item, margins, usual, room)
+  claim result.is_empty() or can_turn_to_fit(result, room)
 
-  if turns_to_fit(usual, width, length) { return usual }
-  with_moved_notch(item, margins, width, length)
+  if turns_to_fit(usual, room) { return usual }
+  with_moved_notch(item, margins, room)
 }
 
 fn with_notches(item: Item, margins: Margins, notches: [Point]) -> List<Stencil> {
@@ -86,37 +81,31 @@ pub fn Stencil.box_corners(self) -> List<Point> {
   )
 }
 
-// Whether one of the stencils has a cut that goes in a box of this size, at some whole degree.
-pub spec fn can_turn_to_fit(stencils: [Stencil], width: Int, length: Int) -> Bool {
+// Whether one of the stencils has a cut that goes in the room, at some whole degree.
+pub spec fn can_turn_to_fit(stencils: [Stencil], room: Room) -> Bool {
   opaque
   any degrees in 0..180 {
     any upright in stencils {
-      upright.turned(degrees) returns _ and upright.turned(degrees).cut.fits_in(width, length)
+      upright.turned(degrees) returns _ and room.has_place_for(upright.turned(degrees).cut)
     }
   }
 }
 
-// Whether the item goes in a box of this size, with a usual notch or a moved one.
-pub spec fn can_fit(
-  item: Item,
-  margins: Margins,
-  usual: [Stencil],
-  width: Int,
-  length: Int,
-) -> Bool {
+// Whether the item goes in the room, with a usual notch or a moved one.
+pub spec fn can_fit(item: Item, margins: Margins, usual: [Stencil], room: Room) -> Bool {
   opaque
-  can_turn_to_fit(usual, width, length)
-    or (with_moved_notch(item, margins, width, length) returns _
-      and can_turn_to_fit(with_moved_notch(item, margins, width, length), width, length))
+  can_turn_to_fit(usual, room)
+    or (with_moved_notch(item, margins, room) returns _
+      and can_turn_to_fit(with_moved_notch(item, margins, room), room))
 }
 
-fn turns_to_fit(stencils: [Stencil], width: Int, length: Int) -> Bool {
-  claim result == can_turn_to_fit(stencils, width, length)
+fn turns_to_fit(stencils: [Stencil], room: Room) -> Bool {
+  claim result == can_turn_to_fit(stencils, room)
 
   for degrees in 0..180 {
     for shape in stencils {
-      if not shape.turned(degrees).cut.bounds().fits_in(width, length) { continue }
-      proof one_turn_is_enough(stencils, shape, degrees, width, length)
+      if room.find_offset(shape.turned(degrees).cut) is none { continue }
+      proof one_turn_is_enough(stencils, shape, degrees, room)
       return true
     }
   }
@@ -124,27 +113,22 @@ fn turns_to_fit(stencils: [Stencil], width: Int, length: Int) -> Bool {
   false
 }
 
-proof fn one_turn_is_enough(
-  stencils: [Stencil],
-  shape: Stencil,
-  degrees: Int,
-  width: Int,
-  length: Int,
-) {
+proof fn one_turn_is_enough(stencils: [Stencil], shape: Stencil, degrees: Int, room: Room) {
   require stencils.has(shape), 0 <= degrees < 180
-  require shape.turned(degrees) returns _ and shape.turned(degrees).cut.fits_in(width, length)
-  claim can_turn_to_fit(stencils, width, length)
+  require shape.turned(degrees) returns _ and room.has_place_for(shape.turned(degrees).cut)
+  claim can_turn_to_fit(stencils, room)
 }
 
 // The box around a pocket that has no notch yet, once it's turned.
 data Turn { degrees: F64, bounds: Bounds }
 
-// Returns the stencils with a notch at the nearest place that lets the cut go in a box of this
-// size, if there is one.
-fn with_moved_notch(item: Item, margins: Margins, width: Int, length: Int) -> List<Stencil> {
-  claim result.is_empty() or can_turn_to_fit(result, width, length)
+// Returns the stencils with a notch at the nearest place that lets the cut go in the room,
+// if there is one.
+fn with_moved_notch(item: Item, margins: Margins, room: Room) -> List<Stencil> {
+  claim result.is_empty() or can_turn_to_fit(result, room)
 
-  turns = every_turn(item.outline, margins).filter(turn => turn.bounds.fits_in(width, length))
+  turns =
+    every_turn(item.outline, margins).filter(turn => turn.bounds.fits_in(room.width, room.length))
   if turns.is_empty() { return [] }
   places = places_to_move_to(item, margins.finger)
 
@@ -153,11 +137,11 @@ fn with_moved_notch(item: Item, margins: Margins, width: Int, length: Int) -> Li
   for spare in [0, slack] {
     notch = places.first_where(place => {
       stroke = notch_stroke(item.outline, place, margins.finger)
-      turns.any(turn => turn.bounds_with(stroke).fits_in(width - spare, length - spare))
+      turns.any(turn => turn.bounds_with(stroke).fits_in(room.width - spare, room.length - spare))
     }) else break
 
     stencils = with_notches(item, margins, [notch])
-    if turns_to_fit(stencils, width, length) { return stencils }
+    if turns_to_fit(stencils, room) { return stencils }
   }
 
   []

@@ -293,17 +293,24 @@ fn safe_places(tool: Item, finger: Int, spare: F64) -> List<Point> {
 
 fn reach(shape: Stencil) -> F64 { shape.notch.distance_to(shape.balance) }
 
-// The smallest drawer for the item with a notch at this place, and `spare` all round.
-fn drawer_around(tool: Item, notch: Point, degrees: Int, margins: Margins, spare: Int) -> Drawer {
+// The centre and radius of each disc that the item's cut goes around, with a notch at this place.
+fn discs_of(tool: Item, notch: Point, degrees: Int, margins: Margins) -> List<(Point, Int)> {
   mouth = notch.toward(tool.outline.nearest_to(notch), 0.6)
-  discs = tool.outline.corners.map(corner => (corner, margins.clearance))
-    + [(notch, margins.finger / 2), (mouth, margins.finger / 2)]
-  box = Polygon {
+  tool.outline.corners.map(corner => (corner.turned(degrees), Int(margins.clearance)))
+    + [notch, mouth].map(centre => (centre.turned(degrees), margins.finger / 2))
+}
+
+fn box_around(discs: [(Point, Int)]) -> Bounds {
+  Polygon {
     corners: discs.flat_map(((centre, radius)) => {
-      [-radius, radius].map(out => centre.turned(degrees).plus(Point(out, out)))
+      [-radius, radius].map(out => centre.plus(Point(out, out)))
     }),
   }.bounds()
+}
 
+// The smallest drawer for the item with a notch at this place, and `spare` all round.
+fn drawer_around(tool: Item, notch: Point, degrees: Int, margins: Margins, spare: Int) -> Drawer {
+  box = box_around(discs_of(tool, notch, degrees, margins))
   border = 2 * (margins.wall + spare)
   Drawer { ..drawer(1, 1), width: box.width() + border, length: box.height() + border }
 }
@@ -463,4 +470,49 @@ test "an item takes the smallest round drawer that holds its cut in the middle" 
   }
 
   panic("some drawer holds it")
+}
+
+test "a notch moves if it's only the round corners that it doesn't clear" {
+  tin = Item { ..item(rectangle(0, 0, 100, 100)), balance: at(3, 2) }
+  reaches = [0, 82].map(corner => {
+    plan_for([rounded(164, 164, corner)], [tin]).pockets.map(pocket => reach(pocket.shape))
+  })
+
+  expect reaches[0][0] < 11_200.0 and 11_500.0 < reaches[1][0] < 29_200.0
+}
+
+test "in a round drawer, a notch moves no further than to any place that fits" (
+  spokes: [Spoke; 6],
+  finger: Finger,
+  choice: u16,
+  degrees: Degrees,
+  roundness: Percent,
+) {
+  set_time_limit(120s)
+  (tool, margins) = (item(star(spokes)), Margins { ..usual, finger })
+  usual_reaches = stencil.for_item(tool, margins).map(reach)
+  places = safe_places(tool, finger, 0.0)
+    .filter(place => place.distance_to(tool.balance) < usual_reaches[0] + F64(finger) - 600.0)
+  place = places[Int(choice) * 7919 % places.size]
+  snug = round_drawer_around(discs_of(tool, place, degrees, margins), margins.wall + 400, roundness)
+  [pocket] = nest(Job { margins, drawers: [snug], items: [tool] }).pockets else panic("it fits")
+  expect usual_reaches.any(unmoved => (reach(pocket.shape) - unmoved).abs() < 5.0)
+    or reach(pocket.shape) < place.distance_to(tool.balance) + 300.0
+}
+
+// The smallest drawer of this roundness that has the discs in its middle, and a border around them.
+fn round_drawer_around(discs: [(Point, Int)], border: Int, roundness: Percent) -> Drawer {
+  for extra in border..100_000 by 20 {
+    box = box_around(discs).grown(extra)
+    snug =
+      with_roundness(Drawer { ..drawer(1, 1), width: box.width(), length: box.height() }, roundness)
+    is_clear = discs.all(((centre, radius)) => {
+      dot = Polygon { corners: List.filled(3, centre.minus(Point(box.left, box.top))) }
+      foam_to_edge(dot, snug) >= F64(border + radius)
+    })
+
+    if is_clear { return snug }
+  }
+
+  panic("some drawer holds them")
 }

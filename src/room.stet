@@ -72,7 +72,7 @@ fn Room.search(self, shape: Polygon, offsets: Bounds) -> Point? {
 
 // Whether any of the offsets moves the point into the room. The best is the one that takes it
 // nearest the middle.
-pub fn Room.could_hold(self, point: Point, offsets: Bounds) -> Bool {
+fn Room.could_hold(self, point: Point, offsets: Bounds) -> Bool {
   offsets.width() >= 0
     and offsets.height() >= 0
     and @holds(
@@ -81,6 +81,12 @@ pub fn Room.could_hold(self, point: Point, offsets: Bounds) -> Bool {
         (@length / 2).clamp(point.y + offsets.top, point.y + offsets.bottom),
       )
     )
+}
+
+// Whether each of the discs has an offset that moves all of it into the room.
+pub fn Room.could_hold_discs(self, centres: [Point], radius: Size, offsets: Bounds) -> Bool {
+  inner = @shrunk(radius)
+  centres.all(centre => inner.could_hold(centre.minus(Point(radius, radius)), offsets))
 }
 
 // Returns how far the corners reach in from each side at this height, rounded up.

@@ -119,8 +119,11 @@ proof fn one_turn_is_enough(stencils: [Stencil], shape: Stencil, degrees: Int, r
   claim can_turn_to_fit(stencils, room)
 }
 
-// The box around a pocket that has no notch yet, once it's turned.
-data Turn { degrees: F64, bounds: Bounds }
+// A pocket that has no notch yet, once it's turned. It reaches `margin` beyond the outline.
+data Turn { degrees: F64, outline: Polygon, margin: Size }
+
+// A notch at one of the places that it may move to, turned with its pocket.
+data Notch { place: Size, stroke: Stroke }
 
 // Returns the stencils with a notch at the nearest place that lets the cut go in the room,
 // if there is one.
@@ -128,19 +131,16 @@ fn with_moved_notch(item: Item, margins: Margins, room: Room) -> List<Stencil> {
   claim result.is_empty() or can_turn_to_fit(result, room)
 
   turns =
-    every_turn(item.outline, margins).filter(turn => turn.bounds.fits_in(room.width, room.length))
+    every_turn(item.outline, margins).filter(turn => turn.bounds().fits_in(room.width, room.length))
   if turns.is_empty() { return [] }
   places = places_to_move_to(item, margins.finger)
+  strokes = places.map(place => notch_stroke(item.outline, place, margins.finger))
 
-  // Tracing a cut is slow, so a place is chosen by the box around its strokes. If the traced cut
-  // comes out a hair too large, the next choice leaves room for that.
-  for spare in [0, slack] {
-    notch = places.first_where(place => {
-      stroke = notch_stroke(item.outline, place, margins.finger)
-      turns.any(turn => turn.bounds_with(stroke).fits_in(room.width - spare, room.length - spare))
-    }) else break
-
-    stencils = with_notches(item, margins, [notch])
+  // Tracing a cut is slow, so a place is chosen by its strokes. If the traced cut comes out a hair
+  // too large, the next choice leaves room for that.
+  for spare in [0, slack / 2] {
+    place = first_to_fit(strokes, turns, room.shrunk(spare)) else break
+    stencils = with_notches(item, margins, [places[place]])
     if turns_to_fit(stencils, room) { return stencils }
   }
 
@@ -153,16 +153,60 @@ fn every_turn(outline: Polygon, margins: Margins) -> List<Turn> {
     square = lie.degrees_for(outline)
     List.filled_by(180, whole => {
       degrees = square + F64(whole)
-      bounds = outline.map(corner => corner.turned_finely(degrees)).bounds()
-      Turn { degrees, bounds: bounds.grown(margins.clearance + slack) }
+      turned = outline.map(corner => corner.turned_finely(degrees))
+      Turn { degrees, outline: turned, margin: margins.clearance + slack }
     })
   })
 }
 
-fn Turn.bounds_with(self, stroke: Stroke) -> Bounds {
+// Returns the position of the first of the notches' strokes that fits the room at some turn.
+fn first_to_fit(strokes: [Stroke], turns: [Turn], room: Room) -> Size? {
+  var first: Size? = none
+  for turn in turns {
+    box = turn.bounds()
+    notches = List
+      .filled_by(first else strokes.size, place => {
+        Notch { place, stroke: turn.apply_to(strokes[place]) }
+      })
+      .filter(notch => box.union(notch.bounds()).fits_in(room.width, room.length))
+
+    first = turn.find_place(notches, room, room.offsets_for(box)) else first
+  }
+
+  first
+}
+
+// Returns the place of the first notch that's in the room, with its pocket, at one of the offsets.
+// A round item has thousands of places, so they share one search.
+fn Turn.find_place(self, notches: [Notch], room: Room, offsets: Bounds) -> Size? {
+  if notches.is_empty() or not @could_fit(room, offsets) { return none }
+  hopeful = notches.filter(notch => notch.could_fit(room, offsets))
+  best = try hopeful.first()
+  Point { x, y } = offsets.middle()
+  middle = Bounds { left: x, top: y, right: x, bottom: y }
+  if best.could_fit(room, middle) and @could_fit(room, middle) { return best.place }
+
+  (first, second) = offsets.halves()
+  found = @find_place(hopeful, room, first) else return @find_place(hopeful, room, second)
+  @find_place(hopeful.filter(notch => notch.place < found), room, second) else found
+}
+
+fn Turn.bounds(self) -> Bounds { @outline.bounds().grown(@margin) }
+
+fn Turn.apply_to(self, stroke: Stroke) -> Stroke {
   Segment { from, to } = stroke.segment
   turned = Segment { from: from.turned_finely(@degrees), to: to.turned_finely(@degrees) }
-  @bounds.union(turned.bounds().grown(stroke.radius))
+  Stroke { ..stroke, segment: turned }
+}
+
+fn Turn.could_fit(self, room: Room, offsets: Bounds) -> Bool {
+  room.could_hold_discs(@outline.corners, @margin, offsets)
+}
+
+fn Notch.bounds(self) -> Bounds { @stroke.segment.bounds().grown(@stroke.radius) }
+
+fn Notch.could_fit(self, room: Room, offsets: Bounds) -> Bool {
+  room.could_hold_discs([@stroke.segment.from, @stroke.segment.to], @stroke.radius, offsets)
 }
 
 // Returns safe places that are at most a finger further from the balance point than the nearest

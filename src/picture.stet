@@ -51,8 +51,9 @@ pub fn draw(job: Job, plan: Plan, drawer_index: Size) -> Text {
 }
 
 fn Page.add_liner(edit self, drawer: Drawer, entries: [Entry], finger: Int) {
+  corner = svg.corner_radius(drawer)
   @elements.push("""
-    <rect width="{mm(drawer.width)}" height="{mm(drawer.length)}" fill="#2a3139"/>
+    <rect width="{mm(drawer.width)}" height="{mm(drawer.length)}" rx="{corner}" ry="{corner}" fill="#2a3139"/>
     """)
   pockets = entries.flat_map(entry => entry.pockets)
 

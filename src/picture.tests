@@ -60,6 +60,14 @@ test "a picture doesn't tell new pockets from kept ones" {
   expect draw(sample_job(), changed, 0) == draw(sample_job(), sample_plan(), 0)
 }
 
+test "a picture shows its own liner's corners" {
+  var job = sample_job()
+  job.drawers[0].corner = 4750
+  expect draw(job, sample_plan(), 0)
+    .contains(`<rect width="200" height="100" rx="4.75" ry="4.75" fill="#2a3139"/>`)
+  expect draw(job, sample_plan(), 1).contains(`<rect width="70" height="60" fill="#2a3139"/>`)
+}
+
 fn length_in(tag: Str, attribute: Str) -> F64 {
   rest = tag.cut_text(" {attribute}=\"").1 else panic("it has that attribute")
   (1000.0 * (rest.cut('"').0.to_float() else panic("it's a number"))).round()

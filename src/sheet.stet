@@ -15,8 +15,9 @@ pub fn draw(job: Job, plan: Plan, drawer_index: Size, layer: Size) -> Text {
   var cuts = cut_lines(pockets_to_cut(job, plan, drawer_index, layer))
 
   // The liner's edge comes last, so that the foam is held until its pockets are cut.
+  radius = svg.corner_radius(drawer)
   cuts.push("""
-    <rect fill="none" stroke="red" stroke-width="0.1" width="{mm(drawer.width)}" height="{mm(drawer.length)}"/>
+    <rect fill="none" stroke="red" stroke-width="0.1" width="{mm(drawer.width)}" height="{mm(drawer.length)}" rx="{radius}" ry="{radius}"/>
     """)
   svg.document(title(drawer, layer), page(drawer), cuts)
 }

@@ -30,3 +30,13 @@ test "a sheet of new cuts has the same page, with no old cut and no edge" {
   expect draw_new(sample_job(), plan, 0, 1) is none
   expect draw(sample_job(), plan, 0, 0) == draw(sample_job(), sample_plan(), 0, 0)
 }
+
+test "round corners change just the edge, on every layer" {
+  var job = sample_job()
+  job.drawers[0].corner = 4750
+  layer = each(0..3)
+  expect draw(job, sample_plan(), 0, layer) == draw(sample_job(), sample_plan(), 0, layer)
+    .replace(`height="100"/>`, `height="100" rx="4.75" ry="4.75"/>`)
+  expect draw_new(job, sample_plan(), 0, layer) == draw_new(sample_job(), sample_plan(), 0, layer)
+  expect draw(job, sample_plan(), 1, 0) == draw(sample_job(), sample_plan(), 1, 0)
+}

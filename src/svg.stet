@@ -1,6 +1,7 @@
 // What the cutting sheets and the checking pictures share. One SVG unit is one millimetre.
 import markup
 import ./geometry { Bounds, Polygon, mm }
+import ./job { Drawer }
 
 pub fn document(title: Str, view: Bounds, elements: [Html]) -> Text {
   (width, height) = (mm(view.width()), mm(view.height()))
@@ -17,4 +18,9 @@ fn line(element: Html) -> Html { "{element}\n" }
 
 pub fn points(shape: Polygon) -> Text {
   shape.corners.map(corner => "{mm(corner.x)},{mm(corner.y)}").join(" ")
+}
+
+// A square liner has none, which leaves the attribute out.
+pub fn corner_radius(drawer: Drawer) -> Text? {
+  if drawer.corner == 0 { none } else { mm(drawer.corner) }
 }

@@ -13,7 +13,7 @@ import shutil
 import subprocess
 import xml.etree.ElementTree as xml
 
-from shapes import distance, distance_to_lines, is_inside, read_lines
+from shapes import distance, distance_to_liner_edge, distance_to_lines, is_inside, read_lines
 
 ITEMS = [
     {"name": "Knife", "thickness": 14, "outline": "M 0,0 H 120 V 15 H 0", "sharp": "M 30,15 H 120"},
@@ -26,6 +26,7 @@ DRAWERS = [
     {"name": "Top", "width": 220, "length": 150, "layers": [5, 5, 5]},
     {"name": "Deep", "width": 160, "length": 170, "layers": [10, 20]},
     {"name": "Side", "width": 70, "length": 260, "layers": [25]},
+    {"name": "Tub", "width": 190, "length": 140, "corner": 55, "layers": [12, 12]},
 ]
 Pocket = collections.namedtuple("Pocket", "item cut notch sharp")
 
@@ -83,6 +84,7 @@ def check_drawer(job, prefix, drawer, listed, before):
             assert xml.parse(f"{sheet}-new.svg").getroot().attrib == xml.parse(f"{sheet}.svg").getroot().attrib
 
     shapes = {n: [complex(*map(float, p.split(","))) for p in pockets[n].cut.split()] for n in pockets}
+    assert all(distance_to_liner_edge(p, drawer) >= job["wall"] for cut in shapes.values() for p in cut)
     for a, b in itertools.permutations(pockets, 2):
         if not (before and a in before and b in before):
             assert not is_inside(shapes[a][0], shapes[b])

@@ -42,3 +42,19 @@ code=0
 "$PROGRAM" job.json changed --keep sheets > out || code=$?
 test "$code" = 1
 cmp sheets/drawer-1-check.svg changed/drawer-1-check.svg
+
+# The largest circle. It holds one dish, and the door would only fit if its corners were square.
+cat > job.json <<END
+{"drawers": [{"name": "Silo", "width": 10000, "length": 10000, "corner": 5000, "layers": [10]}],
+ "items": [{"name": "Door", "thickness": 1, "outline": "M 0,0 H 7062 V 7062 H 0"},
+  {"name": "Dish", "thickness": 1, "quantity": 1000000,
+   "outline": "M 0,0 A 4984,4984 0 0 1 9968,0 A 4984,4984 0 0 1 0,0"}]}
+END
+for arguments in sheets 'changed --keep sheets'; do
+  code=0
+  "$PROGRAM" job.json $arguments > out || code=$?
+  test "$code" = 1
+  grep -qF '  1 × Door: too large' out
+  grep -qF '  999999 × Dish: no room left' out
+done
+cmp sheets/drawer-1-layer-1.svg changed/drawer-1-layer-1.svg

@@ -13,7 +13,7 @@ import subprocess
 import xml.etree.ElementTree as xml
 
 from shapes import centroid, distance, distance_to_lines, find_thin_foam, is_inside
-from shapes import nearest_approach, read_lines, read_path
+from shapes import distance_to_liner_edge, nearest_approach, read_lines, read_path
 
 
 def elements(name, tag):
@@ -33,6 +33,7 @@ def check_walls(cuts, drawer, wall):
         left, right = min(p.real for p in cut) - wall, max(p.real for p in cut) + wall
         top, bottom = min(p.imag for p in cut) - wall, max(p.imag for p in cut) + wall
         assert min(left, top) >= 0 and right <= drawer["width"] and bottom <= drawer["length"]
+        assert all(distance_to_liner_edge(point, drawer) >= wall for point in cut), drawer
         for point in (point for other in cuts if other is not cut for point in other):
             if left < point.real < right and top < point.imag < bottom:
                 assert distance(point, cut) >= wall and not is_inside(point, cut), point
@@ -78,6 +79,15 @@ def check_sharp_edges(job, prefix, sharp, notches):
         assert all(distance_to_lines(p, others) < 0.1 for a, b in lines for p in [a, (a + b) / 2, b])
 
 
+def check_edges(prefix, drawer):
+    corner = drawer.get("corner", 0)
+    expected = {"x": 0, "y": 0, "width": drawer["width"], "height": drawer["length"], "rx": corner, "ry": corner}
+    sheets = [xml.parse(f"out/{prefix}-layer-{n + 1}.svg").getroot() for n in range(len(drawer["layers"]))]
+    [shown] = [rect for rect in elements(f"{prefix}-check", "rect") if rect.get("fill") == "#2a3139"]
+    for edge in [shown] + [sheet[-1] for sheet in sheets]:
+        assert {name: float(edge.get(name, 0)) for name in expected} == expected, prefix
+
+
 def check_drawer(job, prefix, drawer, names):
     """`names` gives the item that the report lists under each of this drawer's numbers."""
     items = {item["name"]: item for item in job["items"]}
@@ -86,6 +96,7 @@ def check_drawer(job, prefix, drawer, names):
     badges = [text for text in elements(f"{prefix}-check", "text") if text.get("text-anchor")]
     assert [int(badge.text) for badge in badges] == list(names) and len(cuts) == len(names)
     check_walls(cuts, drawer, job["wall"])
+    check_edges(prefix, drawer)
 
     circles = [
         complex(float(circle.get("cx")), float(circle.get("cy")))
@@ -201,12 +212,18 @@ def moved_notches():
     }
 
 
+def with_corners(job, *radii):
+    return {**job, "drawers": [{**drawer, "corner": r} for drawer, r in zip(job["drawers"], radii, strict=True)]}
+
+
 # The measure has to see thin foam when it's there.
 assert all(find_thin_foam(read_path(shape(5.9)), 6) is not None for shape in [slot, neck, wedge])
 
 check_job(crowded_galley(), exit_code=1)
 check_job(knives_with_thin_walls(), exit_code=0)
 check_job(moved_notches(), exit_code=0)
+check_job(with_corners(crowded_galley(), 40.125, 200), exit_code=1)
+check_job(with_corners(moved_notches(), 30), exit_code=0)
 check_job(traced_askew(2.6), exit_code=0)
 for margins in [(1, 6, 18), (0, 1.5, 10), (2.5, 14, 25)]:
     check_job(narrow_gaps(*margins), exit_code=0)

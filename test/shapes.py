@@ -21,6 +21,13 @@ def is_inside(point, shape):
     return abs(sum(math.atan2(turn.imag, turn.real) for turn in turns)) > math.pi
 
 
+def distance_to_liner_edge(point, drawer):
+    """It's negative for a point that's off the liner."""
+    x, y = min(point.real, drawer["width"] - point.real), min(point.imag, drawer["length"] - point.imag)
+    radius = drawer.get("corner", 0)
+    return round(radius - math.hypot(radius - x, radius - y) if max(x, y) < radius else min(x, y), 9)
+
+
 def centroid(shape):
     weights = [(a.conjugate() * b).imag for a, b in edges(shape)]
     return sum((a + b) * w for (a, b), w in zip(edges(shape), weights)) / (3 * sum(weights))

@@ -102,14 +102,23 @@ fn job_of(bars: Bars, sizes: Sizes) -> Job {
 // Whether the cut's box would fit among the boxes of a drawer's pockets. A box that fits can slide
 // left and back until it's stopped, so those are the only places to try. The nesting sees foam in
 // bands of half a millimetre, so it's allowed to miss a space with less than `spare` all round.
+// A round corner can stop a box anywhere, so a few more places are tried along that.
 fn has_space(job: Job, plan: Plan, drawer_index: Int, cut: Bounds) -> Bool {
   spare = 1100
   (gap, drawer) = (job.margins.wall + spare, job.drawers[drawer_index])
   taken = plan.pockets.filter(p => p.drawer == drawer_index).map(p => p.shape.cut.bounds())
-  for left in taken.map(box => box.right + gap) + [gap] {
-    for top in taken.map(box => box.bottom + gap) + [gap] {
+  starts = List.filled_by(drawer.corner / 5000 + 1, step => gap + step * 5000)
+  for left in taken.map(box => box.right + gap) + starts {
+    for top in taken.map(box => box.bottom + gap) + starts {
       box = Bounds { left, top, right: left + cut.width(), bottom: top + cut.height() }
       if box.right + gap > drawer.width or box.bottom + gap > drawer.length { continue }
+      corners: List<Point> = [
+        Point(left, top),
+        Point(box.right, top),
+        Point(box.right, box.bottom),
+        Point(left, box.bottom),
+      ]
+      if foam_to_edge(Polygon { corners }, drawer) < F64(gap) { continue }
       if taken.all(other => gaps.are_bounds_apart(box, other, gap)) { return true }
     }
   }
@@ -122,7 +131,23 @@ test "an item passes a drawer only if that's too shallow or has no space for it"
   sizes: Sizes,
 ) {
   set_time_limit(120s)
+  expect_no_space_passed(job_of(bars, sizes))
+}
+
+test "nor does an item pass a round drawer that has space for it" (
+  bars: Bars,
+  sizes: Sizes,
+  roundness: Percent,
+) {
+  set_time_limit(120s)
   job = job_of(bars, sizes)
+  expect_no_space_passed(Job {
+    ..job,
+    drawers: job.drawers.map(square => with_roundness(square, roundness)),
+  })
+}
+
+fn expect_no_space_passed(job: Job) {
   found = nest(job)
   for index, tool in job.items {
     for drawer_index, passed in job.drawers {

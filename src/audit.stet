@@ -104,6 +104,10 @@ fn holds_item_and_finger(pocket: Pocket, margins: Margins) -> Bool {
 }
 
 fn keeps_edge_wall(shape: Stencil, drawer: Drawer, wall: Length) -> Bool {
+  claim if result {
+    every corner in shape.cut.corners { plan.is_clear_of_edge(corner, drawer, wall) }
+  }
+
   inside = Room(drawer, wall)
   shape.cut.corners.all(corner => inside.holds(corner.minus(Point(wall, wall))))
 }

@@ -139,12 +139,6 @@ pub fn Polygon.turned(self, degrees: Int) -> Polygon { @map(corner => corner.tur
 pub fn Polygon.bounds(self) -> Bounds {
   claim every corner in @corners { result.holds(corner) }
   claim @touches_every_side(result)
-  claim every width: Int {
-    every height: Int {
-      @fits_in(width, height)
-        == (result.right - result.left <= width and result.bottom - result.top <= height)
-    }
-  }
 
   var bounds = @edge(0).bounds()
   for corner in @corners {
@@ -155,14 +149,6 @@ pub fn Polygon.bounds(self) -> Bounds {
   }
 
   bounds
-}
-
-// Whether it would go in a box of this size, as it lies.
-pub spec fn Polygon.fits_in(self, width: Int, height: Int) -> Bool {
-  opaque
-  every a in @corners {
-    every b in @corners { a.x - b.x <= width and a.y - b.y <= height }
-  }
 }
 
 pub spec fn Polygon.touches_every_side(self, bounds: Bounds) -> Bool {

@@ -90,7 +90,11 @@ fn uncut_band(room: Room, top: Int) -> List<Span> {
 }
 
 // Whether the cut would fit if the liner were empty.
-pub fn Liner.could_hold(self, cut: Polygon) -> Bool { @inside().find_offset(cut) is not none }
+pub fn Liner.could_hold(self, cut: Polygon) -> Bool {
+  claim result == @inside().has_place_for(cut)
+
+  @inside().find_offset(cut) is not none
+}
 
 pub spec fn Footprint.has_size_of(self, cut: Bounds, sweep: Sweep) -> Bool {
   sweep.view(Point(@bounds.left, @bounds.top)) == Point(cut.left, cut.top)
@@ -110,6 +114,7 @@ pub fn Sweep.footprint(self, pocket: Stencil) -> Footprint {
 // Returns the spot with the least reach, unless that's beyond `max_reach`. Free foam only shrinks,
 // so the next search for this footprint can resume where this one leaves `next_band`.
 pub fn Liner.find_spot(self, footprint: Footprint, edit next_band: Int, max_reach: Int) -> Spot? {
+  proved require footprint.has_size_of(footprint.cut.bounds(), @sweep)
   claim if @is_uncut()
       and @inside().has_place_for(footprint.cut)
       and old next_band == 0
@@ -117,9 +122,11 @@ pub fn Liner.find_spot(self, footprint: Footprint, edit next_band: Int, max_reac
     result is some(spot) and spot.reach < max_reach
   }
 
+  proof room.box_within_sides(@inside(), footprint.cut, footprint.cut.bounds())
   var probe = 0
   loop {
     invariant next_band == old next_band
+      or @room.corner > 0
       or not (@is_uncut() and @inside().has_place_for(footprint.cut))
 
     top = next_band * band

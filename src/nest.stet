@@ -261,8 +261,14 @@ fn fill(
 
   shapes = stencil.for_room(batch.item, batch.margins, stencils, liner.inside())
   stepped = turn(batch.in_lie(shapes), batch.step, liner.sweep, cut => liner.could_hold(cut))
+  prove stepped.is_empty() or liner.inside().has_place_for(stepped[0].stencil.cut)
   if not stepped.is_empty() { return place(edit liner, stepped, wanted) }
   slanted = turn(shapes, 1, liner.sweep, cut => liner.could_hold(cut))
+  prove slanted.is_empty() or liner.inside().has_place_for(slanted[0].stencil.cut)
+  prove if stencil.can_turn_to_fit(shapes, liner.inside()) { slanted.size > 0 } by {
+    unfold stencil.can_turn_to_fit(shapes, liner.inside())
+  }
+
   place(edit liner, slanted, wanted)
 }
 

@@ -158,20 +158,16 @@ pub spec fn Pocket.keeps_wall_from(self, other: Pocket, wall: Int) -> Bool {
 // A cut runs straight from corner to corner, so it's nearest the liner's edge at one of those.
 pub spec fn Pocket.keeps_wall_from_edge(self, job: Job) -> Bool {
   drawer = job.drawers.get(@drawer) else return false
-  every corner in @shape.cut.corners {
-    min(min(corner.x, drawer.width - corner.x), min(corner.y, drawer.length - corner.y))
-        >= job.margins.wall
-      and keeps_wall_from_curves(corner, drawer, job.margins.wall)
-  }
+  every corner in @shape.cut.corners { is_clear_of_edge(corner, drawer, job.margins.wall) }
 }
 
 // A point that's beyond a curve's centre, toward both sides, is nearest the edge straight out from
 // that centre.
-pub spec fn keeps_wall_from_curves(point: Point, drawer: Drawer, wall: Int) -> Bool {
-  across = drawer.corner - min(point.x, drawer.width - point.x)
-  down = drawer.corner - min(point.y, drawer.length - point.y)
-  reach = drawer.corner - wall
-  across <= 0 or down <= 0 or (reach >= 0 and across * across + down * down <= reach * reach)
+pub spec fn is_clear_of_edge(point: Point, drawer: Drawer, wall: Int) -> Bool {
+  opaque
+  (x, y) = (min(point.x, drawer.width - point.x), min(point.y, drawer.length - point.y))
+  (across, down, reach) = (drawer.corner - x, drawer.corner - y, drawer.corner - wall)
+  min(x, y) >= wall and (across <= 0 or down <= 0 or across * across + down * down <= reach * reach)
 }
 
 pub spec fn Pocket.has_clearance(self, margins: Margins) -> Bool {

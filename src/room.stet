@@ -1,4 +1,6 @@
 // The part of a liner that's inside the wall at its edge, where pockets may be cut.
+part proofs/offsets
+
 import ./geometry { Bounds, Point, Polygon }
 import ./job { Drawer }
 
@@ -20,6 +22,8 @@ pub fn Room.shrunk(self, margin: Size) -> Room {
 }
 
 pub fn Room.holds(self, point: Point) -> Bool {
+  claim result == @includes(point.x, point.y)
+
   (across, down) = (@past_centres(point.x, @width), @past_centres(point.y, @length))
   across * across + down * down <= @corner * @corner
 }
@@ -47,7 +51,9 @@ pub fn Room.find_offset(self, shape: Polygon) -> Point? {
   claim (result is not none) == @has_place_for(shape)
   claim if result is some(offset) { @holds_at(shape, offset) }
 
-  @search(shape, @offsets_for(shape.bounds()))
+  box = shape.bounds()
+  proof box_within_sides(self, shape, box)
+  @search(shape, @offsets_for(box))
 }
 
 // Returns the moves that keep a box between the room's straight sides.

@@ -1,6 +1,8 @@
 // Where every item goes. Items and drawers are named by their positions in the job.
+part proofs/edge
+
 import ./gaps
-import ./geometry { Point }
+import ./geometry { Point, Segment }
 import ./job { Drawer, Item, Job, Margins, Quantity }
 import ./room { Room }
 import ./stencil { Stencil }

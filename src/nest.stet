@@ -130,11 +130,7 @@ fn liners_for(job: Job, kept: Kept, sweep: Sweep) -> List<Liner> {
   claim are_liners_for(job, result, kept.pockets, sweep)
 
   var liners = job.drawers.map(drawer => Liner.new(drawer, job.margins, sweep))
-  for pocket in kept.pockets {
-    invariant are_liners_for(job, liners, kept.pockets, sweep)
-
-    liners[pocket.drawer].reserve(pocket.shape)
-  }
+  for pocket in kept.pockets { liners[pocket.drawer].reserve(pocket.shape) }
 
   liners
 }
@@ -265,10 +261,6 @@ fn fill(
   if not stepped.is_empty() { return place(edit liner, stepped, wanted) }
   slanted = turn(shapes, 1, liner.sweep, cut => liner.could_hold(cut))
   prove slanted.is_empty() or liner.inside().has_place_for(slanted[0].stencil.cut)
-  prove if stencil.can_turn_to_fit(shapes, liner.inside()) { slanted.size > 0 } by {
-    unfold stencil.can_turn_to_fit(shapes, liner.inside())
-  }
-
   place(edit liner, slanted, wanted)
 }
 

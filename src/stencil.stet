@@ -105,18 +105,11 @@ fn turns_to_fit(stencils: [Stencil], room: Room) -> Bool {
   for degrees in 0..180 {
     for shape in stencils {
       if room.find_offset(shape.turned(degrees).cut) is none { continue }
-      proof one_turn_is_enough(stencils, shape, degrees, room)
       return true
     }
   }
 
   false
-}
-
-proof fn one_turn_is_enough(stencils: [Stencil], shape: Stencil, degrees: Int, room: Room) {
-  require stencils.has(shape), 0 <= degrees < 180
-  require shape.turned(degrees) returns _ and room.has_place_for(shape.turned(degrees).cut)
-  claim can_turn_to_fit(stencils, room)
 }
 
 // A pocket that has no notch yet, once it's turned. It reaches `margin` beyond the outline.

@@ -70,16 +70,22 @@ proof fn stays_on_liner(line: Segment, drawer: Drawer, wall: Size, near: Nearby)
   (x0, y0) =
     (overhang(line.from.x, drawer.width, radius), overhang(line.from.y, drawer.length, radius))
   (x1, y1) = (overhang(line.to.x, drawer.width, radius), overhang(line.to.y, drawer.length, radius))
+
+  // Both ends are within reach of the curves' centres.
   end_is_in_reach(line.from, drawer, wall, radius)
   end_is_in_reach(line.to, drawer, wall, radius)
+
+  // So is any mix of them, and a step from there adds at most a wall.
   scaled(x0, y0, reach, rest)
-  scaled(x1, y1, reach, part)
+  scaled(x1, y1, reach, part)  // This is the far end's share.
   triangle(x0 * rest, y0 * rest, reach * rest, x1 * part, y1 * part, reach * part)
   triangle(near.mix(x0, x1), near.mix(y0, y1), reach * whole, dx.abs(), dy.abs(), wall * whole)
   overhang_is_convex(line.from.x, line.to.x, drawer.width, radius, near, dx)
   overhang_is_convex(line.from.y, line.to.y, drawer.length, radius, near, dy)
   across = overhang(near.mix(line.from.x, line.to.x) + dx, drawer.width * whole, radius * whole)
   down = overhang(near.mix(line.from.y, line.to.y) + dy, drawer.length * whole, radius * whole)
+
+  // The spot overhangs by no more than that mix and that step.
   shorter(near.mix(x0, x1) + dx.abs(), near.mix(y0, y1) + dy.abs(), across, down, radius * whole)
   less_round(across, down, radius * whole, radius * whole - drawer.corner * whole)
 }
@@ -109,6 +115,8 @@ proof fn triangle(x: Int, y: Int, a: Int, u: Int, v: Int, b: Int) {
   claim is_no_longer(x + u, y + v, a + b)
 
   (dot, cross) = (x * u + y * v, x * v - y * u)
+
+  // Lagrange's identity, which bounds the dot product.
   prove dot * dot + cross * cross == (x * x + y * y) * (u * u + v * v)
   product_grows(x * x + y * y, u * u + v * v, a * a, b * b)
   prove cross * cross >= 0
@@ -137,14 +145,7 @@ proof fn less_round(x: Int, y: Int, radius: Int, less: Int) {
   require is_no_longer(x, y, radius), x >= 0, y >= 0, 0 <= less <= radius
   claim is_no_longer(max(x - less, 0), max(y - less, 0), radius - less)
 
-  root_grows(x, radius)
-  root_grows(y, radius)
-  if x > less and y > less {
-    if x + y - less <= radius {
-      product_grows(x + y - 2 * less, x + y - 2 * less, radius - less, radius - less)
-      product_grows(0, 0, x - less, y - less)
-    } else {
-      product_grows(0, 0, less, 2 * (x + y - radius) - less)
-    }
+  if x > less and y > less and x + y - less <= radius {
+    product_grows(x + y - 2 * less, x + y - 2 * less, radius - less, radius - less)
   }
 }

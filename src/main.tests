@@ -538,6 +538,10 @@ test "the drawers of a record that has no corners are square" with scenarios {
       """
     expect run_command("square out --keep old") == CommandResult { stdout }
 
+    // A fresh run still cuts just what that one did.
+    expect run_command("square fresh") == CommandResult { stdout }
+    expect read_file("fresh/drawer-1-layer-1.svg") == saved("drawer-1-layer-1.svg")
+
     write_file("round", with_corner(job, "0.001"))
     stderr = "foam: Only: the size has changed since its liner was cut\n"
     expect run_command("round out --keep old") == CommandResult { exit_code: 2, stderr }

@@ -3,7 +3,7 @@ part proofs/edge
 
 import ./gaps
 import ./geometry { Point, Segment }
-import ./job { Drawer, Item, Job, Margins, Quantity }
+import ./job { Drawer, Item, Job, Length, Margins, Quantity }
 import ./room { Room }
 import ./stencil { Stencil }
 
@@ -170,6 +170,16 @@ pub spec fn is_clear_of_edge(point: Point, drawer: Drawer, wall: Int) -> Bool {
   (x, y) = (min(point.x, drawer.width - point.x), min(point.y, drawer.length - point.y))
   (across, down, reach) = (drawer.corner - x, drawer.corner - y, drawer.corner - wall)
   min(x, y) >= wall and (across <= 0 or down <= 0 or across * across + down * down <= reach * reach)
+}
+
+// A drawer's room is just what keeps the wall, so no item is called too large for less than that.
+pub proof fn room_is_all_within_wall(point: Point, drawer: Drawer, wall: Length) {
+  claim Room(drawer, wall).includes(point.x - wall, point.y - wall)
+    == is_clear_of_edge(point, drawer, wall)
+
+  if is_clear_of_edge(point, drawer, wall) {
+    end_is_in_reach(point, drawer, wall, max(drawer.corner, wall))
+  }
 }
 
 pub spec fn Pocket.has_clearance(self, margins: Margins) -> Bool {

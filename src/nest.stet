@@ -116,8 +116,17 @@ fn attempt(job: Job, kept: Kept, stencils: [List<Stencil>], how: Strategy) -> Pl
     }
   }
 
+  spec as_placed = kept.pockets + added
   added.sort_by(pocket => (pocket.drawer, pocket.item))
   for index, edit pocket in added { pocket.number = kept.last_number + index + 1 }
+
+  // Sorting and numbering the pockets empties no drawer.
+  prove every was in as_placed {
+    any pocket in kept.pockets + added { pocket.drawer == was.drawer }
+  }
+
+  // So none of them has passed a free one.
+  prove none_is_past_a_free_drawer(job, stencils, kept.pockets + added)
   Plan {
     pockets: kept.pockets + added,
     left_over: list_left_over(job, stencils, waiting),

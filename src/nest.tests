@@ -4,7 +4,10 @@ import ./gaps
 import ./geometry { Bounds, Point, Segment }
 import ./job { Drawer, Margins }
 import ./outline
-import ./shapes { Spoke, at, drawer, foam_to_edge, item, polygon, rectangle, rounded, star, usual }
+import ./shapes {
+  Spoke, at, drawer, foam_to_edge, gap_after_sliding, item, line, polygon, rectangle, rounded, star,
+  usual,
+}
 
 fn plan_for(drawers: [Drawer], items: [Item]) -> Plan {
   nest(Job { margins: usual, drawers, items })
@@ -540,4 +543,37 @@ fn round_drawer_around(discs: [(Point, Int)], border: Int, roundness: Percent) -
   }
 
   panic("some drawer holds them")
+}
+
+fn expect_safe_to_slide(tool: Item, margins: Margins, liner: Drawer) {
+  if not stencil.has_safe_place(tool, margins.finger) { return }
+  for pocket in nest(Job { margins, drawers: [liner], items: [tool] }).pockets {
+    expect gap_after_sliding(pocket.shape, margins.finger) >= F64(4500 - margins.clearance)
+  }
+}
+
+test "sliding keeps any item's sharp edges 4.5 mm from its fingertip, less the clearance" (
+  seed: u64,
+) {
+  set_time_limit(120s)
+  var rng = random.new(seed)
+  longest = 4 + rng.below(20)
+  shape = star(List.filled_by(3 + rng.below(5), _ => Spoke(2 + rng.below(longest))))
+  margins = Margins {
+    clearance: rng.below(6000),
+    wall: 100 + rng.below(12_000),
+    finger: 8000 + rng.below(17_000),
+  }
+
+  tool = Item { ..item(shape, 2), sharp: shape.edges()[..1 + rng.below(2)] }
+  expect_safe_to_slide(tool, margins, drawer(200, 200))
+}
+
+test "so it does for a narrow blade, even in a drawer that its notch has to move for" (seed: u64) {
+  set_time_limit(120s)
+  var rng = random.new(seed)
+  (length, breadth) = (12 + rng.below(40), 3 + rng.below(20))
+  edge = line(rng.below(length), 0, length, 0)
+  tool = Item { ..item(rectangle(0, 0, length, breadth)), sharp: [edge] }
+  expect_safe_to_slide(tool, usual, drawer(200, 33 + rng.below(breadth)))
 }

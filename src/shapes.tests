@@ -1,4 +1,5 @@
 // Shapes, jobs and plans for the tests, given in millimetres.
+import ./gaps
 import ./geometry { Point, Polygon, Segment, millimetre }
 import ./job { Drawer, Item, Job, Margins }
 import ./plan { LeftOver, Plan, Pocket }
@@ -103,6 +104,27 @@ pub fn foam_to_edge(cut: Polygon, liner: Drawer) -> F64 {
       })
       .min()
     else panic("it has corners")
+}
+
+// Pushes the item all over its cut, a quarter of a millimetre at a time. Returns the least gap
+// between a sharp edge and the fingertip, which is negative if the edge gets under that.
+pub fn gap_after_sliding(shape: Stencil, finger: Int) -> F64 {
+  var waiting: List<Point> = [Point(0, 0)], seen = Set.of(waiting), least = F64.infinity()
+  while waiting.pop() is some(offset) {
+    if not gaps.surrounds(shape.cut, shape.outline.map(corner => corner.plus(offset)), 1) {
+      continue
+    }
+
+    for edge in shape.sharp { least = min(least, edge.distance_to(shape.notch.minus(offset))) }
+    for i in 0..9 {
+      next = offset.plus(Point(250 * (i % 3 - 1), 250 * (i / 3 - 1)))
+      if seen.has(next) { continue }
+      seen.add(next)
+      waiting.push(next)
+    }
+  }
+
+  least - F64(finger) / 2.0
 }
 
 // A cut of 50 by 40 mm, with an item in its top and a finger below that.

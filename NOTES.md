@@ -16,7 +16,8 @@ None.
 10. The wall and the 5 mm hold between all of a drawer's pockets: kept, plugged and new.
 11. A run changes none of the files in the folder that it keeps, outside FOLDER.
 12. Every layer of a drawer has the same edge, and its picture shows that edge.
-13. A job whose drawers are all square gives the same list and drawings as before there was a `corner`, and a record from then can still be kept, with square drawers.
+13. A job whose drawers are all square gives the same list and drawings as before there was a `corner`, unless those break another of these rules. A record from then can still be kept, with square drawers.
+14. Sliding in a new pocket, without turning, never brings a sharp edge nearer to its own fingertip than 4.5 mm less the `clearance`.
 
 ## Other rules
 - A copy that has no kept pocket goes in the first listed drawer that's deep enough and has room. "Fewest layers" is counted in that drawer, from the top.
@@ -30,7 +31,9 @@ None.
 - A notch is at the nearest safe place to the balance point that a finger can slide to along the outside of the outline, however far that is. So it's beside the item even if that balances in mid-air, as tongs do. It may be on the opposite side instead, if that's safe and at most half a finger further away.
 - A notch moves from there only in a drawer that the item is otherwise too large for, even empty and at every whole degree. It goes to the nearest safe place that makes it fit, at most a finger further away (and 0.035 mm for rounding). That drawer then counts as one that the item fits, both for the first with room and for a left-over's reason. A notch never moves, or moves further, to squeeze more in.
 - A notch doesn't go in a hollow whose mouth is narrower than a finger.
-- A place is safe if the fingertip there is 5 mm from each of the item's sharp edges, measured straight, even across the item. About 0.05 mm is added, so that rounding never makes it less.
+- A place is safe if the fingertip there is 5 mm from each of the item's sharp edges, measured straight, even across the item. About 0.05 mm is added, so that rounding never makes it less. It also has to allow for sliding (README.md), where about 0.1 mm is added. Once a place fails for that, others within a hundredth of a finger of it aren't tried.
+- If the `clearance` is over 4.5 mm, a sliding edge may go into the fingertip's circle, but only by the excess.
+- A kept pocket stays as it was cut, even if its item can slide too far in it. That item still takes it if it has some safe place, which is where its new pockets are notched.
 - Where the wall is too thin to keep a notch 5 mm from a neighbour's sharp edge, the pockets are set further apart. The notch doesn't move for that.
 - It's a mistake in the job if `sharp` can't be read, draws no line, strays more than 2 mm from the outline's line, inward or outward, or leaves no safe place. That holds even if the quantity is 0. Straying is allowed a further 0.04 mm, since curves are straightened.
 - In a `sharp` that draws some line, an M with nothing after it marks nothing, and a line of no length marks a sharp point.
@@ -47,7 +50,7 @@ None.
 - An item whose pockets were all in dropped drawers, or that had none, may change under its old name.
 - A dropped drawer is forgotten. If its name comes back in a later run, that's uncut foam.
 - A drawer that the record has is kept even if it has no pockets, so its new cuts get `-new` sheets. A drawer with a new name gets none, though its pockets are listed as new.
-- A record's pockets break the rules if they fail the check that every plan gets (README.md), go through the wrong layers, or have numbers that don't rise or are above its highest. That goes for the pockets of dropped drawers too.
+- A record's pockets break the rules if they fail the check that every plan gets (README.md) other than for sliding, go through the wrong layers, or have numbers that don't rise or are above its highest. That goes for the pockets of dropped drawers too.
 - A record is damaged if a drawer's radius is negative or over half its shorter side, even if that drawer is dropped.
 - FOLDER may be inside OLD, or OLD inside FOLDER.
 - The record is removed before the drawings and saved after them, so a run that stops partway leaves no record beside an incomplete set. A run that keeps a folder while another is saving in it may find no record, and is then refused.

@@ -7,6 +7,7 @@ import ./outline
 import ./plan { Pocket, keep_fingers_safe, keep_walls }
 import ./room { Room }
 import ./sharp
+import ./sliding
 import ./stencil { Stencil }
 import ./thin_foam
 
@@ -34,6 +35,15 @@ pub fn is_safe_to_cut(job: Job, pockets: [Pocket]) -> Bool {
   parallel.map(pockets, pocket => is_sound(pocket, job)).all(passed => passed)
     and keep_walls_between(pockets, job.margins.wall)
     and are_notches_safe(pockets, job.margins.finger)
+}
+
+// A pocket that's already cut stays as it is, even if its item can slide too far.
+pub fn are_safe_to_slide_in(pockets: [Pocket], margins: Margins) -> Bool {
+  parallel
+    .map(pockets, pocket => {
+      pocket.status is not :new or sliding.is_safe(pocket.shape, margins, 2 * max_drift)
+    })
+    .all(passed => passed)
 }
 
 fn is_sound(pocket: Pocket, job: Job) -> Bool {

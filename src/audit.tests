@@ -150,3 +150,9 @@ test "a pocket is refused if its sharp edges aren't where the job has them" {
   expect not passes(pockets, edges: [line(2, 2, 48, 2), line(2, 20, 48, 20)])
   expect not passes([pocket_at(6000, 6000)], edges: [line(2, 20, 48, 20)])
 }
+
+test "only a new pocket is refused for letting its item slide too far" {
+  loose = pocket_at(6000, 6000, shape: Stencil { ..sound_shape(), sharp: [line(2, 2, 48, 2)] })
+  status = each(plan.Status.all)
+  expect are_safe_to_slide_in([Pocket { ..loose, status }], usual) == (status is not :new)
+}

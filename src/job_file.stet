@@ -1,5 +1,6 @@
 // Reads a job from JSON, where lengths are in millimetres.
 import json { Json }
+import parallel
 import ./geometry { Point, Polygon, Segment, mm }
 import ./job { Drawer, Item, Job, Margins, Quantity, max_corner }
 import ./outline
@@ -45,15 +46,16 @@ pub fn is_name(text: Str) -> Bool {
 
 pub fn read(source: Str) -> Job {
   file = json.decode_strict<JobFile>(source) catch e { fail BadJob { reason: "{e}" } }
+  margins = Margins {
+    clearance: file.clearance.units,
+    wall: file.wall.units,
+    finger: file.finger.units,
+  }
 
   Job {
-    margins: Margins {
-      clearance: file.clearance.units,
-      wall: file.wall.units,
-      finger: file.finger.units,
-    },
+    margins,
     drawers: file.drawers.map(entry => entry.drawer()),
-    items: file.items.map(entry => entry.item(file.finger.units)),
+    items: parallel.map(file.items, entry => entry.item(margins)),
   }
 }
 
@@ -71,7 +73,7 @@ fn DrawerEntry.drawer(self) -> Drawer {
   }
 }
 
-fn ItemEntry.item(self, finger: Int) -> Item {
+fn ItemEntry.item(self, margins: Margins) -> Item {
   shape = outline.read(@outline) catch e {
     fail BadJob { reason: "{@name}: the outline {e.reason}" }
   }
@@ -86,7 +88,7 @@ fn ItemEntry.item(self, finger: Int) -> Item {
     sharp: edges,
   }
 
-  if not stencil.has_safe_place(item, finger) {
+  if not stencil.has_safe_place(item, margins) {
     fail BadJob { reason: "{@name}: the sharp edge leaves no safe place for a notch" }
   }
 

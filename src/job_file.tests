@@ -121,6 +121,7 @@ test "a curved sharp edge may be 2 mm from a curved outline" (radius: Radius) {
       + `", "sharp": "`
       + "M{edge} 0A{edge} {edge} 0 0 1 0 {edge}"
     reason = refusal("M0 0H90V20H0", fields)
-    expect if strays { reason.contains("strays") } else { reason == "accepted" }
+    verdict = if rim <= 9 { no_safe_place } else { "accepted" }  // A small one fits in its notch.
+    expect if strays { reason.contains("strays") } else { reason == verdict }
   }
 }

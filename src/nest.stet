@@ -26,6 +26,7 @@ pub fn nest(job: Job, kept: Kept = Kept {}) -> Plan {
   claim plan.keep_fingers_safe(result.pockets, job.margins.finger)
   claim every pocket in result.pockets { pocket.has_every_sharp_edge(job) }
   claim audit.is_safe_to_cut(job, result.pockets)
+  claim audit.are_safe_to_slide_in(result.pockets, job.margins)
 
   stencils = stencils_for(job)
   strategies = strategy.by_preference()
@@ -43,6 +44,10 @@ pub fn nest(job: Job, kept: Kept = Kept {}) -> Plan {
   }
 
   if not audit.is_safe_to_cut(job, best.pockets) { panic("the nesting broke a wall or a gap") }
+  if not audit.are_safe_to_slide_in(best.pockets, job.margins) {
+    panic("an item can slide too far")
+  }
+
   best
 }
 

@@ -321,6 +321,15 @@ fn safe_places(tool: Item, finger: Int, spare: F64) -> List<Point> {
 
 fn reach(shape: Stencil) -> F64 { shape.notch.distance_to(shape.balance) }
 
+// Whether the item would slide too far with a notch at this place or right beside it.
+fn is_loose_near(place: Point, tool: Item, margins: Margins) -> Bool {
+  beside =
+    safe_places(tool, margins.finger, 100.0).filter(other => other.distance_to(place) < 750.0)
+  not tool.sharp.is_empty() and beside.chunks(4).any(few => {
+    reach(stencil.for_item(Item { ..tool, balance: few[0] }, margins)[0]) > 5.0
+  })
+}
+
 // The centre and radius of each disc that the item's cut goes around, with a notch at this place.
 fn discs_of(tool: Item, notch: Point, degrees: Int, margins: Margins) -> List<(Point, Int)> {
   mouth = notch.toward(tool.outline.nearest_to(notch), 0.6)
@@ -354,14 +363,16 @@ test "an item takes the first drawer that it fits with any notch that's safe and
   (shape, margins) = (star(spokes), Margins { ..usual, finger })
   edges = [0, 1].filter(i => is_sharp[i]).map(i => shape.edge(i))
   tool = Item { ..item(shape), sharp: edges }
-  if not stencil.has_safe_place(tool, finger) { return }
+  if not stencil.has_safe_place(tool, margins) { return }
 
   // Places are tried every half millimetre, so the ends of their range may be missed.
   limit = reach(stencil.for_item(tool, margins)[0]) + F64(finger)
   places = safe_places(tool, finger, 600.0)
     .filter(place => place.distance_to(tool.balance) < limit - 600.0)
   if places.is_empty() { return }
-  snug = drawer_around(tool, places[Int(choice) * 7919 % places.size], degrees, margins, 400)
+  chosen = places[Int(choice) * 7919 % places.size]
+  if is_loose_near(chosen, tool, margins) { return }
+  snug = drawer_around(tool, chosen, degrees, margins, 400)
   [pocket] = nest(Job { margins, drawers: [snug, drawer(200, 200)], items: [tool] }).pockets
     else panic("the second drawer holds anything")
   expect pocket.drawer == 0 and reach(pocket.shape) < limit + 50.0
@@ -546,7 +557,7 @@ fn round_drawer_around(discs: [(Point, Int)], border: Int, roundness: Percent) -
 }
 
 fn expect_safe_to_slide(tool: Item, margins: Margins, liner: Drawer) {
-  if not stencil.has_safe_place(tool, margins.finger) { return }
+  if not stencil.has_safe_place(tool, margins) { return }
   for pocket in nest(Job { margins, drawers: [liner], items: [tool] }).pockets {
     expect gap_after_sliding(pocket.shape, margins.finger) >= F64(4500 - margins.clearance)
   }

@@ -126,10 +126,10 @@ fn Record.check_cuts(self) {
     fail @fault(@pockets[first_bad], "breaks the rules for its cut, its notch or the wall")
   }
 
-  // The nesting shapes a pocket for each item, even one that only has plugged ones.
+  // Sliding isn't held against a record, whose pockets may be from before that was allowed for.
   for index, item in @job.items {
     pocket = @pockets.first_where(pocket => pocket.item == index) else continue
-    if not stencil.has_safe_place(item, @job.margins.finger) {
+    if not stencil.has_clear_place(item, @job.margins.finger) {
       fail @fault(pocket, "has no safe place for its notch")
     }
   }

@@ -115,7 +115,10 @@ pub fn gap_after_sliding(shape: Stencil, finger: Int) -> F64 {
       continue
     }
 
-    for edge in shape.sharp { least = min(least, edge.distance_to(shape.notch.minus(offset))) }
+    for edge in shape.sharp {
+      least = min(least, edge.distance_to(shape.notch.minus(offset)))
+    }
+
     for i in 0..9 {
       next = offset.plus(Point(250 * (i % 3 - 1), 250 * (i / 3 - 1)))
       if seen.has(next) { continue }

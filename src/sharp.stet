@@ -7,7 +7,7 @@ pub const finger_gap = 5 * millimetre
 pub const max_stray = 2 * millimetre
 
 // Added to the gap, for the straightening of an edge's curves, and for rounding as it's turned.
-const slack = outline.max_error + 24
+pub const slack = outline.max_error + 24
 
 // Returns the parts of the track where the middle of a fingertip is safe from the edges.
 pub fn safe_parts(track: Polygon, edges: [Segment], finger: Int) -> List<Segment> {

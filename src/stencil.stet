@@ -4,6 +4,7 @@ import ./geometry { Bounds, Point, Polygon, Segment }
 import ./job { Item, Margins }
 import ./room { Room }
 import ./sharp
+import ./sliding
 
 // Added to each distance that has to be kept. It covers two tracings, the straightening of the
 // outline's curves, and rounding as the stencil is turned.
@@ -11,6 +12,9 @@ pub const slack = 2 * contour.max_error + 30
 
 // A notch that has to move is tried at places that are at most this far apart.
 const place_spacing = 500
+
+// Foam has to stop a sliding item by this much, so that it still does once the stencil is turned.
+const sliding_spare = 40
 
 // How an outline is squared up before it's nested. Either may fit a drawer that the other doesn't.
 pub type Lie =
@@ -30,9 +34,9 @@ pub data Stencil {
 
 // Returns the stencil whose notch is at the nearest safe place to the balance point. If the item's
 // other side is nearly as good, a second has its notch there, since it may nest where the first
-// doesn't. Each comes in every lie.
+// doesn't. Each comes in every lie. There are none if no place is safe.
 pub fn for_item(item: Item, margins: Margins) -> List<Stencil> {
-  with_notches(item, margins, notch_spots(item, margins.finger))
+  in_every_lie(item, with_usual_notches(item, margins))
 }
 
 // Returns the stencils to use in the room, which are the item's usual ones unless its
@@ -46,12 +50,7 @@ pub fn for_room(item: Item, margins: Margins, usual: [Stencil], room: Room) -> L
   with_moved_notch(item, margins, room)
 }
 
-fn with_notches(item: Item, margins: Margins, notches: [Point]) -> List<Stencil> {
-  drawn = notches.map(notch => {
-    cut = cut_line(item.outline, notch, margins)
-    Stencil { outline: copy item.outline, balance: item.balance, notch, cut, sharp: item.sharp }
-  })
-
+fn in_every_lie(item: Item, drawn: [Stencil]) -> List<Stencil> {
   Lie.all.flat_map(lie => {
     degrees = lie.degrees_for(item.outline)
     drawn.map(shape => Stencil { ..shape.map(point => point.turned_finely(degrees)), lie })
@@ -126,14 +125,14 @@ fn with_moved_notch(item: Item, margins: Margins, room: Room) -> List<Stencil> {
   turns =
     every_turn(item.outline, margins).filter(turn => turn.bounds().fits_in(room.width, room.length))
   if turns.is_empty() { return [] }
-  places = places_to_move_to(item, margins.finger)
-  strokes = places.map(place => notch_stroke(item.outline, place, margins.finger))
+  places = places_to_move_to(item, margins)
+  var strokes = places.map(place => notch_stroke(item.outline, place, margins.finger))
 
   // Tracing a cut is slow, so a place is chosen by its strokes. If the traced cut comes out a hair
   // too large, the next choice leaves room for that.
   for spare in [0, slack / 2] {
-    place = first_to_fit(strokes, turns, room.shrunk(spare)) else break
-    stencils = with_notches(item, margins, [places[place]])
+    shape = first_safe_to_fit(item, margins, edit strokes, turns, room.shrunk(spare)) else break
+    stencils = in_every_lie(item, [shape])
     if turns_to_fit(stencils, room) { return stencils }
   }
 
@@ -150,6 +149,24 @@ fn every_turn(outline: Polygon, margins: Margins) -> List<Turn> {
       Turn { degrees, outline: turned, margin: margins.clearance + slack }
     })
   })
+}
+
+// Returns the stencil for the first of the notches' strokes that fits and is safe. Those that it
+// finds unsafe are dropped, with all that come before them.
+fn first_safe_to_fit(
+  item: Item,
+  margins: Margins,
+  edit strokes: List<Stroke>,
+  turns: [Turn],
+  room: Room,
+) -> Stencil? {
+  loop {
+    first = try first_to_fit(strokes, turns, room)
+    notch = strokes[first].segment.from
+    if with_safe_notch(item, notch, margins) is some(shape) { return shape }
+    strokes =
+      strokes[first..].filter(other => not is_same_place(other.segment.from, notch, margins.finger))
+  }
 }
 
 // Returns the position of the first of the notches' strokes that fits the room at some turn.
@@ -202,41 +219,92 @@ fn Notch.could_fit(self, room: Room, offsets: Bounds) -> Bool {
   room.could_hold_discs([@stroke.segment.from, @stroke.segment.to], @stroke.radius, offsets)
 }
 
-// Returns safe places that are at most a finger further from the balance point than the nearest
+// Returns places that are at most a finger further from the balance point than the nearest safe
 // one, with the nearest first. One that's right on that limit isn't lost to the track's error.
-fn places_to_move_to(item: Item, finger: Int) -> List<Point> {
-  places = safe_track(item, finger)
-    .flat_map(part => part.points_along(place_spacing) + [part.nearest_to(item.balance)])
-    .sorted_by(place => place.distance_to(item.balance))
-  limit = places[0].distance_to(item.balance) + F64(finger + contour.max_error)
-  places.filter(place => place.distance_to(item.balance) <= limit)
+fn places_to_move_to(item: Item, margins: Margins) -> List<Point> {
+  places = places_along(clear_track(item, margins.finger), item.balance)
+  nearest = first_safe(item, places, margins) else return []
+  limit = nearest.reach() + F64(margins.finger + contour.max_error)
+  places.filter(place => nearest.reach() <= place.distance_to(item.balance) <= limit)
 }
 
 // An item needs one of these to have a stencil.
-pub fn has_safe_place(item: Item, finger: Int) -> Bool {
-  item.sharp.is_empty() or not safe_track(item, finger).is_empty()
+pub fn has_safe_place(item: Item, margins: Margins) -> Bool {
+  item.sharp.is_empty()
+    or nearest_safe(item, clear_track(item, margins.finger), margins) is not none
 }
 
-// Returns where the middle of a fingertip is safe, as the finger slides around the item.
-fn safe_track(item: Item, finger: Int) -> List<Segment> {
+// Whether some place would be safe if the item couldn't slide.
+pub fn has_clear_place(item: Item, finger: Int) -> Bool {
+  item.sharp.is_empty() or not clear_track(item, finger).is_empty()
+}
+
+// Returns where the middle of a fingertip is clear of the sharp edges, as the finger goes around
+// the item.
+fn clear_track(item: Item, finger: Int) -> List<Segment> {
   sharp.safe_parts(contour.grow(item.outline, finger / 2 + slack), item.sharp, finger)
 }
 
-fn notch_spots(item: Item, finger: Int) -> List<Point> {
-  spots = safe_track(item, finger)
-    .map(edge => edge.nearest_to(item.balance))
-    .sorted_by(spot => spot.distance_to(item.balance))
+// Returns each part's nearest spot, with the nearest first.
+fn nearest_spots(track: [Segment], balance: Point) -> List<Point> {
+  track.map(part => part.nearest_to(balance)).sorted_by(spot => spot.distance_to(balance))
+}
 
-  nearest = spots.first() else panic("the item has a safe place")
-  near_side = nearest.minus(item.balance)
-  if spots.first_where(spot => spot.minus(item.balance).dot(near_side) < 0) is some(opposite)
-      and opposite.distance_to(item.balance)
-        <= nearest.distance_to(item.balance) + F64(finger / 2) {
-    return [nearest, opposite]
+// Returns places all along the track, with the nearest first.
+fn places_along(track: [Segment], balance: Point) -> List<Point> {
+  track
+    .flat_map(part => part.points_along(place_spacing) + [part.nearest_to(balance)])
+    .sorted_by(place => place.distance_to(balance))
+}
+
+fn with_usual_notches(item: Item, margins: Margins) -> List<Stencil> {
+  track = clear_track(item, margins.finger)
+  nearest = nearest_safe(item, track, margins) else return []
+  near_side = nearest.notch.minus(item.balance)
+  far_spots = nearest_spots(track, item.balance).filter(spot => {
+    spot.minus(item.balance).dot(near_side) < 0
+      and spot.distance_to(item.balance) <= nearest.reach() + F64(margins.finger / 2)
+  })
+
+  opposite = first_safe(item, far_spots, margins) else return [nearest]
+  [nearest, opposite]
+}
+
+fn nearest_safe(item: Item, track: [Segment], margins: Margins) -> Stencil? {
+  spots = nearest_spots(track, item.balance)
+  with_safe_notch(item, try spots.first(), margins)
+    else first_safe(item, places_along(track, item.balance), margins)
+}
+
+fn first_safe(item: Item, places: [Point], margins: Margins) -> Stencil? {
+  var refused = List<Point>()
+  for place in places {
+    if refused.any(other => is_same_place(place, other, margins.finger)) { continue }
+    if with_safe_notch(item, place, margins) is some(shape) { return shape }
+    refused.push(place)
   }
 
-  [nearest]
+  none
 }
+
+// Each place that's tried needs a cut traced, and a wide finger would have thousands of them.
+fn is_same_place(a: Point, b: Point, finger: Int) -> Bool { a.distance_to(b) <= F64(finger / 100) }
+
+// Returns the stencil as the item was drawn, unless it could slide too far with a notch there.
+fn with_safe_notch(item: Item, notch: Point, margins: Margins) -> Stencil? {
+  cut = cut_line(item.outline, notch, margins)
+  shape = Stencil {
+    outline: copy item.outline,
+    balance: item.balance,
+    notch,
+    cut,
+    sharp: item.sharp,
+  }
+
+  if sliding.is_safe(shape, margins, sliding_spare) { shape } else { none }
+}
+
+fn Stencil.reach(self) -> F64 { @notch.distance_to(@balance) }
 
 fn cut_line(outline: Polygon, notch: Point, margins: Margins) -> Polygon {
   var ink = contour.strokes(outline, margins.clearance + slack)

@@ -1,5 +1,7 @@
 import ./gaps
-import ./shapes { Spoke, at, fork, item, keyhole, line, rectangle, star, usual }
+import ./shapes {
+  Spoke, at, fork, gap_after_sliding, item, keyhole, line, polygon, rectangle, star, usual,
+}
 import ./thin_foam
 
 fn is_near(a: Point, b: Point) -> Bool { a.distance_to(b) < 200.0 }
@@ -81,7 +83,8 @@ test "the item and a finger fit side by side in the cut" (
 fn expect_no_excess(lie: Lie, tool: Item, margins: Margins) {
   // A notch may be equally near two spikes, so its mouth is found before a turn's rounding can
   // change which is nearer.
-  mouths = notch_spots(tool, margins.finger).map(notch => {
+  mouths = with_usual_notches(tool, margins).map(drawn => {
+    notch = drawn.notch
     notch.toward(tool.outline.nearest_to(notch), 0.6).turned_finely(lie.degrees_for(tool.outline))
   })
 
@@ -166,16 +169,32 @@ test "every notch is safe, and no safe place beside the item is nearer than the 
     .edges()
     .flat_map(edge => List.filled_by(50, i => edge.from.toward(edge.to, F64(i) / 50.0)))
     .filter(spot => gap_to(edges, spot) > needed + 60.0)
-  if not has_safe_place(tool, finger) {
-    expect safe_spots.is_empty()
-    return
-  }
-
-  stencils = for_item(tool, Margins { ..usual, finger })
+  margins = Margins { ..usual, finger }
+  stencils = for_item(tool, margins)
+  expect has_safe_place(tool, margins) != stencils.is_empty()
   for stencil in stencils {
     expect stencil.sharp.size == edges.size and gap_to(stencil.sharp, stencil.notch) >= needed
   }
 
-  reach = stencils[0].notch.distance_to(stencils[0].balance)
-  expect safe_spots.all(spot => spot.distance_to(tool.balance) > reach - 10.0)
+  // Any spot that's nearer has to be right beside a place where the item would slide too far.
+  reach = stencils.first()?.reach() else F64.infinity()
+  nearer = safe_spots.filter(spot => spot.distance_to(tool.balance) <= reach - 10.0)
+  if nearer.is_empty() { return }
+  loose = places_along(clear_track(tool, finger), tool.balance)
+    .filter(place => place.distance_to(tool.balance) < reach)
+    .filter(place => with_safe_notch(tool, place, margins) is none)
+  expect nearer.all(spot => loose.any(place => place.distance_to(spot) <= F64(500 + finger / 100)))
+}
+
+test "a notch goes further along a short tang, to where the blade can't follow it" {
+  outline = polygon([(0, 3), (12, 3), (12, 0), (100, 0), (100, 10), (12, 10), (12, 7), (0, 7)])
+  [first, ..] = for_item(Item { ..item(outline), sharp: outline.edges()[2..5] }, usual)
+    else panic("it has a safe place")
+  expect gap_to(first.sharp, first.notch) > 14_500.0
+  expect 3500.0 <= gap_after_sliding(first, usual.finger) < 4200.0
+}
+
+test "a small square that would go wholly into any notch has no safe place" {
+  square = Item { ..item(rectangle(0, 0, 12, 12)), sharp: [line(0, 0, 12, 0)] }
+  expect has_clear_place(square, usual.finger) and not has_safe_place(square, usual)
 }

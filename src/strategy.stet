@@ -50,7 +50,9 @@ fn Order.arrange(self, job: Job, stencils: [List<Stencil>]) -> List<Int> {
   claim every item in 0..job.items.size { result.has(item) }
 
   ranks = List.filled_by(job.items.size, item => {
-    cut = stencils[item][0].cut
+    // An item that's only listed for its plugged pockets may have no safe place, and so no stencil.
+    shape = stencils[item].first() else return (0, 0)
+    cut = shape.cut
     measure = match self {
       :largest_first => cut.area()
       :longest_first => max(cut.bounds().width(), cut.bounds().height())

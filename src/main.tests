@@ -636,3 +636,23 @@ test "a pocket that was cut for such a blade is plugged, once the job leaves it 
       == record.read(record_of_sliding_blade).pockets[0].shape
   })
 }
+
+test "a job that repeats a name is refused at once, with or without --keep" with scenarios {
+  arguments = each("out", "out --keep first")
+  with_tool(() => {
+    _ = cut_first_kit()
+    expect run_job([cut_top], [knives(3), peeler, knives(0)], arguments) == CommandResult {
+      exit_code: 2,
+      stderr: "foam: Knife: two items in the job share this name\n",
+    }
+
+    expect run_job([cut_top, deep, cut_top], [peeler], arguments) == CommandResult {
+      exit_code: 2,
+      stderr: "foam: Top: two drawers in the job share this name\n",
+    }
+
+    expect read_file("out/cut-record.json") is none
+      and read_file("out/drawer-1-layer-1.svg") is none
+    expect run_job([cut_top], [peeler.replace("Peeler", "Top")], arguments).exit_code == 0
+  })
+}

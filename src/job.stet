@@ -31,6 +31,19 @@ pub data Item {
   sharp: List<Segment> = [],  // its cutting edges
 }
 
+// A later run matches drawers and items by name.
+pub spec fn Job.has_distinct_names(self) -> Bool {
+  (every i, drawer in @drawers {
+    every j in 0..i { @drawers[j].name != drawer.name }
+  }) and have_distinct_names(@items)
+}
+
+pub spec fn have_distinct_names(items: [Item]) -> Bool {
+  every i, item in items {
+    every j in 0..i { items[j].name != item.name }
+  }
+}
+
 pub fn max_corner(width: Length, length: Length) -> Int { min(width, length) / 2 }
 
 // Returns the fewest layers that hold an item of this thickness, or none if all of them won't.

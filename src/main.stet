@@ -103,6 +103,7 @@ fn kit_for(job: Job, keep: Path?, out: Path) -> Kit {
 
 // The record comes last, so that there's none for a set of drawings that was never finished.
 fn outputs(job: Job, kept: Kept, plan: Plan) -> List<Output> {
+  proved require job.has_distinct_names()
   proved require are_numbered(plan.pockets, plan.last_number)
   proved require keep_walls(plan.pockets, job.margins.wall)
   proved require every pocket in plan.pockets { pocket.has_fewest_layers(job) }

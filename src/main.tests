@@ -656,3 +656,20 @@ test "a job that repeats a name is refused at once, with or without --keep" with
     expect run_job([cut_top], [peeler.replace("Peeler", "Top")], arguments).exit_code == 0
   })
 }
+
+type Letter = Int where 0 <= it <= 3
+
+test "whatever a job's names and quantities, a record that it saves can be kept" (
+  drawer_names: [Letter; 2],
+  entries: [(Letter, Letter); 3],
+) with scenarios {
+  set_time_limit(120s)
+  names = ["A", "a", "A ", "B"]
+  drawers = drawer_names.map(name => deep.replace("Deep", names[name]))
+  items = entries.map(((name, quantity)) => tin(names[name], 20, ", \"quantity\": {quantity}"))
+  with_tool(() => {
+    first = run_job(drawers, items, "first")
+    expect (first.exit_code == 2) == (read_file("first/cut-record.json") is none)
+    if first.exit_code != 2 { expect run_job(drawers, items, "out --keep first") == first }
+  })
+}

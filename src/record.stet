@@ -18,6 +18,7 @@ const max_reach = 100_000 * millimetre
 const max_number = 1 << 56
 
 pub fn write(job: Job, plan: Plan) -> Text {
+  proved require job.has_distinct_names()
   claim json.spells(result, Record { job, pockets: plan.pockets, last_number: plan.last_number })
 
   json.encode(Record { job, pockets: plan.pockets, last_number: plan.last_number })

@@ -44,6 +44,39 @@ pub spec fn have_distinct_names(items: [Item]) -> Bool {
   }
 }
 
+// `bearers` is "drawers" or "items".
+pub data SharedName { name: Text, bearers: Text }
+
+pub fn Job.find_shared_name(self) -> SharedName? {
+  claim (result is none) == @has_distinct_names()
+
+  if find_repeat(@drawers.map(drawer => drawer.name)) is some(name) {
+    return SharedName { name, bearers: "drawers" }
+  }
+
+  SharedName { name: try find_repeat(@items.map(item => item.name)), bearers: "items" }
+}
+
+pub fn SharedName.complaint(self, source: Str) -> Text {
+  "{@name}: two {@bearers} in {source} share this name"
+}
+
+fn find_repeat(names: [Text]) -> Text? {
+  claim (result is none) == every i, name in names {
+    every j in 0..i { names[j] != name }
+  }
+
+  var seen = Set<Text>()
+  for index, name in names {
+    invariant every other: Text { seen.has(other) == names[..index].has(other) }
+
+    if seen.has(name) { return name }
+    seen.add(name)
+  }
+
+  none
+}
+
 pub fn max_corner(width: Length, length: Length) -> Int { min(width, length) / 2 }
 
 // Returns the fewest layers that hold an item of this thickness, or none if all of them won't.

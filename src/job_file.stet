@@ -45,6 +45,8 @@ pub fn is_name(text: Str) -> Bool {
 }
 
 pub fn read(source: Str) -> Job {
+  claim if succeeds { result.has_distinct_names() }
+
   file = json.decode_strict<JobFile>(source) catch e { fail BadJob { reason: "{e}" } }
   margins = Margins {
     clearance: file.clearance.units,
@@ -52,11 +54,14 @@ pub fn read(source: Str) -> Job {
     finger: file.finger.units,
   }
 
-  Job {
+  job = Job {
     margins,
     drawers: file.drawers.map(entry => entry.drawer()),
     items: parallel.map(file.items, entry => entry.item(margins)),
   }
+
+  if job.find_shared_name() is some(repeat) { fail BadJob { reason: repeat.complaint("the job") } }
+  job
 }
 
 fn DrawerEntry.drawer(self) -> Drawer {

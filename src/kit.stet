@@ -1,6 +1,6 @@
 // Matches a job, by name, with the record of liners that are already cut.
 import ./geometry { mm }
-import ./job { Drawer, Item, Job, Margins }
+import ./job { Drawer, Item, Job, Margins, have_distinct_names }
 import ./plan { Kept, Pocket, are_numbered }
 import ./record { Record }
 
@@ -11,9 +11,11 @@ pub data Kit { job: Job, kept: Kept }
 pub data Mismatch { reason: Text }
 
 pub fn carry_over(job: Job, earlier: Record) -> Kit {
+  proved require job.has_distinct_names()
   proved require are_numbered(earlier.pockets, earlier.last_number)
   proved require every pocket in earlier.pockets { pocket.has_fewest_layers(earlier.job) }
   claim if succeeds { result.is_for(job) and result.kept.is_sound_for(result.job) }
+  claim if succeeds { result.job.has_distinct_names() }
   claim if succeeds { result.keeps_every_pocket_of(earlier) }
   claim if succeeds { plugs_just_the_spares(result.kept.pockets, result.job) }
   claim if succeeds { wastes_no_pocket(result.kept.pockets, result.job) }
@@ -24,8 +26,10 @@ pub fn carry_over(job: Job, earlier: Record) -> Kit {
     }
   }
 
-  check_names(job, "the job")
-  check_names(earlier.job, "the record")
+  if earlier.job.find_shared_name() is some(repeat) {
+    fail Mismatch { reason: repeat.complaint("the record") }
+  }
+
   check_margins(job.margins, earlier.job.margins)
   check_drawers(job, earlier.job)
 
@@ -116,10 +120,19 @@ fn find_drawer(job: Job, name: Str) -> Size? {
 fn find_item(job: Job, name: Str) -> Size? { job.items.find_where(item => item.name == name) }
 
 fn retired_items(job: Job, old_job: Job, staying: [Pocket]) -> List<Item> {
+  proved require have_distinct_names(old_job.items)
   claim every item in result { item.quantity == 0 }
+  claim have_distinct_names(result)
+  claim every item in result {
+    every named in job.items { named.name != item.name }
+  }
 
   var retired = List<Item>()
   for index, was in old_job.items {
+    invariant every item in retired {
+      any done in old_job.items[..index] { done.name == item.name }
+    }
+
     if find_item(job, was.name) is none and staying.any(pocket => pocket.item == index) {
       retired.push(Item { ..was, quantity: 0 })
     }
@@ -159,36 +172,6 @@ fn hand_out(staying: [Pocket], old_job: Job, job: Job) -> List<Pocket> {
   }
 
   pockets
-}
-
-fn check_names(job: Job, source: Str) {
-  claim if succeeds {
-    every i, drawer in job.drawers {
-      every j in 0..i { job.drawers[j].name != drawer.name }
-    }
-  }
-
-  if find_repeat(job.drawers.map(drawer => drawer.name)) is some(name) {
-    fail Mismatch { reason: "{name}: two drawers in {source} share this name" }
-  }
-
-  if find_repeat(job.items.map(item => item.name)) is some(name) {
-    fail Mismatch { reason: "{name}: two items in {source} share this name" }
-  }
-}
-
-fn find_repeat(names: [Text]) -> Text? {
-  claim if result is none {
-    every i, name in names {
-      every j in 0..i { names[j] != name }
-    }
-  }
-
-  for index, name in names {
-    if names[..index].has(name) { return name }
-  }
-
-  none
 }
 
 fn check_margins(now: Margins, was: Margins) {

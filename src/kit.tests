@@ -78,12 +78,7 @@ test "a change to an item is refused, even if all its pockets are plugged" {
   expect refusal(job => job.items[0] = Item { ..changed, name: "knife" }) == "accepted"
 }
 
-test "a name that's shared is refused, in the job or the record" {
-  expect refusal(job => job.drawers[0].name = "Side")
-    == "Side: two drawers in the job share this name"
-  expect refusal(job => job.items.push(job.items[0]))
-    == "Knife: two items in the job share this name"
-
+test "a name that's shared in the record is refused" {
   var twins = earlier()
   twins.job.items[1].name = "Knife"
   expect carry_over(sample_job(), twins) fails Mismatch {

@@ -85,6 +85,8 @@ fn main() -> u8 {
 }
 
 fn kit_for(job: Job, keep: Path?, out: Path) -> Kit {
+  proved require job.has_distinct_names()
+  claim if succeeds { result.job.has_distinct_names() }
   claim if succeeds { result.is_for(job) and result.kept.is_sound_for(result.job) }
   claim if succeeds and keep is none { result == Kit { job, kept: Kept {} } }
   claim if succeeds and keep is some(old_folder) {

@@ -673,3 +673,26 @@ test "whatever a job's names and quantities, a record that it saves can be kept"
     if first.exit_code != 2 { expect run_job(drawers, items, "out --keep first") == first }
   })
 }
+
+fn knife_along(outline: Str, edge: Str) -> Text {
+  """
+    \{"name": "Knife", "thickness": 10, "outline": "{outline}", "sharp": "{edge}"}
+    """
+}
+
+fn curved_knife(curve: Str) -> Text {
+  knife_along("M 0,0 H 195.6 {curve} H 0 Z", "M 195.6,0 {curve}")
+}
+
+const outline_changed =
+  "foam: Knife: the outline has changed since its pocket was cut, so it needs a new name\n"
+
+test "a curve that's rewritten in relative coordinates keeps its pocket" with scenarios {
+  with_tool(() => {
+    expect run_job([thin_top], [curved_knife("Q 136.9,22.1 100,20")], "old") == only_in_top("Knife")
+    expect run_job([thin_top], [curved_knife("q -58.7,22.1 -95.6,20")], "out --keep old")
+      == only_in_top("Knife")
+    expect run_job([thin_top], [curved_knife("q -58.7,22.1 -95.6,20.01")], "out --keep old")
+      == CommandResult { exit_code: 2, stderr: outline_changed }
+  })
+}

@@ -1,5 +1,7 @@
 // These tests run the real main on a simulated machine.
+import random
 import server/scenarios { CommandResult, check_concurrent, read_file, run_command, write_file }
+import ./spellings { Knife }
 
 const two_drawers = """
   \{"drawers": [
@@ -693,6 +695,25 @@ test "a curve that's rewritten in relative coordinates keeps its pocket" with sc
     expect run_job([thin_top], [curved_knife("q -58.7,22.1 -95.6,20")], "out --keep old")
       == only_in_top("Knife")
     expect run_job([thin_top], [curved_knife("q -58.7,22.1 -95.6,20.01")], "out --keep old")
+      == CommandResult { exit_code: 2, stderr: outline_changed }
+  })
+}
+
+test "any knife is kept however its paths are written, unless it has really changed" (seed: u64)
+    with scenarios {
+  set_time_limit(120s)
+  var rng = random.new(seed)
+  knife = Knife(edit rng)
+  [first, second, third, changed] = [knife, knife, knife, knife.changed()].map(drawn => {
+    knife_along(drawn.outline(edit rng), drawn.sharp(edit rng))
+  }) else panic("there are four")
+
+  with_tool(() => {
+    expect run_job([thin_top], [first], "first") == only_in_top("Knife")
+    expect run_job([thin_top], [second], "second --keep first") == only_in_top("Knife")
+    expect run_job([thin_top], [third], "out --keep second") == only_in_top("Knife")
+    expect read_file("first/drawer-1-check.svg") == saved("drawer-1-check.svg")
+    expect run_job([thin_top], [changed], "out --keep second")
       == CommandResult { exit_code: 2, stderr: outline_changed }
   })
 }

@@ -18,7 +18,7 @@ None.
 12. Every layer of a drawer has the same edge, and its picture shows that edge.
 13. A job whose drawers are all square gives the same list and drawings as before there was a `corner`, unless those break another of these rules. A record from then can still be kept, with square drawers.
 14. Sliding in a new pocket, without turning, never brings a sharp edge nearer to its own fingertip than 4.5 mm less the `clearance`.
-15. Any record that a run saves can be kept with the same job.
+15. Any record that a run saves can be kept with the same job, however its paths are written.
 
 ## Other rules
 - A copy that has no kept pocket goes in the first listed drawer that's deep enough and has room. "Fewest layers" is counted in that drawer, from the top.
@@ -47,7 +47,7 @@ None.
 - Every layer gets a sheet and every drawer a picture, even with no pockets. Every picture lists what's left over.
 - A `corner`, like any other length, may be a number in quotes.
 - Names are matched exactly, so case and spaces count. No two drawers or two items may share one, even with a quantity of 0, and a record in which they do is refused.
-- An outline or a `sharp` is unchanged if it's drawn through the same points in the same order, to the micrometre, however the path is written. A `balance` is unchanged if it's the same point, whether given or worked out.
+- An outline or a `sharp` is unchanged if it's drawn through the same points in the same order, to the micrometre, however the path is written. A point that's halfway between two micrometres counts as either. A `balance` is unchanged if it's the same point, whether given or worked out.
 - An item whose pockets were all in dropped drawers, or that had none, may change under its old name.
 - A dropped drawer is forgotten. If its name comes back in a later run, that's uncut foam.
 - A drawer that the record has is kept even if it has no pockets, so its new cuts get `-new` sheets. A drawer with a new name gets none, though its pockets are listed as new.

@@ -44,7 +44,8 @@ pub fn is_name(text: Str) -> Bool {
     and not text.chars.any(c => c < ' ' or c.is_unsafe_to_print() or Int(c) is 0xFFFE | 0xFFFF)
 }
 
-pub fn read(source: Str) -> Job {
+// An item's paths are read as those of its namesake in `recorded` were, if they're the same paths.
+pub fn read(source: Str, recorded: [Item] = []) -> Job {
   claim if succeeds { result.has_distinct_names() }
 
   file = json.decode_strict<JobFile>(source) catch e { fail BadJob { reason: "{e}" } }
@@ -57,7 +58,7 @@ pub fn read(source: Str) -> Job {
   job = Job {
     margins,
     drawers: file.drawers.map(entry => entry.drawer()),
-    items: parallel.map(file.items, entry => entry.item(margins)),
+    items: parallel.map(file.items, entry => entry.item(margins, recorded)),
   }
 
   if job.find_shared_name() is some(repeat) { fail BadJob { reason: repeat.complaint("the job") } }
@@ -78,12 +79,13 @@ fn DrawerEntry.drawer(self) -> Drawer {
   }
 }
 
-fn ItemEntry.item(self, margins: Margins) -> Item {
-  shape = outline.read(@outline) catch e {
+fn ItemEntry.item(self, margins: Margins, recorded: [Item]) -> Item {
+  before = recorded.first_where(other => other.name == @name)
+  shape = outline.read(@outline, before?.outline.corners else []) catch e {
     fail BadJob { reason: "{@name}: the outline {e.reason}" }
   }
 
-  (balance, edges) = (@balance_point(shape), @sharp_edges(shape))
+  (balance, edges) = (@balance_point(shape), @sharp_edges(shape, before?.sharp else []))
   item = Item {
     name: @name,
     outline: shape,
@@ -100,9 +102,9 @@ fn ItemEntry.item(self, margins: Margins) -> Item {
   item
 }
 
-fn ItemEntry.sharp_edges(self, shape: Polygon) -> List<Segment> {
+fn ItemEntry.sharp_edges(self, shape: Polygon, before: [Segment]) -> List<Segment> {
   path = @sharp else return []
-  edges = outline.read_edges(path) catch e {
+  edges = outline.read_edges(path, before) catch e {
     fail BadJob { reason: "{@name}: the sharp edge {e.reason}" }
   }
 

@@ -31,9 +31,9 @@ const exit_not_saved = 3
 // What's saved and what's listed are the plan that `nest` made and checked, for the job that was
 // read and the liners that it keeps.
 claim before nest.nest(job, kept) {
-  any job_file.read(_) returned given {
+  any io.read_text(_, _) returned source {
     any kit_for(asked, _, _) returned found {
-      asked == given and found.job == job and found.kept == kept
+      asked == source and found.job == job and found.kept == kept
     }
   }
 }
@@ -59,9 +59,9 @@ fn main() -> u8 {
 
   options = cli.read<Options>("foam") catch e { return cli.report(e) }
   source = io.read_text(options.job.path()) catch e { return complain(exit_bad_job, "{e}") }
-  given = job_file.read(source) catch e { return complain(exit_bad_job, e.reason) }
-  Kit { job, kept } = kit_for(given, options.keep?.path(), options.out.path()) catch e {
+  Kit { job, kept } = kit_for(source, options.keep?.path(), options.out.path()) catch e {
     return match e {
+      job_file.BadJob(bad) => complain(exit_bad_job, bad.reason)
       SameFolder(_) => complain(exit_bad_job, "the folder to keep is also the one to save in")
       record.BadRecord(bad) => complain(exit_bad_job, "the record can't be used: {bad.reason}")
       kit.Mismatch(mismatch) => complain(exit_bad_job, mismatch.reason)
@@ -84,23 +84,41 @@ fn main() -> u8 {
   if plan.left_over.is_empty() { 0 } else { exit_left_over }
 }
 
-fn kit_for(job: Job, keep: Path?, out: Path) -> Kit {
-  proved require job.has_distinct_names()
-  claim if succeeds { result.job.has_distinct_names() }
-  claim if succeeds { result.is_for(job) and result.kept.is_sound_for(result.job) }
-  claim if succeeds and keep is none { result == Kit { job, kept: Kept {} } }
-  claim if succeeds and keep is some(old_folder) {
-    io.is_same_file(old_folder, out) returned false
-      and any record.read(_) returned earlier { kit.carry_over(job, earlier) returned result }
+fn kit_for(source: Str, keep: Path?, out: Path) -> Kit {
+  claim if succeeds {
+    result.job.has_distinct_names() and result.kept.is_sound_for(result.job)
   }
 
-  old_folder = keep else return Kit { job, kept: Kept {} }
+  claim if succeeds and keep is none {
+    any job_file.read(text, _) returned job {
+      text == source and result == Kit { job, kept: Kept {} }
+    }
+  }
+
+  claim if succeeds and keep is some(old_folder) {
+    io.is_same_file(old_folder, out) returned false and any record.read(_) returned earlier {
+      any job_file.read(text, _) returned job {
+        text == source and result.is_for(job) and kit.carry_over(job, earlier) returned result
+      }
+    }
+  }
+
+  old_folder = keep else return Kit { job: job_file.read(source), kept: Kept {} }
+  earlier = read_record(old_folder, out) catch e {
+    _ = job_file.read(source)  // A mistake in the job is the one to report.
+    fail e
+  }
+
+  kit.carry_over(job_file.read(source, earlier.job.items), earlier)
+}
+
+fn read_record(old_folder: Path, out: Path) -> record.Record {
   source = io.read("{old_folder}/{folder.record_name}") catch e {
     fail record.BadRecord { reason: "{e}" }
   }
 
   if io.is_same_file(old_folder, out) { fail SameFolder {} }
-  kit.carry_over(job, record.read(source))
+  record.read(source)
 }
 
 // The record comes last, so that there's none for a set of drawings that was never finished.

@@ -1,5 +1,7 @@
 // Reads an item's outline, and the edges that are marked on it, from SVG path data in millimetres,
 // such as "M 0,0 H 90 V 20 H 0 Z".
+part matching
+
 import math { tau }
 import scan
 import vectors { Vec2, vec2 }
@@ -29,12 +31,17 @@ type Control = no_curve | quadratic(Position) | cubic(Position)
 
 type Form = one_loop | any_lines
 
-// Each M begins a part at `start`, which is where a Z returns to.
+// A point on a path. If that were written another way, it might come out as much as `doubt` away.
+data Mark { at: Position, doubt: F64 = usual_doubt }
+
+// Each command draws one piece, from where the pen was, except that an M's is just its own point.
+// That becomes `start`, which is where a Z returns to.
 type Pen {
+  extra_steps: F64,  // added to each curve's count, before that's rounded up
   start: Position = Vec2.zero(),
   at: Position = Vec2.zero(),
   control: Control = :no_curve,
-  parts: List<List<Point>> = [],
+  pieces: List<List<Mark>> = [],
 }
 
 // The numbers that follow one command. Its positions count from `origin`.
@@ -43,9 +50,16 @@ type Operands { scanner: scan.Scanner, origin: Position }
 const separators = ascii_set(" ,\t\r\n")
 const digits = ascii_set("0123456789")
 
-pub fn read(path: Str) -> Polygon {
+// If some way of writing the path would give the corners that were read `before`, so does this.
+pub fn read(path: Str, before: [Point] = []) -> Polygon {
+  points = if could_give_corners(path, before) {
+    copy before
+  } else {
+    draw(path, :one_loop).flat_map(piece => piece.map(mark => mark.rounded()))
+  }
+
   var corners = List<Point>()
-  for corner in draw(path, :one_loop)[0] {
+  for corner in points {
     if not (corners.last() is some(last) and is_same_spot(last, corner)) { corners.push(corner) }
   }
 
@@ -63,11 +77,16 @@ pub fn read(path: Str) -> Polygon {
   shape
 }
 
-// These needn't close, and may be in several parts.
-pub fn read_edges(path: Str) -> List<Segment> {
-  edges = draw(path, :any_lines).flat_map(points => {
-    List.filled_by(points.size - 1, i => Segment { from: points[i], to: points[i + 1] })
-  })
+// These needn't close, and may be in several parts. `before` is used as it is for an outline.
+pub fn read_edges(path: Str, before: [Segment] = []) -> List<Segment> {
+  edges = if could_give_edges(path, before) {
+    copy before
+  } else {
+    draw(path, :any_lines).flat_map(piece => {
+      points = piece.map(mark => mark.rounded())
+      List.filled_by(points.size - 1, i => Segment { from: points[i], to: points[i + 1] })
+    })
+  }
 
   if edges.all(edge => edge.from == edge.to) { fail OutlineError { reason: "draws no line" } }
   edges
@@ -76,13 +95,17 @@ pub fn read_edges(path: Str) -> List<Segment> {
 // Drawing programs round their numbers, so a path may end just beside its start.
 fn is_same_spot(a: Point, b: Point) -> Bool { a.distance_to(b) <= 5.0 }
 
-// Returns the points along each part of the path.
-fn draw(path: Str, form: Form) -> List<List<Point>> {
+fn Mark.rounded(self, shift: F64 = 0.0) -> Point {
+  Point.rounded((@at.x + shift) * F64(millimetre), (@at.y + shift) * F64(millimetre))
+}
+
+// Returns the points along each piece of the path.
+fn draw(path: Str, form: Form, extra_steps: F64 = 0.0) -> List<List<Mark>> {
   var operands = Operands { scanner: scan.new(path), origin: Vec2.zero() }
   var command = operands.next_command() else ' '
   if command.lower_ascii() != 'm' { fail OutlineError { reason: "must begin with M" } }
 
-  var pen = Pen {}
+  var pen = Pen { extra_steps }
   pen.move_to(operands.position())
   while not operands.is_at_end() {
     command = operands.next_command() else operands.implied_after(command)
@@ -95,11 +118,12 @@ fn draw(path: Str, form: Form) -> List<List<Point>> {
     pen.follow(command, edit operands)
   }
 
-  pen.parts
+  pen.pieces
 }
 
 fn Pen.follow(edit self, command: u8, edit operands: Operands) {
   before = replace(edit @control, :no_curve)
+  if command.lower_ascii() != 'm' { @pieces.push([Mark { at: @at }]) }
   match command.lower_ascii() {
     'l' => @line_to(operands.position())
     'h' => @line_to(vec2(operands.origin.x + operands.number(), @at.y))
@@ -125,21 +149,20 @@ fn Pen.mirror(self, control: Position) -> Position { @at + @at - control }
 
 fn Pen.move_to(edit self, start: Position) {
   @start = start
-  @parts.push([])
+  @pieces.push([])
   @line_to(start)
 }
 
-fn Pen.line_to(edit self, end: Position) {
+fn Pen.line_to(edit self, end: Position, doubt: F64 = usual_doubt) {
   if not (is_in_reach(end.x) and is_in_reach(end.y)) { fail out_of_reach() }
   @at = end
-  corner = Point.rounded(end.x * F64(millimetre), end.y * F64(millimetre))
-  @parts[@parts.size - 1].push(corner)
+  @pieces[@pieces.size - 1].push(Mark { at: end, doubt })
 }
 
 fn Pen.cubic_to(edit self, first: Position, second: Position, end: Position) {
   start = @at
   bend = max((start - first - first + second).length(), (first - second - second + end).length())
-  steps = step_count(6.0 * bend)
+  steps = @step_count(6.0 * bend)
   for step in 1..steps {
     t = F64(step) / F64(steps)
     middle = first.mix(second, t)
@@ -172,7 +195,8 @@ fn Pen.arc_to(edit self, arc: Arc, end: Position) {
   short_way = 2.0 * min(start.length(), 1.0).asin()
   angle = if arc.is_large { tau - short_way } else { short_way }
   sweep = if arc.is_clockwise { angle } else { -angle }
-  steps = step_count(max(radii.x, radii.y) * sweep * sweep)
+  steps = @step_count(max(radii.x, radii.y) * sweep * sweep)
+  doubt = arc_doubt(radii, start.length())
   for step in 1..steps {
     turn = sweep * F64(step) / F64(steps)
 
@@ -183,7 +207,7 @@ fn Pen.arc_to(edit self, arc: Arc, end: Position) {
       start + chord(start - centre, turn)
     }
 
-    @line_to(middle + rotated(on_circle.times(radii), arc.tilt))
+    @line_to(middle + rotated(on_circle.times(radii), arc.tilt), doubt)
   }
 
   @line_to(end)
@@ -195,9 +219,10 @@ fn chord(spoke: Position, radians: F64) -> Position {
 }
 
 // A chord strays from a curve by at most an eighth of its second derivative, over steps squared.
-fn step_count(second_derivative: F64) -> Int {
+fn Pen.step_count(self, second_derivative: F64) -> Int {
   if not (second_derivative <= max_second_derivative) { fail out_of_reach() }
-  (second_derivative / (8.0 * flatness)).sqrt().ceil().to_int() else panic("it's bounded")
+  steps = (second_derivative / (8.0 * flatness)).sqrt() + @extra_steps
+  steps.ceil().to_int() else panic("it's bounded")
 }
 
 fn rotated(v: Position, radians: F64) -> Position {
@@ -205,7 +230,7 @@ fn rotated(v: Position, radians: F64) -> Position {
   vec2(v.x * cos - v.y * sin, v.x * sin + v.y * cos)
 }
 
-fn is_in_reach(number: F64) -> Bool { number.abs() <= F64(max_millimetres) }
+fn is_in_reach(number: F64) -> Bool { number.abs() <= F64(max_millimetres) + usual_doubt }
 
 fn out_of_reach() -> OutlineError {
   OutlineError { reason: "reaches beyond {max_millimetres} mm" }

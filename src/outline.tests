@@ -1,4 +1,6 @@
+import random
 import ./shapes { Spoke, at, line, rectangle, star }
+import ./spellings { Knife }
 import ./svg
 
 fn refusal(path: Str) -> Text {
@@ -205,4 +207,43 @@ test "bad edges are refused with their reason" {
   expect edges_refusal("M 0,0 H 9 Z 5,5") == "needs a command at character 13"
   expect edges_refusal("M 0,0 H 9 M 5") == "needs a number at character 14"
   expect edges_refusal("M 0,0 H 10001") == "reaches beyond 10000 mm"
+}
+
+test "a path is read as it was before, however it's written, unless it has changed" (seed: u64) {
+  var rng = random.new(seed)
+  for _ in 0..10 {
+    knife = Knife(edit rng)
+    (shape, edges) = (read(knife.outline(edit rng)), read_edges(knife.sharp(edit rng)))
+    expect read(knife.outline(edit rng), shape.corners) == shape
+    expect read_edges(knife.sharp(edit rng), edges) == edges
+    expect read(knife.changed().outline(edit rng), shape.corners) != shape
+    expect read_edges(knife.changed().sharp(edit rng), edges) != edges
+  }
+}
+
+test "a curve or an arc may be written with another command or other numbers" {
+  (first, second) = each(
+    ("Q 45.1,-11.9 90.1,0.1", "C 30.1,-7.9 60.1,-7.9 90.1,0.1"),
+    ("Q 20.3,9 30.7,0.2 T 60.5,0", "q 20.2,8.9 30.6,0.1 q 10.4,-8.8 29.8,-0.2"),
+    ("A 45.0005,45.0005 0 0 1 90.101,0.1", "a 1,1 37 1 1 90.001,0"),
+  )
+  shape = read("M 0.1,0.1 {first} V 30 H 0")
+  expect read("M 0.1,0.1 {second} V 30 H 0", shape.corners) == shape
+}
+
+test "a path that gains, loses or moves a point isn't read as it was before" {
+  before = "M 0,0 H 50 Q 70,10 50,20 H 20 L 0,10"
+  path = each(
+    "M 0.001,0 H 50 Q 70,10 50,20 H 20 L 0,10",
+    "M 0,0 H 50 Q 70.001,10 50,20 H 20 L 0,10",
+    "M 0,0 H 25 50 Q 70,10 50,20 H 20 L 0,10",
+    "M 0,0 H 50 Q 70,10 50,20 H 20",
+    "M 0,0 H 50 Q 70,10 50,20 H 20 L 0,10 V 0.006",
+  )
+  expect read(path, read(before).corners) == read(path) and read(path) != read(before)
+  expect read_edges(path, read_edges(before)) == read_edges(path)
+}
+
+test "relative steps may add up to just the limit" {
+  expect read("M 9999.7,0 h 0.1 0.1 0.1 v 9 H 0").bounds().right == 10_000_000
 }

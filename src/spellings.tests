@@ -64,11 +64,11 @@ fn Command.end(self) -> Point { @points[@points.size - 1] }
 pub fn Knife.outline(self, edit rng: Rng) -> Text { spell(@edge + @back, edit rng) + "Z" }
 pub fn Knife.sharp(self, edit rng: Rng) -> Text { spell(@edge, edit rng) }
 
-// Returns it with the far end of its edge moved by just over a micrometre.
+// Returns it with the end of its first line or curve moved by just over a micrometre.
 pub fn Knife.changed(self) -> Knife {
   var other = self
-  edit last = other.edge[@edge.size - 1].points
-  last[last.size - 1].y += 11
+  edit points = other.edge[1].points
+  points[points.size - 1].x += 11
   other
 }
 

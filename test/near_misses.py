@@ -1,0 +1,49 @@
+#!/usr/bin/env python3
+"""Times small jobs in which an item only just misses round drawers."""
+import json
+import os
+import resource
+import subprocess
+
+# This is processor time on all cores together, so a busy machine doesn't use it up.
+MAX_SECONDS = 30
+
+
+def disc(width):
+    return f"M 0,0 A {width / 2},{width / 2} 0 0 1 {width},0 A {width / 2},{width / 2} 0 0 1 0,0 Z"
+
+
+def run(drawers, items):
+    """Each drawer is a width, a length and a radius, and each item a name, an outline and a quantity."""
+    job = {
+        "drawers": [
+            {"name": name, "width": width, "length": length, "corner": corner, "layers": [10]}
+            for name, (width, length, corner) in zip("ABCDEF", drawers)
+        ],
+        "items": [{"name": name, "outline": path, "quantity": n, "thickness": 10} for name, path, n in items],
+    }
+    with open("job.json", "w") as file:
+        json.dump(job, file)
+    done = subprocess.run(
+        [os.environ["PROGRAM"], "job.json", "out"],
+        capture_output=True,
+        encoding="utf-8",
+        preexec_fn=lambda: resource.setrlimit(resource.RLIMIT_CPU, (MAX_SECONDS, MAX_SECONDS)),
+    )
+    assert done.returncode >= 0, f"it ran out of time: {job}"
+    assert done.returncode == ("Left over:" in done.stdout), done.stderr
+    return done.stdout
+
+
+def check_plate_and_rings():
+    numbers = ["1-7", "8-14", "15-21", "22-28", "29-35", "36-42"]
+    expected = "".join(
+        f"Drawer {i + 1}: {name} (7 items in 300 × 300 mm, 150 mm corners)\n"
+        f"{numbers[i]:>7}  7 × Ring (1 layer, 10 mm)\n"
+        for i, name in enumerate("ABCDEF")
+    )
+    expected += "Left over:\n  1 × Plate: too large for any drawer that's deep enough\n  8 × Ring: no room left\n"
+    assert run([(300, 300, 150)] * 6, [("Plate", disc(269), 1), ("Ring", disc(80), 50)]) == expected
+
+
+check_plate_and_rings()

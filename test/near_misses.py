@@ -13,6 +13,14 @@ def disc(width):
     return f"M 0,0 A {width / 2},{width / 2} 0 0 1 {width},0 A {width / 2},{width / 2} 0 0 1 0,0 Z"
 
 
+def oval(width):
+    return f"M 0,0 A 10,9 0 0 1 {width},0 A 10,9 0 0 1 0,0 Z"
+
+
+def triangle(width):
+    return f"M 0,0 H {width} L {width * 0.4},{width * 0.8} Z"
+
+
 def run(drawers, items):
     """Each drawer is a width, a length and a radius, and each item a name, an outline and a quantity."""
     job = {
@@ -46,4 +54,25 @@ def check_plate_and_rings():
     assert run([(300, 300, 150)] * 6, [("Plate", disc(269), 1), ("Ring", disc(80), 50)]) == expected
 
 
+def check_either_side_of_limit(shape, drawer):
+    """Finds the largest of this shape that fits, to the micrometre, and then crowds six drawers."""
+    fits, misses = 100_000, 400_000
+    while misses - fits > 1:
+        middle = (fits + misses) // 2
+        if "too large" in run([drawer], [("Tray", shape(middle / 1000), 1)]):
+            misses = middle
+        else:
+            fits = middle
+
+    # No two drawers are alike, so no answer for one will do for another.
+    drawers = [[round(size - 0.002 * i, 3) for size in drawer] for i in range(6)]
+    for width, reason in [(fits, "no room left"), (misses + 30, "too large")]:
+        listed = run(drawers, [("Tray", shape(width / 1000), 7), ("Ring", disc(80), 60)])
+        assert f"Tray: {reason}" in listed, listed
+
+
 check_plate_and_rings()
+check_either_side_of_limit(disc, (300, 300, 150))
+check_either_side_of_limit(disc, (300, 300.2, 149.9))
+check_either_side_of_limit(oval, (300, 280, 140))
+check_either_side_of_limit(triangle, (300, 300, 150))

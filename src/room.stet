@@ -53,7 +53,7 @@ pub fn Room.find_offset(self, shape: Polygon) -> Point? {
 
   box = shape.bounds()
   proof box_within_sides(self, shape, box)
-  @search(shape, @offsets_for(box))
+  @search(shape, shape.corners, @offsets_for(box))
 }
 
 // Returns the moves that keep a box between the room's straight sides.
@@ -62,18 +62,34 @@ pub fn Room.offsets_for(self, box: Bounds) -> Bounds {
 }
 
 // A lopsided shape may only fit off centre, so this halves the offsets until one works or all are
-// ruled out.
-fn Room.search(self, shape: Polygon, offsets: Bounds) -> Point? {
+// ruled out. `doubtful` has the corners that any of them might take out of the room.
+fn Room.search(self, shape: Polygon, doubtful: [Point], offsets: Bounds) -> Point? {
+  proved require every point in doubtful { shape.corners.has(point) }
   claim if result is some(offset) { @holds_at(shape, offset) }
   claim if result is none {
     every offset: Point { not (offsets.holds(offset) and @holds_at(shape, offset)) }
   }
 
-  if not shape.corners.all(point => @could_hold(point, offsets)) { return none }
-  middle = offsets.middle()
-  if shape.corners.all(point => @holds(point.plus(middle))) { return middle }
+  if not doubtful.all(point => @could_hold(point, offsets)) { return none }
+  (middle, near_edge) = (offsets.middle(), doubtful.filter(point => not @must_hold(point, offsets)))
+  if @holds_all(near_edge, middle) and @holds_all(shape.corners, middle) { return middle }
   (first, second) = offsets.halves()
-  @search(shape, first) else @search(shape, second)
+  @search(shape, near_edge, first) else @search(shape, near_edge, second)
+}
+
+fn Room.holds_all(self, points: [Point], offset: Point) -> Bool {
+  points.all(point => @holds(point.plus(offset)))
+}
+
+// Whether all of the offsets move the point into the room. The worst is the one that takes it
+// furthest from the middle, and each quarter of a room mirrors the first.
+fn Room.must_hold(self, point: Point, offsets: Bounds) -> Bool {
+  @holds(
+    Point(
+      min(point.x + offsets.left, @width - point.x - offsets.right),
+      min(point.y + offsets.top, @length - point.y - offsets.bottom),
+    )
+  )
 }
 
 // Whether any of the offsets moves the point into the room. The best is the one that takes it
@@ -93,6 +109,14 @@ fn Room.could_hold(self, point: Point, offsets: Bounds) -> Bool {
 pub fn Room.could_hold_discs(self, centres: [Point], radius: Size, offsets: Bounds) -> Bool {
   inner = @shrunk(radius)
   centres.all(centre => inner.could_hold(centre.minus(Point(radius, radius)), offsets))
+}
+
+// Whether any one move puts two discs in the room, if their centres are `apart`. The first centre
+// has a smaller room, and so has the second, and that step has to be within the sum of the two.
+pub fn Room.could_hold_pair(self, apart: Point, first_radius: Size, second_radius: Size) -> Bool {
+  (a, b) = (@shrunk(first_radius), @shrunk(second_radius))
+  sum = Room { width: a.width + b.width, length: a.length + b.length, corner: a.corner + b.corner }
+  sum.holds(apart.plus(Point(sum.width / 2, sum.length / 2)))
 }
 
 // Returns how far the corners reach in from each side at this height, rounded up.

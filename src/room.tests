@@ -46,3 +46,30 @@ test "an offset is found just if trying every one finds some" (
     working.is_empty()
   }
 }
+
+type Radius = Int where 0 <= it <= 5
+
+test "two discs are never ruled out if some offset puts both in the room" (
+  width: Side,
+  length: Side,
+  roundness: u8,
+  radii: [Radius; 2],
+) {
+  room = Room { width, length, corner: Int(roundness) % (max(min(width, length), 0) / 2 + 1) }
+  still = Bounds { left: 0, top: 0, right: 0, bottom: 0 }
+  centres = radii.map(radius => {
+    List
+      .filled_by(25 * 25, i => Point(i % 25, i / 25))
+      .filter(centre => room.could_hold_discs([centre], radius, still))
+  })
+
+  for first in centres[0] {
+    expect centres[1].all(second => room.could_hold_pair(first.minus(second), radii[0], radii[1]))
+  }
+}
+
+test "two discs may just span a circle" {
+  room = Room(rounded(60, 60, 30), 0)
+  expect room.could_hold_pair(at(30, -40), 9000, 1000)
+  expect not room.could_hold_pair(at(30, -40), 9000, 1001)
+}

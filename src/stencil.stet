@@ -114,8 +114,9 @@ fn turns_to_fit(stencils: [Stencil], room: Room) -> Bool {
 // A pocket that has no notch yet, once it's turned. It reaches `margin` beyond the outline.
 data Turn { degrees: F64, outline: Polygon, margin: Size }
 
-// A notch at one of the places that it may move to, turned with its pocket.
-data Notch { place: Size, stroke: Stroke }
+// A notch at one of the places that it may move to, which are numbered from the nearest.
+// `far_corner` is the position of the outline's corner that's furthest from it.
+data Notch { place: Size, stroke: Stroke, far_corner: Size }
 
 // Returns the stencils with a notch at the nearest place that lets the cut go in the room,
 // if there is one.
@@ -126,12 +127,19 @@ fn with_moved_notch(item: Item, margins: Margins, room: Room) -> List<Stencil> {
     every_turn(item.outline, margins).filter(turn => turn.bounds().fits_in(room.width, room.length))
   if turns.is_empty() { return [] }
   places = places_to_move_to(item, margins)
-  var strokes = places.map(place => notch_stroke(item.outline, place, margins.finger))
+  var notches = List.filled_by(places.size, place => {
+    Notch {
+      place,
+      stroke: notch_stroke(item.outline, places[place], margins.finger),
+      far_corner: item.outline.corners.find_max_by(corner => corner.distance_to(places[place]))
+        else panic("there's a corner"),
+    }
+  })
 
   // Tracing a cut is slow, so a place is chosen by its strokes. If the traced cut comes out a hair
   // too large, the next choice leaves room for that.
   for spare in [0, slack / 2] {
-    shape = first_safe_to_fit(item, margins, edit strokes, turns, room.shrunk(spare)) else break
+    shape = first_safe_to_fit(item, margins, edit notches, turns, room.shrunk(spare)) else break
     stencils = in_every_lie(item, [shape])
     if turns_to_fit(stencils, room) { return stencils }
   }
@@ -151,36 +159,40 @@ fn every_turn(outline: Polygon, margins: Margins) -> List<Turn> {
   })
 }
 
-// Returns the stencil for the first of the notches' strokes that fits and is safe. Those that it
-// finds unsafe are dropped, with all that come before them.
+// Returns the stencil for the first of the notches that fits and is safe. Those before it are
+// dropped.
 fn first_safe_to_fit(
   item: Item,
   margins: Margins,
-  edit strokes: List<Stroke>,
+  edit notches: List<Notch>,
   turns: [Turn],
   room: Room,
 ) -> Stencil? {
   loop {
-    first = try first_to_fit(strokes, turns, room)
-    notch = strokes[first].segment.from
-    if with_safe_notch(item, notch, margins) is some(shape) { return shape }
-    strokes =
-      strokes[first..].filter(other => not is_same_place(other.segment.from, notch, margins.finger))
+    place = try first_to_fit(notches, turns, room)
+    notches.retain(notch => notch.place >= place)
+    spot = notches[0].middle()
+    if with_safe_notch(item, spot, margins) is some(shape) { return shape }
+    notches.retain(notch => not is_same_place(notch.middle(), spot, margins.finger))
   }
 }
 
-// Returns the position of the first of the notches' strokes that fits the room at some turn.
-fn first_to_fit(strokes: [Stroke], turns: [Turn], room: Room) -> Size? {
+// Returns the place of the first of the notches that fits the room at some turn.
+fn first_to_fit(notches: [Notch], turns: [Turn], room: Room) -> Size? {
   var first: Size? = none
   for turn in turns {
     box = turn.bounds()
-    notches = List
-      .filled_by(first else strokes.size, place => {
-        Notch { place, stroke: turn.apply_to(strokes[place]) }
-      })
-      .filter(notch => box.union(notch.bounds()).fits_in(room.width, room.length))
+    var hopeful = List<Notch>()
+    for upright in notches {
+      if upright.place == first { break }
+      notch = turn.apply_to(upright)
+      if box.union(notch.bounds()).fits_in(room.width, room.length)
+          and turn.could_span(notch, room) {
+        hopeful.push(notch)
+      }
+    }
 
-    first = turn.find_place(notches, room, room.offsets_for(box)) else first
+    first = turn.find_place(hopeful, room, room.offsets_for(box)) else first
   }
 
   first
@@ -203,16 +215,23 @@ fn Turn.find_place(self, notches: [Notch], room: Room, offsets: Bounds) -> Size?
 
 fn Turn.bounds(self) -> Bounds { @outline.bounds().grown(@margin) }
 
-fn Turn.apply_to(self, stroke: Stroke) -> Stroke {
-  Segment { from, to } = stroke.segment
+fn Turn.apply_to(self, notch: Notch) -> Notch {
+  Segment { from, to } = notch.stroke.segment
   turned = Segment { from: from.turned_finely(@degrees), to: to.turned_finely(@degrees) }
-  Stroke { ..stroke, segment: turned }
+  Notch { ..notch, stroke: Stroke { ..notch.stroke, segment: turned } }
+}
+
+// A plate that just misses a round room does so at every place, which the search is slow to find.
+fn Turn.could_span(self, notch: Notch, room: Room) -> Bool {
+  apart = notch.middle().minus(@outline.corners[notch.far_corner])
+  room.could_hold_pair(apart, notch.stroke.radius, @margin)
 }
 
 fn Turn.could_fit(self, room: Room, offsets: Bounds) -> Bool {
   room.could_hold_discs(@outline.corners, @margin, offsets)
 }
 
+fn Notch.middle(self) -> Point { @stroke.segment.from }
 fn Notch.bounds(self) -> Bounds { @stroke.segment.bounds().grown(@stroke.radius) }
 
 fn Notch.could_fit(self, room: Room, offsets: Bounds) -> Bool {

@@ -2,8 +2,9 @@
 // enough and has room.
 import parallel
 import ./audit
+import ./fitting { Fitting }
 import ./geometry { Polygon }
-import ./job { Item, Job, Margins, Quantity }
+import ./job { Job, Quantity }
 import ./liner { Footprint, Liner, Sweep }
 import ./plan { Kept, LeftOver, Plan, Pocket, Reason }
 import ./room { Room }
@@ -30,17 +31,21 @@ pub fn nest(job: Job, kept: Kept = Kept {}) -> Plan {
 
   stencils = stencils_for(job)
   strategies = strategy.by_preference()
-  var best = attempt(job, kept, stencils, strategies[0])
+  var fittings = fitting.for_job(job, stencils)
+  var best = attempt(job, kept, stencils, strategies[0], edit fittings)
   if best.left_over.any(left => left.reason is :no_room) {
     var winner = 0
-    for index, rival in parallel.map(strategies[1..], how => attempt(job, kept, stencils, how)) {
+    rivals = parallel.map(strategies[1..], how => rival_plan(job, kept, stencils, how, fittings))
+    for index, rival in rivals {
       if rival.pockets.size > best.pockets.size {
         best = rival
         winner = index + 1
       }
     }
 
-    if strategies[winner].topped_up() is some(how) { best = attempt(job, kept, stencils, how) }
+    if strategies[winner].topped_up() is some(how) {
+      best = attempt(job, kept, stencils, how, edit fittings)
+    }
   }
 
   if not audit.is_safe_to_cut(job, best.pockets) { panic("the nesting broke a wall or a gap") }
@@ -56,18 +61,47 @@ fn stencils_for(job: Job) -> List<List<Stencil>> {
   parallel.map(job.items, item => stencil.for_item(item, job.margins))
 }
 
-fn attempt(job: Job, kept: Kept, stencils: [List<Stencil>], how: Strategy) -> Plan {
+// Rivals are made side by side, so each adds to its own copy of the fittings.
+fn rival_plan(
+  job: Job,
+  kept: Kept,
+  stencils: [List<Stencil>],
+  how: Strategy,
+  take fittings: List<Fitting>,
+) -> Plan {
+  proved require kept.is_sound_for(job) and fitting.are_for(fittings, job, stencils)
+  claim is_finished(result, job, kept, stencils)
+
+  attempt(job, kept, stencils, how, edit fittings)
+}
+
+spec fn is_finished(found: Plan, job: Job, kept: Kept, stencils: [List<Stencil>]) -> Bool {
+  found.accounts_for_every_item(job)
+    and (every pocket in found.pockets { pocket.has_fewest_layers(job) })
+    and found.adds_to(kept)
+    and plan.are_numbered(found.pockets, found.last_number)
+    and plan.gives_true_reasons(found.left_over, job, stencils)
+    and found.passes_no_empty_drawer(job, stencils)
+}
+
+fn attempt(
+  job: Job,
+  kept: Kept,
+  stencils: [List<Stencil>],
+  how: Strategy,
+  edit fittings: [Fitting],
+) -> Plan {
   proved require kept.is_sound_for(job)
-  claim result.accounts_for_every_item(job)
-  claim every pocket in result.pockets { pocket.has_fewest_layers(job) }
-  claim result.adds_to(kept) and plan.are_numbered(result.pockets, result.last_number)
-  claim plan.gives_true_reasons(result.left_over, job, stencils)
-  claim result.passes_no_empty_drawer(job, stencils)
+  proved require fitting.are_for(fittings, job, stencils)
+  claim fitting.are_for(fittings, job, stencils)
+  claim is_finished(result, job, kept, stencils)
 
   var liners = liners_for(job, kept, how.sweep), waiting = without_pockets(job, kept)
   var added = List<Pocket>()
   moves = how.moves(job, stencils)
   for done, move in moves {
+    invariant fitting.are_for(fittings, job, stencils)
+
     // Each copy is either in a pocket or still waiting.
     invariant is_sound_so_far(job, kept, added, waiting)
 
@@ -87,9 +121,10 @@ fn attempt(job: Job, kept: Kept, stencils: [List<Stencil>], how: Strategy) -> Pl
 
     Move { item, step } = move
     if waiting[item] == 0 { continue }
-    batch = Batch { item: job.items[item], margins: job.margins, lie: how.lie, step }
-    poses = turn(batch.in_lie(stencils[item]), step, how.sweep, _ => true)
+    batch = Batch { lie: how.lie, step }
+    poses = turn(batch.in_lie(stencils[item]), step, how.sweep)
     for drawer in 0..job.drawers.size {
+      invariant fitting.are_for(fittings, job, stencils)
       invariant is_sound_so_far(job, kept, added, waiting)
       invariant are_liners_for(job, liners, kept.pockets + added, how.sweep)
       invariant none_is_past_a_free_drawer(job, stencils, kept.pockets + added)
@@ -107,7 +142,7 @@ fn attempt(job: Job, kept: Kept, stencils: [List<Stencil>], how: Strategy) -> Pl
       invariant has_used_free_drawers(item, drawer, job, stencils, kept.pockets + added, waiting)
 
       layers = job.drawers[drawer].layers_for(job.items[item].thickness) else continue
-      shapes = fill(edit liners[drawer], batch, stencils[item], poses, waiting[item])
+      shapes = fill(edit liners[drawer], edit fittings[item], batch, poses, waiting[item])
       added.append(shapes.map(shape => Pocket {
         number: 0,
         item,
@@ -134,7 +169,7 @@ fn attempt(job: Job, kept: Kept, stencils: [List<Stencil>], how: Strategy) -> Pl
   prove none_is_past_a_free_drawer(job, stencils, kept.pockets + added)
   Plan {
     pockets: kept.pockets + added,
-    left_over: list_left_over(job, stencils, waiting),
+    left_over: list_left_over(job, stencils, waiting, edit fittings),
     last_number: kept.last_number + added.size,
   }
 }
@@ -201,8 +236,8 @@ spec fn has_used_free_drawers(
   }
 }
 
-// The copies of one item, and how they're turned in this round.
-data Batch { item: read Item, margins: Margins, lie: Lie, step: Int }
+// How the copies of one item are turned in this round.
+data Batch { lie: Lie, step: Int }
 
 fn Batch.in_lie(self, stencils: [Stencil]) -> List<Stencil> {
   stencils.filter(shape => shape.lie == @lie)
@@ -218,27 +253,28 @@ spec fn are_measured(poses: [Pose], sweep: Sweep) -> Bool {
   }
 }
 
-// Returns the poses that fit, at each multiple of `step` degrees.
-fn turn(stencils: [Stencil], step: Int, sweep: Sweep, fits: fn(Polygon) -> Bool) -> List<Pose> {
+// Returns the poses at each multiple of `step` degrees, or just those that fit a given room.
+fn turn(stencils: [Stencil], step: Int, sweep: Sweep, limit: Room? = none) -> List<Pose> {
   claim are_measured(result, sweep)
-  claim every pose in result { fits(pose.stencil.cut) }
-  claim if step == 1 and result.is_empty() {
-    every degrees in 0..180 {
-      every upright in stencils { not fits(upright.turned(degrees).cut) }
-    }
+  claim if limit is some(room) {
+    every pose in result { room.has_place_for(pose.stencil.cut) }
+  }
+
+  claim if step == 1 and result.is_empty() and limit is some(room) {
+    not stencil.can_turn_to_fit(stencils, room)
   }
 
   var poses = List<Pose>()
   for degrees in 0..360 by step {
-    invariant if step == 1 and poses.is_empty() {
+    invariant if step == 1 and poses.is_empty() and limit is some(room) {
       every tried in 0..degrees {
-        every upright in stencils { not fits(upright.turned(tried).cut) }
+        every upright in stencils { not room.has_place_for(upright.turned(tried).cut) }
       }
     }
 
     for upright in stencils {
       turned = upright.turned(degrees)
-      if not fits(turned.cut) { continue }
+      if limit is some(room) and room.find_offset(turned.cut) is none { continue }
       poses.push(Pose { footprint: sweep.footprint(turned), stencil: turned })
     }
   }
@@ -250,17 +286,18 @@ fn turn(stencils: [Stencil], step: Int, sweep: Sweep, fits: fn(Polygon) -> Bool)
 // in all its usual poses may still fit on a slant, or else with its notch moved.
 fn fill(
   edit liner: Liner,
+  edit fit: Fitting,
   batch: Batch,
-  stencils: [Stencil],
   usual: [Pose],
   wanted: Int,
 ) -> List<Stencil> {
   proved require are_measured(usual, liner.sweep)
+  claim fit.is_for_same_item(old fit)
   claim liner.is_same_foam(old liner)
   claim if result.is_empty() { identical(liner, old liner) }
   claim if wanted > 0
       and (old liner).is_uncut()
-      and stencil.can_fit(batch.item, batch.margins, stencils, liner.inside()) {
+      and stencil.can_fit(fit.item, fit.margins, fit.usual, liner.inside()) {
     result.size > 0
   }
 
@@ -269,11 +306,11 @@ fn fill(
     return place(edit liner, usual, wanted)
   }
 
-  shapes = stencil.for_room(batch.item, batch.margins, stencils, liner.inside())
-  stepped = turn(batch.in_lie(shapes), batch.step, liner.sweep, cut => liner.could_hold(cut))
+  shapes = fit.for_room(liner.inside())
+  stepped = turn(batch.in_lie(shapes), batch.step, liner.sweep, liner.inside())
   prove stepped.is_empty() or liner.inside().has_place_for(stepped[0].stencil.cut)
   if not stepped.is_empty() { return place(edit liner, stepped, wanted) }
-  slanted = turn(shapes, 1, liner.sweep, cut => liner.could_hold(cut))
+  slanted = turn(shapes, 1, liner.sweep, liner.inside())
   prove slanted.is_empty() or liner.inside().has_place_for(slanted[0].stencil.cut)
   place(edit liner, slanted, wanted)
 }
@@ -325,33 +362,43 @@ fn best_fit(liner: Liner, poses: [Pose], edit next_bands: [Int]) -> Stencil? {
   best
 }
 
-fn list_left_over(job: Job, stencils: [List<Stencil>], waiting: [Quantity]) -> List<LeftOver> {
+fn list_left_over(
+  job: Job,
+  stencils: [List<Stencil>],
+  waiting: [Quantity],
+  edit fittings: [Fitting],
+) -> List<LeftOver> {
+  proved require fitting.are_for(fittings, job, stencils)
+  claim fitting.are_for(fittings, job, stencils)
   claim every item, count in waiting { plan.count_left_over(result, item) == count }
   claim plan.gives_true_reasons(result, job, stencils)
 
   var left_over = List<LeftOver>()
   for item, count in waiting {
+    invariant fitting.are_for(fittings, job, stencils)
     invariant every other in 0..waiting.size {
       plan.count_left_over(left_over, other) == if other < item { waiting[other] } else { 0 }
     }
 
     if count == 0 { continue }
-    reason = why_left_over(job, job.items[item], stencils[item])
+    reason = why_left_over(job, edit fittings[item])
     left_over.push(LeftOver { item, count, reason })
   }
 
   left_over
 }
 
-fn why_left_over(job: Job, item: Item, stencils: [Stencil]) -> Reason {
-  claim result.is_true_of(item, stencils, job)
+fn why_left_over(job: Job, edit fit: Fitting) -> Reason {
+  proved require fit.margins == job.margins
+  claim fit.is_for_same_item(old fit)
+  claim result.is_true_of(fit.item, fit.usual, job)
 
   var reason = Reason.too_thick
   for drawer in job.drawers {
     invariant reason is not :no_room
 
-    if drawer.layers_for(item.thickness) is none { continue }
-    shapes = stencil.for_room(item, job.margins, stencils, Room(drawer, job.margins.wall))
+    if drawer.layers_for(fit.item.thickness) is none { continue }
+    shapes = fit.for_room(Room(drawer, job.margins.wall))
     if not shapes.is_empty() { return :no_room }
     reason = :too_large
   }

@@ -2,7 +2,7 @@ import random
 import ./contour
 import ./gaps
 import ./geometry { Bounds, Point, Segment }
-import ./job { Drawer, Margins }
+import ./job { Drawer, Item, Margins }
 import ./outline
 import ./shapes {
   Spoke, at, drawer, foam_to_edge, gap_after_sliding, item, line, polygon, rectangle, rounded, star,
@@ -173,7 +173,11 @@ test "the first strategy that leaves the fewest items over wins" (bars: Bars, si
   set_time_limit(120s)
   job = job_of(bars, sizes)
   stencils = stencils_for(job)
-  plans = strategy.by_preference().map(how => attempt(job, Kept {}, stencils, how))
+  plans = strategy.by_preference().map(how => {
+    var fittings = fitting.for_job(job, stencils)
+    attempt(job, Kept {}, stencils, how, edit fittings)
+  })
+
   best =
     plans.min_by(found => found.left_over.sum(left => left.count)) else panic("there are eighteen")
   expect plans.size == 18
@@ -219,7 +223,7 @@ test "an item goes on a slant into the room that square ones have left" {
 fn finds_room(job: Job, found: Plan, tool: Item, sweep: Sweep) -> Bool {
   var foam = Liner.new(job.drawers[0], job.margins, sweep)
   for pocket in found.pockets { foam.reserve(pocket.shape) }
-  poses = turn(stencil.for_item(tool, job.margins), 15, sweep, _ => true)
+  poses = turn(stencil.for_item(tool, job.margins), 15, sweep)
   not place(edit foam, poses, 1).is_empty()
 }
 

@@ -717,3 +717,15 @@ test "any knife is kept however its paths are written, unless it has really chan
       == CommandResult { exit_code: 2, stderr: outline_changed }
   })
 }
+
+test "a rake is notched in its middle gap, which is just wider than a finger" with scenarios {
+  rake = """
+    \{"name": "Rake", "thickness": 5, "outline":
+     "M 0,0 V 30 H 4 V 10 H 22.6 V 30 H 26.6 V 10 H 45.2 V 30 H 49.2 V 10 H 67.8 V 30 H 71.8 V 0 Z"}
+    """
+  with_tool(() => {
+    expect run_job([thin_top], [rake]) == only_in_top("Rake")
+    cut = record.read(saved("cut-record.json"))
+    expect 9400.0 < cut.pockets[0].shape.notch.distance_to(cut.pockets[0].shape.balance) < 9600.0
+  })
+}

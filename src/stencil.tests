@@ -1,3 +1,4 @@
+import random
 import ./gaps
 import ./shapes {
   Spoke, at, fork, gap_after_sliding, item, keyhole, line, polygon, rectangle, star, usual,
@@ -197,4 +198,34 @@ test "a notch goes further along a short tang, to where the blade can't follow i
 test "a small square that would go wholly into any notch has no safe place" {
   square = Item { ..item(rectangle(0, 0, 12, 12)), sharp: [line(0, 0, 12, 0)] }
   expect has_clear_place(square, usual.finger) and not has_safe_place(square, usual)
+}
+
+// A block with a hollow whose floor has its middle at the origin. That opens upward by a neck.
+fn hollowed(neck: Int, neck_length: Int, width: Int, depth: Int) -> Polygon {
+  (side, top) = (width / 2 + 4000, -depth - neck_length)
+  right: List<Point> = [
+    Point(width / 2, 0),
+    Point(width / 2, -depth),
+    Point(neck / 2, -depth - 100),
+    Point(neck / 2, top),
+    Point(side, top),
+    Point(side, 10_000),
+  ]
+  Polygon { corners: right + right.reversed().map(corner => Point(-corner.x, corner.y)) }
+}
+
+test "a notch gets through any gap that's half a millimetre wider than the finger" (seed: u64) {
+  set_time_limit(120s)
+  var rng = random.new(seed)
+  finger = 2 * (1000 + rng.below(each(12_000, 50_000)))
+  neck = finger + 500 + 2 * rng.below(2) * rng.below(300)
+  width = neck + rng.below(2) * rng.below(20_000)
+  degrees = rng.below(8) * 45 + rng.below(2) * rng.below(45)
+  outline = hollowed(neck, 200 + rng.below(20_000), width, finger + rng.below(20_000))
+  tool = Item { ..item(outline.turned(degrees)), balance: Point(0, 0) }
+
+  // The end of a gap is found to about a cell of the track's grid.
+  nearest = finger / 2 + slack
+  expect for_item(tool, Margins { ..usual, finger })[0].reach()
+    < F64(nearest + 5 * nearest.isqrt() + 200)
 }

@@ -14,18 +14,33 @@ pub fn strokes(shape: Polygon, radius: Int) -> List<Stroke> {
   shape.edges().map(segment => Stroke { segment, radius })
 }
 
-pub fn grow(shape: Polygon, distance: Int) -> Polygon { outer_border(strokes(shape, distance)) }
+pub fn grow(shape: Polygon, distance: Int) -> Polygon {
+  grow_on_grid(shape, distance, cell_for(distance))
+}
+
+pub fn grow_on_grid(shape: Polygon, distance: Int, cell: Int) -> Polygon {
+  outer_border(strokes(shape, distance), cell)
+}
+
+// The grid's error is about cell² / radius, which this size of cell keeps the same for any radius.
+pub fn cell_for(tightest_bend: Int) -> Int {
+  require tightest_bend >= 100
+
+  5 * tightest_bend.isqrt()
+}
 
 // Returns the border of strokes that overlap one another, after filling in each crevice that a disc
 // of this radius can't roll into from outside.
 pub fn roll_around(ink: [Stroke], radius: Int) -> Polygon {
-  track = outer_border(ink.map(stroke => Stroke { ..stroke, radius: stroke.radius + radius }))
-  var field = Field.new(strokes(track, radius), min(tightest_radius(ink), radius), :blank)
+  wider = ink.map(stroke => Stroke { ..stroke, radius: stroke.radius + radius })
+  track = outer_border(wider, cell_for(tightest_radius(wider)))
+  cell = cell_for(min(tightest_radius(ink), radius))
+  var field = Field { ink: strokes(track, radius), region: :blank, cell }
   field.follow_border(leftmost_end(ink))
 }
 
-fn outer_border(ink: [Stroke]) -> Polygon {
-  var field = Field.new(ink, tightest_radius(ink), :inked)
+fn outer_border(ink: [Stroke], cell: Int) -> Polygon {
+  var field = Field { ink, region: :inked, cell }
   field.follow_border(leftmost_end(ink))
 }
 
@@ -55,13 +70,6 @@ type Field {
 
 // `beyond` is negative within the region.
 data Sample { at: Point, beyond: F64 }
-
-// The grid's error is about cell² / radius, which this size of cell keeps the same for any radius.
-fn Field.new(ink: [Stroke], tightest_bend: Int, region: Region) -> Field {
-  require tightest_bend >= 100
-
-  Field { ink, region, cell: 5 * tightest_bend.isqrt() }
-}
 
 fn Stroke.distance_to(self, point: Point) -> F64 { @segment.distance_to(point) - F64(@radius) }
 

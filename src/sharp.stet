@@ -10,8 +10,8 @@ pub const max_stray = 2 * millimetre
 pub const slack = outline.max_error + 24
 
 // Returns the parts of the track where the middle of a fingertip is safe from the edges.
-pub fn safe_parts(track: Polygon, edges: [Segment], finger: Int) -> List<Segment> {
-  track.edges().flat_map(path => clear_parts(path, edges, safe_distance(finger)))
+pub fn safe_parts(track: [Segment], edges: [Segment], finger: Int) -> List<Segment> {
+  track.flat_map(path => clear_parts(path, edges, safe_distance(finger)))
 }
 
 // The notches and sharp edges of the pockets that are in a drawer so far.
@@ -52,7 +52,7 @@ pub fn find_stray(edges: [Segment], shape: Polygon) -> Point? {
 
 // Returns the parts of the path that are at least `gap` from all the edges, less a few micrometres
 // at each end. One stretch may come in several parts.
-fn clear_parts(path: Segment, edges: [Segment], gap: gaps.Gap) -> List<Segment> {
+pub fn clear_parts(path: Segment, edges: [Segment], gap: gaps.Gap) -> List<Segment> {
   near = edges.filter(edge => not gaps.are_segments_apart(path, edge, gap))
   if near.is_empty() { return [path] }
 

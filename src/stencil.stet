@@ -1,5 +1,6 @@
 // Shapes the pocket for an item: its outline with clearance all round, and a finger notch.
 import ./contour { Stroke }
+import ./finger_track
 import ./geometry { Bounds, Point, Polygon, Segment }
 import ./job { Item, Margins }
 import ./room { Room }
@@ -261,7 +262,7 @@ pub fn has_clear_place(item: Item, finger: Int) -> Bool {
 // Returns where the middle of a fingertip is clear of the sharp edges, as the finger goes around
 // the item.
 fn clear_track(item: Item, finger: Int) -> List<Segment> {
-  sharp.safe_parts(contour.grow(item.outline, finger / 2 + slack), item.sharp, finger)
+  sharp.safe_parts(finger_track.around(item.outline, finger), item.sharp, finger)
 }
 
 // Returns each part's nearest spot, with the nearest first.

@@ -1,0 +1,45 @@
+// Finds where the middle of a fingertip can go, as the finger moves around the outside of an item.
+// The usual grid can step over a gap that the finger only just enters, so a finer one adds those.
+import ./contour
+import ./geometry { Point, Polygon, Segment }
+import ./sharp
+import ./stencil
+
+// Any gap that's this much wider than the finger is found.
+const sure_room = 500
+
+// One that's not even this much wider isn't worth a second tracing.
+const least_room = 400
+
+// A grid can't step over a crevice that's wider than its cell.
+const fine_cell = sure_room - least_room - 10
+
+pub fn around(outline: Polygon, finger: Int) -> List<Segment> {
+  distance = finger / 2 + stencil.slack
+  (usual, cell) = (contour.grow(outline, distance).edges(), contour.cell_for(distance))
+  if cell < sure_room - 2 * stencil.slack
+      or not usual.any(edge => is_in_gap(edge.from, outline, distance + 2 * cell))
+      or missed_parts(outline, (finger + least_room) / 2, usual, cell).is_empty() {
+    return usual
+  }
+
+  usual + missed_parts(outline, distance, usual, cell)
+}
+
+// Whether the outline is within reach on two sides of the point, which are over 135° apart.
+fn is_in_gap(point: Point, outline: Polygon, reach: Int) -> Bool {
+  near_side = outline.nearest_to(point)
+  outline.edges().any(edge => {
+    other = edge.nearest_to(point)
+    alignment = F64(other.minus(point).dot(near_side.minus(point)))
+    other.distance_to(point) <= F64(reach)
+      and alignment < -0.7 * other.distance_to(point) * near_side.distance_to(point)
+  })
+}
+
+// Traces around the outline finely, and returns what's more than a cell from the usual track.
+fn missed_parts(outline: Polygon, distance: Int, usual: [Segment], cell: Int) -> List<Segment> {
+  contour.grow_on_grid(outline, distance, fine_cell)
+    .edges()
+    .flat_map(edge => sharp.clear_parts(edge, usual, cell))
+}

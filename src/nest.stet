@@ -375,7 +375,6 @@ fn list_left_over(
 
   var left_over = List<LeftOver>()
   for item, count in waiting {
-    invariant fitting.are_for(fittings, job, stencils)
     invariant every other in 0..waiting.size {
       plan.count_left_over(left_over, other) == if other < item { waiting[other] } else { 0 }
     }

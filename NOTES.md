@@ -33,7 +33,7 @@ None.
 - A notch moves from there only in a drawer that the item is otherwise too large for, even empty and at every whole degree. It goes to the nearest safe place that makes it fit, at most a finger further away (and 0.035 mm for rounding). That drawer then counts as one that the item fits, both for the first with room and for a left-over's reason. A notch never moves, or moves further, to squeeze more in.
 - A notch doesn't go in a hollow whose mouth is narrower than a finger. A gap that's under half a millimetre wider than the finger may be passed over too.
 - Where a finger is wedged in a corner or at the end of a gap, its notch may stop up to about 0.7 mm short, or more with a wider finger than usual.
-- A place is safe if the fingertip there is 5 mm from each of the item's sharp edges, measured straight, even across the item. About 0.05 mm is added, so that rounding never makes it less. It also has to allow for sliding (README.md), where about 0.1 mm is added. Once a place fails for that, others within a hundredth of a finger of it aren't tried.
+- A place is safe if the fingertip there is 5 mm from each of the item's sharp edges, measured straight, even across the item. About 0.05 mm is added, so that rounding never makes it less. It also has to allow for sliding (README.md), where about 0.1 mm is added. If the nearest place fails for that, others are tried at most half a millimetre apart, except those within a hundredth of a finger of one that has failed.
 - If the `clearance` is over 4.5 mm, a sliding edge may go into the fingertip's circle, but only by the excess.
 - A kept pocket stays as it was cut, even if its item can slide too far in it. That item still takes it if it has some safe place, which is where its new pockets are notched.
 - Where the wall is too thin to keep a notch 5 mm from a neighbour's sharp edge, the pockets are set further apart. The notch doesn't move for that.

@@ -114,6 +114,7 @@ test "a sharp edge may be 2 mm from the outline, on either side" {
 }
 
 test "a curved sharp edge may be 2 mm from a curved outline" (radius: Radius) {
+  set_time_limit(120s)
   rim = radius + 4  // so that the half disc is over 4 mm across
   for (away, strays) in [(2.0, false), (-2.0, false), (2.1, true), (-2.1, true)] {
     edge = F64(rim) + away

@@ -1,19 +1,15 @@
 // Measures a finished plan. The nesting works with approximate shapes, and this doesn't trust it.
 import parallel
+import ./allowances { audit_sharp_spare, audit_spare, max_drift }
 import ./gaps
 import ./geometry { Point, Polygon, Segment }
 import ./job { Drawer, Item, Job, Length, Margins }
-import ./outline
 import ./plan { Pocket, keep_fingers_safe, keep_walls }
 import ./room { Room }
 import ./sharp
 import ./sliding
 import ./stencil { Stencil }
 import ./thin_foam
-
-// An outline is rounded to whole micrometres each time that it's turned. Two turns shift a corner
-// by less than this, measured from two other corners that have shifted too.
-const max_drift = 8
 
 pub fn is_safe_to_cut(job: Job, pockets: [Pocket]) -> Bool {
   claim if result { keep_walls(pockets, job.margins.wall) }
@@ -41,7 +37,7 @@ pub fn is_safe_to_cut(job: Job, pockets: [Pocket]) -> Bool {
 pub fn are_safe_to_slide_in(pockets: [Pocket], margins: Margins) -> Bool {
   parallel
     .map(pockets, pocket => {
-      pocket.status is not :new or sliding.is_safe(pocket.shape, margins, 2 * max_drift)
+      pocket.status is not :new or sliding.is_safe(pocket.shape, margins, audit_spare)
     })
     .all(passed => passed)
 }
@@ -90,14 +86,13 @@ fn is_turned_copy(placed: [Point], given: [Point]) -> Bool {
   true
 }
 
-// The real item needs the clearance too. It may differ from the outline by the drift at a corner,
-// and by half as much again in its length.
+// The real item needs the clearance too, though the outline has drifted from it.
 fn holds_item_and_finger(pocket: Pocket, margins: Margins) -> Bool {
   claim if result { pocket.has_clearance(margins) } by {
     gaps.keeps_smaller_gap(
       pocket.shape.cut,
       pocket.shape.outline,
-      margins.clearance + 2 * max_drift,
+      margins.clearance + audit_spare,
       margins.clearance,
     )
   }
@@ -106,7 +101,7 @@ fn holds_item_and_finger(pocket: Pocket, margins: Margins) -> Bool {
 
   (shape, radius) = (pocket.shape, margins.finger.ceil_div(2))
   gaps.find_crossing(shape.cut) is none
-    and gaps.surrounds(shape.cut, shape.outline, margins.clearance + 2 * max_drift)
+    and gaps.surrounds(shape.cut, shape.outline, margins.clearance + audit_spare)
     and gaps.encloses(shape.cut, shape.notch)
     and not gaps.encloses(shape.outline, shape.notch)
     and gaps.is_boundary_clear(shape.cut, shape.notch, radius)
@@ -127,11 +122,11 @@ fn keeps_edge_wall(shape: Stencil, drawer: Drawer, wall: Length) -> Bool {
 fn are_notches_safe(pockets: [Pocket], finger: Length) -> Bool {
   claim if result { keep_fingers_safe(pockets, finger) }
 
-  (gap, spare) = (finger.ceil_div(2) + sharp.finger_gap, outline.max_error + 2 * max_drift)
+  gap = finger.ceil_div(2) + sharp.finger_gap
   pockets.all(pocket => {
     pocket.shape.sharp.is_empty() or pockets.all(other => {
       pocket.drawer != other.drawer
-        or gaps.are_edges_clear(pocket.shape.sharp, other.shape.notch, gap, spare)
+        or gaps.are_edges_clear(pocket.shape.sharp, other.shape.notch, gap, audit_sharp_spare)
     })
   })
 }

@@ -7,6 +7,9 @@ import ./geometry { Point, Polygon, Segment }
 pub const max_error = 35
 const tolerance = 20.0
 
+// The least radius that can be traced.
+pub const min_bend = 100
+
 // Every point within `radius` of the segment.
 pub data Stroke { segment: Segment, radius: Int }
 
@@ -24,7 +27,7 @@ pub fn grow_on_grid(shape: Polygon, distance: Int, cell: Int) -> Polygon {
 
 // The grid's error is about cell² / radius, which this size of cell keeps the same for any radius.
 pub fn cell_for(tightest_bend: Int) -> Int {
-  require tightest_bend >= 100
+  require tightest_bend >= min_bend
 
   5 * tightest_bend.isqrt()
 }

@@ -1,23 +1,14 @@
 // Finds where the middle of a fingertip can go, as the finger moves around the outside of an item.
 // The usual grid can step over a gap that the finger only just enters, so a finer one adds those.
+import ./allowances { cut_spare, fine_cell, least_room, sure_room }
 import ./contour
 import ./geometry { Point, Polygon, Segment }
 import ./sharp
-import ./stencil
-
-// Any gap that's this much wider than the finger is found.
-const sure_room = 500
-
-// One that's not even this much wider isn't worth a second tracing.
-const least_room = 400
-
-// A grid can't step over a crevice that's wider than its cell.
-const fine_cell = sure_room - least_room - 10
 
 pub fn around(outline: Polygon, finger: Int) -> List<Segment> {
-  distance = finger / 2 + stencil.slack
+  distance = finger / 2 + cut_spare
   (usual, cell) = (contour.grow(outline, distance).edges(), contour.cell_for(distance))
-  if cell < sure_room - 2 * stencil.slack
+  if cell < sure_room - 2 * cut_spare
       or not usual.any(edge => is_in_gap(edge.from, outline, distance + 2 * cell))
       or missed_parts(outline, (finger + least_room) / 2, usual, cell).is_empty() {
     return usual

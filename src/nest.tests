@@ -1,4 +1,5 @@
 import random
+import ./allowances { cut_spare }
 import ./contour
 import ./gaps
 import ./geometry { Bounds, Point, Segment }
@@ -271,7 +272,7 @@ test "a row that fits when it's drawn level fits at whatever angle it was traced
   snug = Drawer {
     ..drawer(1, 1),
     width: copies * (cut.width() + usual.wall + 700) + usual.wall,
-    length: cut.height() + 2 * usual.wall + stencil.slack,
+    length: cut.height() + 2 * usual.wall + cut_spare,
   }
 
   angle = (F64(askew) / 100.0).to_radians()
@@ -315,7 +316,7 @@ type Degrees = Int where 0 <= it < 360
 
 // Where the middle of a fingertip could go, with `spare` more than 5 mm from every sharp edge.
 fn safe_places(tool: Item, finger: Int, spare: F64) -> List<Point> {
-  contour.grow(tool.outline, finger / 2 + stencil.slack)
+  contour.grow(tool.outline, finger / 2 + cut_spare)
     .edges()
     .flat_map(edge => List.filled_by(40, i => edge.from.toward(edge.to, F64(i) / 40.0)))
     .filter(place => {

@@ -1,13 +1,11 @@
 // Keeps fingers off the edges that a job marks as sharp.
+import ./allowances { sharp_spare }
 import ./gaps
 import ./geometry { Point, Polygon, Segment, millimetre }
 import ./outline
 
 pub const finger_gap = 5 * millimetre
 pub const max_stray = 2 * millimetre
-
-// Added to the gap, for the straightening of an edge's curves, and for rounding as it's turned.
-pub const slack = outline.max_error + 24
 
 // Returns the parts of the track where the middle of a fingertip is safe from the edges.
 pub fn safe_parts(track: [Segment], edges: [Segment], finger: Int) -> List<Segment> {
@@ -37,7 +35,7 @@ pub fn Neighbours.allow(self, notch: Point, edges: [Segment], offset: Point) -> 
     and edges.all(edge => @notches.all(other => gaps.is_clear(edge, other.minus(offset), @gap)))
 }
 
-fn safe_distance(finger: Int) -> gaps.Gap { finger.ceil_div(2) + finger_gap + slack }
+fn safe_distance(finger: Int) -> gaps.Gap { finger.ceil_div(2) + finger_gap + sharp_spare }
 
 // Returns a spot on the edges that's too far from the shape's boundary, inside it or outside.
 pub fn find_stray(edges: [Segment], shape: Polygon) -> Point? {

@@ -1,16 +1,13 @@
 // Keeps an item's sharp edges from its own fingertip, wherever it slides in its cut. It's taken to
 // reach each place where all its corners are in the cut, even if there's foam in the way.
+import ./allowances { sharp_spare, sliding_resolution }
 import ./gaps
 import ./geometry { Bounds, Point, Polygon }
 import ./job { Margins }
-import ./sharp
 import ./stencil { Stencil }
 
 // Sliding may bring an edge this near to the fingertip, less the clearance.
 const least_gap = 4500
-
-// Offsets that are this close together, and still in doubt, are taken to be unsafe.
-const resolution = 5.0
 
 // An edge has to stay `limit` from the notch's middle.
 data Search { shape: read Stencil, limit: Int, spare: Int }
@@ -28,7 +25,7 @@ pub fn is_safe(shape: Stencil, margins: Margins, spare: Int) -> Bool {
     bottom: cut.bottom - item.bottom,
   }
 
-  Search { shape, limit: limit + sharp.slack, spare }.is_safe_at(offsets, shape.outline.corners)
+  Search { shape, limit: limit + sharp_spare, spare }.is_safe_at(offsets, shape.outline.corners)
 }
 
 // Halves the offsets until those in each part are all safe for the same reason as its middle.
@@ -46,7 +43,7 @@ fn Search.is_safe_at(self, offsets: Bounds, corners: [Point]) -> Bool {
     if depth >= -spread { near_foam.push(corner) }
   }
 
-  if near_foam.is_empty() or spread < resolution { return false }
+  if near_foam.is_empty() or spread < F64(sliding_resolution) { return false }
   (first, second) = offsets.halves()
   @is_safe_at(first, near_foam) and @is_safe_at(second, near_foam)
 }

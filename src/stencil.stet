@@ -1,4 +1,5 @@
 // Shapes the pocket for an item: its outline with clearance all round, and a finger notch.
+import ./allowances { cut_spare, sliding_spare }
 import ./contour { Stroke }
 import ./finger_track
 import ./geometry { Bounds, Point, Polygon, Segment }
@@ -7,15 +8,11 @@ import ./room { Room }
 import ./sharp
 import ./sliding
 
-// Added to each distance that has to be kept. It covers two tracings, the straightening of the
-// outline's curves, and rounding as the stencil is turned.
-pub const slack = 2 * contour.max_error + 30
+// A notch runs on from the fingertip's middle, by this fraction of the way to the item.
+const notch_run_on = 0.6
 
 // A notch that has to move is tried at places that are at most this far apart.
 const place_spacing = 500
-
-// Foam has to stop a sliding item by this much, so that it still does once the stencil is turned.
-const sliding_spare = 40
 
 // How an outline is squared up before it's nested. Either may fit a drawer that the other doesn't.
 pub type Lie =
@@ -139,7 +136,7 @@ fn with_moved_notch(item: Item, margins: Margins, room: Room) -> List<Stencil> {
 
   // Tracing a cut is slow, so a place is chosen by its strokes. If the traced cut comes out a hair
   // too large, the next choice leaves room for that.
-  for spare in [0, slack / 2] {
+  for spare in [0, cut_spare / 2] {
     shape = first_safe_to_fit(item, margins, edit notches, turns, room.shrunk(spare)) else break
     stencils = in_every_lie(item, [shape])
     if turns_to_fit(stencils, room) { return stencils }
@@ -155,7 +152,7 @@ fn every_turn(outline: Polygon, margins: Margins) -> List<Turn> {
     List.filled_by(180, whole => {
       degrees = square + F64(whole)
       turned = outline.map(corner => corner.turned_finely(degrees))
-      Turn { degrees, outline: turned, margin: margins.clearance + slack }
+      Turn { degrees, outline: turned, margin: margins.clearance + cut_spare }
     })
   })
 }
@@ -327,17 +324,17 @@ fn with_safe_notch(item: Item, notch: Point, margins: Margins) -> Stencil? {
 fn Stencil.reach(self) -> F64 { @notch.distance_to(@balance) }
 
 fn cut_line(outline: Polygon, notch: Point, margins: Margins) -> Polygon {
-  var ink = contour.strokes(outline, margins.clearance + slack)
+  var ink = contour.strokes(outline, margins.clearance + cut_spare)
   ink.push(notch_stroke(outline, notch, margins.finger))
 
   // Foam that's thinner than a wall would tear off, so it's cut out with the pocket.
-  contour.roll_around(ink, margins.wall / 2 + slack)
+  contour.roll_around(ink, margins.wall / 2 + cut_spare)
 }
 
 // A circle would meet the pocket at a narrow neck, so the notch runs on toward the item.
 fn notch_stroke(outline: Polygon, notch: Point, finger: Int) -> Stroke {
-  mouth = notch.toward(outline.nearest_to(notch), 0.6)
-  Stroke { segment: Segment { from: notch, to: mouth }, radius: finger / 2 + slack }
+  mouth = notch.toward(outline.nearest_to(notch), notch_run_on)
+  Stroke { segment: Segment { from: notch, to: mouth }, radius: finger / 2 + cut_spare }
 }
 
 fn Lie.degrees_for(self, outline: Polygon) -> F64 {

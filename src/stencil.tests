@@ -166,7 +166,7 @@ test "every notch is safe, and no safe place beside the item is nearer than the 
   edges = List.filled_by(7, i => i).filter(i => is_sharp[i]).map(i => outline.edge(i))
   tool = Item { ..item(outline), sharp: edges }
   needed = F64(finger) / 2.0 + 5000.0
-  safe_spots = contour.grow(outline, finger / 2 + slack)
+  safe_spots = contour.grow(outline, finger / 2 + cut_spare)
     .edges()
     .flat_map(edge => List.filled_by(50, i => edge.from.toward(edge.to, F64(i) / 50.0)))
     .filter(spot => gap_to(edges, spot) > needed + 60.0)
@@ -225,7 +225,7 @@ test "a notch gets through any gap that's half a millimetre wider than the finge
   tool = Item { ..item(outline.turned(degrees)), balance: Point(0, 0) }
 
   // The end of a gap is found to about a cell of the track's grid.
-  nearest = finger / 2 + slack
+  nearest = finger / 2 + cut_spare
   expect for_item(tool, Margins { ..usual, finger })[0].reach()
     < F64(nearest + 5 * nearest.isqrt() + 200)
 }

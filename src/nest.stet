@@ -8,7 +8,8 @@ import ./job { Job, Quantity }
 import ./liner { Footprint, Liner, Sweep }
 import ./plan { Kept, LeftOver, Plan, Pocket, Reason }
 import ./room { Room }
-import ./stencil { Lie, Stencil }
+import ./squaring { Lie }
+import ./stencil { Stencil }
 import ./strategy { Move, Strategy }
 
 // Returns the plan of the first strategy that leaves the fewest items over, topped up with any of

@@ -5,6 +5,7 @@ import ./checklist { Entry }
 import ./geometry { Bounds, Point, Segment, millimetre, mm }
 import ./job { Drawer, Job }
 import ./plan { Plan, are_numbered }
+import ./squaring
 import ./stencil { Stencil }
 import ./svg
 
@@ -83,7 +84,7 @@ fn filled_pocket(shape: Stencil) -> Html {
 }
 
 fn plugged_pocket(shape: Stencil) -> Html {
-  [a, b, c, d] = shape.box_corners().map(corner => "{mm(corner.x)},{mm(corner.y)}")
+  [a, b, c, d] = squaring.box_corners(shape.outline).map(corner => "{mm(corner.x)},{mm(corner.y)}")
     else panic("a box has four corners")
   """
     <polygon fill="#59636e" points="{svg.points(shape.cut)}"/>

@@ -1,7 +1,8 @@
 // The ways to go about a nesting. Each is greedy, and none is best for every job.
 import ./job { Job }
 import ./liner { Sweep }
-import ./stencil { Lie, Stencil }
+import ./squaring { Lie }
+import ./stencil { Stencil }
 
 const square_step = 90
 const fine_step = 15

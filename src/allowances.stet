@@ -28,6 +28,10 @@ claim cut_spare - 2 * contour.max_error >= audit_spare + max_drift
 // With no clearance, it's all the radius that the cut has at the outline's corners.
 claim cut_spare >= contour.min_bend
 
+// A moved notch is chosen before its cut is traced. If that comes out a hair too large for the
+// drawer, the next choice leaves this much more all round.
+pub const refit_spare = cut_spare / 2
+
 // Added to a fingertip's gap from a sharp edge as a notch is placed, and wherever an item slides.
 pub const sharp_spare = audit_sharp_spare + max_drift
 

@@ -1,8 +1,9 @@
 // Remembers how each item goes in each size of room. That's slow to work out for one that nearly
 // fills the room, and every strategy asks again.
 import ./job { Item, Job, Margins }
+import ./moved_notch { can_fit }
 import ./room { Room }
-import ./stencil { Stencil, can_fit, can_turn_to_fit }
+import ./stencil { Stencil, can_turn_to_fit }
 
 // One item's answers so far. Those that are just its usual stencils are kept as none.
 pub type Fitting {
@@ -53,7 +54,7 @@ pub spec fn Fitting.is_for_same_item(self, other: Fitting) -> Bool {
   @item == other.item and @margins == other.margins and @usual == other.usual
 }
 
-// Returns what `stencil.for_room` does.
+// Returns what `moved_notch.stencils_for_room` does.
 pub fn Fitting.for_room(edit self, room: Room) -> List<Stencil> {
   claim @is_for_same_item(old self)
   claim are_right(result, @item, @margins, @usual, room)
@@ -62,7 +63,7 @@ pub fn Fitting.for_room(edit self, room: Room) -> List<Stencil> {
     return if answer is some(moved) { copy moved } else { copy @usual }
   }
 
-  shapes = stencil.for_room(@item, @margins, @usual, room)
+  shapes = moved_notch.stencils_for_room(@item, @margins, @usual, room)
   @answers[room] = if shapes == @usual { none } else { shapes }
   shapes
 }

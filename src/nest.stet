@@ -6,6 +6,7 @@ import ./fitting { Fitting }
 import ./geometry { Polygon }
 import ./job { Job, Quantity }
 import ./liner { Footprint, Liner, Sweep }
+import ./moved_notch
 import ./plan { Kept, LeftOver, Plan, Pocket, Reason }
 import ./room { Room }
 import ./squaring { Lie }
@@ -298,7 +299,7 @@ fn fill(
   claim if result.is_empty() { identical(liner, old liner) }
   claim if wanted > 0
       and (old liner).is_uncut()
-      and stencil.can_fit(fit.item, fit.margins, fit.usual, liner.inside()) {
+      and moved_notch.can_fit(fit.item, fit.margins, fit.usual, liner.inside()) {
     result.size > 0
   }
 

@@ -4,6 +4,7 @@ part proofs/edge
 import ./gaps
 import ./geometry { Point, Segment }
 import ./job { Drawer, Item, Job, Length, Margins, Quantity }
+import ./moved_notch
 import ./room { Room }
 import ./stencil { Stencil }
 
@@ -75,7 +76,7 @@ pub spec fn count_left_over(left_over: [LeftOver], item: Int) -> Int {
 // one of its usual stencils or with its notch moved.
 pub spec fn suits(drawer: Drawer, item: Item, stencils: [Stencil], margins: Margins) -> Bool {
   drawer.layers.sum() >= item.thickness
-    and stencil.can_fit(item, margins, stencils, Room(drawer, margins.wall))
+    and moved_notch.can_fit(item, margins, stencils, Room(drawer, margins.wall))
 }
 
 // An item that's neither too thick nor short of room is too large.

@@ -3,9 +3,9 @@ import json { Json }
 import parallel
 import ./geometry { Point, Polygon, Segment, mm }
 import ./job { Drawer, Item, Job, Margins, Quantity, max_corner }
+import ./notching
 import ./outline
 import ./sharp
-import ./stencil
 
 pub data BadJob { reason: Text }
 
@@ -95,7 +95,7 @@ fn ItemEntry.item(self, margins: Margins, recorded: [Item]) -> Item {
     sharp: edges,
   }
 
-  if not stencil.has_safe_place(item, margins) {
+  if not notching.has_safe_place(item, margins) {
     fail BadJob { reason: "{@name}: the sharp edge leaves no safe place for a notch" }
   }
 

@@ -3,6 +3,7 @@ import ./allowances { cut_spare, refit_spare }
 import ./contour { Stroke }
 import ./geometry { Bounds, Point, Polygon, Segment }
 import ./job { Item, Margins }
+import ./notching
 import ./room { Room }
 import ./squaring { Lie }
 import ./stencil { Stencil, can_turn_to_fit, turns_to_fit }
@@ -46,7 +47,7 @@ fn with_moved_notch(item: Item, margins: Margins, room: Room) -> List<Stencil> {
   turns =
     every_turn(item.outline, margins).filter(turn => turn.bounds().fits_in(room.width, room.length))
   if turns.is_empty() { return [] }
-  places = stencil.places_to_move_to(item, margins)
+  places = notching.places_to_move_to(item, margins)
   var notches = List.filled_by(places.size, place => {
     Notch {
       place,
@@ -92,8 +93,8 @@ fn first_safe_to_fit(
     place = try first_to_fit(notches, turns, room)
     notches.retain(notch => notch.place >= place)
     spot = notches[0].middle()
-    if stencil.with_safe_notch(item, spot, margins) is some(shape) { return shape }
-    notches.retain(notch => not stencil.is_same_place(notch.middle(), spot, margins.finger))
+    if notching.with_safe_notch(item, spot, margins) is some(shape) { return shape }
+    notches.retain(notch => not notching.is_same_place(notch.middle(), spot, margins.finger))
   }
 }
 

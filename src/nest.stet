@@ -7,6 +7,7 @@ import ./geometry { Polygon }
 import ./job { Job, Quantity }
 import ./liner { Footprint, Liner, Sweep }
 import ./moved_notch
+import ./notching
 import ./plan { Kept, LeftOver, Plan, Pocket, Reason }
 import ./room { Room }
 import ./squaring { Lie }
@@ -60,7 +61,7 @@ pub fn nest(job: Job, kept: Kept = Kept {}) -> Plan {
 
 // Returns the choice of notches and lies for each of the job's items.
 fn stencils_for(job: Job) -> List<List<Stencil>> {
-  parallel.map(job.items, item => stencil.for_item(item, job.margins))
+  parallel.map(job.items, item => notching.usual_stencils(item, job.margins))
 }
 
 // Rivals are made side by side, so each adds to its own copy of the fittings.

@@ -157,7 +157,7 @@ fn expect_no_space_passed(job: Job) {
     for drawer_index, passed in job.drawers {
       so_far = found.pockets.count(p => p.item == index and p.drawer <= drawer_index)
       if so_far == tool.quantity or passed.layers.sum() < tool.thickness { continue }
-      for shape in stencil.for_item(tool, job.margins) {
+      for shape in notching.usual_stencils(tool, job.margins) {
         for degrees in [0, 90] {
           expect not has_space(job, found, drawer_index, shape.cut.turned(degrees).bounds())
         }
@@ -192,7 +192,7 @@ test "the first strategy that leaves the fewest items over wins" (bars: Bars, si
 
 test "a drawer that's exactly large enough is used, and one that's a micrometre less is too small" {
   tool = Item { ..bar(100), balance: at(50, 0) }
-  [shape, _] = stencil.for_item(tool, usual) else panic("the far side isn't offered")
+  [shape, _] = notching.usual_stencils(tool, usual) else panic("the far side isn't offered")
   (cut, less) = (shape.cut.bounds(), each(0, 1))
   snug = Drawer {
     ..drawer(1, 1),
@@ -224,7 +224,7 @@ test "an item goes on a slant into the room that square ones have left" {
 fn finds_room(job: Job, found: Plan, tool: Item, sweep: Sweep) -> Bool {
   var foam = Liner.new(job.drawers[0], job.margins, sweep)
   for pocket in found.pockets { foam.reserve(pocket.shape) }
-  poses = turn(stencil.for_item(tool, job.margins), 15, sweep)
+  poses = turn(notching.usual_stencils(tool, job.margins), 15, sweep)
   not place(edit foam, poses, 1).is_empty()
 }
 
@@ -268,7 +268,7 @@ test "a row that fits when it's drawn level fits at whatever angle it was traced
 ) {
   set_time_limit(120s)
   level = rectangle(0, 0, length, breadth)
-  cut = stencil.for_item(item(level), usual)[0].cut.bounds()
+  cut = notching.usual_stencils(item(level), usual)[0].cut.bounds()
   snug = Drawer {
     ..drawer(1, 1),
     width: copies * (cut.width() + usual.wall + 700) + usual.wall,
@@ -331,7 +331,7 @@ fn is_loose_near(place: Point, tool: Item, margins: Margins) -> Bool {
   beside =
     safe_places(tool, margins.finger, 100.0).filter(other => other.distance_to(place) < 750.0)
   not tool.sharp.is_empty() and beside.chunks(4).any(few => {
-    reach(stencil.for_item(Item { ..tool, balance: few[0] }, margins)[0]) > 5.0
+    reach(notching.usual_stencils(Item { ..tool, balance: few[0] }, margins)[0]) > 5.0
   })
 }
 
@@ -368,10 +368,10 @@ test "an item takes the first drawer that it fits with any notch that's safe and
   (shape, margins) = (star(spokes), Margins { ..usual, finger })
   edges = [0, 1].filter(i => is_sharp[i]).map(i => shape.edge(i))
   tool = Item { ..item(shape), sharp: edges }
-  if not stencil.has_safe_place(tool, margins) { return }
+  if not notching.has_safe_place(tool, margins) { return }
 
   // Places are tried every half millimetre, so the ends of their range may be missed.
-  limit = reach(stencil.for_item(tool, margins)[0]) + F64(finger)
+  limit = reach(notching.usual_stencils(tool, margins)[0]) + F64(finger)
   places = safe_places(tool, finger, 600.0)
     .filter(place => place.distance_to(tool.balance) < limit - 600.0)
   if places.is_empty() { return }
@@ -496,7 +496,7 @@ test "an item takes the smallest round drawer that holds its cut in the middle" 
 ) {
   set_time_limit(120s)
   tool = item(star(spokes))
-  cut = stencil.for_item(tool, usual)[0].cut.turned(degrees)
+  cut = notching.usual_stencils(tool, usual)[0].cut.turned(degrees)
   box = cut.bounds()
   for border in usual.wall..100_000 by 20 {
     square = Drawer {
@@ -534,7 +534,7 @@ test "in a round drawer, a notch moves no further than to any place that fits" (
 ) {
   set_time_limit(120s)
   (tool, margins) = (item(star(spokes)), Margins { ..usual, finger })
-  usual_reaches = stencil.for_item(tool, margins).map(reach)
+  usual_reaches = notching.usual_stencils(tool, margins).map(reach)
   places = safe_places(tool, finger, 0.0)
     .filter(place => place.distance_to(tool.balance) < usual_reaches[0] + F64(finger) - 600.0)
   place = places[Int(choice) * 7919 % places.size]
@@ -562,7 +562,7 @@ fn round_drawer_around(discs: [(Point, Int)], border: Int, roundness: Percent) -
 }
 
 fn expect_safe_to_slide(tool: Item, margins: Margins, liner: Drawer) {
-  if not stencil.has_safe_place(tool, margins) { return }
+  if not notching.has_safe_place(tool, margins) { return }
   for pocket in nest(Job { margins, drawers: [liner], items: [tool] }).pockets {
     expect gap_after_sliding(pocket.shape, margins.finger) >= F64(4500 - margins.clearance)
   }

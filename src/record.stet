@@ -5,8 +5,8 @@ import ./audit
 import ./geometry { Point, Polygon, Segment, millimetre }
 import ./job { Job, max_corner }
 import ./job_file
+import ./notching
 import ./plan { Plan, Pocket, are_numbered, keep_fingers_safe, keep_walls }
-import ./stencil
 
 pub data Record { job: Job, pockets: List<Pocket>, last_number: Int }
 pub Record is Json { is_saved = true }
@@ -130,7 +130,7 @@ fn Record.check_cuts(self) {
   // Sliding isn't held against a record, whose pockets may be from before that was allowed for.
   for index, item in @job.items {
     pocket = @pockets.first_where(pocket => pocket.item == index) else continue
-    if not stencil.has_clear_place(item, @job.margins.finger) {
+    if not notching.has_clear_place(item, @job.margins.finger) {
       fail @fault(pocket, "has no safe place for its notch")
     }
   }

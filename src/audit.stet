@@ -4,7 +4,7 @@ import ./allowances { audit_sharp_spare, audit_spare, max_drift }
 import ./gaps
 import ./geometry { Point, Polygon, Segment }
 import ./job { Drawer, Item, Job, Length, Margins }
-import ./plan { Pocket, keep_fingers_safe, keep_walls }
+import ./plan { Pocket, keep_fingers_clear, keep_walls }
 import ./room { Room }
 import ./sharp
 import ./sliding
@@ -23,14 +23,14 @@ pub fn is_safe_to_cut(job: Job, pockets: [Pocket]) -> Bool {
     }
   }
 
-  claim if result { keep_fingers_safe(pockets, job.margins.finger) }
+  claim if result { keep_fingers_clear(pockets, job.margins.finger) }
   claim if result {
     every pocket in pockets { pocket.has_every_sharp_edge(job) }
   }
 
   parallel.map(pockets, pocket => is_sound(pocket, job)).all(passed => passed)
     and keep_walls_between(pockets, job.margins.wall)
-    and are_notches_safe(pockets, job.margins.finger)
+    and are_notches_clear(pockets, job.margins.finger)
 }
 
 // A pocket that's already cut stays as it is, even if its item can slide too far.
@@ -119,8 +119,8 @@ fn keeps_edge_wall(shape: Stencil, drawer: Drawer, wall: Length) -> Bool {
 
 // The real edges need the gap too. They have drifted as the outline has, and their curves have been
 // straightened.
-fn are_notches_safe(pockets: [Pocket], finger: Length) -> Bool {
-  claim if result { keep_fingers_safe(pockets, finger) }
+fn are_notches_clear(pockets: [Pocket], finger: Length) -> Bool {
+  claim if result { keep_fingers_clear(pockets, finger) }
 
   gap = finger.ceil_div(2) + sharp.finger_gap
   pockets.all(pocket => {

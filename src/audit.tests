@@ -139,7 +139,7 @@ test "a fingertip may not be within 5 mm of another item's sharp edge in its dra
   blade = Stencil { ..sound_shape(), sharp: [line(2, 2, 48, 2)] }
   (y, in_drawer) = (each(41_900, 42_100), each(0, 1))
   (back, front) = (pocket_at(0, 0, shape: blade), pocket_at(0, y, in_drawer, blade))
-  expect are_notches_safe(each([back, front], [front, back]), usual.finger)
+  expect are_notches_clear(each([back, front], [front, back]), usual.finger)
     == (y > 42_000 or in_drawer == 1)
 }
 

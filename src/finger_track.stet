@@ -8,13 +8,23 @@ import ./sharp
 pub fn around(outline: Polygon, finger: Int) -> List<Segment> {
   distance = finger / 2 + cut_spare
   (usual, cell) = (contour.grow(outline, distance).edges(), contour.cell_for(distance))
-  if cell < sure_room - 2 * cut_spare
-      or not usual.any(edge => is_in_gap(edge.from, outline, distance + 2 * cell))
-      or missed_parts(outline, (finger + least_room) / 2, usual, cell).is_empty() {
-    return usual
-  }
-
+  if not misses_a_gap(usual, cell, outline, finger) { return usual }
   usual + missed_parts(outline, distance, usual, cell)
+}
+
+// Whether the usual track has stepped over a gap that's worth adding. The quick tests come first.
+fn misses_a_gap(usual: [Segment], cell: Int, outline: Polygon, finger: Int) -> Bool {
+  // The fingertip's middle has this much play in the narrowest gap that has to be found, and a
+  // finer grid than that can't step over it.
+  if cell < sure_room - 2 * cut_spare { return false }
+
+  // A track that stops short of a gap has a corner at the mouth, with the outline on both sides.
+  reach = finger / 2 + cut_spare + 2 * cell
+  if not usual.any(edge => is_in_gap(edge.from, outline, reach)) { return false }
+
+  // That may be a gap which the track did enter, or one that's too tight. It counts only if a
+  // slightly wider finger gets somewhere new.
+  not missed_parts(outline, (finger + least_room) / 2, usual, cell).is_empty()
 }
 
 // Whether the outline is within reach on two sides of the point, which are over 135° apart.

@@ -133,7 +133,7 @@ pub fn Liner.find_spot(self, footprint: Footprint, edit next_band: Int, max_reac
     reach = top + footprint.bounds.height()
     if reach > max_reach { return none }
     if reach > @room.length { return @tight_spot(footprint) }
-    if @slide_safely(footprint, next_band, edit probe) is some(across) {
+    if @shift_past_neighbours(footprint, next_band, edit probe) is some(across) {
       return Spot { offset: @offset(footprint, across, top), reach, across }
     }
 
@@ -158,9 +158,14 @@ fn Liner.offset(self, footprint: Footprint, across: Int, top: Int) -> Point {
   @sweep.view(Point(@wall + across - footprint.bounds.left, @wall + top - footprint.bounds.top))
 }
 
-// A thin wall doesn't keep one pocket's notch far enough from another's sharp edge, so this slides
+// A thin wall doesn't keep one pocket's notch far enough from another's sharp edge, so this shifts
 // on past such places, a band's width at a time.
-fn Liner.slide_safely(self, footprint: Footprint, first_band: Int, edit probe: Int) -> Int? {
+fn Liner.shift_past_neighbours(
+  self,
+  footprint: Footprint,
+  first_band: Int,
+  edit probe: Int,
+) -> Int? {
   require 0 <= first_band <= @free.size
   claim if @neighbours.is_empty() and is_all_room(footprint.bands, @free[first_band..]) {
     result is some(0)
@@ -172,7 +177,7 @@ fn Liner.slide_safely(self, footprint: Footprint, first_band: Int, edit probe: I
       from == 0
     }
 
-    across = try slide(footprint.bands, @free[first_band..], from, edit probe)
+    across = try shift_into_foam(footprint.bands, @free[first_band..], from, edit probe)
     from = across
     while not @neighbours.allow(
       footprint.notch,
@@ -189,7 +194,7 @@ fn Liner.slide_safely(self, footprint: Footprint, first_band: Int, edit probe: I
 // Returns the least shift, of at least `from`, that puts every span of the shape in free foam. It
 // begins with the band at `probe`, and leaves that at the one that didn't fit, which is likely to
 // fail again next time.
-fn slide(shape: [List<Span>], free: [List<Span>], from: Int, edit probe: Int) -> Int? {
+fn shift_into_foam(shape: [List<Span>], free: [List<Span>], from: Int, edit probe: Int) -> Int? {
   claim if from == 0 and is_all_room(shape, free) { result is some(0) }
 
   var shift = from, settled = 0

@@ -108,7 +108,7 @@ test "behind a thin wall, a pocket is set back only if a notch would face a shar
   expect liner.place_stencil(second)?.cut.bounds().top == top
 }
 
-test "a notch slides along past a neighbour's sharp edge" {
+test "a pocket is shifted along until its notch is past a neighbour's sharp edge" {
   var liner = Liner.new(drawer(90, 84), with_wall(1000), :from_back)
   _ = liner.place_stencil(Stencil { ..sound_shape(), sharp: [line(2, 40, 48, 40)] })
   placed = liner.place_stencil(sound_shape().turned(180)) else panic("there's room")

@@ -27,7 +27,7 @@ pub fn nest(job: Job, kept: Kept = Kept {}) -> Plan {
   claim every pocket in result.pockets { pocket.keeps_wall_from_edge(job) }
   claim every pocket in result.pockets { pocket.has_clearance(job.margins) }
   claim every pocket in result.pockets { pocket.has_room_for_finger(job.margins) }
-  claim plan.keep_fingers_safe(result.pockets, job.margins.finger)
+  claim plan.keep_fingers_clear(result.pockets, job.margins.finger)
   claim every pocket in result.pockets { pocket.has_every_sharp_edge(job) }
   claim audit.is_safe_to_cut(job, result.pockets)
   claim audit.are_safe_to_slide_in(result.pockets, job.margins)

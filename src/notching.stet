@@ -1,4 +1,6 @@
-// Chooses where an item's notch goes.
+// Chooses where an item's notch goes. A place is *clear* if a fingertip there is 5 mm from the
+// item's sharp edges (sharp.stet). It's *safe* if it's clear, and the item can't slide too far in
+// the cut that a notch there would give it (sliding.stet).
 import ./allowances { sliding_spare }
 import ./contour
 import ./finger_track
@@ -27,13 +29,12 @@ pub fn places_to_move_to(item: Item, margins: Margins) -> List<Point> {
   places.filter(place => nearest.reach() <= place.distance_to(item.balance) <= limit)
 }
 
-// An item needs one of these to have a stencil.
+// An item needs one to have a stencil.
 pub fn has_safe_place(item: Item, margins: Margins) -> Bool {
   item.sharp.is_empty()
     or nearest_safe(item, clear_track(item, margins.finger), margins) is not none
 }
 
-// Whether some place would be safe if the item couldn't slide.
 pub fn has_clear_place(item: Item, finger: Int) -> Bool {
   item.sharp.is_empty() or not clear_track(item, finger).is_empty()
 }
@@ -51,6 +52,9 @@ fn with_usual_notches(item: Item, margins: Margins) -> List<Stencil> {
   [nearest, opposite]
 }
 
+// The very nearest spot is usually safe, and always is if nothing's sharp. Trying it first saves
+// listing and sorting every place along the track, and keeps rounding from preferring one beside
+// it.
 fn nearest_safe(item: Item, track: [Segment], margins: Margins) -> Stencil? {
   spots = nearest_spots(track, item.balance)
   with_safe_notch(item, try spots.first(), margins)
@@ -73,7 +77,7 @@ pub fn is_same_place(a: Point, b: Point, finger: Int) -> Bool {
   a.distance_to(b) <= F64(finger / 100)
 }
 
-// Returns the stencil as the item was drawn, unless it could slide too far with a notch there.
+// Returns the stencil with its notch at this clear place, unless the item could then slide too far.
 pub fn with_safe_notch(item: Item, notch: Point, margins: Margins) -> Stencil? {
   shape = Stencil(item, notch, margins)
   if sliding.is_safe(shape, margins, sliding_spare) { shape } else { none }
@@ -82,7 +86,7 @@ pub fn with_safe_notch(item: Item, notch: Point, margins: Margins) -> Stencil? {
 // Returns where the middle of a fingertip is clear of the sharp edges, as the finger goes around
 // the item.
 fn clear_track(item: Item, finger: Int) -> List<Segment> {
-  sharp.safe_parts(finger_track.around(item.outline, finger), item.sharp, finger)
+  sharp.clear_for_finger(finger_track.around(item.outline, finger), item.sharp, finger)
 }
 
 // Returns each part's nearest spot, with the nearest first.

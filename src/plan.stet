@@ -197,7 +197,7 @@ pub spec fn Pocket.has_room_for_finger(self, margins: Margins) -> Bool {
 }
 
 // No fingertip is within 5 mm of a sharp edge in its drawer, whichever item that belongs to.
-pub spec fn keep_fingers_safe(pockets: [Pocket], finger: Int) -> Bool {
+pub spec fn keep_fingers_clear(pockets: [Pocket], finger: Int) -> Bool {
   every pocket in pockets {
     every other in pockets {
       pocket.drawer != other.drawer

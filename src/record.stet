@@ -6,7 +6,7 @@ import ./geometry { Point, Polygon, Segment, millimetre }
 import ./job { Job, max_corner }
 import ./job_file
 import ./notching
-import ./plan { Plan, Pocket, are_numbered, keep_fingers_safe, keep_walls }
+import ./plan { Plan, Pocket, are_numbered, keep_fingers_clear, keep_walls }
 
 pub data Record { job: Job, pockets: List<Pocket>, last_number: Int }
 pub Record is Json { is_saved = true }
@@ -37,7 +37,7 @@ pub fn read(source: [u8]) -> Record {
 
   claim if succeeds {
     keep_walls(result.pockets, result.job.margins.wall)
-      and keep_fingers_safe(result.pockets, result.job.margins.finger)
+      and keep_fingers_clear(result.pockets, result.job.margins.finger)
   }
 
   saved = json.decode_saved<Record>(source) catch e { fail BadRecord { reason: "{e}" } }
@@ -117,7 +117,7 @@ fn Record.check_numbers(self) {
 
 fn Record.check_cuts(self) {
   claim if succeeds {
-    keep_walls(@pockets, @job.margins.wall) and keep_fingers_safe(@pockets, @job.margins.finger)
+    keep_walls(@pockets, @job.margins.wall) and keep_fingers_clear(@pockets, @job.margins.finger)
   }
 
   if not audit.is_safe_to_cut(@job, @pockets) {

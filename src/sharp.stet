@@ -1,4 +1,5 @@
-// Keeps fingers off the edges that a job marks as sharp.
+// Keeps fingers clear of the edges that a job marks as sharp, with each item in the middle of its
+// pocket. sliding.stet allows for an item that isn't.
 import ./allowances { sharp_spare }
 import ./gaps
 import ./geometry { Point, Polygon, Segment, millimetre }
@@ -7,9 +8,9 @@ import ./outline
 pub const finger_gap = 5 * millimetre
 pub const max_stray = 2 * millimetre
 
-// Returns the parts of the track where the middle of a fingertip is safe from the edges.
-pub fn safe_parts(track: [Segment], edges: [Segment], finger: Int) -> List<Segment> {
-  track.flat_map(path => clear_parts(path, edges, safe_distance(finger)))
+// Returns the parts of the track where the middle of a fingertip is clear of the edges.
+pub fn clear_for_finger(track: [Segment], edges: [Segment], finger: Int) -> List<Segment> {
+  track.flat_map(path => clear_parts(path, edges, clear_distance(finger)))
 }
 
 // The notches and sharp edges of the pockets that are in a drawer so far.
@@ -18,7 +19,7 @@ pub type Neighbours { gap: gaps.Gap, notches: List<Point>, edges: List<Segment> 
 pub fn Neighbours.is_empty(self) -> Bool { @notches.size == 0 and @edges.size == 0 }
 
 pub fn Neighbours.new(finger: Int) -> Neighbours {
-  Neighbours { gap: safe_distance(finger), notches: [], edges: [] }
+  Neighbours { gap: clear_distance(finger), notches: [], edges: [] }
 }
 
 pub fn Neighbours.add(edit self, notch: Point, edges: [Segment]) {
@@ -26,7 +27,7 @@ pub fn Neighbours.add(edit self, notch: Point, edges: [Segment]) {
   @edges.extend(edges)
 }
 
-// Whether a new pocket's notch is safe from their edges, and their notches from its edges, once
+// Whether a new pocket's notch is clear of their edges, and their notches of its edges, once
 // it's moved by `offset`.
 pub fn Neighbours.allow(self, notch: Point, edges: [Segment], offset: Point) -> Bool {
   claim if @is_empty() { result }
@@ -35,7 +36,7 @@ pub fn Neighbours.allow(self, notch: Point, edges: [Segment], offset: Point) -> 
     and edges.all(edge => @notches.all(other => gaps.is_clear(edge, other.minus(offset), @gap)))
 }
 
-fn safe_distance(finger: Int) -> gaps.Gap { finger.ceil_div(2) + finger_gap + sharp_spare }
+fn clear_distance(finger: Int) -> gaps.Gap { finger.ceil_div(2) + finger_gap + sharp_spare }
 
 // Returns a spot on the edges that's too far from the shape's boundary, inside it or outside.
 pub fn find_stray(edges: [Segment], shape: Polygon) -> Point? {

@@ -3,16 +3,14 @@
 import parallel
 import ./audit
 import ./fitting { Fitting }
-import ./geometry { Polygon }
 import ./job { Job, Quantity }
-import ./liner { Footprint, Liner, Sweep }
-import ./moved_notch
+import ./liner { Liner, Sweep }
 import ./notching
+import ./placing
 import ./plan { Kept, LeftOver, Plan, Pocket, Reason }
 import ./room { Room }
-import ./squaring { Lie }
 import ./stencil { Stencil }
-import ./strategy { Move, Strategy }
+import ./strategy { Strategy }
 
 // Returns the plan of the first strategy that leaves the fewest items over, topped up with any of
 // those that fit on a slant.
@@ -101,8 +99,8 @@ fn attempt(
 
   var liners = liners_for(job, kept, how.sweep), waiting = without_pockets(job, kept)
   var added = List<Pocket>()
-  moves = how.moves(job, stencils)
-  for done, move in moves {
+  batches = how.batches(job, stencils)
+  for done, batch in batches {
     invariant fitting.are_for(fittings, job, stencils)
 
     // Each copy is either in a pocket or still waiting.
@@ -111,7 +109,7 @@ fn attempt(
     // Each liner is its drawer's size, and is uncut until that drawer has a pocket.
     invariant are_liners_for(job, liners, kept.pockets + added, how.sweep)
     invariant none_is_past_a_free_drawer(job, stencils, kept.pockets + added)
-    invariant every earlier in moves[..done] {
+    invariant every earlier in batches[..done] {
       has_used_free_drawers(
         earlier.item,
         job.drawers.size,
@@ -122,16 +120,15 @@ fn attempt(
       )
     }
 
-    Move { item, step } = move
+    item = batch.item
     if waiting[item] == 0 { continue }
-    batch = Batch { lie: how.lie, step }
-    poses = turn(batch.in_lie(stencils[item]), step, how.sweep)
+    poses = placing.every_pose(batch.in_lie(stencils[item]), batch.step, how.sweep)
     for drawer in 0..job.drawers.size {
       invariant fitting.are_for(fittings, job, stencils)
       invariant is_sound_so_far(job, kept, added, waiting)
       invariant are_liners_for(job, liners, kept.pockets + added, how.sweep)
       invariant none_is_past_a_free_drawer(job, stencils, kept.pockets + added)
-      invariant every earlier in moves[..done] {
+      invariant every earlier in batches[..done] {
         has_used_free_drawers(
           earlier.item,
           job.drawers.size,
@@ -145,7 +142,7 @@ fn attempt(
       invariant has_used_free_drawers(item, drawer, job, stencils, kept.pockets + added, waiting)
 
       layers = job.drawers[drawer].layers_for(job.items[item].thickness) else continue
-      shapes = fill(edit liners[drawer], edit fittings[item], batch, poses, waiting[item])
+      shapes = placing.fill(edit liners[drawer], edit fittings[item], batch, poses, waiting[item])
       added.append(shapes.map(shape => Pocket {
         number: 0,
         item,
@@ -237,132 +234,6 @@ spec fn has_used_free_drawers(
       item < waiting.size and waiting[item] == 0
     }
   }
-}
-
-// How the copies of one item are turned in this round.
-data Batch { lie: Lie, step: Int }
-
-fn Batch.in_lie(self, stencils: [Stencil]) -> List<Stencil> {
-  stencils.filter(shape => shape.lie == @lie)
-}
-
-// One way to lay an item down.
-data Pose { stencil: Stencil, footprint: Footprint }
-
-spec fn are_measured(poses: [Pose], sweep: Sweep) -> Bool {
-  every pose in poses {
-    pose.footprint.cut == pose.stencil.cut
-      and pose.footprint.has_size_of(pose.stencil.cut.bounds(), sweep)
-  }
-}
-
-// Returns the poses at each multiple of `step` degrees, or just those that fit a given room.
-fn turn(stencils: [Stencil], step: Int, sweep: Sweep, limit: Room? = none) -> List<Pose> {
-  claim are_measured(result, sweep)
-  claim if limit is some(room) {
-    every pose in result { room.has_place_for(pose.stencil.cut) }
-  }
-
-  claim if step == 1 and result.is_empty() and limit is some(room) {
-    not stencil.can_turn_to_fit(stencils, room)
-  }
-
-  var poses = List<Pose>()
-  for degrees in 0..360 by step {
-    invariant if step == 1 and poses.is_empty() and limit is some(room) {
-      every tried in 0..degrees {
-        every upright in stencils { not room.has_place_for(upright.turned(tried).cut) }
-      }
-    }
-
-    for upright in stencils {
-      turned = upright.turned(degrees)
-      if limit is some(room) and room.find_offset(turned.cut) is none { continue }
-      poses.push(Pose { footprint: sweep.footprint(turned), stencil: turned })
-    }
-  }
-
-  poses
-}
-
-// Places as many copies of one item as fit, up to `wanted`. An item that's too long for the liner
-// in all its usual poses may still fit on a slant, or else with its notch moved.
-fn fill(
-  edit liner: Liner,
-  edit fit: Fitting,
-  batch: Batch,
-  usual: [Pose],
-  wanted: Int,
-) -> List<Stencil> {
-  proved require are_measured(usual, liner.sweep)
-  claim fit.is_for_same_item(old fit)
-  claim liner.is_same_foam(old liner)
-  claim if result.is_empty() { identical(liner, old liner) }
-  claim if wanted > 0
-      and (old liner).is_uncut()
-      and moved_notch.can_fit(fit.item, fit.margins, fit.usual, liner.inside()) {
-    result.size > 0
-  }
-
-  if wanted == 0 { return [] }
-  if usual.any(pose => liner.could_hold(pose.stencil.cut)) {
-    return place(edit liner, usual, wanted)
-  }
-
-  shapes = fit.for_room(liner.inside())
-  stepped = turn(batch.in_lie(shapes), batch.step, liner.sweep, liner.inside())
-  prove stepped.is_empty() or liner.inside().has_place_for(stepped[0].stencil.cut)
-  if not stepped.is_empty() { return place(edit liner, stepped, wanted) }
-  slanted = turn(shapes, 1, liner.sweep, liner.inside())
-  prove slanted.is_empty() or liner.inside().has_place_for(slanted[0].stencil.cut)
-  place(edit liner, slanted, wanted)
-}
-
-fn place(edit liner: Liner, poses: [Pose], wanted: Int) -> List<Stencil> {
-  proved require are_measured(poses, liner.sweep)
-  claim liner.is_same_foam(old liner)
-  claim if result.is_empty() { identical(liner, old liner) }
-  claim if wanted > 0
-      and (old liner).is_uncut()
-      and any pose in poses { (old liner).inside().has_place_for(pose.stencil.cut) } {
-    result.size > 0
-  }
-
-  var placed = List<Stencil>(), next_bands = List.filled(poses.size, 0)
-  while placed.size < wanted {
-    invariant if placed.is_empty() {
-      identical(liner, old liner) and every band in next_bands { band == 0 }
-    }
-
-    shape = best_fit(liner, poses, edit next_bands) else break
-    liner.reserve(shape)
-    placed.push(shape)
-  }
-
-  placed
-}
-
-// Chooses the pose that reaches least far into the liner. A tie goes to the one nearest the side.
-fn best_fit(liner: Liner, poses: [Pose], edit next_bands: [Int]) -> Stencil? {
-  proved require are_measured(poses, liner.sweep)
-  claim if liner.is_uncut()
-      and (every band in old next_bands { band == 0 })
-      and any pose in poses { liner.inside().has_place_for(pose.stencil.cut) } {
-    result is not none
-  }
-
-  var best: Stencil? = none, to_beat = (Int.max_value(), 0)
-  for index, pose in poses {
-    invariant best is not none or to_beat == (Int.max_value(), 0)
-
-    spot = liner.find_spot(pose.footprint, edit next_bands[index], to_beat.0) else continue
-    if (spot.reach, spot.across) < to_beat {
-      to_beat = (spot.reach, spot.across)
-      best = pose.stencil.map(point => point.plus(spot.offset))
-    }
-  }
-
-  best
 }
 
 fn list_left_over(

@@ -2,7 +2,7 @@ import random
 import ./allowances { cut_spare }
 import ./contour
 import ./gaps
-import ./geometry { Bounds, Point, Segment }
+import ./geometry { Bounds, Point, Polygon, Segment }
 import ./job { Drawer, Item, Margins }
 import ./outline
 import ./shapes {
@@ -224,8 +224,8 @@ test "an item goes on a slant into the room that square ones have left" {
 fn finds_room(job: Job, found: Plan, tool: Item, sweep: Sweep) -> Bool {
   var foam = Liner.new(job.drawers[0], job.margins, sweep)
   for pocket in found.pockets { foam.reserve(pocket.shape) }
-  poses = turn(notching.usual_stencils(tool, job.margins), 15, sweep)
-  not place(edit foam, poses, 1).is_empty()
+  poses = placing.every_pose(notching.usual_stencils(tool, job.margins), 15, sweep)
+  not placing.place(edit foam, poses, 1).is_empty()
 }
 
 // Bars that only go lengthwise in a narrow drawer often leave a gap that runs on a slant.

@@ -10,8 +10,12 @@ const fine_step = 15
 // There's a round for each of `steps`, which turns items by multiples of that many degrees.
 pub data Strategy { order: Order, sweep: Sweep, lie: Lie, steps: List<Int> } where steps.size > 0
 
-// One item's part in a round.
-pub data Move { item: Int, step: Int }
+// One item's part in a round: its copies that are still waiting, and how they may be turned.
+pub data Batch { item: Int, lie: Lie, step: Int }
+
+pub fn Batch.in_lie(self, stencils: [Stencil]) -> List<Stencil> {
+  stencils.filter(shape => shape.lie == @lie)
+}
 
 // Going by thickness keeps thin items from filling the only drawer that a thick one could use.
 pub type Order = largest_first | longest_first | thickest_first
@@ -37,13 +41,13 @@ pub fn Strategy.topped_up(self) -> Strategy? {
   Strategy { ..self, steps: @steps + [fine_step] }
 }
 
-pub fn Strategy.moves(self, job: Job, stencils: [List<Stencil>]) -> List<Move> {
+pub fn Strategy.batches(self, job: Job, stencils: [List<Stencil>]) -> List<Batch> {
   claim every item in 0..job.items.size {
-    any move in result { move.item == item }
+    any batch in result { batch.item == item }
   }
 
   order = @order.arrange(job, stencils)
-  @steps.flat_map(step => order.map(item => Move { item, step }))
+  @steps.flat_map(step => order.map(item => Batch { item, lie: @lie, step }))
 }
 
 // Returns the positions of the job's items, in the order to place them.

@@ -1,69 +1,56 @@
-// Remembers how each item goes in each size of room. That's slow to work out for one that nearly
-// fills the room, and every strategy asks again.
-import ./job { Item, Job, Margins }
+// Has the stencils for each of a job's items, and remembers how it goes in each size of room.
+// That's slow to work out for one that nearly fills the room, and every strategy asks again.
+import parallel
+import ./job { Job }
 import ./moved_notch { can_fit }
+import ./notching
 import ./room { Room }
 import ./stencil { Stencil, can_turn_to_fit }
 
-// One item's answers so far. Those that are just its usual stencils are kept as none.
-pub type Fitting {
-  pub readonly item: read Item,
-  pub readonly margins: Margins,
-  pub readonly usual: [Stencil],
-  answers: Map<Room, List<Stencil>?>,
+// A copy shares the `usual` stencils, and adds to its own `answers`. Those go by item and room, and
+// one that's just the usual stencils is kept as none.
+pub type Fittings {
+  pub readonly job: read Job,
+  pub readonly usual: Frozen<List<List<Stencil>>>,
+  answers: Map<(Int, Room), List<Stencil>?>,
 }
-  claim every room, answer in @answers {
-    if answer is some(moved) {
-      are_right(moved, @item, @margins, @usual, room)
-    } else {
-      are_right(@usual, @item, @margins, @usual, room)
-    }
+  claim @usual.size == @job.items.size
+  claim every (item, room), answer in @answers {
+    0 <= item < @usual.size
+      and if answer is some(moved) {
+        are_right(moved, @job, item, @usual[item], room)
+      } else {
+        are_right(@usual[item], @job, item, @usual[item], room)
+      }
   }
 
-spec fn are_right(
-  shapes: [Stencil],
-  item: Item,
-  margins: Margins,
-  usual: [Stencil],
-  room: Room,
-) -> Bool {
-  (if can_turn_to_fit(usual, room) { shapes == usual })
-    and shapes.is_empty() != can_fit(item, margins, usual, room)
+spec fn are_right(shapes: [Stencil], job: Job, item: Int, usual: [Stencil], room: Room) -> Bool {
+  0 <= item < job.items.size
+    and (if can_turn_to_fit(usual, room) { shapes == usual })
+    and shapes.is_empty() != can_fit(job.items[item], job.margins, usual, room)
     and (shapes.is_empty() or can_turn_to_fit(shapes, room))
 }
 
-// `stencils` has the usual ones for each of the job's items.
-pub fn for_job(job: Job, stencils: [List<Stencil>]) -> List<Fitting> {
-  claim are_for(result, job, stencils)
+pub fn Fittings.new(job: Job) -> Fittings {
+  claim result.job == job and result.usual == stencils_for(job)
 
-  List.filled_by(job.items.size, index => {
-    Fitting { item: job.items[index], margins: job.margins, usual: stencils[index], answers: Map() }
-  })
+  Fittings { job, usual: Frozen.of(stencils_for(job)), answers: Map() }
 }
 
-pub spec fn are_for(fittings: [Fitting], job: Job, stencils: [List<Stencil>]) -> Bool {
-  fittings.size == job.items.size and every index, fitting in fittings {
-    index < stencils.size
-      and fitting.item == job.items[index]
-      and fitting.margins == job.margins
-      and fitting.usual == stencils[index]
-  }
-}
-
-pub spec fn Fitting.is_for_same_item(self, other: Fitting) -> Bool {
-  @item == other.item and @margins == other.margins and @usual == other.usual
+// Returns the choice of notches and lies for each of the job's items.
+pub fn stencils_for(job: Job) -> List<List<Stencil>> {
+  parallel.map(job.items, item => notching.usual_stencils(item, job.margins))
 }
 
 // Returns what `moved_notch.stencils_for_room` does.
-pub fn Fitting.for_room(edit self, room: Room) -> List<Stencil> {
-  claim @is_for_same_item(old self)
-  claim are_right(result, @item, @margins, @usual, room)
+pub fn Fittings.for_room(edit self, item: Int, room: Room) -> List<Stencil> {
+  claim are_right(result, @job, item, @usual[item], room)
 
-  if @answers.get(room) is some(answer) {
-    return if answer is some(moved) { copy moved } else { copy @usual }
+  if @answers.get((item, room)) is some(answer) {
+    return if answer is some(moved) { copy moved } else { copy @usual[item] }
   }
 
-  shapes = moved_notch.stencils_for_room(@item, @margins, @usual, room)
-  @answers[room] = if shapes == @usual { none } else { shapes }
+  shapes = moved_notch.stencils_for_room(@job.items[item], @job.margins, @usual[item], room)
+  @answers[(item, room)] = if shapes == @usual[item] { none } else { shapes }
   shapes
 }

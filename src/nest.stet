@@ -2,10 +2,9 @@
 // enough and has room.
 import parallel
 import ./audit
-import ./fitting { Fitting }
+import ./fitting { Fittings, stencils_for }
 import ./job { Job, Quantity }
 import ./liner { Liner, Sweep }
-import ./notching
 import ./placing
 import ./plan { Kept, LeftOver, Plan, Pocket, Reason }
 import ./room { Room }
@@ -30,13 +29,12 @@ pub fn nest(job: Job, kept: Kept = Kept {}) -> Plan {
   claim audit.is_safe_to_cut(job, result.pockets)
   claim audit.are_safe_to_slide_in(result.pockets, job.margins)
 
-  stencils = stencils_for(job)
   strategies = strategy.by_preference()
-  var fittings = fitting.for_job(job, stencils)
-  var best = attempt(job, kept, stencils, strategies[0], edit fittings)
+  var fittings = Fittings(job)
+  var best = attempt(kept, strategies[0], edit fittings)
   if best.left_over.any(left => left.reason is :no_room) {
     var winner = 0
-    rivals = parallel.map(strategies[1..], how => rival_plan(job, kept, stencils, how, fittings))
+    rivals = parallel.map(strategies[1..], how => rival_plan(kept, how, fittings))
     for index, rival in rivals {
       if rival.pockets.size > best.pockets.size {
         best = rival
@@ -44,9 +42,7 @@ pub fn nest(job: Job, kept: Kept = Kept {}) -> Plan {
       }
     }
 
-    if strategies[winner].topped_up() is some(how) {
-      best = attempt(job, kept, stencils, how, edit fittings)
-    }
+    if strategies[winner].topped_up() is some(how) { best = attempt(kept, how, edit fittings) }
   }
 
   if not audit.is_safe_to_cut(job, best.pockets) { panic("the nesting broke a wall or a gap") }
@@ -57,23 +53,12 @@ pub fn nest(job: Job, kept: Kept = Kept {}) -> Plan {
   best
 }
 
-// Returns the choice of notches and lies for each of the job's items.
-fn stencils_for(job: Job) -> List<List<Stencil>> {
-  parallel.map(job.items, item => notching.usual_stencils(item, job.margins))
-}
-
 // Rivals are made side by side, so each adds to its own copy of the fittings.
-fn rival_plan(
-  job: Job,
-  kept: Kept,
-  stencils: [List<Stencil>],
-  how: Strategy,
-  take fittings: List<Fitting>,
-) -> Plan {
-  proved require kept.is_sound_for(job) and fitting.are_for(fittings, job, stencils)
-  claim is_finished(result, job, kept, stencils)
+fn rival_plan(kept: Kept, how: Strategy, take fittings: Fittings) -> Plan {
+  proved require kept.is_sound_for(fittings.job)
+  claim is_finished(result, fittings.job, kept, fittings.usual)
 
-  attempt(job, kept, stencils, how, edit fittings)
+  attempt(kept, how, edit fittings)
 }
 
 spec fn is_finished(found: Plan, job: Job, kept: Kept, stencils: [List<Stencil>]) -> Bool {
@@ -85,24 +70,16 @@ spec fn is_finished(found: Plan, job: Job, kept: Kept, stencils: [List<Stencil>]
     and found.passes_no_empty_drawer(job, stencils)
 }
 
-fn attempt(
-  job: Job,
-  kept: Kept,
-  stencils: [List<Stencil>],
-  how: Strategy,
-  edit fittings: [Fitting],
-) -> Plan {
-  proved require kept.is_sound_for(job)
-  proved require fitting.are_for(fittings, job, stencils)
-  claim fitting.are_for(fittings, job, stencils)
-  claim is_finished(result, job, kept, stencils)
+fn attempt(kept: Kept, how: Strategy, edit fittings: Fittings) -> Plan {
+  proved require kept.is_sound_for(fittings.job)
+  claim is_finished(result, fittings.job, kept, fittings.usual)
 
+  job = fittings.job
+  stencils = fittings.usual
   var liners = liners_for(job, kept, how.sweep), waiting = without_pockets(job, kept)
   var added = List<Pocket>()
   batches = how.batches(job, stencils)
   for done, batch in batches {
-    invariant fitting.are_for(fittings, job, stencils)
-
     // Each copy is either in a pocket or still waiting.
     invariant is_sound_so_far(job, kept, added, waiting)
 
@@ -124,7 +101,6 @@ fn attempt(
     if waiting[item] == 0 { continue }
     poses = placing.every_pose(batch.in_lie(stencils[item]), batch.step, how.sweep)
     for drawer in 0..job.drawers.size {
-      invariant fitting.are_for(fittings, job, stencils)
       invariant is_sound_so_far(job, kept, added, waiting)
       invariant are_liners_for(job, liners, kept.pockets + added, how.sweep)
       invariant none_is_past_a_free_drawer(job, stencils, kept.pockets + added)
@@ -142,7 +118,7 @@ fn attempt(
       invariant has_used_free_drawers(item, drawer, job, stencils, kept.pockets + added, waiting)
 
       layers = job.drawers[drawer].layers_for(job.items[item].thickness) else continue
-      shapes = placing.fill(edit liners[drawer], edit fittings[item], batch, poses, waiting[item])
+      shapes = placing.fill(edit liners[drawer], edit fittings, batch, poses, waiting[item])
       added.append(shapes.map(shape => Pocket {
         number: 0,
         item,
@@ -169,7 +145,7 @@ fn attempt(
   prove none_is_past_a_free_drawer(job, stencils, kept.pockets + added)
   Plan {
     pockets: kept.pockets + added,
-    left_over: list_left_over(job, stencils, waiting, edit fittings),
+    left_over: list_left_over(waiting, edit fittings),
     last_number: kept.last_number + added.size,
   }
 }
@@ -236,16 +212,9 @@ spec fn has_used_free_drawers(
   }
 }
 
-fn list_left_over(
-  job: Job,
-  stencils: [List<Stencil>],
-  waiting: [Quantity],
-  edit fittings: [Fitting],
-) -> List<LeftOver> {
-  proved require fitting.are_for(fittings, job, stencils)
-  claim fitting.are_for(fittings, job, stencils)
+fn list_left_over(waiting: [Quantity], edit fittings: Fittings) -> List<LeftOver> {
   claim every item, count in waiting { plan.count_left_over(result, item) == count }
-  claim plan.gives_true_reasons(result, job, stencils)
+  claim plan.gives_true_reasons(result, fittings.job, fittings.usual)
 
   var left_over = List<LeftOver>()
   for item, count in waiting {
@@ -254,24 +223,23 @@ fn list_left_over(
     }
 
     if count == 0 { continue }
-    reason = why_left_over(job, edit fittings[item])
+    reason = why_left_over(item, edit fittings)
     left_over.push(LeftOver { item, count, reason })
   }
 
   left_over
 }
 
-fn why_left_over(job: Job, edit fit: Fitting) -> Reason {
-  proved require fit.margins == job.margins
-  claim fit.is_for_same_item(old fit)
-  claim result.is_true_of(fit.item, fit.usual, job)
+fn why_left_over(item: Int, edit fittings: Fittings) -> Reason {
+  claim result.is_true_of(fittings.job.items[item], fittings.usual[item], fittings.job)
 
+  job = fittings.job
   var reason = Reason.too_thick
   for drawer in job.drawers {
     invariant reason is not :no_room
 
-    if drawer.layers_for(fit.item.thickness) is none { continue }
-    shapes = fit.for_room(Room(drawer, job.margins.wall))
+    if drawer.layers_for(job.items[item].thickness) is none { continue }
+    shapes = fittings.for_room(item, Room(drawer, job.margins.wall))
     if not shapes.is_empty() { return :no_room }
     reason = :too_large
   }

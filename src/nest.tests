@@ -4,6 +4,7 @@ import ./contour
 import ./gaps
 import ./geometry { Bounds, Point, Polygon, Segment }
 import ./job { Drawer, Item, Margins }
+import ./notching
 import ./outline
 import ./shapes {
   Spoke, at, drawer, foam_to_edge, gap_after_sliding, item, line, polygon, rectangle, rounded, star,
@@ -173,12 +174,8 @@ fn unnumbered(pockets: [Pocket]) -> List<Pocket> {
 test "the first strategy that leaves the fewest items over wins" (bars: Bars, sizes: Sizes) {
   set_time_limit(120s)
   job = job_of(bars, sizes)
-  stencils = stencils_for(job)
-  plans = strategy.by_preference().map(how => {
-    var fittings = fitting.for_job(job, stencils)
-    attempt(job, Kept {}, stencils, how, edit fittings)
-  })
-
+  fittings = Fittings(job)
+  plans = strategy.by_preference().map(how => rival_plan(Kept {}, how, fittings))
   best =
     plans.min_by(found => found.left_over.sum(left => left.count)) else panic("there are eighteen")
   expect plans.size == 18

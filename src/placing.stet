@@ -1,5 +1,5 @@
 // Turns an item every way that its batch allows, and places its copies in one liner.
-import ./fitting { Fitting }
+import ./fitting { Fittings }
 import ./liner { Footprint, Liner, Sweep }
 import ./moved_notch
 import ./room { Room }
@@ -59,18 +59,22 @@ fn poses_within(room: Room, stencils: [Stencil], step: Int, sweep: Sweep) -> Lis
 // in all its usual poses may still fit on a slant, or else with its notch moved.
 pub fn fill(
   edit liner: Liner,
-  edit fit: Fitting,
+  edit fittings: Fittings,
   batch: Batch,
   usual: [Pose],
   wanted: Int,
 ) -> List<Stencil> {
   proved require are_measured(usual, liner.sweep)
-  claim fit.is_for_same_item(old fit)
   claim liner.is_same_foam(old liner)
   claim if result.is_empty() { identical(liner, old liner) }
   claim if wanted > 0
       and (old liner).is_uncut()
-      and moved_notch.can_fit(fit.item, fit.margins, fit.usual, liner.inside()) {
+      and moved_notch.can_fit(
+        fittings.job.items[batch.item],
+        fittings.job.margins,
+        fittings.usual[batch.item],
+        liner.inside(),
+      ) {
     result.size > 0
   }
 
@@ -79,7 +83,7 @@ pub fn fill(
     return place(edit liner, usual, wanted)
   }
 
-  shapes = fit.for_room(liner.inside())
+  shapes = fittings.for_room(batch.item, liner.inside())
   stepped = poses_within(liner.inside(), batch.in_lie(shapes), batch.step, liner.sweep)
   prove stepped.is_empty() or liner.inside().has_place_for(stepped[0].stencil.cut)
   if not stepped.is_empty() { return place(edit liner, stepped, wanted) }

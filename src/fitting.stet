@@ -2,7 +2,7 @@
 // That's slow to work out for one that nearly fills the room, and every strategy asks again.
 import parallel
 import ./job { Job }
-import ./moved_notch { can_fit }
+import ./moved_notch
 import ./notching
 import ./room { Room }
 import ./stencil { Stencil, can_turn_to_fit }
@@ -27,7 +27,7 @@ pub type Fittings {
 spec fn are_right(shapes: [Stencil], job: Job, item: Int, usual: [Stencil], room: Room) -> Bool {
   0 <= item < job.items.size
     and (if can_turn_to_fit(usual, room) { shapes == usual })
-    and shapes.is_empty() != can_fit(job.items[item], job.margins, usual, room)
+    and shapes.is_empty() != moved_notch.can_fit(job.items[item], job.margins, usual, room)
     and (shapes.is_empty() or can_turn_to_fit(shapes, room))
 }
 
@@ -40,6 +40,11 @@ pub fn Fittings.new(job: Job) -> Fittings {
 // Returns the choice of notches and lies for each of the job's items.
 pub fn stencils_for(job: Job) -> List<List<Stencil>> {
   parallel.map(job.items, item => notching.usual_stencils(item, job.margins))
+}
+
+pub spec fn Fittings.can_fit(self, item: Int, room: Room) -> Bool {
+  0 <= item < min(@job.items.size, @usual.size)
+    and moved_notch.can_fit(@job.items[item], @job.margins, @usual[item], room)
 }
 
 // Returns what `moved_notch.stencils_for_room` does.

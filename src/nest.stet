@@ -1,11 +1,9 @@
-// Turns and nests the items. Each copy that has no kept pocket goes in the first drawer that's deep
-// enough and has room.
+// Makes the plan for a job. It lays the items out by each strategy, and audits the best.
 import parallel
 import ./audit
 import ./fitting { Fittings, stencils_for }
 import ./job { Job, Quantity }
-import ./liner { Liner, Sweep }
-import ./placing
+import ./layout { Placement }
 import ./plan { Kept, LeftOver, Plan, Pocket, Reason }
 import ./room { Room }
 import ./stencil { Stencil }
@@ -30,11 +28,11 @@ pub fn nest(job: Job, kept: Kept = Kept {}) -> Plan {
   claim audit.are_safe_to_slide_in(result.pockets, job.margins)
 
   strategies = strategy.by_preference()
-  var fittings = Fittings(job)
-  var best = attempt(kept, strategies[0], edit fittings)
+  first = attempt(Fittings(job), kept, strategies[0])
+  var best = first.plan
   if best.left_over.any(left => left.reason is :no_room) {
     var winner = 0
-    rivals = parallel.map(strategies[1..], how => rival_plan(kept, how, fittings))
+    rivals = parallel.map(strategies[1..], how => attempt(first.fittings, kept, how).plan)
     for index, rival in rivals {
       if rival.pockets.size > best.pockets.size {
         best = rival
@@ -42,7 +40,9 @@ pub fn nest(job: Job, kept: Kept = Kept {}) -> Plan {
       }
     }
 
-    if strategies[winner].topped_up() is some(how) { best = attempt(kept, how, edit fittings) }
+    if strategies[winner].topped_up() is some(how) {
+      best = attempt(first.fittings, kept, how).plan
+    }
   }
 
   if not audit.is_safe_to_cut(job, best.pockets) { panic("the nesting broke a wall or a gap") }
@@ -51,14 +51,6 @@ pub fn nest(job: Job, kept: Kept = Kept {}) -> Plan {
   }
 
   best
-}
-
-// Rivals are made side by side, so each adds to its own copy of the fittings.
-fn rival_plan(kept: Kept, how: Strategy, take fittings: Fittings) -> Plan {
-  proved require kept.is_sound_for(fittings.job)
-  claim is_finished(result, fittings.job, kept, fittings.usual)
-
-  attempt(kept, how, edit fittings)
 }
 
 spec fn is_finished(found: Plan, job: Job, kept: Kept, stencils: [List<Stencil>]) -> Bool {
@@ -70,146 +62,66 @@ spec fn is_finished(found: Plan, job: Job, kept: Kept, stencils: [List<Stencil>]
     and found.passes_no_empty_drawer(job, stencils)
 }
 
-fn attempt(kept: Kept, how: Strategy, edit fittings: Fittings) -> Plan {
+// `fittings` has what was worked out on the way, for later attempts to start from.
+data Attempt { plan: Plan, fittings: Fittings }
+
+fn attempt(take fittings: Fittings, kept: Kept, how: Strategy) -> Attempt {
   proved require kept.is_sound_for(fittings.job)
-  claim is_finished(result, fittings.job, kept, fittings.usual)
+  claim result.fittings.job == fittings.job and result.fittings.usual == fittings.usual
+  claim is_finished(result.plan, fittings.job, kept, fittings.usual)
 
-  job = fittings.job
-  stencils = fittings.usual
-  var liners = liners_for(job, kept, how.sweep), waiting = without_pockets(job, kept)
-  var added = List<Pocket>()
-  batches = how.batches(job, stencils)
-  for done, batch in batches {
-    // Each copy is either in a pocket or still waiting.
-    invariant is_sound_so_far(job, kept, added, waiting)
+  laid = layout.lay_out(fittings, kept, how)
+  var known = laid.fittings
+  found = Plan {
+    pockets: kept.pockets + numbered(laid.placed, kept.last_number),
+    left_over: list_left_over(laid.waiting, edit known),
+    last_number: kept.last_number + laid.placed.size,
+  }
 
-    // Each liner is its drawer's size, and is uncut until that drawer has a pocket.
-    invariant are_liners_for(job, liners, kept.pockets + added, how.sweep)
-    invariant none_is_past_a_free_drawer(job, stencils, kept.pockets + added)
-    invariant every earlier in batches[..done] {
-      has_used_free_drawers(
-        earlier.item,
-        job.drawers.size,
-        job,
-        stencils,
-        kept.pockets + added,
-        waiting,
-      )
-    }
+  Attempt { plan: found, fittings: known }
+}
 
-    item = batch.item
-    if waiting[item] == 0 { continue }
-    poses = placing.every_pose(batch.in_lie(stencils[item]), batch.step, how.sweep)
-    for drawer in 0..job.drawers.size {
-      invariant is_sound_so_far(job, kept, added, waiting)
-      invariant are_liners_for(job, liners, kept.pockets + added, how.sweep)
-      invariant none_is_past_a_free_drawer(job, stencils, kept.pockets + added)
-      invariant every earlier in batches[..done] {
-        has_used_free_drawers(
-          earlier.item,
-          job.drawers.size,
-          job,
-          stencils,
-          kept.pockets + added,
-          waiting,
-        )
-      }
+// The numbers go on from the last one, by drawer and then by item.
+fn numbered(placed: [Placement], last_number: Int) -> List<Pocket> {
+  claim result.size == placed.size and plan.are_in_order(result)
+  claim every i, pocket in result {
+    pocket.status is :new and pocket.number == last_number + i + 1
+  }
 
-      invariant has_used_free_drawers(item, drawer, job, stencils, kept.pockets + added, waiting)
+  claim every item: Int {
+    result.count(pocket => pocket.holds(item)) == placed.count(place => place.item == item)
+  }
 
-      layers = job.drawers[drawer].layers_for(job.items[item].thickness) else continue
-      shapes = placing.fill(edit liners[drawer], edit fittings, batch, poses, waiting[item])
-      added.append(shapes.map(shape => Pocket {
-        number: 0,
-        item,
-        drawer,
-        layers,
-        shape,
-        status: :new,
-      }))
+  claim every place in placed {
+    any pocket in result { pocket.drawer == place.drawer }
+  }
 
-      waiting[item] -= shapes.size
+  claim every pocket in result {
+    any place in placed {
+      place.item == pocket.item and place.drawer == pocket.drawer and place.layers == pocket.layers
     }
   }
 
-  spec as_placed = kept.pockets + added
-  added.sort_by(pocket => (pocket.drawer, pocket.item))
-  for index, edit pocket in added { pocket.number = kept.last_number + index + 1 }
-
-  // Sorting and numbering the pockets empties no drawer.
-  prove every was in as_placed {
-    any pocket in kept.pockets + added { pocket.drawer == was.drawer }
-  }
-
-  // So none of them has passed a free one.
-  prove none_is_past_a_free_drawer(job, stencils, kept.pockets + added)
-  Plan {
-    pockets: kept.pockets + added,
-    left_over: list_left_over(waiting, edit fittings),
-    last_number: kept.last_number + added.size,
-  }
-}
-
-// A plugged pocket takes up its foam, and keeps fingers and blades away, just as the others do.
-fn liners_for(job: Job, kept: Kept, sweep: Sweep) -> List<Liner> {
-  claim are_liners_for(job, result, kept.pockets, sweep)
-
-  var liners = job.drawers.map(drawer => Liner.new(drawer, job.margins, sweep))
-  for pocket in kept.pockets { liners[pocket.drawer].reserve(pocket.shape) }
-
-  liners
-}
-
-// Returns how many copies of each item have no kept pocket.
-fn without_pockets(job: Job, kept: Kept) -> List<Quantity> {
-  claim is_sound_so_far(job, kept, [], result)
-
-  List.filled_by(job.items.size, item => {
-    Quantity(job.items[item].quantity - kept.pockets.count(pocket => pocket.holds(item)))
-  })
-}
-
-spec fn is_sound_so_far(job: Job, kept: Kept, added: [Pocket], waiting: [Quantity]) -> Bool {
-  waiting.size == job.items.size
-    and (every pocket in added { pocket.status is :new and pocket.has_fewest_layers(job) })
-    and every index, item in job.items {
-      kept.pockets.count(pocket => pocket.holds(index))
-          + added.count(pocket => pocket.holds(index))
-          + waiting[index]
-        == item.quantity
+  in_order = placed.sorted_by(place => (place.drawer, place.item))
+  var pockets = List<Pocket>()
+  for done, place in in_order {
+    invariant every item: Int {
+      pockets.count(pocket => pocket.holds(item))
+        == in_order[..done].count(other => other.item == item)
     }
-}
 
-spec fn are_liners_for(job: Job, liners: [Liner], pockets: [Pocket], sweep: Sweep) -> Bool {
-  liners.size == job.drawers.size and every drawer, liner in liners {
-    liner.sweep == sweep
-      and liner.inside() == Room(job.drawers[drawer], job.margins.wall)
-      and (liner.is_uncut() or any pocket in pockets { pocket.drawer == drawer })
+    Placement { item, drawer, layers, shape } = place
+    pockets.push(Pocket {
+      number: last_number + done + 1,
+      item,
+      drawer,
+      layers,
+      shape,
+      status: :new,
+    })
   }
-}
 
-spec fn none_is_past_a_free_drawer(job: Job, stencils: [List<Stencil>], pockets: [Pocket]) -> Bool {
-  every pocket in pockets {
-    every drawer in 0..pocket.drawer {
-      pocket.status is not :new or not plan.is_free_for(pocket.item, drawer, job, stencils, pockets)
-    }
-  }
-}
-
-// No copy of the item is waiting while one of the first `drawers` is free for it.
-spec fn has_used_free_drawers(
-  item: Int,
-  drawers: Int,
-  job: Job,
-  stencils: [List<Stencil>],
-  pockets: [Pocket],
-  waiting: [Quantity],
-) -> Bool {
-  every drawer in 0..drawers {
-    if plan.is_free_for(item, drawer, job, stencils, pockets) {
-      item < waiting.size and waiting[item] == 0
-    }
-  }
+  pockets
 }
 
 fn list_left_over(waiting: [Quantity], edit fittings: Fittings) -> List<LeftOver> {
@@ -231,6 +143,7 @@ fn list_left_over(waiting: [Quantity], edit fittings: Fittings) -> List<LeftOver
 }
 
 fn why_left_over(item: Int, edit fittings: Fittings) -> Reason {
+  require 0 <= item < fittings.job.items.size
   claim result.is_true_of(fittings.job.items[item], fittings.usual[item], fittings.job)
 
   job = fittings.job

@@ -4,8 +4,10 @@ import ./contour
 import ./gaps
 import ./geometry { Bounds, Point, Polygon, Segment }
 import ./job { Drawer, Item, Margins }
+import ./liner { Liner, Sweep }
 import ./notching
 import ./outline
+import ./placing
 import ./shapes {
   Spoke, at, drawer, foam_to_edge, gap_after_sliding, item, line, polygon, rectangle, rounded, star,
   usual,
@@ -175,7 +177,7 @@ test "the first strategy that leaves the fewest items over wins" (bars: Bars, si
   set_time_limit(120s)
   job = job_of(bars, sizes)
   fittings = Fittings(job)
-  plans = strategy.by_preference().map(how => rival_plan(Kept {}, how, fittings))
+  plans = strategy.by_preference().map(how => attempt(fittings, Kept {}, how).plan)
   best =
     plans.min_by(found => found.left_over.sum(left => left.count)) else panic("there are eighteen")
   expect plans.size == 18

@@ -1,7 +1,6 @@
 // Turns an item every way that its batch allows, and places its copies in one liner.
 import ./fitting { Fittings }
 import ./liner { Footprint, Liner, Sweep }
-import ./moved_notch
 import ./room { Room }
 import ./stencil { Stencil }
 import ./strategy { Batch }
@@ -67,14 +66,7 @@ pub fn fill(
   proved require are_measured(usual, liner.sweep)
   claim liner.is_same_foam(old liner)
   claim if result.is_empty() { identical(liner, old liner) }
-  claim if wanted > 0
-      and (old liner).is_uncut()
-      and moved_notch.can_fit(
-        fittings.job.items[batch.item],
-        fittings.job.margins,
-        fittings.usual[batch.item],
-        liner.inside(),
-      ) {
+  claim if wanted > 0 and (old liner).is_uncut() and fittings.can_fit(batch.item, liner.inside()) {
     result.size > 0
   }
 

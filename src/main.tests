@@ -1,6 +1,7 @@
 // These tests run the real main on a simulated machine.
 import random
 import server/scenarios { CommandResult, check_concurrent, read_file, run_command, write_file }
+import ./old_records
 import ./spellings { Knife }
 
 const two_drawers = """
@@ -18,11 +19,69 @@ const one_drawer = """
    "items": [\{"name": "Key", "outline": "M0 0H50V10H0", "thickness": 3}]}
   """
 
+const top = `{"name": "Top", "width": 400, "length": 200, "layers": [10, 10]}`
+const cut_top = `{"name": "Top", "width": 400, "length": 300, "layers": [10, 10]}`
+const thin_top = `{"name": "Top", "width": 400, "length": 300, "layers": [10]}`
+const deep = `{"name": "Deep", "width": 150, "length": 130, "layers": [20, 20]}`
+const spare = `{"name": "Spare", "width": 300, "length": 200, "layers": [40]}`
+
+fn narrow(width: Int) -> Text {
+  """
+    \{"name": "Narrow", "width": {width}, "length": 120, "layers": [20, 20]}
+    """
+}
+
+fn with_corner(drawer: Str, radius: Str) -> Text {
+  drawer.replace(`"layers"`, "\"corner\": {radius}, \"layers\"")
+}
+
+const steel = `{"name": "Steel", "thickness": 18, "outline": "M 0,0 H 300 V 25 H 0 Z"}`
+const small_tin = `{"name": "Tin", "thickness": 30, "outline": "M 0,0 H 100 V 80 H 0 Z"}`
+const peeler = `{"name": "Peeler", "thickness": 8, "outline": "M 0,0 H 120 V 20 H 0 Z"}`
+const mould = `{"name": "Mould", "thickness": 30, "outline": "M 0,0 H 90 V 80 H 0 Z"}`
+
+fn tin(name: Str, length: Int, more: Str = "") -> Text {
+  """
+    \{"name": "{name}", "thickness": 30, "outline": "M 0,0 H {length} V 100 H 0 Z"{more}}
+    """
+}
+
+fn knives(quantity: Int) -> Text {
+  """
+    \{"name": "Knife", "quantity": {quantity}, "thickness": 14,
+     "outline": "M 0,0 H 180 V 20 H 0 Z", "sharp": "M 80,20 H 180"}
+    """
+}
+
 fn with_tool(scene: fn()) {
   scenarios.run(main, autostart: false, files: [("two", two_drawers), ("one", one_drawer)], scene)
 }
 
+fn run_job(drawers: [Str], items: [Str], arguments: Str = "out") -> CommandResult {
+  write_file(
+    "job",
+    """
+      \{"drawers": [{drawers.join(", ")}], "items": [{items.join(", ")}]}
+      """,
+  )
+  run_command("job {arguments}")
+}
+
 fn saved(name: Str) -> Text { read_file("out/{name}") else panic("it was saved") }
+
+fn cut_first_kit() -> CommandResult { run_job([cut_top, deep], [knives(3), small_tin], "first") }
+
+fn only_in_top(name: Str) -> CommandResult {
+  stdout = """
+    Drawer 1: Top (1 item in 400 × 300 mm)
+          1  1 × {name} (1 layer, 10 mm)
+    Nothing is left over.
+
+    """
+  CommandResult { stdout }
+}
+
+// ## The list, and what's drawn
 
 test "a job that fits exits with 0" with scenarios {
   with_tool(() => {
@@ -56,6 +115,114 @@ test "what's left over is listed, and the rest is still drawn" with scenarios {
     expect saved("drawer-2-check.svg").contains(">1 × Scoop<")
   })
 }
+
+test "every layer of a deep drawer is saved under its own number" with scenarios {
+  with_tool(() => {
+    write_file("deep", one_drawer.replace("[10]", "[{List.filled(12, "0.3").join(", ")}]"))
+    expect run_command("deep out").exit_code == 0
+    for layer in 1..=12 {
+      svg = saved("drawer-1-layer-{layer}.svg")
+      expect svg.contains("layer {layer} of 12") and svg.contains("<polygon") == (layer <= 10)
+    }
+  })
+}
+
+test "knives with marked edges get their pockets" with scenarios {
+  with_tool(() => {
+    bread = """
+      \{"name": "Bread knife", "thickness": 20, "sharp": "M 350,30 H 124",
+       "outline": "M 8,0 H 310 Q 342,4 350,30 H 124 V 21 Q 70,26 26,22 L 16,28 Q 0,28 0,14 Q 0,0 8,0 Z"}
+      """
+    paring = """
+      \{"name": "Paring knife", "quantity": 2, "thickness": 14, "sharp": "M 190,8 Q 160,21 100,20",
+       "outline": "M 7,0 H 150 Q 175,1 190,8 Q 160,21 100,20 V 15 Q 50,20 7,17 A 8.6,8.6 0 0 1 7,0 Z"}
+      """
+    stdout = """
+      Drawer 1: Top (3 items in 400 × 200 mm)
+            1  1 × Bread knife (2 layers, 20 mm)
+          2-3  2 × Paring knife (2 layers, 20 mm)
+      Nothing is left over.
+
+      """
+    expect run_job([top], [bread, paring]) == CommandResult { stdout }
+  })
+}
+
+test "a slicer with a nearly straight spine gets a pocket" with scenarios {
+  with_tool(() => {
+    slicer = """
+      \{"name": "Slicer", "thickness": 15, "outline": "M 0,0 A 12000,12000 0 0 1 300,0 V 25 H 0 Z"}
+      """
+    stdout = """
+      Drawer 1: Top (1 item in 400 × 200 mm)
+            1  1 × Slicer (2 layers, 20 mm)
+      Nothing is left over.
+
+      """
+    expect run_job([top], [slicer]) == CommandResult { stdout }
+  })
+}
+
+// ## Mistakes in a job
+
+test "a job that can't be read exits with 2, and leaves the folder alone" with scenarios {
+  with_tool(() => {
+    _ = run_command("one out")
+    write_file("bad", one_drawer.replace("M0 0", ""))
+    expect run_command("bad out")
+      == CommandResult { exit_code: 2, stderr: "foam: Key: the outline must begin with M\n" }
+    expect run_command("x out")
+      == CommandResult { exit_code: 2, stderr: "foam: \"x\": no such file or folder\n" }
+    expect saved("drawer-1-layer-1.svg").contains("Only")
+  })
+}
+
+test "a mistake in a path exits with 2, names its item and cause, and saves nothing"
+    with scenarios {
+  with_tool(() => {
+    cutter = """
+      \{"name": "Cutter", "thickness": 15, "outline": "M 0,0 A 30,30 0 0 1 60,0 A 30,30 0 0 1 0,0 Z",
+       "sharp": "M 0,0 A 30,30 0 0 1 60,0 A 30,30 0 0 1 0,0 Z"}
+      """
+    slicer = """
+      \{"name": "Slicer", "thickness": 15, "outline": "M 0,0 H 300 V 25 H 0 Z",
+       "sharp": "M 100,25 L 300,0"}
+      """
+    hoop = """
+      \{"name": "Hoop", "thickness": 15, "outline": "M 0,0 A 12000,12000 0 1 1 300,0 V 25 H 0 Z"}
+      """
+    for (item, cause) in [
+      (cutter, "Cutter: the sharp edge leaves no safe place for a notch"),
+      (slicer, "Slicer: the sharp edge strays more than 2 mm from the outline at 116.318,22.958"),
+      (hoop, "Hoop: the outline reaches beyond 10000 mm"),
+    ] {
+      expect run_job([top], [item]) == CommandResult { exit_code: 2, stderr: "foam: {cause}\n" }
+      expect read_file("out/drawer-1-layer-1.svg") is none
+    }
+  })
+}
+
+test "a job that repeats a name is refused at once, with or without --keep" with scenarios {
+  arguments = each("out", "out --keep first")
+  with_tool(() => {
+    _ = cut_first_kit()
+    expect run_job([cut_top], [knives(3), peeler, knives(0)], arguments) == CommandResult {
+      exit_code: 2,
+      stderr: "foam: Knife: two items in the job share this name\n",
+    }
+
+    expect run_job([cut_top, deep, cut_top], [peeler], arguments) == CommandResult {
+      exit_code: 2,
+      stderr: "foam: Top: two drawers in the job share this name\n",
+    }
+
+    expect read_file("out/cut-record.json") is none
+      and read_file("out/drawer-1-layer-1.svg") is none
+    expect run_job([cut_top], [peeler.replace("Peeler", "Top")], arguments).exit_code == 0
+  })
+}
+
+// ## Saving in the folder
 
 test "a run replaces the last run's drawings and record, and nothing else" with scenarios {
   with_tool(() => {
@@ -103,33 +270,10 @@ test "two runs that keep one folder and save in another don't mix either" with s
   })
 }
 
-test "a job that can't be read exits with 2, and leaves the folder alone" with scenarios {
-  with_tool(() => {
-    _ = run_command("one out")
-    write_file("bad", one_drawer.replace("M0 0", ""))
-    expect run_command("bad out")
-      == CommandResult { exit_code: 2, stderr: "foam: Key: the outline must begin with M\n" }
-    expect run_command("x out")
-      == CommandResult { exit_code: 2, stderr: "foam: \"x\": no such file or folder\n" }
-    expect saved("drawer-1-layer-1.svg").contains("Only")
-  })
-}
-
 test "a folder that can't be made exits with 3" with scenarios {
   with_tool(() => {
     expect run_command("one one").exit_code == 3
     expect read_file("one") == one_drawer
-  })
-}
-
-test "every layer of a deep drawer is saved under its own number" with scenarios {
-  with_tool(() => {
-    write_file("deep", one_drawer.replace("[10]", "[{List.filled(12, "0.3").join(", ")}]"))
-    expect run_command("deep out").exit_code == 0
-    for layer in 1..=12 {
-      svg = saved("drawer-1-layer-{layer}.svg")
-      expect svg.contains("layer {layer} of 12") and svg.contains("<polygon") == (layer <= 10)
-    }
   })
 }
 
@@ -145,90 +289,7 @@ test "a job that has an output's name isn't replaced by that output" with scenar
   })
 }
 
-const top = `{"name": "Top", "width": 400, "length": 200, "layers": [10, 10]}`
-
-fn run_job(drawers: [Str], items: [Str], arguments: Str = "out") -> CommandResult {
-  write_file(
-    "job",
-    """
-      \{"drawers": [{drawers.join(", ")}], "items": [{items.join(", ")}]}
-      """,
-  )
-  run_command("job {arguments}")
-}
-
-test "knives with marked edges get their pockets" with scenarios {
-  with_tool(() => {
-    bread = """
-      \{"name": "Bread knife", "thickness": 20, "sharp": "M 350,30 H 124",
-       "outline": "M 8,0 H 310 Q 342,4 350,30 H 124 V 21 Q 70,26 26,22 L 16,28 Q 0,28 0,14 Q 0,0 8,0 Z"}
-      """
-    paring = """
-      \{"name": "Paring knife", "quantity": 2, "thickness": 14, "sharp": "M 190,8 Q 160,21 100,20",
-       "outline": "M 7,0 H 150 Q 175,1 190,8 Q 160,21 100,20 V 15 Q 50,20 7,17 A 8.6,8.6 0 0 1 7,0 Z"}
-      """
-    stdout = """
-      Drawer 1: Top (3 items in 400 × 200 mm)
-            1  1 × Bread knife (2 layers, 20 mm)
-          2-3  2 × Paring knife (2 layers, 20 mm)
-      Nothing is left over.
-
-      """
-    expect run_job([top], [bread, paring]) == CommandResult { stdout }
-  })
-}
-
-test "a mistake in a path exits with 2, names its item and cause, and saves nothing"
-    with scenarios {
-  with_tool(() => {
-    cutter = """
-      \{"name": "Cutter", "thickness": 15, "outline": "M 0,0 A 30,30 0 0 1 60,0 A 30,30 0 0 1 0,0 Z",
-       "sharp": "M 0,0 A 30,30 0 0 1 60,0 A 30,30 0 0 1 0,0 Z"}
-      """
-    slicer = """
-      \{"name": "Slicer", "thickness": 15, "outline": "M 0,0 H 300 V 25 H 0 Z",
-       "sharp": "M 100,25 L 300,0"}
-      """
-    hoop = """
-      \{"name": "Hoop", "thickness": 15, "outline": "M 0,0 A 12000,12000 0 1 1 300,0 V 25 H 0 Z"}
-      """
-    for (item, cause) in [
-      (cutter, "Cutter: the sharp edge leaves no safe place for a notch"),
-      (slicer, "Slicer: the sharp edge strays more than 2 mm from the outline at 116.318,22.958"),
-      (hoop, "Hoop: the outline reaches beyond 10000 mm"),
-    ] {
-      expect run_job([top], [item]) == CommandResult { exit_code: 2, stderr: "foam: {cause}\n" }
-      expect read_file("out/drawer-1-layer-1.svg") is none
-    }
-  })
-}
-
-test "a slicer with a nearly straight spine gets a pocket" with scenarios {
-  with_tool(() => {
-    slicer = """
-      \{"name": "Slicer", "thickness": 15, "outline": "M 0,0 A 12000,12000 0 0 1 300,0 V 25 H 0 Z"}
-      """
-    stdout = """
-      Drawer 1: Top (1 item in 400 × 200 mm)
-            1  1 × Slicer (2 layers, 20 mm)
-      Nothing is left over.
-
-      """
-    expect run_job([top], [slicer]) == CommandResult { stdout }
-  })
-}
-
-fn narrow(width: Int) -> Text {
-  """
-    \{"name": "Narrow", "width": {width}, "length": 120, "layers": [20, 20]}
-    """
-}
-
-fn tin(name: Str, length: Int, more: Str = "") -> Text {
-  """
-    \{"name": "{name}", "thickness": 30, "outline": "M 0,0 H {length} V 100 H 0 Z"{more}}
-    """
-}
+// ## Where notches go
 
 test "a tin fits a narrow drawer with its notch on an end" with scenarios {
   with_tool(() => {
@@ -276,22 +337,112 @@ test "a notch moves only to a safe place, and a left-over's reason allows for th
   })
 }
 
-const cut_top = `{"name": "Top", "width": 400, "length": 300, "layers": [10, 10]}`
-const deep = `{"name": "Deep", "width": 150, "length": 130, "layers": [20, 20]}`
-const spare = `{"name": "Spare", "width": 300, "length": 200, "layers": [40]}`
-const steel = `{"name": "Steel", "thickness": 18, "outline": "M 0,0 H 300 V 25 H 0 Z"}`
-const small_tin = `{"name": "Tin", "thickness": 30, "outline": "M 0,0 H 100 V 80 H 0 Z"}`
-const peeler = `{"name": "Peeler", "thickness": 8, "outline": "M 0,0 H 120 V 20 H 0 Z"}`
-const mould = `{"name": "Mould", "thickness": 30, "outline": "M 0,0 H 90 V 80 H 0 Z"}`
+test "a rake is notched in its middle gap, which is just wider than a finger" with scenarios {
+  rake = """
+    \{"name": "Rake", "thickness": 5, "outline":
+     "M 0,0 V 30 H 4 V 10 H 22.6 V 30 H 26.6 V 10 H 45.2 V 30 H 49.2 V 10 H 67.8 V 30 H 71.8 V 0 Z"}
+    """
+  with_tool(() => {
+    expect run_job([thin_top], [rake]) == only_in_top("Rake")
+    cut = record.read(saved("cut-record.json"))
+    expect 9400.0 < cut.pockets[0].shape.notch.distance_to(cut.pockets[0].shape.balance) < 9600.0
+  })
+}
 
-fn knives(quantity: Int) -> Text {
+fn double_edged(tang: Int) -> Text {
+  blade = "H {tang + 95} V 10 H {tang}"
   """
-    \{"name": "Knife", "quantity": {quantity}, "thickness": 14,
-     "outline": "M 0,0 H 180 V 20 H 0 Z", "sharp": "M 80,20 H 180"}
+    \{"name": "Blade", "thickness": 2, "outline": "M 0,3 H {tang} V 0 {blade} V 7 H 0 Z",
+     "sharp": "M {tang},0 {blade}"}
     """
 }
 
-fn cut_first_kit() -> CommandResult { run_job([cut_top, deep], [knives(3), small_tin], "first") }
+const no_safe_place = "foam: Blade: the sharp edge leaves no safe place for a notch\n"
+
+test "a blade that could slide into its only notch is refused" with scenarios {
+  with_tool(() => {
+    expect run_job([thin_top], [double_edged(5)])
+      == CommandResult { exit_code: 2, stderr: no_safe_place }
+    expect read_file("out/cut-record.json") is none
+    expect run_job([thin_top], [double_edged(40)]) == only_in_top("Blade")
+  })
+}
+
+// ## Round corners
+
+test "a radius is written as other lengths are, on the picture too" with scenarios {
+  with_tool(() => {
+    stdout = """
+      Drawer 1: Top (1 item in 400 × 300 mm, 4.75 mm corners)
+            1  1 × Peeler (1 layer, 10 mm)
+      Nothing is left over.
+
+      """
+    expect run_job([with_corner(cut_top, "4.75")], [peeler]) == CommandResult { stdout }
+    expect saved("drawer-1-check.svg").contains(">1 item in 400 × 300 mm, 4.75 mm corners<")
+  })
+}
+
+test "a radius that's negative or over half the shorter side exits with 2" with scenarios {
+  with_tool(() => {
+    for (radius, item, cause) in [
+      ("150.001", small_tin, "Top: the corner's radius is over half the shorter side"),
+      ("-1", peeler, `"drawers[0].corner": must be at least 0`),
+    ] {
+      expect run_job([with_corner(cut_top, radius)], [item])
+        == CommandResult { exit_code: 2, stderr: "foam: {cause}\n" }
+      expect read_file("out/drawer-1-layer-1.svg") is none
+    }
+
+    stdout = """
+      Drawer 1: Top (0 items in 400 × 300 mm, 150 mm corners)
+      Left over:
+        1 × Tin: thicker than every drawer's foam
+
+      """
+    expect run_job([with_corner(cut_top, "150")], [small_tin])
+      == CommandResult { exit_code: 1, stdout }
+  })
+}
+
+test "a round drawer is listed with its radius, and is kept only with that radius" with scenarios {
+  with_tool(() => {
+    round_top = with_corner(cut_top, "6")
+    expect run_job([round_top, deep], [knives(3), small_tin], "first") == CommandResult {
+      stdout: """
+        Drawer 1: Top (3 items in 400 × 300 mm, 6 mm corners)
+            1-3  3 × Knife (2 layers, 20 mm)
+        Drawer 2: Deep (1 item in 150 × 130 mm)
+              4  1 × Tin (2 layers, 40 mm)
+        Nothing is left over.
+
+        """,
+    }
+
+    items: List<Text> = [knives(3), small_tin, peeler]
+    expect run_job([round_top, with_corner(deep, "0")], items, "second --keep first")
+      == CommandResult {
+        stdout: """
+          Drawer 1: Top (4 items in 400 × 300 mm, 6 mm corners)
+              1-3  3 × Knife (2 layers, 20 mm)
+                5  1 × Peeler (1 layer, 10 mm): new
+          Drawer 2: Deep (1 item in 150 × 130 mm)
+                4  1 × Tin (2 layers, 40 mm)
+          Nothing is left over.
+
+          """,
+      }
+
+    changed = "the size has changed since its liner was cut"
+    expect run_job([cut_top, deep], items, "out --keep second")
+      == CommandResult { exit_code: 2, stderr: "foam: Top: {changed}\n" }
+    expect run_job([round_top, with_corner(deep, "5")], items, "out --keep second")
+      == CommandResult { exit_code: 2, stderr: "foam: Deep: {changed}\n" }
+    expect read_file("out/drawer-1-layer-1.svg") is none
+  })
+}
+
+// ## Keeping liners
 
 test "a kit is changed four times, and each change keeps the one before" with scenarios {
   with_tool(() => {
@@ -370,6 +521,32 @@ test "a kit is changed four times, and each change keeps the one before" with sc
   })
 }
 
+fn cuts_in(path: Str) -> List<Text> {
+  svg = read_file(path) else return []
+  svg.lines().filter(line => line.starts_with("<polygon")).map(line => Text(line))
+}
+
+test "only a kept layer that gains a cut gets a sheet of new ones, until a later run"
+    with scenarios {
+  with_tool(() => {
+    _ = cut_first_kit()
+    _ = run_job([deep, spare, cut_top], [knives(2), small_tin, mould], "second --keep first")
+    _ = run_job([cut_top, deep], [knives(2), small_tin, peeler], "out --keep second")
+    for name in ["1-layer-1", "1-layer-2", "2-layer-1", "2-layer-2", "3-layer-1", "3-layer-2"] {
+      expect read_file("second/drawer-{name}-new.svg") is none
+      expect (read_file("out/drawer-{name}-new.svg") is not none) == (name == "1-layer-1")
+    }
+
+    (before, added) =
+      (cuts_in("first/drawer-1-layer-1.svg"), cuts_in("out/drawer-1-layer-1-new.svg"))
+    expect (before.size, added.size) == (3, 1)
+    expect cuts_in("out/drawer-1-layer-1.svg") == before + added
+
+    _ = run_command("job out")
+    expect read_file("out/drawer-1-layer-1-new.svg") is none
+  })
+}
+
 test "a mistake with --keep exits with 2, names its cause, and saves nothing" with scenarios {
   with_tool(() => {
     _ = cut_first_kit()
@@ -410,255 +587,6 @@ test "a mistake with --keep exits with 2, names its cause, and saves nothing" wi
   })
 }
 
-fn cuts_in(path: Str) -> List<Text> {
-  svg = read_file(path) else return []
-  svg.lines().filter(line => line.starts_with("<polygon")).map(line => Text(line))
-}
-
-test "only a kept layer that gains a cut gets a sheet of new ones, until a later run"
-    with scenarios {
-  with_tool(() => {
-    _ = cut_first_kit()
-    _ = run_job([deep, spare, cut_top], [knives(2), small_tin, mould], "second --keep first")
-    _ = run_job([cut_top, deep], [knives(2), small_tin, peeler], "out --keep second")
-    for name in ["1-layer-1", "1-layer-2", "2-layer-1", "2-layer-2", "3-layer-1", "3-layer-2"] {
-      expect read_file("second/drawer-{name}-new.svg") is none
-      expect (read_file("out/drawer-{name}-new.svg") is not none) == (name == "1-layer-1")
-    }
-
-    (before, added) =
-      (cuts_in("first/drawer-1-layer-1.svg"), cuts_in("out/drawer-1-layer-1-new.svg"))
-    expect (before.size, added.size) == (3, 1)
-    expect cuts_in("out/drawer-1-layer-1.svg") == before + added
-
-    _ = run_command("job out")
-    expect read_file("out/drawer-1-layer-1-new.svg") is none
-  })
-}
-
-fn with_corner(drawer: Str, radius: Str) -> Text {
-  drawer.replace(`"layers"`, "\"corner\": {radius}, \"layers\"")
-}
-
-test "a round drawer is listed with its radius, and is kept only with that radius" with scenarios {
-  with_tool(() => {
-    round_top = with_corner(cut_top, "6")
-    expect run_job([round_top, deep], [knives(3), small_tin], "first") == CommandResult {
-      stdout: """
-        Drawer 1: Top (3 items in 400 × 300 mm, 6 mm corners)
-            1-3  3 × Knife (2 layers, 20 mm)
-        Drawer 2: Deep (1 item in 150 × 130 mm)
-              4  1 × Tin (2 layers, 40 mm)
-        Nothing is left over.
-
-        """,
-    }
-
-    items: List<Text> = [knives(3), small_tin, peeler]
-    expect run_job([round_top, with_corner(deep, "0")], items, "second --keep first")
-      == CommandResult {
-        stdout: """
-          Drawer 1: Top (4 items in 400 × 300 mm, 6 mm corners)
-              1-3  3 × Knife (2 layers, 20 mm)
-                5  1 × Peeler (1 layer, 10 mm): new
-          Drawer 2: Deep (1 item in 150 × 130 mm)
-                4  1 × Tin (2 layers, 40 mm)
-          Nothing is left over.
-
-          """,
-      }
-
-    changed = "the size has changed since its liner was cut"
-    expect run_job([cut_top, deep], items, "out --keep second")
-      == CommandResult { exit_code: 2, stderr: "foam: Top: {changed}\n" }
-    expect run_job([round_top, with_corner(deep, "5")], items, "out --keep second")
-      == CommandResult { exit_code: 2, stderr: "foam: Deep: {changed}\n" }
-    expect read_file("out/drawer-1-layer-1.svg") is none
-  })
-}
-
-test "a radius is written as other lengths are, on the picture too" with scenarios {
-  with_tool(() => {
-    stdout = """
-      Drawer 1: Top (1 item in 400 × 300 mm, 4.75 mm corners)
-            1  1 × Peeler (1 layer, 10 mm)
-      Nothing is left over.
-
-      """
-    expect run_job([with_corner(cut_top, "4.75")], [peeler]) == CommandResult { stdout }
-    expect saved("drawer-1-check.svg").contains(">1 item in 400 × 300 mm, 4.75 mm corners<")
-  })
-}
-
-test "a radius that's negative or over half the shorter side exits with 2" with scenarios {
-  with_tool(() => {
-    for (radius, item, cause) in [
-      ("150.001", small_tin, "Top: the corner's radius is over half the shorter side"),
-      ("-1", peeler, `"drawers[0].corner": must be at least 0`),
-    ] {
-      expect run_job([with_corner(cut_top, radius)], [item])
-        == CommandResult { exit_code: 2, stderr: "foam: {cause}\n" }
-      expect read_file("out/drawer-1-layer-1.svg") is none
-    }
-
-    stdout = """
-      Drawer 1: Top (0 items in 400 × 300 mm, 150 mm corners)
-      Left over:
-        1 × Tin: thicker than every drawer's foam
-
-      """
-    expect run_job([with_corner(cut_top, "150")], [small_tin])
-      == CommandResult { exit_code: 1, stdout }
-  })
-}
-
-// The program saved this before drawers had a corner.
-const record_without_corners = """
-  \{"job":\{"margins":\{"clearance":0,"wall":100,"finger":100},"drawers":[\{"name":"Only","width":90000,
-  "length":60000,"layers":[10000]}],"items":[\{"name":"Key","outline":\{"corners":[\{"x":0,"y":0},
-  \{"x":50000,"y":0},\{"x":50000,"y":10000},\{"x":0,"y":10000}]},"balance":\{"x":25000,"y":5000},
-  "thickness":3000,"quantity":1,"sharp":[]}]},"pockets":[\{"number":1,"item":0,"drawer":0,"layers":1,
-  "shape":\{"outline":\{"corners":[\{"x":200,"y":390},\{"x":50200,"y":390},\{"x":50200,"y":10390},
-  \{"x":200,"y":10390}]},"balance":\{"x":25200,"y":5390},"notch":\{"x":25201,"y":243},
-  "cut":\{"corners":[\{"x":109,"y":390},\{"x":150,"y":313},\{"x":250,"y":290},\{"x":24850,"y":290},
-  \{"x":24950,"y":269},\{"x":25096,"y":140},\{"x":25200,"y":100},\{"x":25400,"y":247},\{"x":25550,
-  "y":290},\{"x":50200,"y":295},\{"x":50266,"y":340},\{"x":50300,"y":440},\{"x":50295,"y":10390},
-  \{"x":50250,"y":10456},\{"x":50100,"y":10490},\{"x":200,"y":10478},\{"x":130,"y":10440},\{"x":100,
-  "y":10340}]},"sharp":[],"lie":"tidy"},"status":"new"}],"last_number":1}
-  """
-
-test "the drawers of a record that has no corners are square" with scenarios {
-  with_tool(() => {
-    write_file("old/cut-record.json", record_without_corners)
-    job = one_drawer.replace(`"items"`, `"clearance": 0, "wall": 0.1, "finger": 0.1, "items"`)
-    write_file("square", job)
-    stdout = """
-      Drawer 1: Only (1 item in 90 × 60 mm)
-            1  1 × Key (1 layer, 10 mm)
-      Nothing is left over.
-
-      """
-    expect run_command("square out --keep old") == CommandResult { stdout }
-
-    // A fresh run still cuts just what that one did.
-    expect run_command("square fresh") == CommandResult { stdout }
-    expect read_file("fresh/drawer-1-layer-1.svg") == saved("drawer-1-layer-1.svg")
-
-    write_file("round", with_corner(job, "0.001"))
-    stderr = "foam: Only: the size has changed since its liner was cut\n"
-    expect run_command("round out --keep old") == CommandResult { exit_code: 2, stderr }
-  })
-}
-
-fn double_edged(tang: Int) -> Text {
-  blade = "H {tang + 95} V 10 H {tang}"
-  """
-    \{"name": "Blade", "thickness": 2, "outline": "M 0,3 H {tang} V 0 {blade} V 7 H 0 Z",
-     "sharp": "M {tang},0 {blade}"}
-    """
-}
-
-const no_safe_place = "foam: Blade: the sharp edge leaves no safe place for a notch\n"
-
-fn only_in_top(name: Str) -> CommandResult {
-  stdout = """
-    Drawer 1: Top (1 item in 400 × 300 mm)
-          1  1 × {name} (1 layer, 10 mm)
-    Nothing is left over.
-
-    """
-  CommandResult { stdout }
-}
-
-const thin_top = `{"name": "Top", "width": 400, "length": 300, "layers": [10]}`
-
-test "a blade that could slide into its only notch is refused" with scenarios {
-  with_tool(() => {
-    expect run_job([thin_top], [double_edged(5)])
-      == CommandResult { exit_code: 2, stderr: no_safe_place }
-    expect read_file("out/cut-record.json") is none
-    expect run_job([thin_top], [double_edged(40)]) == only_in_top("Blade")
-  })
-}
-
-// The program saved this before it allowed for sliding.
-const record_of_sliding_blade = """
-  \{"job":\{"margins":\{"clearance":1000,"wall":6000,"finger":18000},"drawers":[\{"name":"Top",
-  "width":400000,"length":300000,"layers":[10000],"corner":0}],"items":[\{"name":"Blade",
-  "outline":\{"corners":[\{"x":0,"y":3000},\{"x":5000,"y":3000},\{"x":5000,"y":0},\{"x":100000,
-  "y":0},\{"x":100000,"y":10000},\{"x":5000,"y":10000},\{"x":5000,"y":7000},\{"x":0,"y":7000}]},
-  "balance":\{"x":51469,"y":5000},"thickness":2000,"quantity":1,"sharp":[\{"from":\{"x":5000,"y":0},
-  "to":\{"x":100000,"y":0}},\{"from":\{"x":100000,"y":0},"to":\{"x":100000,"y":10000}},
-  \{"from":\{"x":100000,"y":10000},"to":\{"x":5000,"y":10000}}]}]},"pockets":[\{"number":1,"item":0,
-  "drawer":0,"layers":1,"shape":\{"outline":\{"corners":[\{"x":24061,"y":16572},\{"x":29061,
-  "y":16572},\{"x":29061,"y":13572},\{"x":124061,"y":13572},\{"x":124061,"y":23572},\{"x":29061,
-  "y":23572},\{"x":29061,"y":20572},\{"x":24061,"y":20572}]},"balance":\{"x":75530,"y":18572},
-  "notch":\{"x":15097,"y":15087},"cut":\{"corners":[\{"x":6000,"y":15087},\{"x":6026,"y":14427},
-  \{"x":6153,"y":13437},\{"x":6300,"y":12777},\{"x":6623,"y":11787},\{"x":6993,"y":10962},
-  \{"x":7362,"y":10302},\{"x":7837,"y":9611},\{"x":8497,"y":8834},\{"x":9157,"y":8203},\{"x":9817,
-  "y":7682},\{"x":10477,"y":7256},\{"x":11302,"y":6820},\{"x":11962,"y":6549},\{"x":12952,"y":6249},
-  \{"x":13612,"y":6114},\{"x":14767,"y":6000},\{"x":15427,"y":6001},\{"x":16417,"y":6088},
-  \{"x":21037,"y":6848},\{"x":22687,"y":7154},\{"x":23842,"y":7526},\{"x":24337,"y":7742},
-  \{"x":24997,"y":8088},\{"x":25822,"y":8620},\{"x":26287,"y":8982},\{"x":27157,"y":9807},
-  \{"x":27584,"y":10302},\{"x":28462,"y":11433},\{"x":28957,"y":11881},\{"x":29338,"y":12117},
-  \{"x":29782,"y":12308},\{"x":30112,"y":12400},\{"x":30607,"y":12467},\{"x":123997,"y":12475},
-  \{"x":124327,"y":12518},\{"x":124492,"y":12575},\{"x":124805,"y":12777},\{"x":125042,"y":13107},
-  \{"x":125140,"y":13437},\{"x":125149,"y":23667},\{"x":125060,"y":23997},\{"x":124822,"y":24354},
-  \{"x":124492,"y":24569},\{"x":124327,"y":24631},\{"x":123997,"y":24669},\{"x":30607,"y":24672},
-  \{"x":29287,"y":24672},\{"x":28792,"y":24625},\{"x":28493,"y":24492},\{"x":27967,"y":24122},
-  \{"x":27472,"y":23864},\{"x":26977,"y":23709},\{"x":26317,"y":23633},\{"x":25842,"y":23667},
-  \{"x":25327,"y":23789},\{"x":23512,"y":24552},\{"x":22357,"y":24879},\{"x":21202,"y":25045},
-  \{"x":20542,"y":25075},\{"x":19882,"y":25054},\{"x":18892,"y":24940},\{"x":14107,"y":24147},
-  \{"x":12787,"y":23886},\{"x":11797,"y":23561},\{"x":11137,"y":23273},\{"x":10348,"y":22842},
-  \{"x":9487,"y":22245},\{"x":8670,"y":21522},\{"x":8002,"y":20772},\{"x":7470,"y":20037},
-  \{"x":6915,"y":19047},\{"x":6562,"y":18222},\{"x":6259,"y":17232},\{"x":6073,"y":16242}]},
-  "sharp":[\{"from":\{"x":29061,"y":13572},"to":\{"x":124061,"y":13572}},\{"from":\{"x":124061,
-  "y":13572},"to":\{"x":124061,"y":23572}},\{"from":\{"x":124061,"y":23572},"to":\{"x":29061,
-  "y":23572}}],"lie":"tidy"},"status":"new"}],"last_number":1}
-  """
-
-test "a pocket that was cut for such a blade is plugged, once the job leaves it out"
-    with scenarios {
-  with_tool(() => {
-    write_file("old/cut-record.json", record_of_sliding_blade)
-    expect run_job([thin_top], [double_edged(5)], "out --keep old")
-      == CommandResult { exit_code: 2, stderr: no_safe_place }
-
-    stdout = """
-      Drawer 1: Top (1 item in 400 × 300 mm)
-            1  1 × Blade (1 layer, 10 mm): plugged
-            2  1 × Peeler (1 layer, 10 mm): new
-      Nothing is left over.
-
-      """
-    expect run_job([thin_top], [peeler], "next --keep old") == CommandResult { stdout }
-    expect run_job([thin_top], [peeler], "out --keep next")
-      == CommandResult { stdout: stdout.replace(": new", "") }
-    expect record.read(saved("cut-record.json")).pockets[0].shape
-      == record.read(record_of_sliding_blade).pockets[0].shape
-  })
-}
-
-test "a job that repeats a name is refused at once, with or without --keep" with scenarios {
-  arguments = each("out", "out --keep first")
-  with_tool(() => {
-    _ = cut_first_kit()
-    expect run_job([cut_top], [knives(3), peeler, knives(0)], arguments) == CommandResult {
-      exit_code: 2,
-      stderr: "foam: Knife: two items in the job share this name\n",
-    }
-
-    expect run_job([cut_top, deep, cut_top], [peeler], arguments) == CommandResult {
-      exit_code: 2,
-      stderr: "foam: Top: two drawers in the job share this name\n",
-    }
-
-    expect read_file("out/cut-record.json") is none
-      and read_file("out/drawer-1-layer-1.svg") is none
-    expect run_job([cut_top], [peeler.replace("Peeler", "Top")], arguments).exit_code == 0
-  })
-}
-
 type Letter = Int where 0 <= it <= 3
 
 test "whatever a job's names and quantities, a record that it saves can be kept" (
@@ -675,6 +603,8 @@ test "whatever a job's names and quantities, a record that it saves can be kept"
     if first.exit_code != 2 { expect run_job(drawers, items, "out --keep first") == first }
   })
 }
+
+// ## Keeping a path that's written another way
 
 fn knife_along(outline: Str, edge: Str) -> Text {
   """
@@ -718,14 +648,49 @@ test "any knife is kept however its paths are written, unless it has really chan
   })
 }
 
-test "a rake is notched in its middle gap, which is just wider than a finger" with scenarios {
-  rake = """
-    \{"name": "Rake", "thickness": 5, "outline":
-     "M 0,0 V 30 H 4 V 10 H 22.6 V 30 H 26.6 V 10 H 45.2 V 30 H 49.2 V 10 H 67.8 V 30 H 71.8 V 0 Z"}
-    """
+// ## Keeping old records
+
+test "the drawers of a record that has no corners are square" with scenarios {
   with_tool(() => {
-    expect run_job([thin_top], [rake]) == only_in_top("Rake")
-    cut = record.read(saved("cut-record.json"))
-    expect 9400.0 < cut.pockets[0].shape.notch.distance_to(cut.pockets[0].shape.balance) < 9600.0
+    write_file("old/cut-record.json", old_records.without_corners)
+    job = one_drawer.replace(`"items"`, `"clearance": 0, "wall": 0.1, "finger": 0.1, "items"`)
+    write_file("square", job)
+    stdout = """
+      Drawer 1: Only (1 item in 90 × 60 mm)
+            1  1 × Key (1 layer, 10 mm)
+      Nothing is left over.
+
+      """
+    expect run_command("square out --keep old") == CommandResult { stdout }
+
+    // A fresh run still cuts just what that one did.
+    expect run_command("square fresh") == CommandResult { stdout }
+    expect read_file("fresh/drawer-1-layer-1.svg") == saved("drawer-1-layer-1.svg")
+
+    write_file("round", with_corner(job, "0.001"))
+    stderr = "foam: Only: the size has changed since its liner was cut\n"
+    expect run_command("round out --keep old") == CommandResult { exit_code: 2, stderr }
+  })
+}
+
+test "a pocket that was cut for such a blade is plugged, once the job leaves it out"
+    with scenarios {
+  with_tool(() => {
+    write_file("old/cut-record.json", old_records.with_sliding_blade)
+    expect run_job([thin_top], [double_edged(5)], "out --keep old")
+      == CommandResult { exit_code: 2, stderr: no_safe_place }
+
+    stdout = """
+      Drawer 1: Top (1 item in 400 × 300 mm)
+            1  1 × Blade (1 layer, 10 mm): plugged
+            2  1 × Peeler (1 layer, 10 mm): new
+      Nothing is left over.
+
+      """
+    expect run_job([thin_top], [peeler], "next --keep old") == CommandResult { stdout }
+    expect run_job([thin_top], [peeler], "out --keep next")
+      == CommandResult { stdout: stdout.replace(": new", "") }
+    expect record.read(saved("cut-record.json")).pockets[0].shape
+      == record.read(old_records.with_sliding_blade).pockets[0].shape
   })
 }

@@ -1,12 +1,16 @@
 // These tests run the real main on a simulated machine.
 import random
 import server/scenarios { CommandResult, check_concurrent, read_file, run_command, write_file }
+import ./entries {
+  box, curved_knife, deep, double_edged, knife_along, knives, mould, narrow, peeler, short, spare,
+  steel, tin, top, with_corner,
+}
 import ./old_records
 import ./spellings { Knife }
 
 const two_drawers = """
   \{"drawers": [
-    \{"name": "Top", "width": 130, "length": 100, "layers": [5, 5]},
+    \{"name": "Shallow", "width": 130, "length": 100, "layers": [5, 5]},
     \{"name": "Deep", "width": 130, "length": 60, "layers": [5, 20, 5]}],
    "items": [
     \{"name": "Scoop", "outline": "M0 0H100V20H0", "thickness": 12, "quantity": 3},
@@ -18,40 +22,6 @@ const one_drawer = """
   \{"drawers": [\{"name": "Only", "width": 90, "length": 60, "layers": [10]}],
    "items": [\{"name": "Key", "outline": "M0 0H50V10H0", "thickness": 3}]}
   """
-
-const top = `{"name": "Top", "width": 400, "length": 200, "layers": [10, 10]}`
-const cut_top = `{"name": "Top", "width": 400, "length": 300, "layers": [10, 10]}`
-const thin_top = `{"name": "Top", "width": 400, "length": 300, "layers": [10]}`
-const deep = `{"name": "Deep", "width": 150, "length": 130, "layers": [20, 20]}`
-const spare = `{"name": "Spare", "width": 300, "length": 200, "layers": [40]}`
-
-fn narrow(width: Int) -> Text {
-  """
-    \{"name": "Narrow", "width": {width}, "length": 120, "layers": [20, 20]}
-    """
-}
-
-fn with_corner(drawer: Str, radius: Str) -> Text {
-  drawer.replace(`"layers"`, "\"corner\": {radius}, \"layers\"")
-}
-
-const steel = `{"name": "Steel", "thickness": 18, "outline": "M 0,0 H 300 V 25 H 0 Z"}`
-const small_tin = `{"name": "Tin", "thickness": 30, "outline": "M 0,0 H 100 V 80 H 0 Z"}`
-const peeler = `{"name": "Peeler", "thickness": 8, "outline": "M 0,0 H 120 V 20 H 0 Z"}`
-const mould = `{"name": "Mould", "thickness": 30, "outline": "M 0,0 H 90 V 80 H 0 Z"}`
-
-fn tin(name: Str, length: Int, more: Str = "") -> Text {
-  """
-    \{"name": "{name}", "thickness": 30, "outline": "M 0,0 H {length} V 100 H 0 Z"{more}}
-    """
-}
-
-fn knives(quantity: Int) -> Text {
-  """
-    \{"name": "Knife", "quantity": {quantity}, "thickness": 14,
-     "outline": "M 0,0 H 180 V 20 H 0 Z", "sharp": "M 80,20 H 180"}
-    """
-}
 
 fn with_tool(scene: fn()) {
   scenarios.run(main, autostart: false, files: [("two", two_drawers), ("one", one_drawer)], scene)
@@ -69,7 +39,7 @@ fn run_job(drawers: [Str], items: [Str], arguments: Str = "out") -> CommandResul
 
 fn saved(name: Str) -> Text { read_file("out/{name}") else panic("it was saved") }
 
-fn cut_first_kit() -> CommandResult { run_job([cut_top, deep], [knives(3), small_tin], "first") }
+fn cut_first_kit() -> CommandResult { run_job([top, deep], [knives(3), tin], "first") }
 
 fn only_in_top(name: Str) -> CommandResult {
   stdout = """
@@ -98,7 +68,7 @@ test "a job that fits exits with 0" with scenarios {
 test "what's left over is listed, and the rest is still drawn" with scenarios {
   with_tool(() => {
     stdout = """
-      Drawer 1: Top (2 items in 130 × 100 mm)
+      Drawer 1: Shallow (2 items in 130 × 100 mm)
           1-2  2 × Knife (1 layer, 5 mm)
       Drawer 2: Deep (1 item in 130 × 60 mm)
             3  1 × Scoop (2 layers, 25 mm)
@@ -138,13 +108,13 @@ test "knives with marked edges get their pockets" with scenarios {
        "outline": "M 7,0 H 150 Q 175,1 190,8 Q 160,21 100,20 V 15 Q 50,20 7,17 A 8.6,8.6 0 0 1 7,0 Z"}
       """
     stdout = """
-      Drawer 1: Top (3 items in 400 × 200 mm)
+      Drawer 1: Short (3 items in 400 × 200 mm)
             1  1 × Bread knife (2 layers, 20 mm)
           2-3  2 × Paring knife (2 layers, 20 mm)
       Nothing is left over.
 
       """
-    expect run_job([top], [bread, paring]) == CommandResult { stdout }
+    expect run_job([short], [bread, paring]) == CommandResult { stdout }
   })
 }
 
@@ -154,12 +124,12 @@ test "a slicer with a nearly straight spine gets a pocket" with scenarios {
       \{"name": "Slicer", "thickness": 15, "outline": "M 0,0 A 12000,12000 0 0 1 300,0 V 25 H 0 Z"}
       """
     stdout = """
-      Drawer 1: Top (1 item in 400 × 200 mm)
+      Drawer 1: Short (1 item in 400 × 200 mm)
             1  1 × Slicer (2 layers, 20 mm)
       Nothing is left over.
 
       """
-    expect run_job([top], [slicer]) == CommandResult { stdout }
+    expect run_job([short], [slicer]) == CommandResult { stdout }
   })
 }
 
@@ -196,7 +166,7 @@ test "a mistake in a path exits with 2, names its item and cause, and saves noth
       (slicer, "Slicer: the sharp edge strays more than 2 mm from the outline at 116.318,22.958"),
       (hoop, "Hoop: the outline reaches beyond 10000 mm"),
     ] {
-      expect run_job([top], [item]) == CommandResult { exit_code: 2, stderr: "foam: {cause}\n" }
+      expect run_job([short], [item]) == CommandResult { exit_code: 2, stderr: "foam: {cause}\n" }
       expect read_file("out/drawer-1-layer-1.svg") is none
     }
   })
@@ -206,19 +176,19 @@ test "a job that repeats a name is refused at once, with or without --keep" with
   arguments = each("out", "out --keep first")
   with_tool(() => {
     _ = cut_first_kit()
-    expect run_job([cut_top], [knives(3), peeler, knives(0)], arguments) == CommandResult {
+    expect run_job([top], [knives(3), peeler, knives(0)], arguments) == CommandResult {
       exit_code: 2,
       stderr: "foam: Knife: two items in the job share this name\n",
     }
 
-    expect run_job([cut_top, deep, cut_top], [peeler], arguments) == CommandResult {
+    expect run_job([top, deep, top], [peeler], arguments) == CommandResult {
       exit_code: 2,
       stderr: "foam: Top: two drawers in the job share this name\n",
     }
 
     expect read_file("out/cut-record.json") is none
       and read_file("out/drawer-1-layer-1.svg") is none
-    expect run_job([cut_top], [peeler.replace("Peeler", "Top")], arguments).exit_code == 0
+    expect run_job([top], [peeler.replace("Peeler", "Top")], arguments).exit_code == 0
   })
 }
 
@@ -234,7 +204,7 @@ test "a run replaces the last run's drawings and record, and nothing else" with 
     expect read_file("out/drawer-2-check.svg") is none
     expect saved("drawer-notes.svg") == "mine"
     expect saved("cut-record.json").contains("Only")
-      and not saved("cut-record.json").contains("Top")
+      and not saved("cut-record.json").contains("Shallow")
   })
 }
 
@@ -285,21 +255,21 @@ test "a job that has an output's name isn't replaced by that output" with scenar
     stderr = "foam: nothing was saved, since {name} in that folder is the job itself\n"
     expect run_command("out/{name} out") == CommandResult { exit_code: 3, stderr }
     expect saved(name) == one_drawer
-    expect saved("drawer-1-layer-1.svg").contains("Top")
+    expect saved("drawer-1-layer-1.svg").contains("Shallow")
   })
 }
 
 // ## Where notches go
 
-test "a tin fits a narrow drawer with its notch on an end" with scenarios {
+test "a box fits a narrow drawer with its notch on an end" with scenarios {
   with_tool(() => {
     stdout = """
       Drawer 1: Narrow (1 item in 400 × 120 mm)
-            1  1 × Tin (2 layers, 40 mm)
+            1  1 × Box (2 layers, 40 mm)
       Nothing is left over.
 
       """
-    expect run_job([narrow(400)], [tin("Tin", 110)]) == CommandResult { stdout }
+    expect run_job([narrow(400)], [box("Box", 110)]) == CommandResult { stdout }
   })
 }
 
@@ -308,13 +278,13 @@ test "a notch moves to fit the first drawer, but by no more than a finger" with 
     wide = `{"name": "Wide", "width": 400, "length": 300, "layers": [30]}`
     stdout = """
       Drawer 1: Narrow (1 item in 400 × 120 mm)
-            1  1 × Tin (2 layers, 40 mm)
+            1  1 × Box (2 layers, 40 mm)
       Drawer 2: Wide (1 item in 400 × 300 mm)
-            2  1 × Long tin (1 layer, 30 mm)
+            2  1 × Long box (1 layer, 30 mm)
       Nothing is left over.
 
       """
-    expect run_job([narrow(400), wide], [tin("Tin", 130), tin("Long tin", 140)])
+    expect run_job([narrow(400), wide], [box("Box", 130), box("Long box", 140)])
       == CommandResult { stdout }
   })
 }
@@ -322,8 +292,8 @@ test "a notch moves to fit the first drawer, but by no more than a finger" with 
 test "a notch moves only to a safe place, and a left-over's reason allows for that" with scenarios {
   with_tool(() => {
     scrapers = [
-      tin("Scraper", 110, `, "quantity": 2, "sharp": "M 0,0 V 100"`),
-      tin("Double scraper", 110, `, "sharp": "M 0,0 V 100 M 110,0 V 100"`),
+      box("Scraper", 110, `, "quantity": 2, "sharp": "M 0,0 V 100"`),
+      box("Double scraper", 110, `, "sharp": "M 0,0 V 100 M 110,0 V 100"`),
     ]
     stdout = """
       Drawer 1: Narrow (1 item in 200 × 120 mm)
@@ -343,28 +313,20 @@ test "a rake is notched in its middle gap, which is just wider than a finger" wi
      "M 0,0 V 30 H 4 V 10 H 22.6 V 30 H 26.6 V 10 H 45.2 V 30 H 49.2 V 10 H 67.8 V 30 H 71.8 V 0 Z"}
     """
   with_tool(() => {
-    expect run_job([thin_top], [rake]) == only_in_top("Rake")
+    expect run_job([top], [rake]) == only_in_top("Rake")
     cut = record.read(saved("cut-record.json"))
     expect 9400.0 < cut.pockets[0].shape.notch.distance_to(cut.pockets[0].shape.balance) < 9600.0
   })
-}
-
-fn double_edged(tang: Int) -> Text {
-  blade = "H {tang + 95} V 10 H {tang}"
-  """
-    \{"name": "Blade", "thickness": 2, "outline": "M 0,3 H {tang} V 0 {blade} V 7 H 0 Z",
-     "sharp": "M {tang},0 {blade}"}
-    """
 }
 
 const no_safe_place = "foam: Blade: the sharp edge leaves no safe place for a notch\n"
 
 test "a blade that could slide into its only notch is refused" with scenarios {
   with_tool(() => {
-    expect run_job([thin_top], [double_edged(5)])
+    expect run_job([top], [double_edged(5)])
       == CommandResult { exit_code: 2, stderr: no_safe_place }
     expect read_file("out/cut-record.json") is none
-    expect run_job([thin_top], [double_edged(40)]) == only_in_top("Blade")
+    expect run_job([top], [double_edged(40)]) == only_in_top("Blade")
   })
 }
 
@@ -378,7 +340,7 @@ test "a radius is written as other lengths are, on the picture too" with scenari
       Nothing is left over.
 
       """
-    expect run_job([with_corner(cut_top, "4.75")], [peeler]) == CommandResult { stdout }
+    expect run_job([with_corner(top, "4.75")], [peeler]) == CommandResult { stdout }
     expect saved("drawer-1-check.svg").contains(">1 item in 400 × 300 mm, 4.75 mm corners<")
   })
 }
@@ -386,10 +348,10 @@ test "a radius is written as other lengths are, on the picture too" with scenari
 test "a radius that's negative or over half the shorter side exits with 2" with scenarios {
   with_tool(() => {
     for (radius, item, cause) in [
-      ("150.001", small_tin, "Top: the corner's radius is over half the shorter side"),
+      ("150.001", tin, "Top: the corner's radius is over half the shorter side"),
       ("-1", peeler, `"drawers[0].corner": must be at least 0`),
     ] {
-      expect run_job([with_corner(cut_top, radius)], [item])
+      expect run_job([with_corner(top, radius)], [item])
         == CommandResult { exit_code: 2, stderr: "foam: {cause}\n" }
       expect read_file("out/drawer-1-layer-1.svg") is none
     }
@@ -400,15 +362,14 @@ test "a radius that's negative or over half the shorter side exits with 2" with 
         1 × Tin: thicker than every drawer's foam
 
       """
-    expect run_job([with_corner(cut_top, "150")], [small_tin])
-      == CommandResult { exit_code: 1, stdout }
+    expect run_job([with_corner(top, "150")], [tin]) == CommandResult { exit_code: 1, stdout }
   })
 }
 
 test "a round drawer is listed with its radius, and is kept only with that radius" with scenarios {
   with_tool(() => {
-    round_top = with_corner(cut_top, "6")
-    expect run_job([round_top, deep], [knives(3), small_tin], "first") == CommandResult {
+    round_top = with_corner(top, "6")
+    expect run_job([round_top, deep], [knives(3), tin], "first") == CommandResult {
       stdout: """
         Drawer 1: Top (3 items in 400 × 300 mm, 6 mm corners)
             1-3  3 × Knife (2 layers, 20 mm)
@@ -419,7 +380,7 @@ test "a round drawer is listed with its radius, and is kept only with that radiu
         """,
     }
 
-    items: List<Text> = [knives(3), small_tin, peeler]
+    items: List<Text> = [knives(3), tin, peeler]
     expect run_job([round_top, with_corner(deep, "0")], items, "second --keep first")
       == CommandResult {
         stdout: """
@@ -434,7 +395,7 @@ test "a round drawer is listed with its radius, and is kept only with that radiu
       }
 
     changed = "the size has changed since its liner was cut"
-    expect run_job([cut_top, deep], items, "out --keep second")
+    expect run_job([top, deep], items, "out --keep second")
       == CommandResult { exit_code: 2, stderr: "foam: Top: {changed}\n" }
     expect run_job([round_top, with_corner(deep, "5")], items, "out --keep second")
       == CommandResult { exit_code: 2, stderr: "foam: Deep: {changed}\n" }
@@ -457,21 +418,20 @@ test "a kit is changed four times, and each change keeps the one before" with sc
         """,
     }
 
-    expect run_job([cut_top, deep], [steel, knives(4), small_tin], "second --keep first")
-      == CommandResult {
-        stdout: """
-          Drawer 1: Top (5 items in 400 × 300 mm)
-              1-3  3 × Knife (2 layers, 20 mm)
-                5  1 × Steel (2 layers, 20 mm): new
-                6  1 × Knife (2 layers, 20 mm): new
-          Drawer 2: Deep (1 item in 150 × 130 mm)
-                4  1 × Tin (2 layers, 40 mm)
-          Nothing is left over.
+    expect run_job([top, deep], [steel, knives(4), tin], "second --keep first") == CommandResult {
+      stdout: """
+        Drawer 1: Top (5 items in 400 × 300 mm)
+            1-3  3 × Knife (2 layers, 20 mm)
+              5  1 × Steel (2 layers, 20 mm): new
+              6  1 × Knife (2 layers, 20 mm): new
+        Drawer 2: Deep (1 item in 150 × 130 mm)
+              4  1 × Tin (2 layers, 40 mm)
+        Nothing is left over.
 
-          """,
-      }
+        """,
+    }
 
-    expect run_job([cut_top, deep], [knives(2), peeler, mould], "third --keep second")
+    expect run_job([top, deep], [knives(2), peeler, mould], "third --keep second")
       == CommandResult {
         exit_code: 1,
         stdout: """
@@ -489,23 +449,22 @@ test "a kit is changed four times, and each change keeps the one before" with sc
           """,
       }
 
-    expect run_job([spare, cut_top], [small_tin, peeler, knives(3)], "fourth --keep third")
-      == CommandResult {
-        stdout: """
-          Drawer 1: Spare (1 item in 300 × 200 mm)
-                8  1 × Tin (1 layer, 40 mm): new
-          Drawer 2: Top (4 items in 400 × 300 mm)
-              1-3  3 × Knife (2 layers, 20 mm)
-                5  1 × Steel (2 layers, 20 mm): plugged
-                6  1 × Knife (2 layers, 20 mm): plugged
-                7  1 × Peeler (1 layer, 10 mm)
-          Dropped: Deep
-          Nothing is left over.
+    expect run_job([spare, top], [tin, peeler, knives(3)], "fourth --keep third") == CommandResult {
+      stdout: """
+        Drawer 1: Spare (1 item in 300 × 200 mm)
+              8  1 × Tin (1 layer, 40 mm): new
+        Drawer 2: Top (4 items in 400 × 300 mm)
+            1-3  3 × Knife (2 layers, 20 mm)
+              5  1 × Steel (2 layers, 20 mm): plugged
+              6  1 × Knife (2 layers, 20 mm): plugged
+              7  1 × Peeler (1 layer, 10 mm)
+        Dropped: Deep
+        Nothing is left over.
 
-          """,
-      }
+        """,
+    }
 
-    expect run_job([cut_top], [steel, knives(5), peeler], "fifth --keep fourth") == CommandResult {
+    expect run_job([top], [steel, knives(5), peeler], "fifth --keep fourth") == CommandResult {
       stdout: """
         Drawer 1: Top (7 items in 400 × 300 mm)
             1-3  3 × Knife (2 layers, 20 mm)
@@ -530,8 +489,8 @@ test "only a kept layer that gains a cut gets a sheet of new ones, until a later
     with scenarios {
   with_tool(() => {
     _ = cut_first_kit()
-    _ = run_job([deep, spare, cut_top], [knives(2), small_tin, mould], "second --keep first")
-    _ = run_job([cut_top, deep], [knives(2), small_tin, peeler], "out --keep second")
+    _ = run_job([deep, spare, top], [knives(2), tin, mould], "second --keep first")
+    _ = run_job([top, deep], [knives(2), tin, peeler], "out --keep second")
     for name in ["1-layer-1", "1-layer-2", "2-layer-1", "2-layer-2", "3-layer-1", "3-layer-2"] {
       expect read_file("second/drawer-{name}-new.svg") is none
       expect (read_file("out/drawer-{name}-new.svg") is not none) == (name == "1-layer-1")
@@ -577,7 +536,7 @@ test "a mistake with --keep exits with 2, names its cause, and saves nothing" wi
         "the record can't be used: pocket 1, for Knife in Top",
       ),
     ] {
-      result = run_job([cut_top, drawer], [knife, small_tin], arguments)
+      result = run_job([top, drawer], [knife, tin], arguments)
       expect (result.exit_code, result.stdout) == (2, "")
       expect result.stderr.starts_with("foam: {cause}")
       expect read_file("out/drawer-1-layer-1.svg") is none
@@ -596,7 +555,7 @@ test "whatever a job's names and quantities, a record that it saves can be kept"
   set_time_limit(120s)
   names = ["A", "a", "A ", "B"]
   drawers = drawer_names.map(name => deep.replace("Deep", names[name]))
-  items = entries.map(((name, quantity)) => tin(names[name], 20, ", \"quantity\": {quantity}"))
+  items = entries.map(((name, quantity)) => box(names[name], 20, ", \"quantity\": {quantity}"))
   with_tool(() => {
     first = run_job(drawers, items, "first")
     expect (first.exit_code == 2) == (read_file("first/cut-record.json") is none)
@@ -606,25 +565,15 @@ test "whatever a job's names and quantities, a record that it saves can be kept"
 
 // ## Keeping a path that's written another way
 
-fn knife_along(outline: Str, edge: Str) -> Text {
-  """
-    \{"name": "Knife", "thickness": 10, "outline": "{outline}", "sharp": "{edge}"}
-    """
-}
-
-fn curved_knife(curve: Str) -> Text {
-  knife_along("M 0,0 H 195.6 {curve} H 0 Z", "M 195.6,0 {curve}")
-}
-
 const outline_changed =
   "foam: Knife: the outline has changed since its pocket was cut, so it needs a new name\n"
 
 test "a curve that's rewritten in relative coordinates keeps its pocket" with scenarios {
   with_tool(() => {
-    expect run_job([thin_top], [curved_knife("Q 136.9,22.1 100,20")], "old") == only_in_top("Knife")
-    expect run_job([thin_top], [curved_knife("q -58.7,22.1 -95.6,20")], "out --keep old")
+    expect run_job([top], [curved_knife("Q 136.9,22.1 100,20")], "old") == only_in_top("Knife")
+    expect run_job([top], [curved_knife("q -58.7,22.1 -95.6,20")], "out --keep old")
       == only_in_top("Knife")
-    expect run_job([thin_top], [curved_knife("q -58.7,22.1 -95.6,20.01")], "out --keep old")
+    expect run_job([top], [curved_knife("q -58.7,22.1 -95.6,20.01")], "out --keep old")
       == CommandResult { exit_code: 2, stderr: outline_changed }
   })
 }
@@ -639,11 +588,11 @@ test "any knife is kept however its paths are written, unless it has really chan
   }) else panic("there are four")
 
   with_tool(() => {
-    expect run_job([thin_top], [first], "first") == only_in_top("Knife")
-    expect run_job([thin_top], [second], "second --keep first") == only_in_top("Knife")
-    expect run_job([thin_top], [third], "out --keep second") == only_in_top("Knife")
+    expect run_job([top], [first], "first") == only_in_top("Knife")
+    expect run_job([top], [second], "second --keep first") == only_in_top("Knife")
+    expect run_job([top], [third], "out --keep second") == only_in_top("Knife")
     expect read_file("first/drawer-1-check.svg") == saved("drawer-1-check.svg")
-    expect run_job([thin_top], [changed], "out --keep second")
+    expect run_job([top], [changed], "out --keep second")
       == CommandResult { exit_code: 2, stderr: outline_changed }
   })
 }
@@ -673,11 +622,12 @@ test "the drawers of a record that has no corners are square" with scenarios {
   })
 }
 
-test "a pocket that was cut for such a blade is plugged, once the job leaves it out"
+test "an old pocket that lets its blade slide too far is plugged, once the job leaves that out"
     with scenarios {
+  as_cut = top.replace("[10, 10]", "[10]")
   with_tool(() => {
     write_file("old/cut-record.json", old_records.with_sliding_blade)
-    expect run_job([thin_top], [double_edged(5)], "out --keep old")
+    expect run_job([as_cut], [double_edged(5)], "out --keep old")
       == CommandResult { exit_code: 2, stderr: no_safe_place }
 
     stdout = """
@@ -687,8 +637,8 @@ test "a pocket that was cut for such a blade is plugged, once the job leaves it 
       Nothing is left over.
 
       """
-    expect run_job([thin_top], [peeler], "next --keep old") == CommandResult { stdout }
-    expect run_job([thin_top], [peeler], "out --keep next")
+    expect run_job([as_cut], [peeler], "next --keep old") == CommandResult { stdout }
+    expect run_job([as_cut], [peeler], "out --keep next")
       == CommandResult { stdout: stdout.replace(": new", "") }
     expect record.read(saved("cut-record.json")).pockets[0].shape
       == record.read(old_records.with_sliding_blade).pockets[0].shape

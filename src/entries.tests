@@ -6,6 +6,7 @@ pub const top = `{"name": "Top", "width": 400, "length": 300, "layers": [10, 10]
 pub const short = `{"name": "Short", "width": 400, "length": 200, "layers": [10, 10]}`
 pub const deep = `{"name": "Deep", "width": 150, "length": 130, "layers": [20, 20]}`
 pub const spare = `{"name": "Spare", "width": 300, "length": 200, "layers": [40]}`
+pub const imperial = `{"name": "Imperial", "width": 300, "length": 200, "layers": [6.35, 6.35, 10]}`
 
 pub fn narrow(width: Int) -> Text {
   """
@@ -23,6 +24,7 @@ pub const steel = `{"name": "Steel", "thickness": 18, "outline": "M 0,0 H 300 V 
 pub const tin = `{"name": "Tin", "thickness": 30, "outline": "M 0,0 H 100 V 80 H 0 Z"}`
 pub const peeler = `{"name": "Peeler", "thickness": 8, "outline": "M 0,0 H 120 V 20 H 0 Z"}`
 pub const mould = `{"name": "Mould", "thickness": 30, "outline": "M 0,0 H 90 V 80 H 0 Z"}`
+pub const whisk = `{"name": "Whisk", "thickness": 12.701, "outline": "M 0,0 H 150 V 30 H 0 Z"}`
 
 // It's 100 mm wide, so a notch on its side doesn't fit the narrow drawer. `more` has other fields.
 pub fn box(name: Str, length: Int, more: Str = "") -> Text {

@@ -2,8 +2,8 @@
 import random
 import server/scenarios { CommandResult, check_concurrent, read_file, run_command, write_file }
 import ./entries {
-  box, curved_knife, deep, double_edged, knife_along, knives, mould, narrow, peeler, short, spare,
-  steel, tin, top, with_corner,
+  box, curved_knife, deep, double_edged, imperial, knife_along, knives, mould, narrow, peeler,
+  short, spare, steel, tin, top, whisk, with_corner,
 }
 import ./old_records
 import ./spellings { Knife }
@@ -38,6 +38,11 @@ fn run_job(drawers: [Str], items: [Str], arguments: Str = "out") -> CommandResul
 }
 
 fn saved(name: Str) -> Text { read_file("out/{name}") else panic("it was saved") }
+
+fn expect_refusal(result: CommandResult, cause: Str) {
+  expect result == CommandResult { exit_code: 2, stderr: "foam: {cause}\n" }
+  expect read_file("out/cut-record.json") is none and read_file("out/drawer-1-layer-1.svg") is none
+}
 
 fn cut_first_kit() -> CommandResult { run_job([top, deep], [knives(3), tin], "first") }
 
@@ -169,6 +174,19 @@ test "a mistake in a path exits with 2, names its item and cause, and saves noth
       expect run_job([short], [item]) == CommandResult { exit_code: 2, stderr: "foam: {cause}\n" }
       expect read_file("out/drawer-1-layer-1.svg") is none
     }
+  })
+}
+
+test "an item with no safe place is refused, even with a quantity of 0" with scenarios {
+  bit = """
+    \{"name": "Bit", "quantity": 0, "thickness": 2, "outline": "M 0,0 H 12 V 12 H 0 Z",
+     "sharp": "M 0,12 H 12"}
+    """
+  with_tool(() => {
+    expect_refusal(
+      run_job([imperial], [whisk, bit]),
+      "Bit: the sharp edge leaves no safe place for a notch",
+    )
   })
 }
 
@@ -480,6 +498,59 @@ test "a kit is changed four times, and each change keeps the one before" with sc
   })
 }
 
+fn job_with_own_margins(items: [Str]) -> Text {
+  """
+    \{"clearance": 0.5, "wall": 4, "finger": 20, "drawers": [{imperial}],
+     "items": [{items.join(", ")}]}
+    """
+}
+
+test "a kit with its own margins is kept only with those, and a left-over may change"
+    with scenarios {
+  // An item may have a drawer's name.
+  lids =
+    `{"name": "Imperial", "quantity": 2, "thickness": 12.7, "outline": "M 0,0 H 60 V 40 H 0 Z"}`
+  urn = `{"name": "Urn", "thickness": 22.701, "outline": "M 0,0 H 60 V 60 H 0 Z"}`
+  unused = `{"name": "Spare", "quantity": 0, "thickness": 5, "outline": "M 0,0 H 50 V 20 H 0 Z"}`
+  paddle = `{"name": "Paddle", "thickness": 5, "outline": "M 0,0 H 400 V 20 H 0 Z"}`
+  first = job_with_own_margins([lids, whisk, urn, unused, paddle])
+  with_tool(() => {
+    write_file("job", first)
+    expect run_command("job first") == CommandResult {
+      exit_code: 1,
+      stdout: """
+        Drawer 1: Imperial (3 items in 300 × 200 mm)
+            1-2  2 × Imperial (2 layers, 12.7 mm)
+              3  1 × Whisk (3 layers, 22.7 mm)
+        Left over:
+          1 × Urn: thicker than every drawer's foam
+          1 × Paddle: too large for any drawer that's deep enough
+
+        """,
+    }
+
+    write_file("job", first.replace(`"wall": 4`, `"wall": 5`))
+    expect_refusal(
+      run_command("job out --keep first"),
+      "the wall has changed from the 4 mm that was cut",
+    )
+
+    (thinner, one_lid) = (urn.replace("22.701", "22.7"), lids.replace(`: 2,`, `: 1,`))
+    write_file("job", job_with_own_margins([thinner, one_lid, whisk, unused]))
+    expect run_command("job out --keep first") == CommandResult {
+      stdout: """
+        Drawer 1: Imperial (3 items in 300 × 200 mm)
+              1  1 × Imperial (2 layers, 12.7 mm)
+              2  1 × Imperial (2 layers, 12.7 mm): plugged
+              3  1 × Whisk (3 layers, 22.7 mm)
+              4  1 × Urn (3 layers, 22.7 mm): new
+        Nothing is left over.
+
+        """,
+    }
+  })
+}
+
 fn cuts_in(path: Str) -> List<Text> {
   svg = read_file(path) else return []
   svg.lines().filter(line => line.starts_with("<polygon")).map(line => Text(line))
@@ -546,6 +617,40 @@ test "a mistake with --keep exits with 2, names its cause, and saves nothing" wi
   })
 }
 
+test "a record in which two drawers share a name is refused, after its other faults"
+    with scenarios {
+  with_tool(() => {
+    write_file("old/cut-record.json", old_records.with_twin_drawers)
+    expect_refusal(
+      run_job([top], [whisk], "out --keep old"),
+      "Top: two drawers in the record share this name",
+    )
+
+    write_file(
+      "old/cut-record.json",
+      old_records.with_twin_drawers.replace(`number": 0`, `number": -1`),
+    )
+    expect_refusal(
+      run_job([top], [whisk], "out --keep old"),
+      "the record can't be used: the last number is out of range",
+    )
+  })
+}
+
+test "a mistake in the job is reported ahead of any fault with the folder to keep" with scenarios {
+  arguments =
+    each("out --keep nowhere", "out --keep short", "out --keep twins", "twins --keep twins")
+  twisted = whisk.replace("H 150 V 30 H 0", "L 90,60 L 90,0 L 0,40")
+  with_tool(() => {
+    write_file("twins/cut-record.json", old_records.with_twin_drawers)
+    write_file("short/cut-record.json", old_records.with_twin_drawers[..100])
+    expect_refusal(
+      run_job([imperial], [twisted], arguments),
+      "Whisk: the outline crosses itself after 0,0",
+    )
+  })
+}
+
 type Letter = Int where 0 <= it <= 3
 
 test "whatever a job's names and quantities, a record that it saves can be kept" (
@@ -575,6 +680,23 @@ test "a curve that's rewritten in relative coordinates keeps its pocket" with sc
       == only_in_top("Knife")
     expect run_job([top], [curved_knife("q -58.7,22.1 -95.6,20.01")], "out --keep old")
       == CommandResult { exit_code: 2, stderr: outline_changed }
+  })
+}
+
+test "a path is read as it was recorded, even if the record is then refused for a shared name"
+    with scenarios {
+  // The balance point is near enough only if the end, which is on a tie, is rounded up.
+  bar = `{"name": "Bar", "thickness": 5, "outline": "M 0,0 H 50.000501 V 20 H 0", "balance": [50.022, 10]}`
+  rounded_down = bar.replace("50.000501", "50.000499")
+  with_tool(() => {
+    expect_refusal(run_job([top], [rounded_down]), "Bar: the balance point is beyond the outline")
+    _ = run_job([top, deep], [bar], "old")
+    cut = read_file("old/cut-record.json") else panic("it was saved")
+    write_file("old/cut-record.json", cut.replace("Deep", "Top"))
+    expect_refusal(
+      run_job([top], [rounded_down], "out --keep old"),
+      "Top: two drawers in the record share this name",
+    )
   })
 }
 

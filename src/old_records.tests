@@ -1,4 +1,4 @@
-// Records just as earlier versions of the program saved them, which it must still be able to keep.
+// Records from earlier versions of the program.
 
 // The program saved this before drawers had a corner.
 pub const without_corners = """
@@ -49,4 +49,13 @@ pub const with_sliding_blade = """
   "sharp":[\{"from":\{"x":29061,"y":13572},"to":\{"x":124061,"y":13572}},\{"from":\{"x":124061,
   "y":13572},"to":\{"x":124061,"y":23572}},\{"from":\{"x":124061,"y":23572},"to":\{"x":29061,
   "y":23572}}],"lie":"tidy"},"status":"new"}],"last_number":1}
+  """
+
+// Before names were checked, a run could save one like this. It can't be kept.
+pub const with_twin_drawers = """
+  \{"job": \{"margins": \{"clearance": 1000, "wall": 6000, "finger": 18000}, "items": [],
+   "drawers": [
+    \{"name": "Top", "width": 300000, "length": 200000, "layers": [6350, 6350, 10000], "corner": 0},
+    \{"name": "Top", "width": 300000, "length": 200000, "layers": [6350, 6350, 10000], "corner": 0}]},
+   "pockets": [], "last_number": 0}
   """

@@ -1,6 +1,6 @@
 // Reads an item's outline, and the edges that are marked on it, from SVG path data in millimetres,
 // such as "M 0,0 H 90 V 20 H 0 Z".
-part matching
+part same_path
 
 import math { tau }
 import scan

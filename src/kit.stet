@@ -11,7 +11,7 @@ pub data Kit { job: Job, kept: Kept }
 pub data Mismatch { reason: Text }
 
 pub fn carry_over(job: Job, earlier: Record) -> Kit {
-  proved require job.has_distinct_names()
+  proved require job.has_distinct_names() and earlier.job.has_distinct_names()
   proved require are_numbered(earlier.pockets, earlier.last_number)
   proved require every pocket in earlier.pockets { pocket.has_fewest_layers(earlier.job) }
   claim if succeeds { result.is_for(job) and result.kept.is_sound_for(result.job) }
@@ -24,10 +24,6 @@ pub fn carry_over(job: Job, earlier: Record) -> Kit {
     every index, drawer in job.drawers {
       result.kept.drawers.has(index) == any was in earlier.job.drawers { was.name == drawer.name }
     }
-  }
-
-  if earlier.job.find_shared_name() is some(repeat) {
-    fail Mismatch { reason: repeat.complaint("the record") }
   }
 
   check_margins(job.margins, earlier.job.margins)

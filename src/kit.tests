@@ -77,11 +77,3 @@ test "a change to an item is refused, even if all its pockets are plugged" {
     == "Knife: the {what} has changed since its pocket was cut, so it needs a new name"
   expect refusal(job => job.items[0] = Item { ..changed, name: "knife" }) == "accepted"
 }
-
-test "a name that's shared in the record is refused" {
-  var twins = earlier()
-  twins.job.items[1].name = "Knife"
-  expect carry_over(sample_job(), twins) fails Mismatch {
-    reason: "Knife: two items in the record share this name",
-  }
-}

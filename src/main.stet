@@ -7,6 +7,7 @@ import ./folder
 import ./job_file
 import ./kit { Kit }
 import ./nest
+import ./old_folder
 import ./outputs
 import ./plan { Kept }
 import ./record
@@ -19,8 +20,6 @@ data Options {
 }
 
 Options is cli.Cli { job as "JOB", out as "FOLDER", keep as "--keep OLD" }
-
-data SameFolder {}
 
 const exit_left_over = 1
 const exit_bad_job = 2
@@ -60,10 +59,8 @@ fn main() -> u8 {
   Kit { job, kept } = kit_for(source, options.keep?.path(), options.out.path()) catch e {
     return match e {
       job_file.BadJob(bad) => complain(exit_bad_job, bad.reason)
-      SameFolder(_) => complain(exit_bad_job, "the folder to keep is also the one to save in")
-      record.BadRecord(bad) => complain(exit_bad_job, "the record can't be used: {bad.reason}")
+      old_folder.Fault(fault) => complain_of(fault)
       kit.Mismatch(mismatch) => complain(exit_bad_job, mismatch.reason)
-      io.Error(error) => complain(exit_not_saved, "nothing was saved: {error}")
     }
   }
 
@@ -97,30 +94,32 @@ fn kit_for(source: Str, keep: Path?, out: Path) -> Kit {
     }
   }
 
-  claim if succeeds and keep is some(old_folder) {
-    io.is_same_file(old_folder, out) returned false and any record.read(_) returned earlier {
+  claim if succeeds and keep is some(path) {
+    io.is_same_file(path, out) returned false and any record.read(_) returned earlier {
       any job_file.read(text, _) returned job {
         text == source and result.is_for(job) and kit.carry_over(job, earlier) returned result
       }
     }
   }
 
-  old_folder = keep else return Kit { job: job_file.read(source), kept: Kept {} }
-  earlier = read_record(old_folder, out) catch e {
-    _ = job_file.read(source)  // A mistake in the job is the one to report.
-    fail e
+  // The job's paths are read as the record has them, so that comes first. But a mistake in the job
+  // is the one to report.
+  found = old_folder.read(keep, out)
+  asked = job_file.read(source, found.items())
+  match found {
+    :not_asked => Kit { job: asked, kept: Kept {} }
+    :sound(earlier) => kit.carry_over(asked, earlier)
+    :faulty(fault) => fail fault
   }
-
-  kit.carry_over(job_file.read(source, earlier.job.items), earlier)
 }
 
-fn read_record(old_folder: Path, out: Path) -> record.Record {
-  source = io.read("{old_folder}/{folder.record_name}") catch e {
-    fail record.BadRecord { reason: "{e}" }
+fn complain_of(fault: old_folder.Fault) -> u8 {
+  match fault {
+    :bad_record(bad) => complain(exit_bad_job, "the record can't be used: {bad.reason}")
+    :ambiguous(twins) => complain(exit_bad_job, twins.reason)
+    :same_as_out => complain(exit_bad_job, "the folder to keep is also the one to save in")
+    :cannot_compare_with_out(error) => complain(exit_not_saved, "nothing was saved: {error}")
   }
-
-  if io.is_same_file(old_folder, out) { fail SameFolder {} }
-  record.read(source)
 }
 
 fn complain(exit_code: u8, message: Str) -> u8 {

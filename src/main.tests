@@ -686,7 +686,10 @@ test "a curve that's rewritten in relative coordinates keeps its pocket" with sc
 test "a path is read as it was recorded, even if the record is then refused for a shared name"
     with scenarios {
   // The balance point is near enough only if the end, which is on a tie, is rounded up.
-  bar = `{"name": "Bar", "thickness": 5, "outline": "M 0,0 H 50.000501 V 20 H 0", "balance": [50.022, 10]}`
+  bar = """
+    \{"name": "Bar", "thickness": 5, "balance": [50.022, 10],
+     "outline": "M 0,0 H 50.000501 V 20 H 0"}
+    """
   rounded_down = bar.replace("50.000501", "50.000499")
   with_tool(() => {
     expect_refusal(run_job([top], [rounded_down]), "Bar: the balance point is beyond the outline")

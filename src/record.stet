@@ -3,7 +3,7 @@
 import json { Json }
 import ./audit
 import ./geometry { Point, Polygon, Segment, millimetre }
-import ./job { Job, max_corner }
+import ./job { Item, Job, max_corner }
 import ./job_file
 import ./notching
 import ./plan { Plan, Pocket, are_numbered, keep_fingers_clear, keep_walls }
@@ -12,6 +12,10 @@ pub data Record { job: Job, pockets: List<Pocket>, last_number: Int }
 pub Record is Json { is_saved = true }
 
 pub data BadRecord { reason: Text }
+
+// Two of its drawers or items share a name. It's sound otherwise, so its `items` still say how a
+// job's paths were read.
+pub data Ambiguous { reason: Text, items: List<Item> }
 
 // No run writes anything near these. They keep a damaged record from overflowing an Int.
 const max_reach = 100_000 * millimetre
@@ -30,6 +34,7 @@ pub fn read(source: [u8]) -> Record {
     if succeeds and json.spells(source, written) { result == written }
   }
 
+  claim if succeeds { result.job.has_distinct_names() }
   claim if succeeds { are_numbered(result.pockets, result.last_number) }
   claim if succeeds {
     every pocket in result.pockets { pocket.has_fewest_layers(result.job) }
@@ -45,6 +50,8 @@ pub fn read(source: [u8]) -> Record {
   saved.check_pockets()
   saved.check_numbers()
   saved.check_cuts()
+  saved.check_items_can_be_notched()
+  saved.check_names_are_distinct()
   saved
 }
 
@@ -126,13 +133,23 @@ fn Record.check_cuts(self) {
       .partition_point(index => audit.is_safe_to_cut(@job, @pockets[..index + 1]))
     fail @fault(@pockets[first_bad], "breaks the rules for its cut, its notch or the wall")
   }
+}
 
-  // Sliding isn't held against a record, whose pockets may be from before that was allowed for.
+// Sliding isn't held against a record, whose pockets may be from before that was allowed for.
+fn Record.check_items_can_be_notched(self) {
   for index, item in @job.items {
     pocket = @pockets.first_where(pocket => pocket.item == index) else continue
     if not notching.has_clear_place(item, @job.margins.finger) {
       fail @fault(pocket, "has no safe place for its notch")
     }
+  }
+}
+
+fn Record.check_names_are_distinct(self) {
+  claim succeeds == @job.has_distinct_names()
+
+  if @job.find_shared_name() is some(repeat) {
+    fail Ambiguous { reason: repeat.complaint("the record"), items: @job.items }
   }
 }
 

@@ -7,7 +7,7 @@ fn sample() -> Record {
 fn refusal(damage: fn(edit Record)) -> Text {
   var damaged = sample()
   damage(edit damaged)
-  _ = read(json.encode(damaged)) catch e { return e.reason }
+  _ = read(json.encode(damaged)) catch BadRecord(e) { return e.reason }
   "accepted"
 }
 
@@ -43,6 +43,15 @@ test "a number that's taken, or that a later pocket would be given, is refused" 
   expect refusal(r => r.pockets[0].number = 0).ends_with(out_of_order)
   expect refusal(r => r.last_number = 3) == "pocket 4, for Scoop <8> in Side, {out_of_order}"
   expect refusal(r => r.last_number = 9) == "accepted"
+}
+
+test "a name that's shared in the record is refused" {
+  var twins = sample()
+  twins.job.items[1].name = "Knife"
+  expect read(json.encode(twins)) fails Ambiguous {
+    reason: "Knife: two items in the record share this name",
+    ..,
+  }
 }
 
 test "what no run could have written is refused without a panic" {

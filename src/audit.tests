@@ -1,6 +1,5 @@
-import ./shapes {
-  Spoke, at, drawer, item, line, polygon, rectangle, rounded, sound_shape, star, usual,
-}
+import ./samples { drawer, item, rounded, sound_shape, usual }
+import ./shapes { Spoke, at, line, polygon, rectangle, star }
 
 fn pocket_at(x: Int, y: Int, in_drawer: Size = 0, shape: Stencil = sound_shape()) -> Pocket {
   Pocket {

@@ -1,4 +1,4 @@
-import ./shapes { sample_job, sample_plan }
+import ./samples { sample_job, sample_plan }
 
 fn numbered(numbers: [Int]) -> Plan {
   var plan = Plan { ..sample_plan(), left_over: [], last_number: 12 }

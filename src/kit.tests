@@ -1,5 +1,6 @@
 import ./plan { Status }
-import ./shapes { at, drawer, line, rectangle, sample_job, sample_plan }
+import ./samples { drawer, sample_job, sample_plan }
+import ./shapes { at, line, rectangle }
 
 // Knives have pockets 1 and 2 in the first drawer. Scoops have 3 there, and 4 in the second.
 fn earlier() -> Record {

@@ -1,7 +1,7 @@
 import ./gaps
-import ./shapes {
-  Spoke, at, drawer, foam_to_edge, fork, line, rectangle, rounded, sound_shape, star, usual,
-}
+import ./measures { foam_to_edge }
+import ./samples { drawer, rounded, sound_shape, usual }
+import ./shapes { Spoke, at, fork, line, rectangle, star }
 
 fn with_wall(wall: Int) -> Margins { Margins { ..usual, wall } }
 

@@ -1,17 +1,15 @@
 import random
 import ./allowances { cut_spare }
-import ./contour
 import ./gaps
 import ./geometry { Bounds, Point, Polygon, Segment }
 import ./job { Drawer, Item, Margins }
 import ./liner { Liner, Sweep }
+import ./measures { clear_places, foam_to_edge, gap_after_sliding }
 import ./notching
 import ./outline
 import ./placing
-import ./shapes {
-  Spoke, at, drawer, foam_to_edge, gap_after_sliding, item, line, polygon, rectangle, rounded, star,
-  usual,
-}
+import ./samples { drawer, item, rounded, usual }
+import ./shapes { Spoke, at, line, polygon, rectangle, star }
 
 fn plan_for(drawers: [Drawer], items: [Item]) -> Plan {
   nest(Job { margins: usual, drawers, items })
@@ -313,25 +311,16 @@ test "no fingertip is within 5 mm of any sharp edge in its drawer, however thin 
 type Finger = Int where 4000 <= it <= 25_000
 type Degrees = Int where 0 <= it < 360
 
-// Where the middle of a fingertip could go, with `spare` more than 5 mm from every sharp edge.
-fn safe_places(tool: Item, finger: Int, spare: F64) -> List<Point> {
-  contour.grow(tool.outline, finger / 2 + cut_spare)
-    .edges()
-    .flat_map(edge => List.filled_by(40, i => edge.from.toward(edge.to, F64(i) / 40.0)))
-    .filter(place => {
-      tool.sharp.all(edge => edge.distance_to(place) >= F64(finger) / 2.0 + 5000.0 + spare)
-    })
-}
-
 fn reach(shape: Stencil) -> F64 { shape.notch.distance_to(shape.balance) }
 
-// Whether the item would slide too far with a notch at this place or right beside it.
+// Whether the item would slide too far with a notch at this place or right beside it. Places are
+// only tried every half millimetre, so a safe one that's next to a loose one may be missed. Each
+// needs a cut traced, so this tries one in five.
 fn is_loose_near(place: Point, tool: Item, margins: Margins) -> Bool {
   beside =
-    safe_places(tool, margins.finger, 100.0).filter(other => other.distance_to(place) < 750.0)
-  not tool.sharp.is_empty() and beside.chunks(4).any(few => {
-    reach(notching.usual_stencils(Item { ..tool, balance: few[0] }, margins)[0]) > 5.0
-  })
+    clear_places(tool, margins.finger, 100.0).filter(other => other.distance_to(place) < 750.0)
+  not tool.sharp.is_empty()
+    and beside.chunks(5).any(few => notching.with_safe_notch(tool, few[0], margins) is none)
 }
 
 // The centre and radius of each disc that the item's cut goes around, with a notch at this place.
@@ -371,7 +360,7 @@ test "an item takes the first drawer that it fits with any notch that's safe and
 
   // Places are tried every half millimetre, so the ends of their range may be missed.
   limit = reach(notching.usual_stencils(tool, margins)[0]) + F64(finger)
-  places = safe_places(tool, finger, 600.0)
+  places = clear_places(tool, finger, 600.0)
     .filter(place => place.distance_to(tool.balance) < limit - 600.0)
   if places.is_empty() { return }
   chosen = places[Int(choice) * 7919 % places.size]
@@ -534,7 +523,7 @@ test "in a round drawer, a notch moves no further than to any place that fits" (
   set_time_limit(120s)
   (tool, margins) = (item(star(spokes)), Margins { ..usual, finger })
   usual_reaches = notching.usual_stencils(tool, margins).map(reach)
-  places = safe_places(tool, finger, 0.0)
+  places = clear_places(tool, finger, 0.0)
     .filter(place => place.distance_to(tool.balance) < usual_reaches[0] + F64(finger) - 600.0)
   place = places[Int(choice) * 7919 % places.size]
   snug = round_drawer_around(discs_of(tool, place, degrees, margins), margins.wall + 400, roundness)

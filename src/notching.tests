@@ -1,7 +1,9 @@
 import random
 import ./allowances { cut_spare }
 import ./geometry { Polygon }
-import ./shapes { Spoke, at, fork, gap_after_sliding, item, line, polygon, rectangle, star, usual }
+import ./measures { clear_places, gap_after_sliding, gap_to }
+import ./samples { item, usual }
+import ./shapes { Spoke, at, fork, line, polygon, rectangle, star }
 import ./squaring { Lie }
 
 fn is_near(a: Point, b: Point) -> Bool { a.distance_to(b) < 200.0 }
@@ -63,10 +65,6 @@ test "the opposite side is offered where it's safe, if that's at most half a fin
   expect notches_of(blade(20, [line(89, 20, 200, 20)])).size == 1
 }
 
-fn gap_to(edges: [Segment], point: Point) -> F64 {
-  edges.map(edge => edge.distance_to(point)).min() else F64.infinity()
-}
-
 type Margin = Int where 100 <= it <= 25_000
 
 test "every notch is safe, and no safe place beside the item is nearer than the first" (
@@ -78,10 +76,6 @@ test "every notch is safe, and no safe place beside the item is nearer than the 
   edges = List.filled_by(7, i => i).filter(i => is_sharp[i]).map(i => outline.edge(i))
   tool = Item { ..item(outline), sharp: edges }
   needed = F64(finger) / 2.0 + 5000.0
-  safe_spots = contour.grow(outline, finger / 2 + cut_spare)
-    .edges()
-    .flat_map(edge => List.filled_by(50, i => edge.from.toward(edge.to, F64(i) / 50.0)))
-    .filter(spot => gap_to(edges, spot) > needed + 60.0)
   margins = Margins { ..usual, finger }
   stencils = usual_stencils(tool, margins)
   expect has_safe_place(tool, margins) != stencils.is_empty()
@@ -91,7 +85,8 @@ test "every notch is safe, and no safe place beside the item is nearer than the 
 
   // Any spot that's nearer has to be right beside a place where the item would slide too far.
   reach = stencils.first()?.reach() else F64.infinity()
-  nearer = safe_spots.filter(spot => spot.distance_to(tool.balance) <= reach - 10.0)
+  nearer =
+    clear_places(tool, finger, 60.0).filter(spot => spot.distance_to(tool.balance) <= reach - 10.0)
   if nearer.is_empty() { return }
   loose = places_along(clear_track(tool, finger), tool.balance)
     .filter(place => place.distance_to(tool.balance) < reach)

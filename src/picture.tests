@@ -1,7 +1,8 @@
 import ./job { Margins }
 import ./nest
+import ./samples { drawer, item, sample_job, sample_plan }
+import ./shapes { line, rectangle }
 import ./sheet
-import ./shapes { drawer, item, line, rectangle, sample_job, sample_plan }
 
 fn texts(drawing: Str) -> Text {
   drawing.split('<')

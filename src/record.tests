@@ -1,4 +1,5 @@
-import ./shapes { at, line, rounded, sample_job, sample_plan }
+import ./samples { rounded, sample_job, sample_plan }
+import ./shapes { at, line }
 
 fn sample() -> Record {
   Record { job: sample_job(), pockets: sample_plan().pockets, last_number: 4 }

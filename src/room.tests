@@ -1,4 +1,5 @@
-import ./shapes { at, polygon, rounded }
+import ./samples { rounded }
+import ./shapes { at, polygon }
 
 test "the wall follows a corner's curve, unless it's the thicker of the two" {
   expect Room(rounded(100, 80, 31), 6000) == Room { width: 88_000, length: 68_000, corner: 25_000 }

@@ -1,4 +1,4 @@
-import ./shapes { sample_job, sample_plan }
+import ./samples { sample_job, sample_plan }
 
 test "a sheet is full size, with its pockets and then its edge" {
   expect draw(sample_job(), sample_plan(), 0, 1) == """

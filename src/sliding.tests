@@ -1,4 +1,5 @@
-import ./shapes { at, line, polygon, rectangle, sound_shape, usual }
+import ./samples { sound_shape, usual }
+import ./shapes { at, line, polygon, rectangle }
 
 test "an edge may slide to 4.5 mm from the fingertip, less the clearance, however it's turned" {
   // It can go 3 mm to the right and 4 mm down, which takes the edge's end straight at the notch.

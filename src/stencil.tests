@@ -1,6 +1,7 @@
 import ./gaps
 import ./notching { usual_stencils }
-import ./shapes { Spoke, at, fork, item, keyhole, rectangle, star, usual }
+import ./samples { item, usual }
+import ./shapes { Spoke, at, fork, keyhole, rectangle, star }
 import ./thin_foam
 
 test "foam is left between two prongs only if it's as thick as a wall" {

@@ -19,7 +19,7 @@ test "a gap in an item's numbers starts another line" {
     """
 }
 
-test "another ending starts another line, and plugged pockets aren't counted" {
+test "a new or plugged pocket starts another line, and a plugged one isn't counted" {
   var plan = sample_plan()
   plan.pockets[0].status = :kept
   plan.pockets[2].status = :plugged

@@ -50,7 +50,7 @@ test "a corner's radius goes from 0 to half the shorter side" {
   }
 }
 
-test "a larger radius is refused with its drawer's name" {
+test "a radius over half the shorter side is refused with its drawer's name" {
   too_round = "Top: the corner's radius is over half the shorter side"
   expect refusal("200.5", with_corner(each("100.251", "10001", "9e15"))) == too_round
   expect refusal("300", `0.003, "corner": 0.002`) == too_round

@@ -249,7 +249,7 @@ test "two runs at once act as if one ran after the other" with scenarios {
   with_tool(() => check_concurrent("one out", "two out"))
 }
 
-test "two runs that keep one folder and save in another don't mix either" with scenarios {
+test "two runs at once that keep the same folder act as if they took turns" with scenarios {
   set_time_limit(120s)
   with_tool(() => {
     write_file("none", one_drawer.replace("3}", `3, "quantity": 0}`))

@@ -5,14 +5,11 @@ The model knows only what's printed and drawn. It never reads the record.
 """
 import collections
 import itertools
-import json
 import os
 import random
-import re
 import shutil
-import subprocess
-import xml.etree.ElementTree as xml
 
+from runs import badges, drawing, elements, is_saved, line_ends, point, polygons, run_job
 from shapes import distance, distance_to_liner_edge, distance_to_lines, is_inside, read_lines
 
 ITEMS = [
@@ -31,38 +28,24 @@ DRAWERS = [
 Pocket = collections.namedtuple("Pocket", "item cut notch sharp")
 
 
-def elements(path, tag):
-    return list(xml.parse(path).iter("{http://www.w3.org/2000/svg}" + tag))
-
-
-def point(element, x, y):
-    return complex(float(element.get(x)), float(element.get(y)))
-
-
-def cuts_in(path):
-    return [polygon.get("points") for polygon in elements(path, "polygon")]
-
-
-def read_list(section):
-    """Returns the item and ending under each of a drawer's numbers."""
-    lines = re.findall(r"(\d+)-?(\d*)  \d+ × (.*) \(.*\)(.*)", section)
-    runs = [(range(int(first), int(last or first) + 1), rest) for first, last, *rest in lines]
-    assert not any(a.stop == b.start and x == y for (a, x), (b, y) in zip(runs, runs[1:])), section
-    listed = {number: tuple(rest) for numbers, rest in runs for number in numbers}
+def by_number(section):
+    """Returns the item and ending under each of a drawer's numbers, whose lines can't be joined."""
+    for a, b in zip(section.lines, section.lines[1:]):
+        assert a.numbers.stop != b.numbers.start or (a.item, a.ending) != (b.item, b.ending), section
+    listed = {number: (line.item, line.ending) for line in section.lines for number in line.numbers}
     assert list(listed) == sorted(listed), section
     return listed
 
 
 def check_drawer(job, prefix, drawer, listed, before):
     """Returns the drawer's pockets by number. `before` is None if its foam was uncut."""
-    items, picture = {item["name"]: item for item in ITEMS}, f"{prefix}-check.svg"
-    badges = [int(text.text) for text in elements(picture, "text") if text.get("text-anchor")]
-    assert badges == list(listed)
+    items, picture = {item["name"]: item for item in ITEMS}, f"{prefix}-check"
+    assert [int(badge.text) for badge in badges(picture)] == list(listed)
     notches = [point(c, "cx", "cy") for c in elements(picture, "circle") if c.get("fill") == "#ffc21a"]
-    red = iter((point(line, "x1", "y1"), point(line, "x2", "y2")) for line in elements(picture, "line"))
+    red = map(line_ends, elements(picture, "line"))
 
     pockets = {}
-    for number, cut, notch in zip(listed, cuts_in(f"{prefix}-layer-1.svg"), notches, strict=True):
+    for number, cut, notch in zip(listed, polygons(f"{prefix}-layer-1"), notches, strict=True):
         name, ending = listed[number]
         if ending == ": plugged":
             sharp = before[number].sharp
@@ -76,14 +59,14 @@ def check_drawer(job, prefix, drawer, listed, before):
     for layer in range(len(drawer["layers"])):
         sheet, above = f"{prefix}-layer-{layer + 1}", sum(drawer["layers"][:layer])
         reaching = {n: p.cut for n, p in pockets.items() if items[p.item]["thickness"] > above}
-        assert cuts_in(f"{sheet}.svg") == list(reaching.values())
+        assert polygons(sheet) == list(reaching.values())
         new = [] if before is None else [cut for n, cut in reaching.items() if n not in before]
-        assert os.path.exists(f"{sheet}-new.svg") == bool(new)
+        assert is_saved(f"{sheet}-new") == bool(new)
         if new:
-            assert cuts_in(f"{sheet}-new.svg") == new and not elements(f"{sheet}-new.svg", "rect")
-            assert xml.parse(f"{sheet}-new.svg").getroot().attrib == xml.parse(f"{sheet}.svg").getroot().attrib
+            assert polygons(f"{sheet}-new") == new and not elements(f"{sheet}-new", "rect")
+            assert drawing(f"{sheet}-new").attrib == drawing(sheet).attrib
 
-    shapes = {n: [complex(*map(float, p.split(","))) for p in pockets[n].cut.split()] for n in pockets}
+    shapes = {number: pocket.cut for number, pocket in pockets.items()}
     assert all(distance_to_liner_edge(p, drawer) >= job["wall"] for cut in shapes.values() for p in cut)
     for a, b in itertools.permutations(pockets, 2):
         if not (before and a in before and b in before):
@@ -95,14 +78,9 @@ def check_drawer(job, prefix, drawer, listed, before):
 
 def check_change(job, foam, highest):
     """`foam` has each cut drawer's pockets. Returns it and the highest number, after this job."""
-    with open("job.json", "w") as file:
-        json.dump(job, file)
-    command = [os.environ["PROGRAM"], "job.json", "out"] + (["--keep", "old"] if foam else [])
-    run = subprocess.run(command, capture_output=True, encoding="utf-8")
-    placed, _, left = run.stdout.partition("Left over:")
-    assert run.returncode == (1 if left else 0), run.stderr
+    run = run_job(job, "--keep", "old") if foam else run_job(job)
     names = [drawer["name"] for drawer in job["drawers"]]
-    assert re.findall("Dropped: (.*)", placed) == [name for name in foam if name not in names]
+    assert run.dropped == [name for name in foam if name not in names]
 
     # Copies take kept pockets, lowest number first.
     waiting = collections.Counter({item["name"]: item["quantity"] for item in job["items"]})
@@ -112,17 +90,17 @@ def check_change(job, foam, highest):
         waiting[pocket.item] = max(waiting[pocket.item] - 1, 0)
 
     after, order = {}, [item["name"] for item in job["items"]]
-    for index, (drawer, section) in enumerate(zip(job["drawers"], placed.split("Drawer ")[1:], strict=True)):
-        listed = read_list(section)
+    for index, (drawer, section) in enumerate(zip(job["drawers"], run.drawers, strict=True)):
+        listed = by_number(section)
         for name in sorted((name for n, (name, _) in listed.items() if n not in expected), key=order.index):
             highest += 1
             expected[highest] = (name, ": new" if foam else "")
             waiting[name] -= 1
         assert all(expected[number] == entry for number, entry in listed.items()), section
-        assert f"({sum(ending != ': plugged' for _, ending in listed.values())} item" in section
+        assert f"({sum(ending != ': plugged' for _, ending in listed.values())} item" in section.heading
         before = foam.get(drawer["name"])
-        after[drawer["name"]] = check_drawer(job, f"out/drawer-{index + 1}", drawer, listed, before)
-    assert waiting == collections.Counter({name: int(n) for n, name in re.findall(r"(\d+) × (.*):", left)})
+        after[drawer["name"]] = check_drawer(job, f"drawer-{index + 1}", drawer, listed, before)
+    assert waiting == run.left_over
 
     os.makedirs("old", exist_ok=True)
     shutil.copy("out/cut-record.json", "old")

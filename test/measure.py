@@ -4,27 +4,13 @@
 Each item's shape and balance point are taken from the job. The picture only says where it lies.
 """
 import cmath
-import collections
 import json
 import math
 import os
-import re
-import subprocess
-import xml.etree.ElementTree as xml
 
+from runs import badges, drawing, elements, line_ends, point, polygons, run_job
 from shapes import centroid, distance, distance_to_lines, find_thin_foam, is_inside
 from shapes import distance_to_liner_edge, nearest_approach, read_lines, read_path
-
-
-def elements(name, tag):
-    return xml.parse(f"out/{name}.svg").iter("{http://www.w3.org/2000/svg}" + tag)
-
-
-def polygons(name):
-    return [
-        [complex(*map(float, pair.split(","))) for pair in polygon.get("points").split()]
-        for polygon in elements(name, "polygon")
-    ]
 
 
 def check_walls(cuts, drawer, wall):
@@ -33,10 +19,10 @@ def check_walls(cuts, drawer, wall):
         left, right = min(p.real for p in cut) - wall, max(p.real for p in cut) + wall
         top, bottom = min(p.imag for p in cut) - wall, max(p.imag for p in cut) + wall
         assert min(left, top) >= 0 and right <= drawer["width"] and bottom <= drawer["length"]
-        assert all(distance_to_liner_edge(point, drawer) >= wall for point in cut), drawer
-        for point in (point for other in cuts if other is not cut for point in other):
-            if left < point.real < right and top < point.imag < bottom:
-                assert distance(point, cut) >= wall and not is_inside(point, cut), point
+        assert all(distance_to_liner_edge(corner, drawer) >= wall for corner in cut), drawer
+        for corner in (corner for other in cuts if other is not cut for corner in other):
+            if left < corner.real < right and top < corner.imag < bottom:
+                assert distance(corner, cut) >= wall and not is_inside(corner, cut), corner
 
 
 def check_pocket(job, drawer, item, cut, drawn, dot, notch):
@@ -70,11 +56,7 @@ def check_sharp_edges(job, prefix, sharp, notches):
     for notch in notches:
         assert distance_to_lines(notch, sharp) >= job["finger"] / 2 + 5, notch
 
-    red = [
-        [complex(float(line.get(f"x{end}")), float(line.get(f"y{end}"))) for end in "12"]
-        for line in elements(f"{prefix}-check", "line")
-        if line.get("stroke") == "red"
-    ]
+    red = [line_ends(line) for line in elements(f"{prefix}-check", "line") if line.get("stroke") == "red"]
     for lines, others in [(red, sharp), (sharp, red)]:
         assert all(distance_to_lines(p, others) < 0.1 for a, b in lines for p in [a, (a + b) / 2, b])
 
@@ -82,7 +64,7 @@ def check_sharp_edges(job, prefix, sharp, notches):
 def check_edges(prefix, drawer):
     corner = drawer.get("corner", 0)
     expected = {"x": 0, "y": 0, "width": drawer["width"], "height": drawer["length"], "rx": corner, "ry": corner}
-    sheets = [xml.parse(f"out/{prefix}-layer-{n + 1}.svg").getroot() for n in range(len(drawer["layers"]))]
+    sheets = [drawing(f"{prefix}-layer-{n + 1}") for n in range(len(drawer["layers"]))]
     [shown] = [rect for rect in elements(f"{prefix}-check", "rect") if rect.get("fill") == "#2a3139"]
     for edge in [shown] + [sheet[-1] for sheet in sheets]:
         assert {name: float(edge.get(name, 0)) for name in expected} == expected, prefix
@@ -93,49 +75,37 @@ def check_drawer(job, prefix, drawer, names):
     items = {item["name"]: item for item in job["items"]}
     drawn = polygons(f"{prefix}-check")
     cuts, outlines = drawn[0::2], drawn[1::2]
-    badges = [text for text in elements(f"{prefix}-check", "text") if text.get("text-anchor")]
-    assert [int(badge.text) for badge in badges] == list(names) and len(cuts) == len(names)
+    numbers = badges(f"{prefix}-check")
+    assert [int(badge.text) for badge in numbers] == list(names) and len(cuts) == len(names)
     check_walls(cuts, drawer, job["wall"])
     check_edges(prefix, drawer)
 
-    circles = [
-        complex(float(circle.get("cx")), float(circle.get("cy")))
-        for circle in elements(f"{prefix}-check", "circle")
-    ]
+    circles = [point(circle, "cx", "cy") for circle in elements(f"{prefix}-check", "circle")]
     dots, notches = circles[: len(cuts)], circles[len(cuts) :]
     sharp = []
     for name, *pocket in zip(names.values(), cuts, outlines, dots, notches, strict=True):
         sharp += check_pocket(job, drawer, items[name], *pocket)
     check_sharp_edges(job, prefix, sharp, notches)
-    for cut, badge in zip(cuts, badges):
-        assert is_inside(complex(float(badge.get("x")), float(badge.get("y"))), cut)
+    for cut, badge in zip(cuts, numbers):
+        assert is_inside(point(badge, "x", "y"), cut)
 
     for layer in range(len(drawer["layers"])):
         above = sum(drawer["layers"][:layer])
         reaching = [cut for cut, name in zip(cuts, names.values()) if items[name]["thickness"] > above]
         assert polygons(f"{prefix}-layer-{layer + 1}") == reaching, (prefix, layer)
-        assert not list(elements(f"{prefix}-layer-{layer + 1}", "line"))
+        assert not elements(f"{prefix}-layer-{layer + 1}", "line")
 
 
 def check_job(job, exit_code):
-    with open("job.json", "w") as file:
-        json.dump(job, file)
-    command = [os.environ["PROGRAM"], "job.json", "out"]
-    run = subprocess.run(command, capture_output=True, encoding="utf-8")
-    assert run.returncode == exit_code, run.stdout + run.stderr
-    placed, _, left = run.stdout.partition("Left over:")
+    run = run_job(job)
+    assert run.exit_code == exit_code, run.text
 
-    counts = collections.Counter({name: int(n) for n, name in re.findall(r"(\d+) × (.*):", left)})
-    numbers = []
-    for index, section in enumerate(placed.split("Drawer ")[1:]):
-        names = {}
-        for first, last, count, name in re.findall(r"(\d+)-?(\d*)  (\d+) × (.*) \(", section):
-            listed = range(int(first), int(last or first) + 1)
-            assert len(listed) == int(count), name
-            numbers += listed
-            names.update({number: name for number in listed})
-        check_drawer(job, f"drawer-{index + 1}", job["drawers"][index], names)
+    counts = run.left_over.copy()
+    for index, (drawer, section) in enumerate(zip(job["drawers"], run.drawers, strict=True)):
+        names = {number: line.item for line in section.lines for number in line.numbers}
+        check_drawer(job, f"drawer-{index + 1}", drawer, names)
         counts.update(names.values())
+    numbers = [number for section in run.drawers for line in section.lines for number in line.numbers]
     assert numbers == list(range(1, len(numbers) + 1)), numbers
     assert counts == {item["name"]: item["quantity"] for item in job["items"]}, counts
 

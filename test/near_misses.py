@@ -1,9 +1,6 @@
 #!/usr/bin/env python3
 """Times small jobs in which an item only just misses round drawers."""
-import json
-import os
-import resource
-import subprocess
+from runs import run_job
 
 # This is processor time on all cores together, so a busy machine doesn't use it up.
 MAX_SECONDS = 30
@@ -30,17 +27,7 @@ def run(drawers, items):
         ],
         "items": [{"name": name, "outline": path, "quantity": n, "thickness": 10} for name, path, n in items],
     }
-    with open("job.json", "w") as file:
-        json.dump(job, file)
-    done = subprocess.run(
-        [os.environ["PROGRAM"], "job.json", "out"],
-        capture_output=True,
-        encoding="utf-8",
-        preexec_fn=lambda: resource.setrlimit(resource.RLIMIT_CPU, (MAX_SECONDS, MAX_SECONDS)),
-    )
-    assert done.returncode >= 0, f"it ran out of time: {job}"
-    assert done.returncode == ("Left over:" in done.stdout), done.stderr
-    return done.stdout
+    return run_job(job, max_seconds=MAX_SECONDS).text
 
 
 def check_plate_and_rings():

@@ -1,4 +1,4 @@
-"""Geometry for measure.py, which shares nothing with the program's. A point is a complex number."""
+"""The scripts' own geometry, which shares nothing with the program's. A point is a complex number."""
 import cmath
 import math
 import re

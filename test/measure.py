@@ -25,10 +25,10 @@ def check_walls(cuts, drawer, wall):
                 assert distance(corner, cut) >= wall and not is_inside(corner, cut), corner
 
 
-def check_pocket(job, drawer, item, cut, drawn, dot, notch):
+def check_pocket(job, further, item, cut, drawn, dot, notch):
     """Lays the job's item where it's drawn, without turning it over, and measures the cut.
 
-    Returns its sharp edges, as they then lie.
+    Its notch may be `further` than the nearest place. Returns its sharp edges, as they then lie.
     """
     name, outline = item["name"], read_path(item["outline"])
     balance = complex(*item["balance"]) if "balance" in item else centroid(outline)
@@ -47,7 +47,6 @@ def check_pocket(job, drawer, item, cut, drawn, dot, notch):
     radius = job["finger"] / 2
     assert is_inside(notch, cut) and not is_inside(notch, outline), name
     assert min(distance(notch, cut), distance(notch, outline)) >= radius, name
-    further = job["finger"] if drawer["name"] == "Narrow" else radius  # Only there must notches move.
     assert abs(notch - balance) <= nearest_approach(outline, balance, radius, sharp) + further + 0.2, name
     return sharp
 
@@ -70,7 +69,7 @@ def check_edges(prefix, drawer):
         assert {name: float(edge.get(name, 0)) for name in expected} == expected, prefix
 
 
-def check_drawer(job, prefix, drawer, names):
+def check_drawer(job, further, prefix, drawer, names):
     """`names` gives the item that the report lists under each of this drawer's numbers."""
     items = {item["name"]: item for item in job["items"]}
     drawn = polygons(f"{prefix}-check")
@@ -84,7 +83,7 @@ def check_drawer(job, prefix, drawer, names):
     dots, notches = circles[: len(cuts)], circles[len(cuts) :]
     sharp = []
     for name, *pocket in zip(names.values(), cuts, outlines, dots, notches, strict=True):
-        sharp += check_pocket(job, drawer, items[name], *pocket)
+        sharp += check_pocket(job, further, items[name], *pocket)
     check_sharp_edges(job, prefix, sharp, notches)
     for cut, badge in zip(cuts, numbers):
         assert is_inside(point(badge, "x", "y"), cut)
@@ -96,14 +95,16 @@ def check_drawer(job, prefix, drawer, names):
         assert not elements(f"{prefix}-layer-{layer + 1}", "line")
 
 
-def check_job(job, exit_code):
+def check_job(job, exit_code, notches_move=False):
+    # A notch on the opposite side may be half a finger further away, and a moved one a whole finger.
+    further = job["finger"] if notches_move else job["finger"] / 2
     run = run_job(job)
     assert run.exit_code == exit_code, run.text
 
     counts = run.left_over.copy()
     for index, (drawer, section) in enumerate(zip(job["drawers"], run.drawers, strict=True)):
         names = {number: line.item for line in section.lines for number in line.numbers}
-        check_drawer(job, f"drawer-{index + 1}", drawer, names)
+        check_drawer(job, further, f"drawer-{index + 1}", drawer, names)
         counts.update(names.values())
     numbers = [number for section in run.drawers for line in section.lines for number in line.numbers]
     assert numbers == list(range(1, len(numbers) + 1)), numbers
@@ -191,9 +192,9 @@ assert all(find_thin_foam(read_path(shape(5.9)), 6) is not None for shape in [sl
 
 check_job(crowded_galley(), exit_code=1)
 check_job(knives_with_thin_walls(), exit_code=0)
-check_job(moved_notches(), exit_code=0)
+check_job(moved_notches(), exit_code=0, notches_move=True)
 check_job(with_corners(crowded_galley(), 40.125, 200), exit_code=1)
-check_job(with_corners(moved_notches(), 30), exit_code=0)
+check_job(with_corners(moved_notches(), 30), exit_code=0, notches_move=True)
 check_job(traced_askew(2.6), exit_code=0)
 for margins in [(1, 6, 18), (0, 1.5, 10), (2.5, 14, 25)]:
     check_job(narrow_gaps(*margins), exit_code=0)

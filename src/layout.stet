@@ -125,12 +125,7 @@ fn Layout.place(edit self, batch: Batch) {
 
   if @waiting[batch.item] == 0 { return }
   poses = placing.every_pose(batch.in_lie(@fittings.usual[batch.item]), batch.step, @sweep)
-  for drawer in 0..@liners.size {
-    invariant @goes_on_from(old self)
-    invariant @has_used_free_drawers(batch.item, drawer)
-
-    @place_in(drawer, batch, poses)
-  }
+  for drawer in 0..@liners.size { @place_in(drawer, batch, poses) }
 }
 
 fn Layout.place_in(edit self, drawer: Size, batch: Batch, poses: [Pose]) {

@@ -1,9 +1,10 @@
 // What's added to each distance that has to be kept, so that rounding never makes it too short.
-// All are in micrometres. The claim below each one says what it has to cover.
+// All are in micrometres. The claims say what each has to cover.
 //
 // A shape picks up three errors. Its curves are straightened as it's read (`outline.max_error`),
 // each line around it is traced on a grid (`contour.max_error`), and it drifts as it's turned. The
 // audit comes last, so a pocket has to be shaped with all that the audit asks for, and the drift.
+// None of the shaping's values is worked out from the audit's, so one slip can't change both.
 import ./contour
 import ./outline
 
@@ -33,7 +34,10 @@ claim cut_spare >= contour.min_bend
 pub const refit_spare = cut_spare / 2
 
 // Added to a fingertip's gap from a sharp edge as a notch is placed, and wherever an item slides.
-pub const sharp_spare = audit_sharp_spare + max_drift
+pub const sharp_spare = 45
+
+// The notch and the edge are turned after that, and still have to pass the audit.
+claim sharp_spare >= audit_sharp_spare + max_drift
 
 // When a notch is chosen, foam has to stop a sliding item by this much.
 pub const sliding_spare = 40
